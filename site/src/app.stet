@@ -1,0 +1,3 @@
+view Page() {
+  <main class="flow"><h1>"Option Payoff Notepad"</h1></main>
+}
