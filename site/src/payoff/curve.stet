@@ -10,6 +10,8 @@ pub data Stretch { from: Price, to: Price?, slope: i128, intercept: Money }
 
 pub fn Stretch.profit_at(self, price: Price) -> Money { @slope * price + @intercept }
 
+pub fn Stretch.starting_profit(self) -> Money { @profit_at(@from) }
+
 pub spec fn Stretch.covers(self, price: ExactPrice) -> Bool { is_within(price, @from, @to) }
 
 pub spec fn Stretch.height(self, price: ExactPrice) -> Int {

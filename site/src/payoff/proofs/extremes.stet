@@ -1,0 +1,79 @@
+part of extremes
+
+proof fn corner_is_exact(curve: Curve, stretch: Stretch) {
+  require curve.stretches.has(stretch)
+  claim profit(curve.legs, ExactPrice.whole(stretch.from)) == stretch.starting_profit()
+
+  curve_is_exact(curve, ExactPrice.whole(stretch.from))
+}
+
+// A stretch ends at the height where the next one starts.
+proof fn stretches_meet(curve: Curve, at: Int) {
+  require 0 <= at < curve.stretches.size - 1
+  claim curve.stretches[at].profit_at(curve.stretches[at + 1].from)
+    == curve.stretches[at + 1].starting_profit()
+
+  corner = ExactPrice.whole(curve.stretches[at + 1].from)
+  curve_is_exact(curve, corner)
+  prove curve.stretches[at].covers(corner) and curve.stretches[at + 1].covers(corner)
+}
+
+// A straight line stays between the heights of its ends.
+proof fn between_ends(stretch: Stretch, price: ExactPrice, level: Money) {
+  require stretch.covers(price)
+  claim if stretch.starting_profit() >= level and stays_up(stretch, level) {
+    stretch.height(price) >= level * price.bottom
+  }
+
+  claim if stretch.starting_profit() <= level and stays_down(stretch, level) {
+    stretch.height(price) <= level * price.bottom
+  }
+}
+
+spec fn stays_up(stretch: Stretch, level: Money) -> Bool {
+  if stretch.to is some(end) {
+    stretch.slope * end + stretch.intercept >= level
+  } else {
+    stretch.slope >= 0
+  }
+}
+
+spec fn stays_down(stretch: Stretch, level: Money) -> Bool {
+  if stretch.to is some(end) {
+    stretch.slope * end + stretch.intercept <= level
+  } else {
+    stretch.slope <= 0
+  }
+}
+
+proof fn bounded_at(curve: Curve, price: ExactPrice, level: Money) {
+  claim if curve.tail().slope >= 0
+      and every it in curve.stretches { it.starting_profit() >= level } {
+    profit(curve.legs, price) >= level * price.bottom
+  }
+
+  claim if curve.tail().slope <= 0
+      and every it in curve.stretches { it.starting_profit() <= level } {
+    profit(curve.legs, price) <= level * price.bottom
+  }
+
+  curve_is_exact(curve, price)
+  if curve.stretches.find_where(it => it.covers(price)) is some(at) {
+    if at < curve.stretches.size - 1 { stretches_meet(curve, at) }
+    between_ends(curve.stretches[at], price, level)
+  }
+}
+
+proof fn never_below_corners(curve: Curve, level: Money) {
+  require curve.tail().slope >= 0 and every it in curve.stretches { it.starting_profit() >= level }
+  claim every price: ExactPrice { profit(curve.legs, price) >= level * price.bottom } by {
+    bounded_at(curve, price, level)
+  }
+}
+
+proof fn never_above_corners(curve: Curve, level: Money) {
+  require curve.tail().slope <= 0 and every it in curve.stretches { it.starting_profit() <= level }
+  claim every price: ExactPrice { profit(curve.legs, price) <= level * price.bottom } by {
+    bounded_at(curve, price, level)
+  }
+}
