@@ -1,0 +1,121 @@
+// The prices at which a curve makes a given profit. Where that's zero, they are its break-evens.
+import ./curve { Curve, Stretch, curve_is_exact }
+import ./leg { profit }
+import ./price { ExactPrice, Money }
+
+// The prices from one to another, with both ends. It's a single price if they're equal, and it goes
+// on for ever if there's no `to`.
+pub data Span { from: ExactPrice, to: ExactPrice? }
+
+pub fn Span.is_point(self) -> Bool { @to == some(@from) }
+
+pub spec fn Span.covers(self, price: ExactPrice) -> Bool {
+  is_at_most(@from, price) and if @to is some(end) { is_at_most(price, end) }
+}
+
+pub spec fn is_at_most(a: ExactPrice, b: ExactPrice) -> Bool {
+  a.top * b.bottom <= b.top * a.bottom
+}
+
+pub spec fn is_among(price: ExactPrice, spans: [Span]) -> Bool {
+  any span in spans { span.covers(price) }
+}
+
+pub fn break_evens(curve: Curve) -> List<Span> {
+  // Every break-even is listed, and nothing else is.
+  claim every price: ExactPrice { is_among(price, result) == (profit(curve.legs, price) == 0) }
+
+  prices_making(curve, 0)
+}
+
+// The spans are in rising order, and no two touch.
+pub fn prices_making(curve: Curve, level: Money) -> List<Span> {
+  claim every price: ExactPrice {
+    is_among(price, result) == (profit(curve.legs, price) == level * price.bottom)
+  }
+
+  var spans = List<Span>()
+  for at, stretch in curve.stretches {
+    invariant every span in spans { span.covers(span.from) }
+    invariant every price: ExactPrice {
+      is_among(price, spans) == any done in curve.stretches[..at] { makes(done, price, level) }
+    }
+
+    if solve(stretch, level) is some(span) { append(edit spans, span) }
+  }
+
+  prove every price: ExactPrice {
+    is_among(price, spans) == (profit(curve.legs, price) == level * price.bottom)
+  } by {
+    curve_is_exact(curve, price)
+  }
+
+  spans
+}
+
+spec fn makes(stretch: Stretch, price: ExactPrice, level: Money) -> Bool {
+  stretch.covers(price) and stretch.height(price) == level * price.bottom
+}
+
+// The part of one stretch that's at the level.
+fn solve(stretch: Stretch, level: Money) -> Span? {
+  require if stretch.to is some(end) { stretch.from < end }
+  claim if result is some(span) { span.covers(span.from) }
+  claim every price: ExactPrice {
+    (result is some(span) and span.covers(price)) == makes(stretch, price, level)
+  }
+
+  if stretch.slope == 0 {
+    if stretch.intercept != level { return none }
+    return Span { from: ExactPrice.whole(stretch.from), to: stretch.to.map(ExactPrice.whole) }
+  }
+
+  root = try crossing(stretch, level)
+  Span { from: root, to: root }
+}
+
+// A crossing at a corner is given as a whole price, so that both stretches spell it the same way.
+fn crossing(stretch: Stretch, level: Money) -> ExactPrice? {
+  require stretch.slope != 0
+  require if stretch.to is some(end) { stretch.from < end }
+  claim if result is some(root) { makes(stretch, root, level) }
+  claim if result is none {
+    every price: ExactPrice { not makes(stretch, price, level) }
+  }
+
+  if stretch.starting_profit() == level { return ExactPrice.whole(stretch.from) }
+  if stretch.to is some(end) and stretch.profit_at(end) == level { return ExactPrice.whole(end) }
+
+  climb = level - stretch.intercept
+  (top, bottom) = if stretch.slope > 0 { (climb, stretch.slope) } else { (-climb, -stretch.slope) }
+  if top < stretch.from * bottom { return none }
+  if stretch.to is some(end) and top > end * bottom { return none }
+  ExactPrice { top, bottom }
+}
+
+// A span that starts where the last one ends is joined to it.
+fn append(edit spans: List<Span>, span: Span) {
+  proved require span.covers(span.from) and every it in spans { it.covers(it.from) }
+  claim every it in spans { it.covers(it.from) }
+  claim every price: ExactPrice {
+    is_among(price, spans) == (is_among(price, old spans) or span.covers(price))
+  }
+
+  if spans.last() is some(last) and last.to == some(span.from) {
+    spans[spans.size - 1] = joined(last, span)
+  } else {
+    spans.push(span)
+  }
+}
+
+fn joined(first: Span, second: Span) -> Span {
+  proved require first.to == some(second.from)
+    and first.covers(first.from)
+    and second.covers(second.from)
+  claim result.covers(result.from)
+  claim every price: ExactPrice {
+    result.covers(price) == (first.covers(price) or second.covers(price))
+  }
+
+  Span { from: first.from, to: second.to }
+}
