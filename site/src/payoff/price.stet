@@ -1,7 +1,9 @@
 // Prices and money are whole numbers of ticks, so no sum is ever rounded.
 
 pub const ticks_per_dollar = 10_000
-pub const max_price = 1_000_000 * ticks_per_dollar
+
+// Shorthand takes prices up to a tenth of this, which leaves room to look past the last strike.
+pub const max_price = 10_000_000 * ticks_per_dollar
 
 pub type Price = Int where 0 <= it <= max_price
 pub type Money = i128

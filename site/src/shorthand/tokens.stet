@@ -1,0 +1,145 @@
+// Cuts a line of shorthand into numbers, dates, words and signs.
+import time { Date }
+import ./dates
+import ./problem { Place, refuse }
+import ../payoff/price { Price, ticks_per_dollar }
+
+pub const max_number = 1_000_000
+
+pub type Side = buy | sell
+
+pub type Piece =
+  | side(Side)
+  // A quantity is read as a price is, in ticks.
+  | number(Price)
+  | date(Date)
+  | ratio(bought: Int, sold: Int)
+  | word(Text)
+  | times
+  | slash
+  | at
+  | separator
+
+pub data Token { piece: Piece, place: Place }
+
+const digits = ascii_set("0123456789")
+const letters = ascii_set_where(c => c is 'a'..='z')
+const iso_date_size = 10
+
+type Scanner { text: Text, line: Size, today: Date, start: Size = 0, at: Size = 0 }
+
+pub fn scan(text: Str, line: Size, today: Date) -> List<Token> {
+  var scanner = Scanner { text: text.cut('#').0.lower_ascii(), line, today }
+  var tokens = List<Token>()
+  while scanner.at < scanner.text.size {
+    scanner.start = scanner.at
+    if scanner.next_piece() is some(piece) { tokens.push(Token { piece, place: scanner.place() }) }
+  }
+
+  tokens
+}
+
+fn Scanner.place(self) -> Place { Place { line: @line, start: @start, end: @at } }
+
+// Returns none for a space, or anything else that means nothing.
+fn Scanner.next_piece(edit self) -> Piece? {
+  if @iso_date() is some(date) { return :date(date) }
+  if @month_date() is some(date) { return :date(date) }
+  if @ratio() is some(ratio) { return ratio }
+  if digits.has(@text[@at]) or @text[@at] == '.' { return :number(@number()) }
+  if letters.has(@text[@at]) {
+    @at = @text.skip(@at, letters)
+    return word_piece(@text[@start..@at])
+  }
+
+  @symbol()
+}
+
+table word_piece(word: Str) -> Piece {
+  "buy" or "b" or "long"              => :side(:buy)
+  "sell" or "s" or "short" or "write" => :side(:sell)
+  "x" or "lot" or "lots" or "contract" or "contracts" => :times
+  "at"                                => :at
+  "and"                               => :separator
+  else                                => :word(word)
+}
+
+fn Scanner.symbol(edit self) -> Piece? {
+  symbol = @text[@at..].chars.first() else panic("the line has more in it")
+  @at += "{symbol}".size
+  match symbol {
+    ' ' | '\t' | '\r' | '\u{a0}' | '$' => none
+    '+' => :side(:buy)
+    '-' | '−' | '–' => :side(:sell)
+    '×' => :times
+    '/' => :slash
+    '@' => :at
+    ',' | ';' => :separator
+    else => refuse(@place(), "“{symbol}” isn't part of the shorthand. A note goes after a #.")
+  }
+}
+
+// Reads a date such as 2027-03-19.
+fn Scanner.iso_date(edit self) -> Date? {
+  rest = @text.bytes[@at..]
+  if rest.size < iso_date_size or rest.skip(0, digits) != 4 { return none }
+  if rest[4] != '-' or rest.skip(5, digits) != 7 or rest[7] != '-' { return none }
+
+  @at += rest.skip(8, digits)
+  Date.parse(@text.bytes[@start..@at]) else refuse(@place(), "There's no such date.")
+}
+
+// Reads a month, with any day that's joined to its front and any year that's joined to its end.
+fn Scanner.month_date(edit self) -> Date? {
+  day_end = @text.skip(@at, digits)
+  month_end = @text.skip(day_end, letters)
+  month = try dates.month_number(@text[day_end..month_end])
+
+  @at = @text.skip(month_end, digits)
+  dates.resolve(@text[@start..day_end], month, @text[month_end..@at], @today)
+    else refuse(@place(), "There's no such date. Write one as Mar, Mar27 or 19Mar27.")
+}
+
+// Reads a ratio such as 1x2. Longer numbers are a quantity and a strike, as in 10x100c.
+fn Scanner.ratio(edit self) -> Piece? {
+  [bought, 'x', sold, ..] = @text.bytes[@at..] else return none
+  if bought is not '1'..='9' or sold is not '1'..='9' or @number_end(@at + 2) != @at + 3 {
+    return none
+  }
+
+  @at += 3
+  :ratio(Int(bought - '0'), Int(sold - '0'))
+}
+
+// A comma between two digits is part of a number, and any other comma separates two orders.
+fn Scanner.number_end(self, from: Size) -> Size {
+  var end = @text.skip(from, digits)
+  while @text.bytes[end..] is ['.', ..] | [',', '0'..='9', ..] { end = @text.skip(end + 1, digits) }
+  end
+}
+
+fn Scanner.number(edit self) -> Price {
+  @at = @number_end(@at)
+  (grouped, point) = @text[@start..@at].cut('.')
+  decimals = point else ""
+  if not is_grouped_in_threes(grouped)
+      or decimals.skip(0, digits) < decimals.size
+      or @text[@start..@at] == "." {
+    refuse(@place(), "That isn't a number. Write one as 4.25 or 1,000.")
+  }
+
+  if decimals.size > 4 {
+    refuse(@place(), "A number can have at most four decimal places.")
+  }
+
+  ticks = "{grouped.replace(",", "")}{decimals.pad_end(4, '0')}".to_int()
+  if ticks is some(it) and 0 <= it <= max_number * ticks_per_dollar { return it }
+  refuse(@place(), "A number can be at most {max_number.with_commas()}.")
+}
+
+// No thousands start with a zero, so 0,125 is somebody's decimal.
+fn is_grouped_in_threes(whole: Str) -> Bool {
+  groups = whole.split(',').list()
+  groups.size == 1
+    or (groups[0].size <= 3 and not whole.starts_with("0") and groups[1..].all(it => it.size == 3))
+}
