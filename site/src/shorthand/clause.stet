@@ -1,0 +1,156 @@
+// Sorts a line's tokens into clauses, each of which says
+//
+//     [side] [quantity] [dates] strikes [ratio] structure [@ premiums [cr or db]]
+//
+// The dates, strikes, ratio and structure may come in any order.
+import time { Date }
+import ./problem { Place, refuse }
+import ./tokens { Piece, Side, Token }
+import ../payoff/price { Price }
+
+pub type Direction = debit | credit
+
+pub data Clause {
+  place: Place,
+  side: Side? = none,
+  quantity: Price? = none,
+  dates: List<Date> = [],
+  strikes: List<Price> = [],
+  ratio: (Int, Int)? = none,
+  words: List<Text> = [],
+  premiums: List<Price> = [],
+  direction: Direction? = none,
+}
+
+pub fn Clause.is_only_a_date(self) -> Bool {
+  @dates.size == 1 and self == Clause { place: @place, dates: @dates }
+}
+
+type Reader { tokens: [Token], at: Size = 0 }
+
+pub fn clauses(line: [Token]) -> List<Clause> {
+  var reader = Reader { tokens: line }
+  var found = List<Clause>()
+  while reader.at < line.size {
+    if not reader.skip(:separator) { found.push(reader.clause()) }
+  }
+
+  found
+}
+
+fn Reader.peek(self, ahead: Size = 0) -> Piece? { @tokens.get(@at + ahead)?.piece }
+
+fn Reader.skip(edit self, piece: Piece) -> Bool {
+  is_there = @peek() == some(piece)
+  if is_there { @at += 1 }
+  is_there
+}
+
+// A side starts the next clause, so "+1 100c -1 110c" needs no comma.
+fn Reader.is_at_end(self) -> Bool { @peek() is none | some(:separator) | some(:side(_)) }
+
+fn Reader.refuse_here(self, message: Str) -> never {
+  refuse(@tokens[min(@at, @tokens.size - 1)].place, message)
+}
+
+fn Reader.clause(edit self) -> Clause {
+  var clause = Clause { place: @tokens[@at].place }
+  if @peek() is some(:side(side)) {
+    clause.side = side
+    @at += 1
+  }
+
+  clause.quantity = @quantity()
+  while not @is_at_end() {
+    if @skip(:at) { @read_premiums(edit clause) } else { @read_term(edit clause) }
+  }
+
+  clause.place = clause.place.through(@tokens[@at - 1].place)
+  clause
+}
+
+// The first number is a quantity if it's marked as one, or if a date or another number follows it.
+fn Reader.quantity(edit self) -> Price? {
+  some(:number(quantity)) = @peek() else return none
+  if not @has_more_terms() { return none }
+
+  @at += 1
+  _ = @skip(:times)
+  quantity
+}
+
+fn Reader.has_more_terms(self) -> Bool {
+  var ahead = 1
+  while @peek(ahead: ahead) is some(:word(_)) { ahead += 1 }
+  match @peek(ahead: ahead) {
+    some(:number(_)) => true
+    // In "100c Mar", the number is the strike.
+    some(:times) | some(:date(_)) => ahead == 1 or @peek(ahead: ahead + 1) is some(:number(_))
+    some(:ratio(_, _)) => @peek(ahead: ahead + 1) is some(:number(_)) | some(:date(_))
+    else => false
+  }
+}
+
+fn Reader.read_term(edit self, edit clause: Clause) {
+  match @tokens[@at].piece {
+    :number(_) if clause.strikes.is_empty() => clause.strikes = @numbers()
+    :number(_) => @refuse_here(stray_number)
+    :date(_) if clause.dates.is_empty() => clause.dates = @dates()
+    :date(_) => @refuse_here("This order already has a date.")
+    :ratio(bought, sold) if clause.ratio is none => {
+      clause.ratio = (bought, sold)
+      @at += 1
+    }
+    :word(word) => {
+      clause.words.push(word)
+      @at += 1
+    }
+    else => @refuse_here("This is out of place. An order looks like: buy 10 Mar 100c @ 4.20")
+  }
+}
+
+const stray_number = "This is one number too many. The quantity goes first, strikes are joined by /, and a premium follows @."
+
+fn Reader.numbers(edit self) -> List<Price> {
+  var found = List<Price>()
+  loop {
+    some(:number(number)) = @peek() else @refuse_here("A number has to follow the /.")
+    found.push(number)
+    @at += 1
+    if not @skip(:slash) { return found }
+  }
+}
+
+fn Reader.dates(edit self) -> List<Date> {
+  var found = List<Date>()
+  loop {
+    some(:date(date)) = @peek() else @refuse_here("A date has to follow the /.")
+    found.push(date)
+    @at += 1
+    if not @skip(:slash) { return found }
+  }
+}
+
+fn Reader.read_premiums(edit self, edit clause: Clause) {
+  if @peek() is some(:side(_)) {
+    @refuse_here("A premium has no sign. Write a credit as @ 0.50 cr.")
+  }
+
+  if @peek() is not some(:number(_)) { @refuse_here("A premium has to follow the @.") }
+
+  clause.premiums = @numbers()
+  if @peek() is some(:word(word)) and direction_of(word) is some(direction) {
+    clause.direction = direction
+    @at += 1
+  }
+
+  if not @is_at_end() {
+    @refuse_here("The premium ends an order. Start the next with buy, sell or a new line.")
+  }
+}
+
+table direction_of(word: Str) -> Direction? {
+  "cr" or "credit" => :credit
+  "db" or "debit"  => :debit
+  else             => none
+}
