@@ -1,0 +1,177 @@
+// Turns a clause into the legs that it stands for.
+import ./clause { Clause }
+import ./problem { Place, refuse }
+import ./structures { Part, Structure }
+import ../payoff/leg { Expiry, Leg, Units }
+import ../payoff/price { Money, Price, ticks_per_dollar }
+
+// How many shares one option contract is on.
+pub table ContractSize | shares: Int {
+  one                  | 1
+  ten                  | 10
+  hundred              | 100
+  thousand             | 1000
+}
+
+// With a `net` premium, the order's first leg carries the whole cost. It's negative for a credit.
+pub type Pricing = per_leg | net(Money) | missing
+
+pub data Order { place: Place, legs: List<Leg>, pricing: Pricing }
+
+// `carried` is the expiry for a clause that gives none.
+pub fn Order.new(clause: Clause, carried: Expiry, size: ContractSize) -> Order {
+  structure = structure_of(clause)
+  if structure == :stock { return stock_order(clause, carried) }
+
+  check_dates(clause, structure)
+  units = signed_quantity(clause, clause.quantity) * size.shares
+  strikes = checked_strikes(clause, structure)
+  legs = parts_of(clause, structure).map(part => Leg {
+    kind: part.kind,
+    units: checked_units(clause, units * part.weight),
+    strike: strikes[part.strike],
+    expiry: if clause.dates.is_empty() { carried } else { clause.dates[part.date] },
+  })
+
+  priced(clause, legs, units)
+}
+
+fn structure_of(clause: Clause) -> Structure {
+  if clause.words.is_empty() {
+    refuse(clause.place, "Say what's being traded, as in 100c, 100p or 100/110 cs.")
+  }
+
+  Structure.named(clause.words)
+    else refuse(clause.place, "“{clause.words.join(" ")}” isn't a known kind of trade.")
+}
+
+fn stock_order(clause: Clause, carried: Expiry) -> Order {
+  // Stock has no strike, so a number by itself is its quantity.
+  numbers = [clause.quantity].filter_map(it => it) + clause.strikes
+  is_plain = clause.dates.size <= 1 and clause.ratio is none and clause.direction is none
+  if numbers.size != 1 or clause.premiums.size != 1 or not is_plain {
+    refuse(
+      clause.place,
+      "Stock needs a number of shares and a price, as in {Structure.stock.sample}.",
+    )
+  }
+
+  leg = Leg {
+    kind: :stock,
+    units: checked_units(clause, signed_quantity(clause, numbers[0])),
+    strike: clause.premiums[0],
+    expiry: if clause.dates.is_empty() { carried } else { clause.dates[0] },
+  }
+
+  Order { place: clause.place, legs: [leg], pricing: :per_leg }
+}
+
+fn signed_quantity(clause: Clause, written: Price?) -> Int {
+  ticks = written else ticks_per_dollar
+  if ticks == 0 or ticks % ticks_per_dollar != 0 {
+    refuse(clause.place, "A quantity has to be a whole number, from 1 up.")
+  }
+
+  quantity = ticks / ticks_per_dollar
+  if clause.side == some(:sell) { -quantity } else { quantity }
+}
+
+fn checked_units(clause: Clause, units: Int) -> Units {
+  Units.of(units) else refuse(clause.place, "A leg can be on at most a billion shares.")
+}
+
+fn check_dates(clause: Clause, structure: Structure) {
+  if not structure.is_calendar() {
+    if clause.dates.size > 1 {
+      refuse(clause.place, "Only a calendar has more than one date.")
+    }
+  } else if clause.dates.size != 2 or clause.dates[0] >= clause.dates[1] {
+    refuse(clause.place, "A calendar needs two dates, the earlier first, as in {structure.sample}.")
+  }
+}
+
+// Returns the strikes in rising order.
+fn checked_strikes(clause: Clause, structure: Structure) -> List<Price> {
+  count = structure.strike_count()
+  if clause.strikes.size != count {
+    refuse(clause.place, "Give {count.with_noun("strike", "strikes")}, as in {structure.sample}.")
+  }
+
+  if clause.strikes.has(0) { refuse(clause.place, "A strike has to be above zero.") }
+
+  strikes = if is_written_downward(clause, structure) {
+    clause.strikes.reversed()
+  } else {
+    clause.strikes
+  }
+
+  if strikes != strikes.sorted() or Set.of(strikes).size != count {
+    refuse(clause.place, "Give different strikes from low to high, as in {structure.sample}.")
+  }
+
+  strikes
+}
+
+// Strikes may go from high to low if each is one leg's, since the premiums can then follow them.
+fn is_written_downward(clause: Clause, structure: Structure) -> Bool {
+  clause.strikes.size == structure.parts().size and clause.strikes != clause.strikes.sorted()
+}
+
+fn parts_of(clause: Clause, structure: Structure) -> List<Part> {
+  var parts = structure.parts()
+  if clause.ratio is some((bought, sold)) {
+    if structure is not :call_spread | :put_spread {
+      refuse(clause.place, "A ratio goes with a call spread or a put spread, as in 100/110 1x2 cs.")
+    }
+
+    for edit part in parts {
+      part.weight *= if part.weight > 0 { bought } else { sold }
+    }
+  }
+
+  if is_written_downward(clause, structure) { parts.reverse() }
+  parts
+}
+
+// `units` is the order's own size in shares, which is negative if it's sold.
+fn priced(clause: Clause, take legs: List<Leg>, units: Int) -> Order {
+  place = clause.place
+  match clause.premiums {
+    [] => Order { place, legs, pricing: :missing }
+    [premium] if legs.size > 1 => {
+      if legs.any(leg => leg.expiry != legs[0].expiry) {
+        refuse(place, "Each date has its own curve, so give each leg's premium, as in @ 3.10/5.40.")
+      }
+
+      net = if is_paying(clause) { Money(premium) } else { -Money(premium) }
+      legs[0].cost = net * units.abs()
+      Order { place, legs, pricing: :net(net) }
+    }
+    else => {
+      check_leg_premiums(clause, legs.size)
+      for i, edit leg in legs { leg.cost = Money(leg.units) * clause.premiums[i] }
+      Order { place, legs, pricing: :per_leg }
+    }
+  }
+}
+
+// Unless it says cr or db, a buyer pays and a seller receives.
+fn is_paying(clause: Clause) -> Bool {
+  if clause.direction is some(direction) { direction == :debit } else { clause.side != some(:sell) }
+}
+
+fn check_leg_premiums(clause: Clause, leg_count: Int) {
+  if clause.premiums.size != leg_count {
+    wanted = if leg_count == 1 {
+      "one premium"
+    } else {
+      "one net premium, or one for each of the {leg_count} legs"
+    }
+
+    refuse(clause.place, "Give {wanted}.")
+  }
+
+  if clause.direction is not none {
+    refuse(clause.place, "cr and db are only for the net premium of several legs.")
+  }
+}

@@ -1,0 +1,68 @@
+import ./samples { curve_of, legs_of, read_notes }
+import ../payoff/samples as payoff { dollars, march, option }
+
+test "an option is on its contract's shares, and stock is counted in shares" {
+  expect legs_of("sell 3 Mar 100p @ 2, +50 shares @ 98", size: :hundred)
+    == [option(:put, -300, 100, premium: 2, on: march), option(:stock, 50, 98, on: march)]
+}
+
+test "each structure is the legs that a desk means by it" {
+  (short, long) = each(
+    ("2 100/110 cs @ 4/1", "+2 100c @ 4 -2 110c @ 1"),
+    ("-2 110/100 call spreads @ 1/4", "+2 110c @ 1 -2 100c @ 4"),
+    ("90/100 ps @ 1/4", "-90p @ 1 +100p @ 4"),
+    ("3 100/110 1x2 cs @ 4/1", "+3 100c @ 4 -6 110c @ 1"),
+    ("100/90 2x3 ps @ 4/1", "+2 100p @ 4 -3 90p @ 1"),
+    ("-100 straddle @ 4/3", "-100c @ 4 -100p @ 3"),
+    ("95/105 strangle", "+95p +105c"),
+    ("95/105 rr", "-95p +105c"),
+    ("95/105 collar", "+95p -105c"),
+    ("100 synthetic", "+100c -100p"),
+    ("90/100/110 fly", "+90c -2 100c +110c"),
+    ("90/100/110 put fly", "+90p -2 100p +110p"),
+    ("sell 90/100/110 iron fly", "+90p -100p -100c +110c"),
+    ("90/95/105/110 condor", "+90c -95c -105c +110c"),
+    ("90/95/105/110 put condor", "+90p -95p -105p +110p"),
+    ("sell 90/95/105/110 ic", "+90p -95p -105c +110c"),
+    ("95/105 box", "+95c -95p -105c +105p"),
+    ("Mar/Jun 100c cal @ 3/5", "-Mar 100c @ 3 +Jun 100c @ 5"),
+    ("Mar/Jun 100 put calendar", "-Mar 100p +Jun 100p"),
+  )
+  expect legs_of(short) == legs_of(long)
+}
+
+test "each structure's sample can be read" { expect legs_of(each(Structure.all).sample).size > 0 }
+
+test "a net premium is paid by a buyer and received by a seller, unless it says otherwise" {
+  expect curve_of("buy 5 90/100/110 fly @ 2", size: :ten).cost() == dollars(100)
+  expect curve_of("sell 5 90/95/105/110 ic @ 2").cost() == dollars(-10)
+  expect curve_of("buy 5 100/110 2x3 cs @ 2 cr").cost() == dollars(-10)
+  expect curve_of("sell 5 95/105 rr @ 2 db").cost() == dollars(10)
+}
+
+test "a mistake is explained" {
+  (notes, advice) = each(
+    ("buy 10 100", "Say what's being traded"),
+    ("100 wibble", "“wibble” isn't a known"),
+    ("buy 10 Mar call", "Give 1 strike,"),
+    ("100/110 fly", "Give 3 strikes,"),
+    ("100/100 cs", "Give different strikes"),
+    ("110/90/100 fly", "Give different strikes"),
+    ("105/95 box", "Give different strikes"),
+    ("0c", "A strike has to be above zero"),
+    ("0 100c", "A quantity has to be"),
+    ("1.5 100c", "A quantity has to be"),
+    ("100 shares", "Stock needs"),
+    ("stock @ 98", "Stock needs"),
+    ("100 1x2 straddle", "A ratio goes with"),
+    ("Mar/Jun 100c", "Only a calendar"),
+    ("Jun27/Mar27 100 cal", "A calendar needs two dates"),
+    ("Mar/Jun 100 cal @ 2", "Each date has its own curve"),
+    ("100c @ 1/2", "Give one premium"),
+    ("90/100/110 fly @ 1/2", "Give one net premium"),
+    ("100c @ 2 cr", "cr and db are only"),
+    ("1,000,000 90/100/110 fly", "A leg can be on at most"),
+  )
+  expect read_notes(notes, size: :thousand).problems.map(it => it.message.first_bytes(advice.size))
+    == [advice]
+}

@@ -1,0 +1,73 @@
+// Reads a whole pad of notes.
+import time { Date }
+import ./clause
+import ./order { ContractSize, Order }
+import ./problem { Problem, refuse }
+import ./tokens
+import ../payoff/leg { Expiry, Leg }
+
+// The page redraws at every key, and this keeps that quick.
+pub const max_legs = 100
+
+// A line that has a problem gives no orders.
+pub data Reading { orders: List<Order> = [], problems: List<Problem> = [] }
+
+pub fn Reading.legs(self) -> List<Leg> { @orders.flat_map(order => order.legs) }
+
+// A line that's left out could be the one that makes the loss unlimited, so only a complete reading
+// has figures worth showing.
+pub fn Reading.is_complete(self) -> Bool { @problems.is_empty() }
+
+pub fn read(notes: Str, today: Date, size: ContractSize) -> Reading {
+  var reading = Reading {}
+  var carried: Expiry = none
+  var room = max_legs
+  for index, line in notes.lines() {
+    orders = read_line(
+      tokens.scan(line, index + 1, today),
+      edit carried,
+      size,
+      room,
+    ) catch problem {
+      reading.problems.push(problem)
+      continue
+    }
+
+    room -= orders.sum(order => order.legs.size)
+    reading.orders.append(orders)
+  }
+
+  date_early_stock(edit reading)
+  reading
+}
+
+// A date carries on to the orders after it, until another is written.
+fn read_line(
+  line: [tokens.Token],
+  edit carried: Expiry,
+  size: ContractSize,
+  room: Int,
+) -> List<Order> {
+  var orders = List<Order>()
+  for clause in clause.clauses(line) {
+    if clause.dates is [date] { carried = date }
+    if clause.is_only_a_date() { continue }
+
+    orders.push(Order(clause, carried, size))
+    if orders.sum(order => order.legs.size) > room {
+      refuse(clause.place, "A trade can have at most {max_legs} legs.")
+    }
+  }
+
+  orders
+}
+
+// Stock doesn't expire, so if it's written before any date, it's valued with the first option.
+fn date_early_stock(edit reading: Reading) {
+  first = reading.legs().first_where(leg => leg.is_option()) else return
+  for edit order in reading.orders {
+    for edit leg in order.legs {
+      if not leg.is_option() and leg.expiry is none { leg.expiry = first.expiry }
+    }
+  }
+}

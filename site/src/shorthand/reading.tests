@@ -1,0 +1,41 @@
+import ./samples { legs_of, read_notes }
+import ../payoff/samples as payoff { june, march }
+
+fn expiries(notes: Str) -> List<Expiry> { legs_of(notes).map(leg => leg.expiry) }
+
+test "a date carries on until the next one" {
+  expect expiries("90p\nMar\n100c, 110c\n\n# later\n+1 Jun 100c -1 110c")
+    == [none, march, march, june, june]
+}
+
+test "a calendar's dates don't carry on" {
+  expect expiries("Mar/Jun 100 cal; 90p") == [march, june, none]
+}
+
+test "stock that comes before any date is valued with the first option" {
+  expect expiries("1 share @ 98\n-Jun 105c\n+Mar 90p") == [june, june, march]
+}
+
+test "each line that can't be read is reported, and gives no legs" {
+  reading = read_notes("100c\n110c, what\n120c\n?")
+  expect reading.problems.map(it => (it.place.line, it.place.start)) == [(2, 6), (4, 0)]
+  expect reading.legs().size == 2 and not reading.is_complete()
+}
+
+test "there's a limit on the legs" {
+  expect read_notes("100 straddle\n".repeat(50)).is_complete()
+  expect read_notes("100 straddle\n".repeat(50) + "90p").problems.map(it => it.place.line) == [51]
+}
+
+const vocabulary: List<Text> = [
+  "buy", "-", "2", "0", "100", "1,000,000", "90/100", "90/100/110", "90/95/105/110", "1x9", "x",
+  "Mar", "Mar/Jun", "c", "ps", "fly", "ic", "cal", "box", "stock", "@", "@ 1", "@ 1/2", "cr", ",",
+  "\n",
+]
+
+test "any jumble of shorthand is read or refused" (picks: List<u8>, size: ContractSize) {
+  notes = picks.map(pick => vocabulary[Int(pick) % vocabulary.size]).join(" ")
+  for problem in read_notes(notes, size: size).problems {
+    expect problem.place.start < problem.place.end <= notes.lines()[problem.place.line - 1].size
+  }
+}
