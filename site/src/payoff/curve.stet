@@ -100,12 +100,35 @@ fn next_strike(legs: [Leg], above: Price) -> Price? {
 // The stretch above the highest strike.
 pub fn Curve.tail(self) -> Stretch { @stretches[@stretches.size - 1] }
 
+// At a corner, this is the stretch that starts there.
+pub fn Curve.stretch_at(self, price: ExactPrice) -> Stretch {
+  @stretches.last_where(it => it.from * price.bottom <= price.top)
+    else panic("the first starts at zero")
+}
+
 pub fn Curve.profit_at(self, price: Price) -> Money {
   claim result == profit(@legs, ExactPrice.whole(price))
 
   stretch = stretch_from(@legs, price)
   proof line_is_profit(@legs, stretch, ExactPrice.whole(price))
   stretch.profit_at(price)
+}
+
+// The legs that produce a stretch's slope. On a flat stretch, they cancel each other.
+pub fn Curve.drivers(self, stretch: Stretch) -> List<Leg> {
+  require @stretches.has(stretch)
+
+  // They're just the legs whose own profit changes there, and together they make the whole slope.
+  claim every leg in result { @legs.has(leg) }
+  claim every leg in @legs { result.has(leg) == moves_above(leg, stretch.from) }
+  claim result.sum(leg => leg.slope_above(stretch.from)) == stretch.slope
+
+  @legs.filter(leg => leg.slope_above(stretch.from) != 0)
+}
+
+pub spec fn moves_above(leg: Leg, price: Price) -> Bool {
+  leg_profit(leg, ExactPrice { top: price + 1, bottom: 1 })
+    != leg_profit(leg, ExactPrice.whole(price))
 }
 
 // What was paid for all the legs, which is negative for a credit.

@@ -28,3 +28,10 @@ test "the largest legs don't overflow" {
   leg = Leg { kind: :put, units: max_units, strike: max_price }
   expect Curve(List.filled(1000, leg), none).profit_at(0) == i128(max_units) * max_price * 1000
 }
+
+test "a slope is made by the legs that are in the money there" {
+  legs = [option(:put, 1, 90), option(:call, 1, 100), option(:call, -1, 110)]
+  curve = Curve(legs, none)
+  expect curve.stretches.map(it => curve.drivers(it))
+    == [[legs[0]], [], [legs[1]], [legs[1], legs[2]]]
+}

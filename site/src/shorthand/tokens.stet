@@ -26,10 +26,11 @@ const digits = ascii_set("0123456789")
 const letters = ascii_set_where(c => c is 'a'..='z')
 const iso_date_size = 10
 
-type Scanner { text: Text, line: Size, today: Date, start: Size = 0, at: Size = 0 }
+type Scanner { text: Str, line: Size, today: Date, start: Size = 0, at: Size = 0 }
 
 pub fn scan(text: Str, line: Size, today: Date) -> List<Token> {
-  var scanner = Scanner { text: text.cut('#').0.lower_ascii(), line, today }
+  without_note = text.cut('#').0.lower_ascii()
+  var scanner = Scanner { text: without_note, line, today }
   var tokens = List<Token>()
   while scanner.at < scanner.text.size {
     scanner.start = scanner.at

@@ -1,0 +1,50 @@
+// Spells out each leg for someone who doesn't know the shorthand.
+import ./figures
+import ../payoff/leg { Kind, Leg }
+import ../payoff/price { Money }
+import ../shorthand/order { ContractSize, Order }
+
+pub fn title(leg: Leg, size: ContractSize) -> Text {
+  side = if leg.units > 0 { "Buy" } else { "Sell" }
+  if not leg.is_option() {
+    return "{side} {shares(leg)} at {figures.decimal(leg.strike)}"
+  }
+
+  contracts = leg.units.abs() / size.shares
+  "{side} {contracts.with_noun(leg.kind.name, "{leg.kind.name}s")} struck at {figures.decimal(leg.strike)}"
+}
+
+pub fn meaning(leg: Leg) -> Text {
+  deal = "{shares(leg)} at {figures.dollars(leg.strike)}"
+  match (leg.kind, leg.units > 0) {
+    (:call, true) => "You may buy {deal}."
+    (:call, false) => "You can be made to sell {deal}."
+    (:put, true) => "You may sell {deal}."
+    (:put, false) => "You can be made to buy {deal}."
+    (:stock, true) => "You own the shares, and gain as they rise."
+    (:stock, false) => "You owe the shares, and lose as they rise."
+  }
+}
+
+// It's none for stock, and for a leg whose order has just a net premium.
+pub fn premium(leg: Leg, order: Order) -> Text? {
+  if not leg.is_option() { return none }
+  match order.pricing {
+    :per_leg => payment(leg.cost / leg.units.abs(), leg.cost)
+    :net(_) => none
+    :missing => "No premium given, so it counts as $0."
+  }
+}
+
+pub fn net_premium(order: Order) -> Text? {
+  :net(each_share) = order.pricing else return none
+  "These {order.legs.size} legs together: {payment(each_share, order.legs[0].cost).lower_ascii()}"
+}
+
+fn payment(each_share: Money, total: Money) -> Text {
+  if total == 0 { return "No premium changes hands." }
+  verb = if total > 0 { "Pay" } else { "Receive" }
+  "{verb} {figures.dollars(each_share)} a share, {figures.dollars(total)} in all."
+}
+
+fn shares(leg: Leg) -> Text { leg.units.abs().with_noun("share", "shares") }

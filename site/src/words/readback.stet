@@ -1,0 +1,149 @@
+// What a curve means, in plain language.
+import ./figures
+import ../payoff/curve { Curve, Stretch }
+import ../payoff/extremes
+import ../payoff/levels { Span }
+import ../payoff/price { ExactPrice, Money, ticks_per_dollar }
+
+pub type Tone = neutral | gain | loss
+
+pub fn tone_of(amount: Money) -> Tone {
+  if amount > 0 { :gain } else if amount < 0 { :loss } else { :neutral }
+}
+
+pub data Figure { key label: Text, value: Text, note: Text, tone: Tone = :neutral }
+
+pub fn key_figures(curve: Curve) -> List<Figure> {
+  [premium(curve), max_profit(curve), max_loss(curve), break_even(curve)]
+}
+
+fn premium(curve: Curve) -> Figure {
+  note = match tone_of(-curve.cost()) {
+    :gain => "you receive"
+    :loss => "you pay"
+    :neutral => "nothing either way"
+  }
+
+  Figure { label: "Net premium", value: figures.dollars(curve.cost()), note }
+}
+
+fn max_profit(curve: Curve) -> Figure {
+  label = "Max profit"
+  match extremes.best(curve) {
+    :unlimited => Figure { label, value: "Unlimited", note: "as the price rises", tone: :gain }
+    :limited(most) if most < 0 => Figure {
+      label,
+      value: "None",
+      note: "loses at least {figures.dollars(most)}",
+    }
+    :limited(most) => extreme(label, curve, most)
+  }
+}
+
+fn max_loss(curve: Curve) -> Figure {
+  label = "Max loss"
+  match extremes.worst(curve) {
+    :unlimited => Figure { label, value: "Unlimited", note: "as the price rises", tone: :loss }
+    :limited(least) if least > 0 => Figure {
+      label,
+      value: "None",
+      note: "makes at least {figures.dollars(least)}",
+    }
+    :limited(least) => extreme(label, curve, least)
+  }
+}
+
+fn extreme(label: Str, curve: Curve, amount: Money) -> Figure {
+  places = levels.prices_making(curve, amount).map(it => "at {figures.span(it)}")
+  Figure {
+    label,
+    value: figures.dollars(amount),
+    note: figures.listed(places),
+    tone: tone_of(amount),
+  }
+}
+
+fn break_even(curve: Curve) -> Figure {
+  spans = levels.break_evens(curve)
+  if spans.is_empty() {
+    return Figure { label: "Break-even", value: "None", note: "at any price" }
+  }
+
+  is_decimal = spans.all(it => figures.is_whole_ticks(it.from))
+  Figure {
+    label: "Break-even",
+    value: figures.listed(spans.map(it => figures.span(it))),
+    note: if is_decimal {
+      "exactly"
+    } else {
+      figures.listed(spans.map(it => figures.nearest(it.from)))
+    },
+  }
+}
+
+// It's none just when the loss has a limit.
+pub fn unlimited_loss(curve: Curve) -> Text? {
+  claim (result is not none) == (extremes.net_upside(curve) < 0)
+
+  if extremes.worst(curve) is not :unlimited { return none }
+  unlimited_loss_words(curve)
+}
+
+fn unlimited_loss_words(curve: Curve) -> Text {
+  tail = curve.tail()
+  place = if tail.from == 0 { "At any price" } else { "Above {figures.decimal(tail.from)}" }
+  growth = "{place}, each $1 rise costs another {per_dollar(tail.slope)}, and nothing stops it."
+  if tail.starting_profit() <= 0 { return growth }
+
+  last =
+    levels.break_evens(curve).last() else panic("a falling line that starts above zero crosses it")
+  "{growth} The profit is gone at {figures.exact(last.from)}."
+}
+
+// Where the trade makes money and where it loses, as a sentence for each that happens.
+pub fn outcome(curve: Curve) -> Text {
+  zones = zones_of(curve)
+  if zones.is_empty() { return "It breaks even at every price." }
+
+  sentences = [(Tone.gain, "makes"), (Tone.loss, "loses")].filter_map(((tone, verb)) => {
+    places = zones.filter(it => it.tone == tone).map(it => between(it.from, it.to))
+    if places.is_empty() {
+      none
+    } else {
+      "It {verb} money {figures.listed(places, last_word: "or")}."
+    }
+  })
+
+  sentences.join(" ")
+}
+
+// The prices between two break-evens. An end is none where there's no break-even on that side.
+type Zone { from: ExactPrice?, to: ExactPrice?, tone: Tone }
+
+fn zones_of(curve: Curve) -> List<Zone> {
+  spans = levels.break_evens(curve)
+  var zones =
+    [Zone { from: none, to: spans.first()?.from, tone: tone_of(curve.profit_at(0)) }].list()
+  for i, span in spans {
+    end = span.to else break
+    zones.push(Zone {
+      from: end,
+      to: spans.get(i + 1)?.from,
+      tone: tone_of(curve.stretch_at(end).slope),
+    })
+  }
+
+  zones.filter(it => it.tone != :neutral)
+}
+
+fn between(from: ExactPrice?, to: ExactPrice?) -> Text {
+  match (from, to) {
+    (none, none) => "at any price"
+    (none, some(high)) => "below {figures.exact(high)}"
+    (some(low), none) => "above {figures.exact(low)}"
+    (some(low), some(high)) => "between {figures.exact(low)} and {figures.exact(high)}"
+  }
+}
+
+// A slope is a number of shares, and so it's also the dollars that a rise of $1 is worth.
+pub fn per_dollar(slope: i128) -> Text { figures.dollars(slope * ticks_per_dollar) }

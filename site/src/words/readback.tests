@@ -1,0 +1,49 @@
+import ../shorthand/samples { curve_of }
+
+fn summary(notes: Str) -> List<Text> {
+  key_figures(curve_of(notes)).map(it => "{it.value}, {it.note}")
+}
+
+test "an iron condor's figures say where each is reached" {
+  notes = "sell 10 90/95/105/110 ic @ 2.10"
+  expect summary(notes) == [
+    "$21, you receive",
+    "$21, at 95 to 105",
+    "$29, at 90 or below and at 110 or above",
+    "92.90 and 107.10, exactly",
+  ]
+  expect outcome(curve_of(notes))
+    == "It makes money between 92.90 and 107.10. It loses money below 92.90 or above 107.10."
+  expect unlimited_loss(curve_of(notes)) is none
+}
+
+test "a break-even that no decimal can write is a fraction" {
+  expect summary("+100c @ 1, +2 100c @ 0") == [
+    "$1, you pay",
+    "Unlimited, as the price rises",
+    "$1, at 100 or below",
+    "100\u{a0}1/3, ≈\u{a0}100.3333",
+  ]
+}
+
+test "a trade that can't win or can't lose says so" {
+  expect summary("95/105 box @ 11")
+    == ["$11, you pay", "None, loses at least $1", "$1, at any price", "None, at any price"]
+  expect summary("95/105 box @ 9")[2] == "None, makes at least $1"
+  expect outcome(curve_of("95/105 box @ 9")) == "It makes money at any price."
+  expect outcome(curve_of("95/105 box @ 10")) == "It breaks even at every price."
+}
+
+test "a flat part at zero is neither a profit nor a loss" {
+  expect summary("95/105 rr @ 0")[3] == "95 to 105, exactly"
+  expect outcome(curve_of("95/105 rr @ 0")) == "It makes money above 105. It loses money below 95."
+  expect outcome(curve_of("90/100/110 fly @ 10")) == "It loses money below 100 or above 100."
+  expect outcome(curve_of("1 share @ 0")) == "It makes money above 0."
+}
+
+test "an unlimited loss says where it starts and how fast it grows" {
+  expect unlimited_loss(curve_of("+10 100c -11 200c"))
+    == "Above 200, each $1 rise costs another $1, and nothing stops it. The profit is gone at 1,200."
+  expect unlimited_loss(curve_of("-50 shares @ 0"))
+    == "At any price, each $1 rise costs another $50, and nothing stops it."
+}
