@@ -1,3 +1,24 @@
+import ./views/leg_list { LegList }
+import ./views/pad { Pad }
+import ./views/preview { Preview }
+
 view Page() {
-  <main class="flow"><h1>"Option Payoff Notepad"</h1></main>
+  <div class="page">
+    <header class="masthead">
+      <img src="/icon.svg" alt="" width="34" height="34"/>
+      <div class="name">
+        <h1>"Option Payoff Notepad"</h1>
+        <p class="wide-only">
+          "Type the shorthand, and see exactly what it makes or loses at expiry."
+        </p>
+      </div>
+    </header>
+    <main>
+      <div class="writing"><Pad/><div class="spelling"><LegList/></div></div>
+      <Preview/>
+    </main>
+    <footer>
+      "Profit and loss at expiry, from the premiums that you type. It leaves out fees, interest, dividends and early exercise."
+    </footer>
+  </div>
 }

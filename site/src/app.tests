@@ -1,0 +1,62 @@
+import test_tabs { BrowserTab, css, open_tab }
+
+with test_tabs
+
+fn open_with(notes: Str) -> BrowserTab {
+  tab = open_tab("/")
+  tab.type("Shorthand", notes)
+  tab
+}
+
+fn figures(tab: BrowserTab) -> List<Text> { tab.texts(css(".figures .value")) }
+
+test "the first screen reads back a ratio spread, and its unlimited loss" {
+  tab = open_tab("/")
+  expect tab.texts(css(".expiry-card h2")) == ["Call ratio spread"]
+  expect figures(tab) == ["$1,500", "$8,500", "Unlimited", "101.50 and 118.50"]
+  expect tab.texts(css(".figures .note")) == ["you pay", "at 110", "as the price rises", "exactly"]
+  expect tab.texts(css(".loss-warning")) == [
+    "Unlimited loss. Above 110, each $1 rise costs another $1,000, and nothing stops it. The profit is gone at 118.50.",
+  ]
+}
+
+test "every leg is numbered and spelled out" {
+  tab = open_with("sell 2 Jun27 90/100 ps @ 3\n+120c")
+  expect tab.texts(css(".leg .leg-number")) == ["1", "2", "3"]
+  expect tab.texts(css(".leg .title"))
+    == ["Buy 2 puts struck at 90", "Sell 2 puts struck at 100", "Buy 1 call struck at 120"]
+  expect tab.texts(css(".leg .expiry")) == List.filled(3, "18 Jun 2027")
+  expect tab.texts(css(".legs .premium")) == [
+    "These 2 legs together: receive $3 a share, $600 in all.",
+    "No premium given, so it counts as $0.",
+  ]
+  expect not tab.is_visible(css(".loss-warning"))
+}
+
+test "the contract size decides whether shares cover a call" {
+  tab = open_with("+100 shares @ 98\n-1 105c @ 2")
+  expect figures(tab) == ["$200", "$900", "$9,600", "96"]
+  tab.type("Contract size", "1,000 shares a contract")
+  expect figures(tab) == ["$2,000", "$2,700", "Unlimited", "78 and 108"]
+  expect tab.is_visible("Sell 1 call struck at 105")
+}
+
+test "each expiry has its own card" {
+  tab = open_with("buy Mar27/Jun27 100 call cal @ 3/5")
+  expect tab.texts(css(".preview h2")) == ["Long call calendar", "Short call", "Long call"]
+  expect tab.texts(css(".expiry-card header .badge")) == ["19 Mar 2027", "18 Jun 2027"]
+  expect figures(tab) == ["$300", "$300", "Unlimited", "103", "$500", "Unlimited", "$500", "105"]
+  expect tab.texts(css(".loss-warning b")) == ["Unlimited loss on this date's legs."]
+}
+
+test "there are no figures while a line can't be read" {
+  tab = open_with("buy 100c @ 4\nsell 2 110k @ 1")
+  expect tab.texts(css(".problems li")) == ["Line 2: “k” isn't a known kind of trade."]
+  expect figures(tab).is_empty()
+  tab.type("Shorthand", "buy 100c @ 4\nsell 2 110c @ 1")
+  expect tab.count(css(".problems li")) == 0 and figures(tab)[2] == "Unlimited"
+}
+
+test "an empty pad says how to start" {
+  expect open_with("# nothing yet").is_visible("Type a trade to see its payoff")
+}

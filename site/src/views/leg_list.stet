@@ -1,0 +1,41 @@
+// Every leg, spelled out in the order that it was typed.
+import ../desk
+import ../shorthand/order { Order }
+import ../words/figures
+import ../words/legs
+
+pub view LegList() {
+  live orders = desk.read.orders
+
+  if not @orders.is_empty() {
+    <section class="legs" aria-label="Legs">
+      <h2 class="caption">"Legs"</h2>
+      for i, order in @orders key i {
+        <OrderLegs order={order} first_number={1 + @orders[..i].sum(it => it.legs.size)}/>
+      }
+    </section>
+  }
+}
+
+view OrderLegs(order: Order, first_number: Int) {
+  <div class="order panel">
+    <ul>
+      for i, leg in order.legs key i {
+        <li class="leg">
+          <span class="leg-number">"{first_number + i}"</span>
+          <div>
+            <p class="heading">
+              <b class="title">{legs.title(leg, desk.notes.size)}</b>
+              if leg.expiry is not none { <span class="expiry">{figures.expiry(leg.expiry)}</span> }
+            </p>
+            <p class="meaning">{legs.meaning(leg)}</p>
+            if legs.premium(leg, order) is some(premium) {
+              <p class="premium" class.missing={order.pricing is :missing}>{premium}</p>
+            }
+          </div>
+        </li>
+      }
+    </ul>
+    if legs.net_premium(order) is some(premium) { <p class="premium net">{premium}</p> }
+  </div>
+}

@@ -1,0 +1,19 @@
+.pad {
+  --code-min-height: 8.5rem;
+  --code-max-height: 18rem;
+  overflow: hidden;
+  background: var(--paper);
+}
+
+header {
+  display: flex;
+  align-items: center;
+  justify-content: space-between;
+  gap: 0.5rem;
+  padding: 0.5rem 0.5rem 0.5rem 1rem;
+}
+
+select { width: auto; border-color: transparent; background-color: transparent; box-shadow: none; font-size: 0.8rem }
+
+.problems { margin: 0; padding: 0; list-style: none }
+.problems li { padding: 0.5rem 1rem; background: var(--destructive-soft); color: var(--destructive); font-size: 0.875rem }

@@ -1,0 +1,29 @@
+.preview { display: grid; grid-template-columns: minmax(0, 1fr); gap: 1rem; align-content: start }
+h2, p, dl, dd { margin: 0 }
+h2 { font-size: 1.75rem; line-height: 1.15 }
+
+.notice { display: grid; gap: 0.4rem; padding: 1rem 1.5rem; color: var(--muted-foreground) }
+.notice h2 { color: var(--foreground) }
+.blank { display: grid; gap: 0.5rem; place-content: center; min-height: 22rem; padding: 1.5rem; text-align: center }
+
+.expiry-card { display: grid; grid-template-columns: minmax(0, 1fr); gap: 0.9rem; padding: 1.25rem 1.5rem; container-type: inline-size }
+.expiry-card > header { display: flex; flex-wrap: wrap; align-items: center; justify-content: space-between; gap: 0.5rem }
+.outcome { margin-top: -0.5rem; color: var(--muted-foreground) }
+
+.figures { display: grid; grid-template-columns: repeat(4, auto); gap: 0.75rem 1.5rem; padding-top: 0.9rem; border-top: 1px solid var(--border) }
+.value { color: var(--tone); font-size: 1.4rem; font-weight: 650; line-height: 2rem; overflow-wrap: anywhere }
+.value.long { font-size: 1.1rem }
+.note { color: var(--muted-foreground); font-size: 0.8rem }
+
+.loss-warning { display: flex; gap: 0.6rem; padding: 0.6rem 0.9rem; border-radius: 8px; background: var(--destructive-soft); font-size: 0.9rem }
+.loss-warning b, .loss-warning :global(svg) { color: var(--loss) }
+.loss-warning :global(svg) { flex: none; margin-top: 0.15rem }
+
+@container (width < 34rem) {
+  .figures { grid-template-columns: 1fr 1fr }
+}
+
+@media (width < 40rem) {
+  .expiry-card, .notice { padding: 1rem }
+  h2 { font-size: 1.45rem }
+}

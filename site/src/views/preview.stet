@@ -1,0 +1,80 @@
+// The trade's name, and a card for each of its expiries.
+import icons { Icon }
+import ../desk
+import ../payoff/curve { Curve }
+import ../words/figures
+import ../words/names
+import ../words/readback
+
+pub view Preview() {
+  <div class="preview">
+    if not desk.read.is_complete() {
+      <p class="notice panel" role="status">
+        "Line {desk.read.problems[0].place.line} can't be read yet. The figures wait for it, since one missing leg can change them all."
+      </p>
+    } else if desk.curves.is_empty() {
+      <div class="blank panel">
+        <h2>"Type a trade to see its payoff"</h2>
+        <p>"For a start, try " <code>"buy 10 Mar 100c @ 4.20"</code> "."</p>
+      </div>
+    } else if desk.curves.size > 1 {
+      <div class="notice panel several">
+        <h2>{names.across_dates(desk.curves)}</h2>
+        <p>
+          "These legs don't expire together, so each date has its own curve, and nothing is added across dates. "
+          "What an option is worth before its expiry depends on more than the price."
+        </p>
+      </div>
+    }
+    for i, curve in desk.curves key i { <ExpiryCard curve={curve}/> }
+  </div>
+}
+
+view ExpiryCard(curve: Curve) {
+  live name = names.of_curve(curve)
+
+  if desk.read.is_complete() {
+    <article class="expiry-card panel">
+      <header>
+        <h2>{@name.title}</h2>
+        <span class="badge">
+          <Icon name={icons.calendar}/>
+          {figures.expiry(curve.expiry)}
+        </span>
+      </header>
+      <p class="outcome">"{@name.idea} {readback.outcome(curve)}"</p>
+      <KeyFigures curve={curve}/>
+      <LossWarning curve={curve}/>
+    </article>
+  }
+}
+
+view KeyFigures(curve: Curve) {
+  <dl class="figures">
+    for figure in readback.key_figures(curve) {
+      <div data-tone={figure.tone.name}>
+        <dt class="caption">{figure.label}</dt>
+        <dd class="value" class.long={figure.value.size > 12}>{figure.value}</dd>
+        <dd class="note">{figure.note}</dd>
+      </div>
+    }
+  </dl>
+}
+
+view LossWarning(curve: Curve) {
+  if readback.unlimited_loss(curve) is some(warning) {
+    <p class="loss-warning" role="status">
+      <Icon name={icons.triangle_alert}/>
+      <span>
+        <b>
+          if desk.curves.size > 1 {
+            "Unlimited loss on this date's legs."
+          } else {
+            "Unlimited loss."
+          }
+        </b>
+        " {warning}"
+      </span>
+    </p>
+  }
+}
