@@ -1,0 +1,62 @@
+import ./labels
+import ../payoff/curve { Curve }
+import ../payoff/samples { dollars }
+import ../shorthand/samples as shorthand { curve_of }
+
+fn frame_of(curve: Curve, width: F64 = 900.0) -> Frame {
+  prices = range.fit([curve])
+  Frame(prices, prices.trace(curve), width, 360.0)
+}
+
+test "a graph has room round its strikes and break-evens" {
+  expect range.fit([curve_of("100 straddle @ 5")]) == Range { low: dollars(91), high: dollars(109) }
+  expect range.fit([curve_of("100c")]) == Range { low: dollars(90), high: dollars(110) }
+  expect range.fit([curve_of("1/101 cs")]) == Range { low: 0, high: dollars(141) }
+}
+
+test "a break-even that's far away is pointed to, and not drawn" {
+  curve = curve_of("+10 100c -11 200c @ 0")
+  expect frame_of(curve).range.high == dollars(240)
+  expect labels.beyond(frame_of(curve), curve) == (none, "Breaks even at 1,200 →")
+}
+
+test "the axes have round numbers" {
+  frame = frame_of(curve_of("1000 100 straddle @ 5"))
+  expect labels.axis_prices(frame).map(it => it.text)
+    == ["92", "94", "96", "98", "100", "102", "104", "106", "108"]
+  expect frame.profit_ticks().map(it => labels.axis_profit(it))
+    == ["−$6k", "−$4k", "−$2k", "$0", "+$2k", "+$4k"]
+}
+
+test "the shading changes color where the line crosses zero" {
+  frame = Frame {
+    range: Range { low: 0, high: 10 },
+    least: -10,
+    most: 10,
+    width: 100.0,
+    height: 20.0,
+  }
+
+  (gains, losses) = frame.areas([Pixel { x: 0.0, y: 12.0 }, Pixel { x: 100.0, y: 4.0 }])
+  expect path(gains) == "0.0,10.0 0.0,10.0 25.0,10.0 100.0,4.0 100.0,10.0"
+  expect path(losses) == "0.0,10.0 0.0,12.0 25.0,10.0 100.0,10.0 100.0,10.0"
+}
+
+test "a label that would overlap is left out" {
+  curve = curve_of("100c, 101c, 200c")
+  expect labels.strikes(frame_of(curve), curve).map(it => it.text) == ["100", "200"]
+}
+
+test "the smallest and the largest trades can be framed" {
+  curve = curve_of(
+    each(
+      "1 share @ 0",
+      "0.0001c",
+      "+100c -100c",
+      "1,000,000 0.0001/1,000,000 strangle @ 1,000,000",
+    ),
+    size: :thousand,
+  )
+  frame = frame_of(curve, width: each(1.0, 4000.0))
+  expect frame.profit_ticks().has(0) and frame.price_ticks().size < 100
+}

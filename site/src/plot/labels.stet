@@ -1,0 +1,66 @@
+// The words on a graph. One that would cover another is left out, since the table has them all.
+import ./frame { Frame }
+import ../payoff/curve { Curve }
+import ../payoff/levels
+import ../payoff/price { ExactPrice, Money, ticks_per_dollar }
+import ../words/figures
+
+// This is a little more than a digit takes.
+const pixels_per_character = 7.0
+
+// `x` is the middle of the text.
+pub data Label { text: Text, x: F64 }
+
+pub fn Label.width(self) -> F64 { F64(@text.char_count()) * pixels_per_character + 12.0 }
+
+pub fn axis_prices(frame: Frame) -> List<Label> {
+  spaced(frame, frame.price_ticks().map(it => Label { text: figures.decimal(it), x: frame.x(it) }))
+}
+
+pub fn strikes(frame: Frame, curve: Curve) -> List<Label> {
+  corners = curve.stretches[1..].filter(it => frame.range.has(ExactPrice.whole(it.from)))
+  spaced(frame, corners.map(it => Label { text: figures.decimal(it.from), x: frame.x(it.from) }))
+}
+
+pub fn crossings(frame: Frame, curve: Curve) -> List<ExactPrice> {
+  levels.break_evens(curve).filter(it => it.is_point() and frame.range.has(it.from)).map(it => it.from)
+}
+
+pub fn break_evens(frame: Frame, curve: Curve) -> List<Label> {
+  spaced(frame, crossings(frame, curve).map(it => Label { text: figures.exact(it), x: frame.exact_x(it) }))
+}
+
+// Moves labels in from the edges, and drops those that would overlap the one before.
+fn spaced(frame: Frame, labels: [Label]) -> List<Label> {
+  var kept = List<Label>()
+  for label in labels {
+    half = label.width() / 2.0
+    x = max(min(label.x, frame.width - half), half)
+    if kept.last() is some(last) and x - half < last.x + last.width() / 2.0 { continue }
+    kept.push(Label { ..label, x })
+  }
+
+  kept
+}
+
+// A round amount, in short: $250, −$5k or $1.50m.
+pub fn axis_profit(profit: Money) -> Text {
+  for (size, suffix) in [(1_000_000_000_000, "tn"), (1_000_000_000, "bn"), (1_000_000, "m"), (1000, "k")] {
+    if profit.abs() >= Money(size) * ticks_per_dollar {
+      return "{figures.signed_dollars(profit / size)}{suffix}"
+    }
+  }
+
+  figures.signed_dollars(profit)
+}
+
+// What lies off the left of the graph, and then off its right.
+pub fn beyond(frame: Frame, curve: Curve) -> (Text?, Text?) {
+  hidden = levels.break_evens(curve).filter(it => it.is_point() and not frame.range.has(it.from))
+  left = hidden.last_where(it => frame.exact_x(it.from) < 0.0)
+  right = hidden.first_where(it => frame.exact_x(it.from) > 0.0)
+  (
+    left.map(it => "← Breaks even at {figures.exact(it.from)}"),
+    right.map(it => "Breaks even at {figures.exact(it.from)} →"),
+  )
+}

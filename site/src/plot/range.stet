@@ -1,0 +1,47 @@
+// Which prices a graph shows. No figure or warning depends on this.
+import ../payoff/curve { Curve }
+import ../payoff/levels
+import ../payoff/price { ExactPrice, Money, Price, max_price }
+import ../payoff/leg { profit }
+
+// A narrower graph would have fewer prices than it has grid lines.
+const least_width = 20
+
+pub data Range { low: Price, high: Price } where low < high
+
+pub fn Range.width(self) -> Int { @high - @low }
+
+pub fn Range.has(self, price: ExactPrice) -> Bool {
+  @low * price.bottom <= price.top <= @high * price.bottom
+}
+
+// Shows every strike with some room on each side. It takes in the break-evens too, but not one
+// that's so far off that the strikes would be squeezed together.
+pub fn fit(curves: [Curve]) -> Range {
+  var marks: List<Int> = curves.flat_map(curve => curve.legs.map(leg => Int(leg.strike)))
+  (lowest, highest) = (marks.min() else 0, marks.max() else 0)
+  reach = max(3 * (highest - lowest), highest / 2)
+  for span in curves.flat_map(curve => levels.break_evens(curve)) {
+    price = span.from.top / span.from.bottom
+    if span.is_point() and lowest - reach <= price <= highest + reach { marks.push(Int(price)) }
+  }
+
+  (low, high) = (marks.min() else 0, marks.max() else 0)
+  room = if low == high { high / 10 } else { (high - low) * 2 / 5 }
+  between(low - max(room, least_width), high + max(room, least_width))
+}
+
+fn between(low: Int, high: Int) -> Range {
+  start = low.clamp(0, max_price - least_width)
+  Range { low: start, high: high.clamp(start + least_width, max_price) }
+}
+
+pub data Point { price: Price, profit: Money }
+
+// The ends of the visible curve and the corners between them, which straight lines then join.
+pub fn Range.trace(self, curve: Curve) -> List<Point> {
+  claim every it in result { it.profit == profit(curve.legs, ExactPrice.whole(it.price)) }
+
+  corners = curve.stretches.map(it => it.from).filter(it => @low < it < @high)
+  ([@low] + corners + [@high]).map(price => Point { price, profit: curve.profit_at(price) })
+}
