@@ -1,14 +1,7 @@
-import test_tabs { BrowserTab, css, open_tab }
+import test_tabs { css, open_tab }
+import ./steps { figures, open_with }
 
 with test_tabs
-
-fn open_with(notes: Str) -> BrowserTab {
-  tab = open_tab("/")
-  tab.type("Shorthand", notes)
-  tab
-}
-
-fn figures(tab: BrowserTab) -> List<Text> { tab.texts(css(".figures .value")) }
 
 test "the first screen reads back a ratio spread, and its unlimited loss" {
   tab = open_tab("/")
@@ -52,7 +45,7 @@ test "each expiry has its own card" {
 test "there are no figures while a line can't be read" {
   tab = open_with("buy 100c @ 4\nsell 2 110k @ 1")
   expect tab.texts(css(".problems li")) == ["Line 2: “k” isn't a known kind of trade."]
-  expect figures(tab).is_empty()
+  expect figures(tab).is_empty() and tab.count(css(".graph")) == 0
   tab.type("Shorthand", "buy 100c @ 4\nsell 2 110c @ 1")
   expect tab.count(css(".problems li")) == 0 and figures(tab)[2] == "Unlimited"
 }

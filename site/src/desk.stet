@@ -3,6 +3,7 @@ import locale
 import time
 import extra/code_view { CodeField, Mark }
 import ./payoff/trade
+import ./plot/range
 import ./shorthand/order { ContractSize }
 import ./shorthand/reading
 
@@ -19,6 +20,9 @@ var today = locale.local_date(Clock.now()) else time.date(Clock.now())
 
 pub live read = reading.read(@notes.text, @today, @notes.size)
 pub live curves = trade.curves(@read.legs())
+
+// Every expiry's graph shows the same prices, so that they line up.
+pub live fit = range.fit(@curves)
 
 pub fn set_size(size: ContractSize) { @notes.size = size }
 

@@ -1,5 +1,6 @@
 // Places prices and profits on a graph, in pixels. Only drawing uses floats.
 import ./range { Point, Range }
+import ../payoff/curve { Curve }
 import ../payoff/price { ExactPrice, Money, Price, ticks_per_dollar }
 
 pub data Pixel { x: F64, y: F64 }
@@ -26,6 +27,8 @@ pub fn Frame.y(self, profit: Money) -> F64 { F64(@most - profit) / F64(@most - @
 pub fn Frame.pixel(self, point: Point) -> Pixel {
   Pixel { x: @x(point.price), y: @y(point.profit) }
 }
+
+pub fn Frame.line(self, curve: Curve) -> List<Pixel> { @range.trace(curve).map(it => @pixel(it)) }
 
 // Round prices for the axis, about 90 pixels apart or more.
 pub fn Frame.price_ticks(self) -> List<Price> {

@@ -2,7 +2,7 @@
 import ./frame { Frame }
 import ../payoff/curve { Curve }
 import ../payoff/levels
-import ../payoff/price { ExactPrice, Money, ticks_per_dollar }
+import ../payoff/price { ExactPrice, Money, Price, ticks_per_dollar }
 import ../words/figures
 
 // This is a little more than a digit takes.
@@ -17,17 +17,36 @@ pub fn axis_prices(frame: Frame) -> List<Label> {
   spaced(frame, frame.price_ticks().map(it => Label { text: figures.decimal(it), x: frame.x(it) }))
 }
 
+pub fn corners(frame: Frame, curve: Curve) -> List<Price> {
+  curve.stretches[1..].map(it => it.from).filter(it => frame.range.has(ExactPrice.whole(it)))
+}
+
 pub fn strikes(frame: Frame, curve: Curve) -> List<Label> {
-  corners = curve.stretches[1..].filter(it => frame.range.has(ExactPrice.whole(it.from)))
-  spaced(frame, corners.map(it => Label { text: figures.decimal(it.from), x: frame.x(it.from) }))
+  spaced(frame, corners(frame, curve)
+    .map(it => Label { text: figures.decimal(it), x: frame.x(it) }))
 }
 
 pub fn crossings(frame: Frame, curve: Curve) -> List<ExactPrice> {
-  levels.break_evens(curve).filter(it => it.is_point() and frame.range.has(it.from)).map(it => it.from)
+  levels.break_evens(curve)
+    .filter(it => it.is_point() and frame.range.has(it.from))
+    .map(it => it.from)
 }
 
+// Each label goes beside its crossing, on the side that the line leaves empty.
 pub fn break_evens(frame: Frame, curve: Curve) -> List<Label> {
-  spaced(frame, crossings(frame, curve).map(it => Label { text: figures.exact(it), x: frame.exact_x(it) }))
+  is_above = are_break_evens_above(frame, curve)
+  labels = crossings(frame, curve).map(price => {
+    label = Label { text: figures.exact(price), x: frame.exact_x(price) }
+    is_left = (curve.stretch_at(price).slope > 0) == is_above
+    Label { ..label, x: label.x + label.width() / if is_left { -2.0 } else { 2.0 } }
+  })
+
+  spaced(frame, labels)
+}
+
+// Going above the zero line for a peak and below it for a valley keeps a pair of labels apart.
+pub fn are_break_evens_above(frame: Frame, curve: Curve) -> Bool {
+  curve.profit_at(frame.range.low) <= 0
 }
 
 // Moves labels in from the edges, and drops those that would overlap the one before.
@@ -45,7 +64,9 @@ fn spaced(frame: Frame, labels: [Label]) -> List<Label> {
 
 // A round amount, in short: $250, −$5k or $1.50m.
 pub fn axis_profit(profit: Money) -> Text {
-  for (size, suffix) in [(1_000_000_000_000, "tn"), (1_000_000_000, "bn"), (1_000_000, "m"), (1000, "k")] {
+  for (size, suffix) in [
+    (1_000_000_000_000, "tn"), (1_000_000_000, "bn"), (1_000_000, "m"), (1000, "k"),
+  ] {
     if profit.abs() >= Money(size) * ticks_per_dollar {
       return "{figures.signed_dollars(profit / size)}{suffix}"
     }

@@ -15,5 +15,8 @@ header {
 
 select { width: auto; border-color: transparent; background-color: transparent; box-shadow: none; font-size: 0.8rem }
 
+.pad :global(.viewer-frame) { border: 0; border-radius: 0; outline: 0; background: transparent; box-shadow: none; font-size: 1rem }
+.pad:focus-within { border-color: var(--ring) }
+
 .problems { margin: 0; padding: 0; list-style: none }
 .problems li { padding: 0.5rem 1rem; background: var(--destructive-soft); color: var(--destructive); font-size: 0.875rem }

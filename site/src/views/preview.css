@@ -5,6 +5,7 @@ h2 { font-size: 1.75rem; line-height: 1.15 }
 .notice { display: grid; gap: 0.4rem; padding: 1rem 1.5rem; color: var(--muted-foreground) }
 .notice h2 { color: var(--foreground) }
 .blank { display: grid; gap: 0.5rem; place-content: center; min-height: 22rem; padding: 1.5rem; text-align: center }
+.sketch { padding: 2rem 1.5rem }
 
 .expiry-card { display: grid; grid-template-columns: minmax(0, 1fr); gap: 0.9rem; padding: 1.25rem 1.5rem; container-type: inline-size }
 .expiry-card > header { display: flex; flex-wrap: wrap; align-items: center; justify-content: space-between; gap: 0.5rem }

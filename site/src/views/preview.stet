@@ -1,5 +1,6 @@
 // The trade's name, and a card for each of its expiries.
 import icons { Icon }
+import ./graph { Graph, Sketch }
 import ../desk
 import ../payoff/curve { Curve }
 import ../words/figures
@@ -45,7 +46,11 @@ view ExpiryCard(curve: Curve) {
       <p class="outcome">"{@name.idea} {readback.outcome(curve)}"</p>
       <KeyFigures curve={curve}/>
       <LossWarning curve={curve}/>
+      <Graph curve={curve} fit={desk.fit}/>
     </article>
+  } else {
+    // The outline stays, so that the page doesn't flash while a line is half typed.
+    <div class="sketch panel"><Sketch curve={curve} fit={desk.fit}/></div>
   }
 }
 

@@ -1,0 +1,40 @@
+import test_tabs { css }
+import ./steps { coordinate, open_with, read_line }
+
+with test_tabs
+
+test "the line goes through the payoff's corners" {
+  tab = open_with("+100c @ 4 -2 110c @ 1 +120c @ 3")
+  tab.type("Contract size", "1 share a contract")
+  expect read_line(tab, ".payoff", (100, 120), ("+$4", 4))
+    == [(92, -5), (100, -5), (110, 5), (120, -5), (128, -5)]
+  expect read_line(tab, ".gains", (100, 120), ("+$4", 4)).filter(it => it.1 != 0) == [(110, 5)]
+  expect read_line(tab, ".losses", (100, 120), ("+$4", 4)).filter(it => it.1 != 0).map(it => it.0)
+    == [92, 100, 120, 128]
+  expect tab.texts(css(".strike")) == ["100", "110", "120"]
+  expect tab.texts(css(".break-even")) == ["105", "115"]
+  expect tab.count(css(".tail")) == 0
+}
+
+test "a break-even's dot is at its price, on the zero line" {
+  tab = open_with("90p @ 6")
+  expect tab.texts(css(".break-even")) == ["84"]
+  expect coordinate(tab, css(".crossing"), "cx")
+    == coordinate(tab, css(".price-tick", text: "84"), "x")
+  expect coordinate(tab, css(".crossing"), "cy") == coordinate(tab, css(".zero"), "y1")
+}
+
+test "an unlimited loss is stated though the graph shows only profit" {
+  tab = open_with("+10 100c @ 0 -11 200c @ 0")
+  expect read_line(tab, ".payoff", (100, 200), ("+$100k", 100))
+    == [(60, 0), (100, 0), (200, 100), (240, 96)]
+  expect tab.texts(css(".tail")) == ["Unlimited loss →"]
+  expect tab.is_visible("Breaks even at 1,200 →") and tab.is_visible(css(".loss-warning"))
+}
+
+test "each expiry's graph has only its own legs" {
+  tab = open_with("-Mar27 100c @ 2 +Jun27 110p @ 12")
+  expect tab.count(css(".payoff")) == 2
+  expect tab.texts(css(".strike")) == ["100", "110"]
+  expect tab.texts(css(".break-even")) == ["102", "98"]
+}

@@ -1,0 +1,108 @@
+// The payoff diagram.
+import browser
+import ../payoff/curve { Curve }
+import ../payoff/extremes
+import ../plot/frame { Frame, path }
+import ../plot/labels
+import ../plot/range { Range }
+import ../words/readback
+
+const height = 320.0
+
+pub view Graph(curve: Curve, fit: Range) {
+  var width = 700.0
+  live frame = Frame(fit, fit.trace(curve), @width, height)
+
+  fn measure(element: HTMLElement) {
+    ResizeObserver(_ => @width = max(element.get_bounding_client_rect().width, 1.0))
+      .observe(element)
+  }
+
+  <figure class="graph">
+    <div class="plot" on.mount={measure(element)}>
+      <svg height={height} role="img" aria-label="Profit at expiry. {readback.outcome(curve)}">
+        <Grid frame={@frame}/>
+        <Strikes frame={@frame} curve={curve}/>
+        <Payoff frame={@frame} curve={curve}/>
+        <BreakEvens frame={@frame} curve={curve}/>
+        <Tail frame={@frame} curve={curve}/>
+      </svg>
+    </div>
+    <AxisNotes frame={@frame} curve={curve}/>
+  </figure>
+}
+
+// The shape alone, with no numbers.
+pub view Sketch(curve: Curve, fit: Range) {
+  live frame = Frame(fit, fit.trace(curve), 900.0, height)
+
+  <svg class="sketch" viewBox="0 0 900 {height}" aria-hidden="true">
+    <line class="zero" x2="900" y1={@frame.y(0)} y2={@frame.y(0)}/>
+    <polyline points={path(@frame.line(curve))}/>
+  </svg>
+}
+
+view Grid(frame: Frame) {
+  for i, profit in frame.profit_ticks() key i {
+    y = frame.y(profit)
+    <line class={if profit == 0 { "zero" } else { "rule" }} x2={frame.width} y1={y} y2={y}/>
+    <text class="profit-tick" x="-8" y={y}>{labels.axis_profit(profit)}</text>
+  }
+  for i, label in labels.axis_prices(frame) key i {
+    <text class="price-tick" x={label.x} y={frame.height + 14.0}>{label.text}</text>
+  }
+}
+
+view Strikes(frame: Frame, curve: Curve) {
+  for i, price in labels.corners(frame, curve) key i {
+    <line class="strike-line" x1={frame.x(price)} x2={frame.x(price)} y2={frame.height}/>
+  }
+  for i, label in labels.strikes(frame, curve) key i {
+    <text class="strike" x={label.x} y="-10">{label.text}</text>
+  }
+}
+
+view Payoff(frame: Frame, curve: Curve) {
+  live line = frame.line(curve)
+  live areas = frame.areas(@line)
+
+  <polygon class="gains" points={path(@areas.0)}/>
+  <polygon class="losses" points={path(@areas.1)}/>
+  <polyline class="payoff" points={path(@line)}/>
+  for i, corner in @line[1..@line.size - 1] key i {
+    <circle class="corner" cx={corner.x} cy={corner.y} r="3.5"/>
+  }
+}
+
+view BreakEvens(frame: Frame, curve: Curve) {
+  live zero = frame.y(0)
+  live label_y = @zero + if labels.are_break_evens_above(frame, curve) { -13.0 } else { 14.0 }
+
+  for i, price in labels.crossings(frame, curve) key i {
+    <circle class="crossing" cx={frame.exact_x(price)} cy={@zero} r="5"/>
+  }
+  for i, label in labels.break_evens(frame, curve) key i {
+    <text class="break-even" x={label.x} y={@label_y}>{label.text}</text>
+  }
+}
+
+// The frame leaves a margin above and below the line, and these words go there.
+view Tail(frame: Frame, curve: Curve) {
+  if extremes.worst(curve) is :unlimited {
+    <text class="tail" data-tone="loss" x={frame.width - 6.0} y={frame.height - 16.0}>
+      "Unlimited loss →"
+    </text>
+  } else if extremes.best(curve) is :unlimited {
+    <text class="tail" data-tone="gain" x={frame.width - 6.0} y="16">"Unlimited profit →"</text>
+  }
+}
+
+view AxisNotes(frame: Frame, curve: Curve) {
+  live beyond = labels.beyond(frame, curve)
+
+  <figcaption>
+    <span class="beyond">{@beyond.0 else ""}</span>
+    <span>"Price at expiry"</span>
+    <span class="beyond">{@beyond.1 else ""}</span>
+  </figcaption>
+}
