@@ -1,9 +1,10 @@
+import ./desk
 import ./views/leg_list { LegList }
 import ./views/pad { Pad }
 import ./views/preview { Preview }
 
 view Page() {
-  <div class="page">
+  <div class="page" on.keydown.escape={desk.clear_pick()}>
     <header class="masthead">
       <img src="/icon.svg" alt="" width="34" height="34"/>
       <div class="name">

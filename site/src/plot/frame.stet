@@ -1,6 +1,6 @@
 // Places prices and profits on a graph, in pixels. Only drawing uses floats.
 import ./range { Point, Range }
-import ../payoff/curve { Curve }
+import ../payoff/curve { Curve, Stretch }
 import ../payoff/price { ExactPrice, Money, Price, ticks_per_dollar }
 
 pub data Pixel { x: F64, y: F64 }
@@ -29,6 +29,16 @@ pub fn Frame.pixel(self, point: Point) -> Pixel {
 }
 
 pub fn Frame.line(self, curve: Curve) -> List<Pixel> { @range.trace(curve).map(it => @pixel(it)) }
+
+// The ends of as much of a stretch as shows, or none if it's off the graph.
+pub fn Frame.ends(self, stretch: Stretch) -> (Pixel, Pixel)? {
+  (from, to) = (max(stretch.from, @range.low), min(stretch.to else @range.high, @range.high))
+  if from >= to { return none }
+  (
+    @pixel(Point { price: from, profit: stretch.profit_at(from) }),
+    @pixel(Point { price: to, profit: stretch.profit_at(to) }),
+  )
+}
 
 // Round prices for the axis, about 90 pixels apart or more.
 pub fn Frame.price_ticks(self) -> List<Price> {

@@ -1,15 +1,16 @@
 // The payoff diagram.
 import browser
-import ../payoff/curve { Curve }
+import ../payoff/curve { Curve, Stretch }
 import ../payoff/extremes
 import ../plot/frame { Frame, path }
 import ../plot/labels
 import ../plot/range { Range }
 import ../words/readback
+import ../words/slopes
 
 const height = 320.0
 
-pub view Graph(curve: Curve, fit: Range) {
+pub view Graph(curve: Curve, fit: Range, picked: Stretch?, on.pick: Stretch) {
   var width = 700.0
   live frame = Frame(fit, fit.trace(curve), @width, height)
 
@@ -20,9 +21,11 @@ pub view Graph(curve: Curve, fit: Range) {
 
   <figure class="graph">
     <div class="plot" on.mount={measure(element)}>
+      <Bands frame={@frame} curve={curve} picked={picked} on.pick={on.pick(value)}/>
       <svg height={height} role="img" aria-label="Profit at expiry. {readback.outcome(curve)}">
         <Grid frame={@frame}/>
         <Strikes frame={@frame} curve={curve}/>
+        if picked is some(stretch) { <Highlight frame={@frame} stretch={stretch}/> }
         <Payoff frame={@frame} curve={curve}/>
         <BreakEvens frame={@frame} curve={curve}/>
         <Tail frame={@frame} curve={curve}/>
@@ -40,6 +43,27 @@ pub view Sketch(curve: Curve, fit: Range) {
     <line class="zero" x2="900" y1={@frame.y(0)} y2={@frame.y(0)}/>
     <polyline points={path(@frame.line(curve))}/>
   </svg>
+}
+
+// Each stretch has a button as tall as the graph, which is easier to hit than a line.
+view Bands(frame: Frame, curve: Curve, picked: Stretch?, on.pick: Stretch) {
+  for stretch in curve.stretches key stretch.from {
+    (left, right) = frame.ends(stretch) else continue
+    <button
+      class="band"
+      aria-label="{slopes.prices(stretch)}: {slopes.rate(stretch.slope)}"
+      aria-pressed={picked == some(stretch)}
+      style.left="{left.x}px"
+      style.width="{right.x - left.x}px"
+      on.click={on.pick(stretch)}
+    ></button>
+  }
+}
+
+view Highlight(frame: Frame, stretch: Stretch) {
+  if frame.ends(stretch) is some((left, right)) {
+    <polyline class="highlight" points={path([left, right])}/>
+  }
 }
 
 view Grid(frame: Frame) {

@@ -4,6 +4,7 @@ ul, p { margin: 0; padding: 0 }
 
 .leg { display: flex; gap: 0.7rem; padding: 0.7rem 0.9rem; transition: background 0.15s }
 .leg + .leg, .net { border-top: 1px dashed var(--border) }
+.driver { background: var(--highlighter-wash); box-shadow: inset 4px 0 #ffd43b }
 .leg > div { flex: 1; min-width: 0 }
 
 .heading { display: flex; flex-wrap: wrap; align-items: baseline; justify-content: space-between; gap: 0 0.75rem }

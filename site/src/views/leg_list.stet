@@ -21,7 +21,7 @@ view OrderLegs(order: Order, first_number: Int) {
   <div class="order panel">
     <ul>
       for i, leg in order.legs key i {
-        <li class="leg">
+        <li class="leg" class.driver={desk.drivers.has(leg)}>
           <span class="leg-number">"{first_number + i}"</span>
           <div>
             <p class="heading">

@@ -15,7 +15,10 @@ header {
 
 select { width: auto; border-color: transparent; background-color: transparent; box-shadow: none; font-size: 0.8rem }
 
-.pad :global(.viewer-frame) { border: 0; border-radius: 0; outline: 0; background: transparent; box-shadow: none; font-size: 1rem }
+.pad :global(.viewer-frame) { border: 0; border-radius: 0; outline: 0; background: transparent; box-shadow: none }
+.pad :global(.code-field) { font-size: 1rem }
+.pad :global(.is-marked) { background: var(--highlighter) }
+.has-problems :global(.is-marked) { background: var(--destructive-soft); text-decoration: underline wavy var(--loss); text-underline-offset: 0.25em }
 .pad:focus-within { border-color: var(--ring) }
 
 .problems { margin: 0; padding: 0; list-style: none }

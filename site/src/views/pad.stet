@@ -9,6 +9,8 @@ const max_problems_listed = 3
 
 pub view Pad() {
   live problems = desk.read.problems
+  live picked = desk.read.orders.filter(order => order.legs.any(leg => desk.drivers.has(leg)))
+  live marked = @problems.map(it => it.place) + @picked.map(it => it.place)
 
   <section class="pad panel" class.has-problems={not @problems.is_empty()}>
     <header>
@@ -19,7 +21,7 @@ pub view Pad() {
         }
       </select>
     </header>
-    <desk.NotesField marks={@problems.map(it => mark(it.place))}/>
+    <desk.NotesField marks={@marked.map(mark)}/>
     <ul class="problems" aria-live="polite">
       for i, problem in @problems if i < max_problems_listed key i {
         <li><b>"Line {problem.place.line}:"</b> " {problem.message}"</li>

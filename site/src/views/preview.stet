@@ -1,6 +1,7 @@
 // The trade's name, and a card for each of its expiries.
 import icons { Icon }
 import ./graph { Graph, Sketch }
+import ./slope_note { SlopeNote }
 import ../desk
 import ../payoff/curve { Curve }
 import ../words/figures
@@ -46,7 +47,13 @@ view ExpiryCard(curve: Curve) {
       <p class="outcome">"{@name.idea} {readback.outcome(curve)}"</p>
       <KeyFigures curve={curve}/>
       <LossWarning curve={curve}/>
-      <Graph curve={curve} fit={desk.fit}/>
+      <Graph
+        curve={curve}
+        fit={desk.fit}
+        picked={desk.picked_on(curve)}
+        on.pick={desk.toggle_pick(curve, value)}
+      />
+      <SlopeNote curve={curve}/>
     </article>
   } else {
     // The outline stays, so that the page doesn't flash while a line is half typed.

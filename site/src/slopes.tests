@@ -1,0 +1,62 @@
+import test_tabs { BrowserTab, css }
+import ./steps { open_with, read_line }
+
+with test_tabs
+
+const spread_and_put = "+2 100c @ 4, -2 110c @ 1\n-1 90p @ 2"
+
+fn highlighted(tab: BrowserTab) -> List<Text> { tab.texts(css(".driver .leg-number")) }
+
+test "clicking a slope highlights the legs that produce it, and their shorthand" {
+  tab = open_with(spread_and_put)
+  tab.click("From 100 to 110: +$200 per $1")
+  expect highlighted(tab) == ["1"]
+  expect tab.texts(css(".is-marked")) == ["+2 100c @ 4"]
+  expect tab.texts(css(".explanation")) == ["From 100 to 110, each $1 rise adds $200."]
+  expect read_line(tab, ".highlight", (100, 110), ("+$1k", 10)) == [(100, -4), (110, 16)]
+
+  tab.click("Below 90: +$100 per $1")
+  expect highlighted(tab) == ["3"]
+  expect tab.texts(css(".slope-note .leg-number")) == ["3"]
+}
+
+test "a flat slope has legs that cancel, or none" {
+  tab = open_with(spread_and_put)
+  tab.click("Above 110: flat")
+  expect highlighted(tab) == ["1", "2"]
+  expect tab.texts(css(".slope-note b")) == ["+$200 per $1", "−$200 per $1"]
+  expect tab.is_visible("Above 110, the line is flat, because these legs cancel out.")
+
+  tab.click("From 90 to 100: flat")
+  expect highlighted(tab).is_empty()
+  expect tab.is_visible(
+    "From 90 to 100, every option expires worthless, so only the premiums count."
+  )
+}
+
+test "a second click or Escape lets go" {
+  tab = open_with("-100c")
+  tab.double_click("Above 100: −$100 per $1")
+  expect highlighted(tab).is_empty()
+  tab.click("Above 100: −$100 per $1")
+  expect tab.is_visible("Above 100, each $1 rise costs $100.")
+  tab.press("escape")
+  expect highlighted(tab).is_empty()
+}
+
+test "a slope highlights only the legs of its own date" {
+  tab = open_with("+Mar27 100c +2 Jun27 100c")
+  tab.click("Above 100: +$200 per $1")
+  expect highlighted(tab) == ["2"] and tab.count(css(".highlight")) == 1
+}
+
+test "the highlight follows an edit, and goes with its corner" {
+  tab = open_with("+100c")
+  tab.click("Above 100: +$100 per $1")
+  tab.type("Shorthand", "+90p +3 100c")
+  expect highlighted(tab) == ["2"]
+  tab.type("Shorthand", "+90p +3 100c\n?")
+  expect highlighted(tab).is_empty() and tab.texts(css(".is-marked")) == ["?"]
+  tab.type("Shorthand", "+90p +3 101c")
+  expect highlighted(tab).is_empty()
+}
