@@ -38,3 +38,31 @@ test "each expiry's graph has only its own legs" {
   expect tab.texts(css(".strike")) == ["100", "110"]
   expect tab.texts(css(".break-even")) == ["102", "98"]
 }
+
+test "the pointer reads off the exact profit" {
+  tab = open_with("+3 100c @ 1.25 -3 110c @ 0")
+  tab.point_at(css(".plot"), coordinate(tab, css(".price-tick", text: "105"), "x"), 50.0)
+  expect tab.texts(css(".probe")) == ["+$1,125 at 105"]
+  tab.hover("Shorthand")
+  expect tab.count(css(".probe")) == 0
+}
+
+test "zooming in on a picked slope keeps the unlimited loss stated" {
+  tab = open_with("+100c @ 1 -2 200c @ 0")
+  tab.click("Below 100: flat")
+  for _ in 0..3 { tab.click("Zoom in") }
+  expect tab.texts(css(".strike")).is_empty()
+  expect tab.texts(css(".beyond")) == ["Breaks even at 101 →"]
+  expect tab.texts(css(".tail")) == ["Unlimited loss →"] and tab.is_visible(css(".loss-warning"))
+
+  tab.click(css(".zoom button:last-child"))
+  expect tab.texts(css(".strike")) == ["100", "200"]
+}
+
+test "zooming out finds a distant break-even, and a new strike fits the graph again" {
+  tab = open_with("+10 100c @ 0 -11 200c @ 0")
+  for _ in 0..3 { tab.click("Zoom out") }
+  expect tab.texts(css(".break-even")) == ["1,200"]
+  tab.type("Shorthand", "+50p @ 0")
+  expect tab.texts(css(".price-tick")).has("54")
+}

@@ -60,3 +60,15 @@ test "the highlight follows an edit, and goes with its corner" {
   tab.type("Shorthand", "+90p +3 101c")
   expect highlighted(tab).is_empty()
 }
+
+test "the table has the profit at each corner, and picks a slope too" {
+  tab = open_with("+2 100c @ 4, -3 110c @ 1\n-1 90p @ 2")
+  expect tab.texts(css(".slope-table td")) == [
+    "Below 90", "−$9,300", "−$300", "+$100 per $1",
+    "From 90 to 100", "−$300", "−$300", "flat",
+    "From 100 to 110", "−$300", "+$1,700", "+$200 per $1",
+    "Above 110", "+$1,700", "Unlimited loss", "−$100 per $1",
+  ]
+  tab.click("Above 110")
+  expect highlighted(tab) == ["1", "2"]
+}

@@ -40,6 +40,14 @@ pub fn Frame.ends(self, stretch: Stretch) -> (Pixel, Pixel)? {
   )
 }
 
+// A round price near a pixel, so that the pointer can land on one that's worth reading.
+pub fn Frame.price_near(self, x: F64) -> Price {
+  step = Int(round_step(@range.width() / 200))
+  price = F64(@range.low) + x / @width * F64(@range.width())
+  steps = (price / F64(step)).round().to_int_clamped(@range.low.ceil_div(step), @range.high / step)
+  steps * step
+}
+
 // Round prices for the axis, about 90 pixels apart or more.
 pub fn Frame.price_ticks(self) -> List<Price> {
   round_numbers(@range.low, @range.high, @width / 90.0).map(it => Price(it))

@@ -17,7 +17,7 @@ test "a graph has room round its strikes and break-evens" {
 test "a break-even that's far away is pointed to, and not drawn" {
   curve = curve_of("+10 100c -11 200c @ 0")
   expect frame_of(curve).range.high == dollars(240)
-  expect labels.beyond(frame_of(curve), curve) == (none, "Breaks even at 1,200 →")
+  expect labels.beyond(frame_of(curve), curve) == ["Breaks even at 1,200 →"]
 }
 
 test "the axes have round numbers" {
@@ -59,4 +59,17 @@ test "the smallest and the largest trades can be framed" {
   )
   frame = frame_of(curve, width: each(1.0, 4000.0))
   expect frame.profit_ticks().has(0) and frame.price_ticks().size < 100
+}
+
+test "a graph can be zoomed to either limit" (steps: List<Bool>) {
+  curve = curve_of(each("0.0001c", "100 straddle @ 5", "1,000,000p"))
+  var prices = range.fit([curve])
+  for is_in in steps {
+    for _ in 0..12 {
+      prices = if is_in { prices.narrowed(curve.tail()) } else { prices.widened() }
+    }
+  }
+
+  frame = Frame(prices, prices.trace(curve), 900.0, 360.0)
+  expect prices.low <= frame.price_near(each(-5.0, 450.0, 905.0)) <= prices.high
 }

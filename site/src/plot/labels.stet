@@ -75,13 +75,17 @@ pub fn axis_profit(profit: Money) -> Text {
   figures.signed_dollars(profit)
 }
 
-// What lies off the left of the graph, and then off its right.
-pub fn beyond(frame: Frame, curve: Curve) -> (Text?, Text?) {
+// Points to the nearest break-even that lies off each side of the graph.
+pub fn beyond(frame: Frame, curve: Curve) -> List<Text> {
   hidden = levels.break_evens(curve).filter(it => it.is_point() and not frame.range.has(it.from))
-  left = hidden.last_where(it => frame.exact_x(it.from) < 0.0)
-  right = hidden.first_where(it => frame.exact_x(it.from) > 0.0)
-  (
-    left.map(it => "← Breaks even at {figures.exact(it.from)}"),
-    right.map(it => "Breaks even at {figures.exact(it.from)} →"),
-  )
+  var notes = List<Text>()
+  if hidden.last_where(it => frame.exact_x(it.from) < 0.0) is some(left) {
+    notes.push("← Breaks even at {figures.exact(left.from)}")
+  }
+
+  if hidden.first_where(it => frame.exact_x(it.from) > 0.0) is some(right) {
+    notes.push("Breaks even at {figures.exact(right.from)} →")
+  }
+
+  notes
 }

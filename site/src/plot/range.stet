@@ -1,5 +1,5 @@
 // Which prices a graph shows. No figure or warning depends on this.
-import ../payoff/curve { Curve }
+import ../payoff/curve { Curve, Stretch }
 import ../payoff/levels
 import ../payoff/price { ExactPrice, Money, Price, max_price }
 import ../payoff/leg { profit }
@@ -29,6 +29,24 @@ pub fn fit(curves: [Curve]) -> Range {
   (low, high) = (marks.min() else 0, marks.max() else 0)
   room = if low == high { high / 10 } else { (high - low) * 2 / 5 }
   between(low - max(room, least_width), high + max(room, least_width))
+}
+
+pub fn Range.can_narrow(self) -> Bool { @width() > least_width }
+
+pub fn Range.can_widen(self) -> Bool { @high < max_price }
+
+// Closes in on as much of `target` as is in view, or else on the middle.
+pub fn Range.narrowed(self, target: Stretch?) -> Range {
+  (from, to) = (max(target?.from else 0, @low), min(target?.to else @high, @high))
+  middle = if from < to { (from + to) / 2 } else { (@low + @high) / 2 }
+  low = (middle - @width() / 4).clamp(@low, @high - @width() / 2)
+  between(low, low + @width() / 2)
+}
+
+// Prices stop at zero, so the room that can't be added below is added above.
+pub fn Range.widened(self) -> Range {
+  low = max(@low - @width() / 2, 0)
+  between(low, low + 2 * @width())
 }
 
 fn between(low: Int, high: Int) -> Range {

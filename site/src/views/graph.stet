@@ -1,18 +1,39 @@
-// The payoff diagram.
+// The payoff diagram, to click, point at and zoom.
 import browser
+import extra/zoomable/buttons
+import ./drawing { Drawing }
+import ./probe { Probe }
 import ../payoff/curve { Curve, Stretch }
-import ../payoff/extremes
-import ../plot/frame { Frame, path }
+import ../plot/frame { Frame }
 import ../plot/labels
 import ../plot/range { Range }
-import ../words/readback
 import ../words/slopes
 
 const height = 320.0
 
 pub view Graph(curve: Curve, fit: Range, picked: Stretch?, on.pick: Stretch) {
   var width = 700.0
-  live frame = Frame(fit, fit.trace(curve), @width, height)
+  var zoomed: Range? = none
+  var pointer_x: F64? = none
+  live prices = @zoomed else fit
+  live frame = Frame(@prices, @prices.trace(curve), @width, height)
+
+  // An edit that moves the strikes could leave a zoomed graph with nothing on it.
+  task fit_again {
+    restart on fit
+
+    @zoomed = none
+  }
+
+  fn zoom(factor: F64) {
+    @zoomed = if factor > 1.0 {
+      @prices.narrowed(picked)
+    } else if factor > 0.0 {
+      @prices.widened()
+    } else {
+      none
+    }
+  }
 
   fn measure(element: HTMLElement) {
     ResizeObserver(_ => @width = max(element.get_bounding_client_rect().width, 1.0))
@@ -20,29 +41,30 @@ pub view Graph(curve: Curve, fit: Range, picked: Stretch?, on.pick: Stretch) {
   }
 
   <figure class="graph">
-    <div class="plot" on.mount={measure(element)}>
+    <div
+      class="plot"
+      on.mount={measure(element)}
+      on.pointermove={@pointer_x = event.x}
+      on.pointerleave={@pointer_x = none}
+    >
       <Bands frame={@frame} curve={curve} picked={picked} on.pick={on.pick(value)}/>
-      <svg height={height} role="img" aria-label="Profit at expiry. {readback.outcome(curve)}">
-        <Grid frame={@frame}/>
-        <Strikes frame={@frame} curve={curve}/>
-        if picked is some(stretch) { <Highlight frame={@frame} stretch={stretch}/> }
-        <Payoff frame={@frame} curve={curve}/>
-        <BreakEvens frame={@frame} curve={curve}/>
-        <Tail frame={@frame} curve={curve}/>
-      </svg>
+      <Drawing frame={@frame} curve={curve} picked={picked}/>
+      if @pointer_x is some(x) {
+        <Probe frame={@frame} curve={curve} price={@frame.price_near(x)}/>
+      }
     </div>
-    <AxisNotes frame={@frame} curve={curve}/>
+    <figcaption>
+      <span>"Price at expiry"</span>
+      for note in labels.beyond(@frame, curve) { <span class="beyond">{note}</span> }
+      <div class="zoom">
+        <buttons.Buttons
+          can_zoom_in={@prices.can_narrow()}
+          can_zoom_out={@prices.can_widen()}
+          on.zoom={zoom(value)}
+        />
+      </div>
+    </figcaption>
   </figure>
-}
-
-// The shape alone, with no numbers.
-pub view Sketch(curve: Curve, fit: Range) {
-  live frame = Frame(fit, fit.trace(curve), 900.0, height)
-
-  <svg class="sketch" viewBox="0 0 900 {height}" aria-hidden="true">
-    <line class="zero" x2="900" y1={@frame.y(0)} y2={@frame.y(0)}/>
-    <polyline points={path(@frame.line(curve))}/>
-  </svg>
 }
 
 // Each stretch has a button as tall as the graph, which is easier to hit than a line.
@@ -58,75 +80,4 @@ view Bands(frame: Frame, curve: Curve, picked: Stretch?, on.pick: Stretch) {
       on.click={on.pick(stretch)}
     ></button>
   }
-}
-
-view Highlight(frame: Frame, stretch: Stretch) {
-  if frame.ends(stretch) is some((left, right)) {
-    <polyline class="highlight" points={path([left, right])}/>
-  }
-}
-
-view Grid(frame: Frame) {
-  for i, profit in frame.profit_ticks() key i {
-    y = frame.y(profit)
-    <line class={if profit == 0 { "zero" } else { "rule" }} x2={frame.width} y1={y} y2={y}/>
-    <text class="profit-tick" x="-8" y={y}>{labels.axis_profit(profit)}</text>
-  }
-  for i, label in labels.axis_prices(frame) key i {
-    <text class="price-tick" x={label.x} y={frame.height + 14.0}>{label.text}</text>
-  }
-}
-
-view Strikes(frame: Frame, curve: Curve) {
-  for i, price in labels.corners(frame, curve) key i {
-    <line class="strike-line" x1={frame.x(price)} x2={frame.x(price)} y2={frame.height}/>
-  }
-  for i, label in labels.strikes(frame, curve) key i {
-    <text class="strike" x={label.x} y="-10">{label.text}</text>
-  }
-}
-
-view Payoff(frame: Frame, curve: Curve) {
-  live line = frame.line(curve)
-  live areas = frame.areas(@line)
-
-  <polygon class="gains" points={path(@areas.0)}/>
-  <polygon class="losses" points={path(@areas.1)}/>
-  <polyline class="payoff" points={path(@line)}/>
-  for i, corner in @line[1..@line.size - 1] key i {
-    <circle class="corner" cx={corner.x} cy={corner.y} r="3.5"/>
-  }
-}
-
-view BreakEvens(frame: Frame, curve: Curve) {
-  live zero = frame.y(0)
-  live label_y = @zero + if labels.are_break_evens_above(frame, curve) { -13.0 } else { 14.0 }
-
-  for i, price in labels.crossings(frame, curve) key i {
-    <circle class="crossing" cx={frame.exact_x(price)} cy={@zero} r="5"/>
-  }
-  for i, label in labels.break_evens(frame, curve) key i {
-    <text class="break-even" x={label.x} y={@label_y}>{label.text}</text>
-  }
-}
-
-// The frame leaves a margin above and below the line, and these words go there.
-view Tail(frame: Frame, curve: Curve) {
-  if extremes.worst(curve) is :unlimited {
-    <text class="tail" data-tone="loss" x={frame.width - 6.0} y={frame.height - 16.0}>
-      "Unlimited loss →"
-    </text>
-  } else if extremes.best(curve) is :unlimited {
-    <text class="tail" data-tone="gain" x={frame.width - 6.0} y="16">"Unlimited profit →"</text>
-  }
-}
-
-view AxisNotes(frame: Frame, curve: Curve) {
-  live beyond = labels.beyond(frame, curve)
-
-  <figcaption>
-    <span class="beyond">{@beyond.0 else ""}</span>
-    <span>"Price at expiry"</span>
-    <span class="beyond">{@beyond.1 else ""}</span>
-  </figcaption>
 }

@@ -1,7 +1,9 @@
 // The trade's name, and a card for each of its expiries.
 import icons { Icon }
-import ./graph { Graph, Sketch }
+import ./drawing { Sketch }
+import ./graph { Graph }
 import ./slope_note { SlopeNote }
+import ./slope_table { SlopeTable }
 import ../desk
 import ../payoff/curve { Curve }
 import ../words/figures
@@ -54,6 +56,7 @@ view ExpiryCard(curve: Curve) {
         on.pick={desk.toggle_pick(curve, value)}
       />
       <SlopeNote curve={curve}/>
+      <SlopeTable curve={curve}/>
     </article>
   } else {
     // The outline stays, so that the page doesn't flash while a line is half typed.

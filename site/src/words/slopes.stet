@@ -17,6 +17,13 @@ pub fn rate(slope: i128) -> Text {
   if slope == 0 { "flat" } else { "{figures.signed_dollars(slope * ticks_per_dollar)} per $1" }
 }
 
+// The profit at the stretch's upper end.
+pub fn ending(stretch: Stretch) -> Text {
+  if stretch.to is none and stretch.slope > 0 { return "Unlimited profit" }
+  if stretch.to is none and stretch.slope < 0 { return "Unlimited loss" }
+  figures.signed_dollars(stretch.profit_at(stretch.to else stretch.from))
+}
+
 pub fn explanation(curve: Curve, stretch: Stretch) -> Text {
   what = if stretch.slope != 0 {
     "each $1 rise {if stretch.slope > 0 { "adds" } else { "costs" }} {readback.per_dollar(stretch.slope)}."

@@ -1,0 +1,3 @@
+.slope-table { --background: var(--card); max-height: 24rem }
+.slope-table :global(tr:has([aria-pressed="true"])) { --row-background: var(--highlighter-wash) }
+button.row-link { background: none; color: inherit; text-decoration: none }
