@@ -11,6 +11,7 @@
   --highlighter: light-dark(#ffe98a, #574a12);
   --highlighter-wash: light-dark(#ffe98a55, #ffd84d1c);
   --gain: light-dark(#0d7a52, #55d3a0);
+  --rival: light-dark(#c455f0, #d98bff);
   --loss: light-dark(#bd2f2a, #ff8a80);
 }
 

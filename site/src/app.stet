@@ -1,7 +1,7 @@
 import ./desk
+import ./views/comparing { Previews, SecondTrade }
 import ./views/leg_list { LegList }
 import ./views/pad { Pad }
-import ./views/preview { Preview }
 
 view Page() {
   <div class="page" on.keydown.escape={desk.clear_pick()}>
@@ -15,8 +15,10 @@ view Page() {
       </div>
     </header>
     <main>
-      <div class="writing"><Pad/><div class="spelling"><LegList/></div></div>
-      <Preview/>
+      <div class="writing">
+        <Pad which={:first}/><SecondTrade/><div class="spelling"><LegList/></div>
+      </div>
+      <Previews/>
     </main>
     <footer>
       "Profit and loss at expiry, from the premiums that you type. It leaves out fees, interest, dividends and early exercise."

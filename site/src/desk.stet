@@ -2,13 +2,14 @@
 import locale
 import time
 import extra/code_view { CodeField, Mark }
+import ./notes { Notes, Trade }
 import ./payoff/curve { Curve, Stretch }
 import ./payoff/leg { Expiry, Leg }
 import ./payoff/price { Price }
 import ./payoff/trade
 import ./plot/range
 import ./shorthand/order { ContractSize }
-import ./shorthand/reading
+import ./shorthand/reading { Reading }
 
 const first_notes = """
   # Cheap upside, with a catch
@@ -16,19 +17,37 @@ const first_notes = """
   sell 20 110c @ 1.35
   """
 
-pub data Notes { text: Text = first_notes, size: ContractSize = :hundred }
+pub var written = Notes { first: first_notes }
+pub var today = locale.local_date(Clock.now()) else time.date(Clock.now())
 
-pub var notes = Notes {}
+// The trade that the preview spells out.
+pub var shown = Trade.first
 
 // A slope is known by where it starts, so it stays picked while a premium or a quantity is edited.
 var pick: (Expiry, Price)? = none
-var today = locale.local_date(Clock.now()) else time.date(Clock.now())
 
-pub live read = reading.read(@notes.text, @today, @notes.size)
+live first = reading.read(@written.first, @today, @written.size)
+live second = reading.read(@written.second, @today, @written.size)
+
+pub fn reading_of(which: Trade) -> Reading {
+  if which == :first { @first } else { @second }
+}
+
+pub live read = reading_of(@shown)
 pub live curves = trade.curves(@read.legs())
 
-// Every expiry's graph shows the same prices, so that they line up.
-pub live fit = range.fit(@curves)
+// The curves of the trade that isn't shown, to draw behind those of the one that is.
+live other_curves: List<Curve> = {
+  other = reading_of(@shown.other())
+  if @written.is_comparing and other.is_complete() { trade.curves(other.legs()) } else { [] }
+}
+
+pub fn rival_of(curve: Curve) -> Curve? {
+  @other_curves.first_where(it => it.expiry == curve.expiry)
+}
+
+// Every graph shows the same prices, so that they line up.
+pub live fit = range.fit(@curves + @other_curves)
 
 // The legs that produce the picked slope.
 pub live drivers: List<Leg> = @curves.flat_map(curve => {
@@ -47,14 +66,28 @@ pub fn toggle_pick(curve: Curve, stretch: Stretch) {
 
 pub fn clear_pick() { @pick = none }
 
-pub fn set_size(size: ContractSize) { @notes.size = size }
+pub fn show(which: Trade) {
+  if which != @shown { clear_pick() }
+  @shown = which
+}
+
+pub fn set_comparing(is_comparing: Bool) {
+  @written.is_comparing = is_comparing
+  show(:first)
+}
+
+pub fn set_size(size: ContractSize) { @written.size = size }
 
 // This view is here because only a var's own file can tie a field to it.
-pub view NotesField(marks: [Mark]) {
-  <CodeField
-    aria-label="Shorthand"
-    placeholder="buy 10 Mar 100c @ 4.20"
-    marks={marks}
-    value={edit @notes.text}
-  />
+pub view NotesField(which: Trade, marks: [Mark]) {
+  if which == :first {
+    <CodeField id="first" aria-label="Shorthand" marks={marks} value={edit @written.first}/>
+  } else {
+    <CodeField
+      id="second"
+      aria-label="Shorthand for trade B"
+      marks={marks}
+      value={edit @written.second}
+    />
+  }
 }

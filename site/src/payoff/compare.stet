@@ -13,7 +13,8 @@ pub type Verdict =
   | shifted(Money)
   | different
 
-pub data Comparison { first: Curve, second: Curve, verdict: Verdict }
+// `gap` is the first curve less the second.
+pub data Comparison { first: Curve, second: Curve, gap: Curve, verdict: Verdict }
 
 // One comparison for each expiry that either trade has.
 pub fn compare(first: [Leg], second: [Leg]) -> List<Comparison> {
@@ -32,7 +33,7 @@ pub fn compare(first: [Leg], second: [Leg]) -> List<Comparison> {
 
 fn compare_on(expiry: Expiry, first: [Leg], second: [Leg]) -> Comparison {
   (a, b) = (Curve(first, expiry), Curve(second, expiry))
-  Comparison { first: a, second: b, verdict: judge(a, b) }
+  Comparison { first: a, second: b, gap: difference(a, b), verdict: judge(a, b) }
 }
 
 pub spec fn is_right(verdict: Verdict, first: [Leg], second: [Leg]) -> Bool {
@@ -63,7 +64,7 @@ fn judge(first: Curve, second: Curve) -> Verdict {
   }
 }
 
-pub fn difference(first: Curve, second: Curve) -> Curve {
+fn difference(first: Curve, second: Curve) -> Curve {
   proved require first.expiry == second.expiry
   claim every price: ExactPrice {
     profit(result.legs, price) == profit(first.legs, price) - profit(second.legs, price)

@@ -14,6 +14,7 @@ polyline { fill: none; stroke-linecap: round; stroke-linejoin: round }
 .gains { fill: var(--gain); opacity: 0.16 }
 .losses { fill: var(--loss); opacity: 0.15 }
 .payoff { stroke: var(--foreground); stroke-width: 2.5 }
+.rival { stroke: var(--rival); stroke-width: 2.5; stroke-dasharray: 7 8 }
 .corner { fill: var(--foreground) }
 .crossing { fill: var(--card); stroke: var(--primary-text); stroke-width: 2.5 }
 .sketch polyline { stroke: var(--input); stroke-width: 2.5; stroke-dasharray: 1 7 }

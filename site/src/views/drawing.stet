@@ -6,13 +6,14 @@ import ../plot/labels
 import ../plot/range { Range }
 import ../words/readback
 
-pub view Drawing(frame: Frame, curve: Curve, picked: Stretch?) {
+pub view Drawing(frame: Frame, curve: Curve, rival: Curve?, picked: Stretch?) {
   <svg height={frame.height} role="img" aria-label="Profit at expiry. {readback.outcome(curve)}">
     <Grid frame={frame}/>
     <Strikes frame={frame} curve={curve}/>
     <Areas frame={frame} curve={curve}/>
     if picked is some(stretch) { <Highlight frame={frame} stretch={stretch}/> }
     <Payoff frame={frame} curve={curve}/>
+    if rival is some(other) { <polyline class="rival" points={path(frame.line(other))}/> }
     <BreakEvens frame={frame} curve={curve}/>
     <Tail frame={frame} curve={curve}/>
   </svg>

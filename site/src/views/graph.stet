@@ -11,12 +11,20 @@ import ../words/slopes
 
 const height = 320.0
 
-pub view Graph(curve: Curve, fit: Range, picked: Stretch?, on.pick: Stretch) {
+pub view Graph(
+  curve: Curve,
+  rival: Curve?,
+  rival_name: Str,
+  fit: Range,
+  picked: Stretch?,
+  on.pick: Stretch,
+) {
   var width = 700.0
   var zoomed: Range? = none
   var pointer_x: F64? = none
   live prices = @zoomed else fit
-  live frame = Frame(@prices, @prices.trace(curve), @width, height)
+  live rival_points = rival.map(it => @prices.trace(it)) else []
+  live frame = Frame(@prices, @prices.trace(curve) + @rival_points, @width, height)
 
   // An edit that moves the strikes could leave a zoomed graph with nothing on it.
   task fit_again {
@@ -48,13 +56,14 @@ pub view Graph(curve: Curve, fit: Range, picked: Stretch?, on.pick: Stretch) {
       on.pointerleave={@pointer_x = none}
     >
       <Bands frame={@frame} curve={curve} picked={picked} on.pick={on.pick(value)}/>
-      <Drawing frame={@frame} curve={curve} picked={picked}/>
+      <Drawing frame={@frame} curve={curve} rival={rival} picked={picked}/>
       if @pointer_x is some(x) {
         <Probe frame={@frame} curve={curve} price={@frame.price_near(x)}/>
       }
     </div>
     <figcaption>
       <span>"Price at expiry"</span>
+      if rival is not none { <span class="legend">{rival_name}</span> }
       for note in labels.beyond(@frame, curve) { <span class="beyond">{note}</span> }
       <div class="zoom">
         <buttons.Buttons

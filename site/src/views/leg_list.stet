@@ -9,7 +9,9 @@ pub view LegList() {
 
   if not @orders.is_empty() {
     <section class="legs" aria-label="Legs">
-      <h2 class="caption">"Legs"</h2>
+      <h2 class="caption">
+        if desk.written.is_comparing { "Legs of trade {desk.shown.letter}" } else { "Legs" }
+      </h2>
       for i, order in @orders key i {
         <OrderLegs order={order} first_number={1 + @orders[..i].sum(it => it.legs.size)}/>
       }
@@ -25,7 +27,7 @@ view OrderLegs(order: Order, first_number: Int) {
           <span class="leg-number">"{first_number + i}"</span>
           <div>
             <p class="heading">
-              <b class="title">{legs.title(leg, desk.notes.size)}</b>
+              <b class="title">{legs.title(leg, desk.written.size)}</b>
               if leg.expiry is not none { <span class="expiry">{figures.expiry(leg.expiry)}</span> }
             </p>
             <p class="meaning">{legs.meaning(leg)}</p>

@@ -5,6 +5,8 @@
   background: var(--paper);
 }
 
+.short { --code-min-height: 4.5rem }
+
 header {
   display: flex;
   align-items: center;
@@ -19,7 +21,8 @@ select { width: auto; border-color: transparent; background-color: transparent; 
 .pad :global(.code-field) { font-size: 1rem }
 .pad :global(.is-marked) { background: var(--highlighter) }
 .has-problems :global(.is-marked) { background: var(--destructive-soft); text-decoration: underline wavy var(--loss); text-underline-offset: 0.25em }
-.pad:focus-within { border-color: var(--ring) }
+.pad :global(.viewer-frame *) { outline: 0 }
+.pad:has(:global(textarea:focus)) { outline: 2px solid var(--ring); outline-offset: -1px }
 
 .problems { margin: 0; padding: 0; list-style: none }
 .problems li { padding: 0.5rem 1rem; background: var(--destructive-soft); color: var(--destructive); font-size: 0.875rem }

@@ -1,33 +1,59 @@
 // Where the shorthand is typed, with what's wrong with it underneath.
+import icons { Icon }
 import extra/code_view { Mark }
 import ../desk
+import ../notes { Trade }
 import ../shorthand/order { ContractSize }
 import ../shorthand/problem { Place }
 
 // A pasted page of prose would otherwise have a problem listed for every line.
 const max_problems_listed = 3
 
-pub view Pad() {
-  live problems = desk.read.problems
-  live picked = desk.read.orders.filter(order => order.legs.any(leg => desk.drivers.has(leg)))
+pub view Pad(which: Trade) {
+  live problems = desk.reading_of(which).problems
+  live picked = desk.read.orders.filter(order => {
+    which == desk.shown and order.legs.any(leg => desk.drivers.has(leg))
+  })
+
   live marked = @problems.map(it => it.place) + @picked.map(it => it.place)
 
-  <section class="pad panel" class.has-problems={not @problems.is_empty()}>
+  <section
+    class="pad panel"
+    class.has-problems={not @problems.is_empty()}
+    class.short={desk.written.is_comparing}
+  >
     <header>
-      <h2 class="caption">"Shorthand"</h2>
-      <select aria-label="Contract size" value={desk.notes.size} on.change={desk.set_size(value)}>
-        for size in ContractSize.all {
-          <option value={size.name}>"{size.shares.with_noun("share", "shares")} a contract"</option>
-        }
-      </select>
+      <h2 class="caption">
+        if desk.written.is_comparing { "Trade {which.letter}" } else { "Shorthand" }
+      </h2>
+      if which == :first { <SizePicker/> } else { <CloseButton/> }
     </header>
-    <desk.NotesField marks={@marked.map(mark)}/>
+    <desk.NotesField which={which} marks={@marked.map(mark)}/>
     <ul class="problems" aria-live="polite">
       for i, problem in @problems if i < max_problems_listed key i {
         <li><b>"Line {problem.place.line}:"</b> " {problem.message}"</li>
       }
     </ul>
   </section>
+}
+
+view SizePicker() {
+  <select aria-label="Contract size" value={desk.written.size} on.change={desk.set_size(value)}>
+    for size in ContractSize.all {
+      <option value={size.name}>"{size.shares.with_noun("share", "shares")} a contract"</option>
+    }
+  </select>
+}
+
+view CloseButton() {
+  fn close() {
+    desk.set_comparing(false)
+    Window.focus("compare")
+  }
+
+  <button class="ghost icon" aria-label="Stop comparing" on.click={close()}>
+    <Icon name={icons.x}/>
+  </button>
 }
 
 fn mark(place: Place) -> Mark {

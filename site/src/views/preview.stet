@@ -51,7 +51,9 @@ view ExpiryCard(curve: Curve) {
       <LossWarning curve={curve}/>
       <Graph
         curve={curve}
+        rival={desk.rival_of(curve)}
         fit={desk.fit}
+        rival_name="Trade {desk.shown.other().letter}"
         picked={desk.picked_on(curve)}
         on.pick={desk.toggle_pick(curve, value)}
       />

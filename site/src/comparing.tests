@@ -1,0 +1,69 @@
+import test_tabs { BrowserTab, css }
+import ./steps { figures, open_with, read_line }
+
+with test_tabs
+
+fn open_both(first: Str, second: Str) -> BrowserTab {
+  tab = open_with(first)
+  tab.click("Check against another trade")
+  tab.type("Shorthand for trade B", second)
+  tab
+}
+
+fn verdict(tab: BrowserTab) -> List<Text> { tab.texts(css(".verdict > *")) }
+
+test "the verdict follows each edit" {
+  tab = open_both("+100 shares @ 98 -105c @ 2", "-105p @ 9")
+  expect verdict(tab) == ["Same payoff", "A and B come to the same amount at every price."]
+  tab.type("Shorthand for trade B", "-105p @ 8.75")
+  expect verdict(tab) == ["Same shape, at a different cost", "A is $25 better off at every price."]
+  tab.type("Shorthand for trade B", "-105 straddle @ 11")
+  expect verdict(tab) == [
+    "Different payoffs",
+    "Above 105, their slopes differ. At 106, A makes $900 and B makes $1,000. B has an unlimited loss.",
+  ]
+}
+
+test "trades are compared date by date" {
+  tab = open_both("+Mar27 100c +Jun27 100p", "+Mar27 100c +Sep27 100p")
+  expect verdict(tab) == [
+    "Different payoffs",
+    "19 Mar 2027: A and B come to the same amount at every price.",
+    "18 Jun 2027: Only A has legs here.",
+    "17 Sep 2027: Only B has legs here.",
+  ]
+  expect tab.count(css(".payoff")) == 2 and tab.count(css(".rival")) == 1
+}
+
+test "either trade can be shown, with the other drawn over it" {
+  tab = open_both("100/110 cs @ 4", "110/120 cs @ 2")
+  expect read_line(tab, ".rival", (100, 120), ("+$500", 5))
+    == [(92, -2), (110, -2), (120, 8), (128, 8)]
+  expect tab.texts(css(".legend")) == ["Trade B"] and figures(tab)[3] == "104"
+
+  tab.click("Above 110: flat")
+  tab.click("Show B")
+  expect tab.count(css(".driver")) == 0
+  expect read_line(tab, ".rival", (100, 120), ("+$500", 5))
+    == [(92, -4), (100, -4), (110, 6), (128, 6)]
+  expect tab.texts(css(".legend")) == ["Trade A"] and figures(tab)[3] == "112"
+  expect tab.texts(css(".leg .title")) == ["Buy 1 call struck at 110", "Sell 1 call struck at 120"]
+}
+
+test "there's no verdict on a pad that's empty or half written" {
+  tab = open_both("100c", "")
+  expect tab.is_focused("Shorthand for trade B")
+  expect tab.is_visible("Write a trade in each pad, to see if they have the same payoff.")
+  tab.type("Shorthand for trade B", "100c\nsell")
+  expect tab.is_visible("The trades will be compared once every line can be read.")
+  expect verdict(tab).is_empty() and tab.count(css(".rival")) == 0
+}
+
+test "closing the second pad goes back to the first trade, and loses nothing" {
+  tab = open_both("100c", "90p")
+  tab.click("Show B")
+  tab.click("Stop comparing")
+  expect tab.texts(css(".expiry-card h2")) == ["Long call"] and tab.count(css(".rival")) == 0
+  tab.click("Check against another trade")
+  expect tab.value("Shorthand for trade B") == "90p"
+}

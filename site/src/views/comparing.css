@@ -1,0 +1,13 @@
+.waiting, .verdict { margin: 0; padding: 0.8rem 1rem; border-radius: var(--radius); font-size: 0.9rem }
+.waiting { border: 1px dashed var(--input); color: var(--muted-foreground) }
+
+.verdict { display: grid; gap: 0.3rem; border: 1px solid color-mix(in srgb, var(--tone) 40%, transparent) }
+.verdict[data-likeness="same"] { --tone: var(--gain); background: var(--success-soft) }
+.verdict[data-likeness="same_shape"] { --tone: var(--warning); background: var(--warning-soft) }
+.verdict[data-likeness="different"] { --tone: var(--primary-text); background: var(--selected) }
+
+h2 { display: flex; align-items: center; gap: 0.5rem; margin: 0; color: var(--tone); font-size: 1.1rem }
+.verdict p { margin: 0 }
+strong { color: var(--loss) }
+
+.previews :global([role="tabpanel"]) { margin: 0; padding: 0.75rem 0 0 }

@@ -1,0 +1,81 @@
+// A second pad, and whether its trade has the same payoff as the first.
+import icons { Icon }
+import widgets/tabs
+import ./pad { Pad }
+import ./preview { Preview }
+import ../desk
+import ../notes { Trade }
+import ../payoff/compare { Comparison }
+import ../words/figures
+import ../words/verdict
+
+pub view SecondTrade() {
+  fn start() {
+    desk.set_comparing(true)
+    Window.focus("second")
+  }
+
+  if desk.written.is_comparing {
+    <Pad which={:second}/>
+    <div aria-live="polite"><Result/></div>
+  } else {
+    <button id="compare" on.click={start()}>
+      <Icon name={icons.equal}/>"Check against another trade"
+    </button>
+  }
+}
+
+view Result() {
+  live first = desk.reading_of(:first)
+  live second = desk.reading_of(:second)
+
+  if not (@first.is_complete() and @second.is_complete()) {
+    <p class="waiting">"The trades will be compared once every line can be read."</p>
+  } else if @first.orders.is_empty() or @second.orders.is_empty() {
+    <p class="waiting">"Write a trade in each pad, to see if they have the same payoff."</p>
+  } else {
+    <Verdict dates={compare.compare(@first.legs(), @second.legs())}/>
+  }
+}
+
+view Verdict(dates: List<Comparison>) {
+  live likeness = verdict.likeness(dates)
+
+  <section class="verdict" data-likeness={@likeness.name}>
+    <h2>
+      match @likeness {
+        :same => <Icon name={icons.equal}/>
+        :same_shape => <Icon name={icons.move_vertical}/>
+        :different => <Icon name={icons.equal_not}/>
+      }
+      {@likeness.title}
+    </h2>
+    for i, date in dates key i {
+      <p>
+        if dates.size > 1 { <b>"{figures.expiry(date.first.expiry)}: "</b> }
+        {verdict.detail(date)}
+        if verdict.unlimited_losses(date) is some(warning) { <strong>" {warning}"</strong> }
+      </p>
+    }
+  </section>
+}
+
+// While two trades are compared, tabs choose which one is spelled out.
+pub view Previews() {
+  if desk.written.is_comparing {
+    <div class="previews">
+      <tabs.Tabs
+        id="trades"
+        aria-label="Trade to show"
+        items={Trade.all}
+        selected={desk.shown}
+        on.select={desk.show(value)}
+      >
+        view label(which) { "Show {which.letter}" }
+      </tabs.Tabs>
+      <tabs.Panel id="trades"><Preview/></tabs.Panel>
+    </div>
+  } else {
+    <Preview/>
+  }
+}

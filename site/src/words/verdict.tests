@@ -1,0 +1,25 @@
+import ../shorthand/samples { legs_of }
+
+test "a difference is shown at a price where it's real" {
+  (first, second, words) = each(
+    (
+      "100/110 cs @ 3",
+      "100/111 cs @ 3",
+      "From 110 to 111, their slopes differ. At 111, A makes $7 and B makes $8.",
+    ),
+    (
+      "100c @ 1",
+      "2 100c @ 0.5",
+      "Above 100, their slopes differ. At 101, A breaks even and B makes $1.",
+    ),
+    ("100p", "2 100p", "Below 100, their slopes differ. At 0, A makes $100 and B makes $200."),
+    (
+      "1 share @ 0",
+      "-1 share @ 0",
+      "At any price, their slopes differ. At 1, A makes $1 and B loses $1.",
+    ),
+    ("", "1 share @ 5", "Only B has legs here. Give them a date to compare them."),
+    ("100c @ 2", "100c @ 1.5", "B is $0.50 better off at every price."),
+  )
+  expect compare.compare(legs_of(first), legs_of(second)).map(it => detail(it)) == [words]
+}
