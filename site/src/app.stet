@@ -1,7 +1,13 @@
+import site
+import widgets/toasts
 import ./desk
 import ./views/comparing { Previews, SecondTrade }
 import ./views/leg_list { LegList }
 import ./views/pad { Pad }
+import ./views/toolbar { Toolbar }
+
+// The built page works in any folder of a site.
+const config = site.Config { base: "./" }
 
 view Page() {
   <div class="page" on.keydown.escape={desk.clear_pick()}>
@@ -13,6 +19,7 @@ view Page() {
           "Type the shorthand, and see exactly what it makes or loses at expiry."
         </p>
       </div>
+      <Toolbar/>
     </header>
     <main>
       <div class="writing">
@@ -23,5 +30,6 @@ view Page() {
     <footer>
       "Profit and loss at expiry, from the premiums that you type. It leaves out fees, interest, dividends and early exercise."
     </footer>
+    <toasts.ToastList/>
   </div>
 }

@@ -1,7 +1,10 @@
 // What's on the desk: the notes, and all that follows from them.
 import locale
+import storage
 import time
 import extra/code_view { CodeField, Mark }
+import widgets/toasts
+import ./examples
 import ./notes { Notes, Trade }
 import ./payoff/curve { Curve, Stretch }
 import ./payoff/leg { Expiry, Leg }
@@ -11,13 +14,10 @@ import ./plot/range
 import ./shorthand/order { ContractSize }
 import ./shorthand/reading { Reading }
 
-const first_notes = """
-  # Cheap upside, with a catch
-  buy 10 Mar 100c @ 4.20
-  sell 20 110c @ 1.35
-  """
+live saved = storage.slot("notes", examples.all[0].notes)
 
-pub var written = Notes { first: first_notes }
+// Each tab works on its own copy, and the next one to open starts from the latest edit.
+pub var written = @saved.value
 pub var today = locale.local_date(Clock.now()) else time.date(Clock.now())
 
 // The trade that the preview spells out.
@@ -77,6 +77,31 @@ pub fn set_comparing(is_comparing: Bool) {
 }
 
 pub fn set_size(size: ContractSize) { @written.size = size }
+
+// Puts other notes on the desk. If that covers up someone's own work, they're offered it back.
+pub fn open(next: Notes, message: Str) {
+  is_own_work = not examples.all.any(it => it.notes == @written)
+  if is_own_work and next != @written { offer_back(@written, message) }
+  replace_notes(next)
+}
+
+action offer_back(earlier: Notes, message: Text) {
+  overlap if running
+
+  if await toasts.show_with_button(message, "Undo", duration: 20s) { replace_notes(earlier) }
+}
+
+fn replace_notes(next: Notes) {
+  @written = next
+  @shown = :first
+  clear_pick()
+}
+
+task save {
+  restart on @written
+
+  if @written != @saved.value { @saved.set(@written) }
+}
 
 // This view is here because only a var's own file can tie a field to it.
 pub view NotesField(which: Trade, marks: [Mark]) {

@@ -1,4 +1,5 @@
 // All that a person has written, which is what's saved and shared.
+import json { Json }
 import ./shorthand/order { ContractSize }
 
 pub table Trade | letter: Str {
@@ -17,3 +18,5 @@ pub data Notes {
   is_comparing: Bool = false,
   size: ContractSize = :hundred,
 }
+
+pub Notes is Json
