@@ -16,11 +16,7 @@ pub const all: List<Example> = [
     "A floor and a ceiling",
     "+500 shares @ 98.50\n+5 Dec 90/110 collar @ 2.40/2.15",
   ),
-  single(
-    "Stepped spread",
-    "A break-even in thirds",
-    "+3 Mar 100c @ 4\n-1 105c @ 2\n-2 110c @ 1",
-  ),
+  single("Stepped spread", "A break-even in thirds", "+3 Mar 100c @ 4\n-1 105c @ 2\n-2 110c @ 1"),
   single("Hidden tail", "The loss is off the graph", "+20 Jun 100c @ 6\n-21 120c @ 1.50"),
   single("Calendar", "Two dates, two curves", "buy 10 Mar/Jun 100 cal @ 3.10/5.40"),
   pair(

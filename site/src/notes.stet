@@ -20,3 +20,8 @@ pub data Notes {
 }
 
 pub Notes is Json
+
+// A link leaves out a second trade that's put away, since its sender can't see that it's there.
+pub fn Notes.on_show(self) -> Notes {
+  if @is_comparing { self } else { Notes { ..self, second: "" } }
+}

@@ -3,10 +3,12 @@ import icons { Icon }
 import widgets/menus
 import ../desk
 import ../examples
+import ../links
 
 pub view Toolbar() {
   <div class="toolbar">
     <ExampleMenu/>
+    <button on.click={links.copy_link()}><Icon name={icons.link}/>"Copy link"</button>
   </div>
 }
 
