@@ -9,6 +9,11 @@ footer { text-align: center }
 main { display: grid; grid-template-columns: minmax(20rem, 26rem) minmax(0, 1fr); gap: 1.25rem; align-items: start }
 .writing { display: grid; grid-template-columns: minmax(0, 1fr); gap: 1rem }
 
+/* The legs stay in sight while a slope further down is clicked. */
+@media (width >= 60rem) {
+  .writing { position: sticky; top: 1rem; max-height: calc(100dvh - 2rem); overflow-y: auto; grid-auto-rows: max-content; margin: -2px; padding: 2px }
+}
+
 /* In one column, the payoff comes straight after the shorthand, and the legs follow it. */
 @media (width < 60rem) {
   .page { padding: 0.75rem }

@@ -53,3 +53,20 @@ test "there are no figures while a line can't be read" {
 test "an empty pad says how to start" {
   expect open_with("# nothing yet").is_visible("Type a trade to see its payoff")
 }
+
+test "a missing premium and a date in the past are pointed out" {
+  tab = open_with("Mar19 100c @ 1\nJun98 90/100 ps")
+  expect tab.texts(css(".caution")) == [
+    "This date has passed. A day goes before its month and a year after it, as in 19Mar27.",
+    "These figures leave out the premium of 2 legs. Add one after an @.",
+  ]
+}
+
+test "the guide adds a line to the pad" {
+  tab = open_with("# mine")
+  tab.click("How to write it")
+  expect tab.texts(css(".anatomy code")).join(" ") == "sell 10 Mar 100/110 cs @ 2.85"
+  tab.click("Add iron condor")
+  expect tab.value("Shorthand") == "# mine\nbuy 90/95/105/110 ic"
+  expect tab.texts(css(".expiry-card h2")) == ["Long iron condor"] and tab.count(css("dialog")) == 0
+}

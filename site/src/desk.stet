@@ -78,6 +78,12 @@ pub fn set_comparing(is_comparing: Bool) {
 
 pub fn set_size(size: ContractSize) { @written.size = size }
 
+pub fn add_line(line: Str) {
+  edit text = if @shown == :first { @written.first } else { @written.second }
+  if not text.is_empty() and not text.ends_with("\n") { text.add("\n") }
+  text.add(line)
+}
+
 // Puts other notes on the desk. If that covers up someone's own work, they're offered it back.
 pub fn open(next: Notes, message: Str) {
   is_own_work = not examples.all.any(it => it.notes == @written)

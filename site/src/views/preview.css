@@ -20,6 +20,8 @@ h2 { font-size: 1.75rem; line-height: 1.15 }
 .loss-warning b, .loss-warning :global(svg) { color: var(--loss) }
 .loss-warning :global(svg) { flex: none; margin-top: 0.15rem }
 
+.caution { color: var(--warning); font-size: 0.85rem }
+
 @container (width < 34rem) {
   .figures { grid-template-columns: 1fr 1fr }
 }

@@ -6,6 +6,7 @@ import ./slope_note { SlopeNote }
 import ./slope_table { SlopeTable }
 import ../desk
 import ../payoff/curve { Curve }
+import ../words/cautions
 import ../words/figures
 import ../words/names
 import ../words/readback
@@ -49,6 +50,9 @@ view ExpiryCard(curve: Curve) {
       <p class="outcome">"{@name.idea} {readback.outcome(curve)}"</p>
       <KeyFigures curve={curve}/>
       <LossWarning curve={curve}/>
+      for caution in cautions.about(curve, desk.read, desk.today) {
+        <p class="caution">{caution}</p>
+      }
       <Graph
         curve={curve}
         rival={desk.rival_of(curve)}

@@ -1,0 +1,65 @@
+// How to write the shorthand.
+import icons { Icon }
+import widgets/dialog
+import ../desk
+import ../shorthand/structures { Structure }
+
+const anatomy = [
+  ("sell", "side"), ("10", "quantity"), ("Mar", "expiry"), ("100/110", "strikes"), ("cs", "kind"),
+  ("@ 2.85", "premium"),
+]
+
+const rules = [
+  (
+    "Side",
+    "buy or +, sell or -. Without a side you buy, and without a quantity it's one contract. Stock is counted in shares.",
+  ),
+  (
+    "Expiry",
+    "Mar is the next third Friday in March, and Mar27 is that of 2027. For another day, write 5Mar, 5Mar27 or 2027-03-05. A date carries on to the orders after it.",
+  ),
+  (
+    "Premium",
+    "It's for one share. Give a net premium, which a buyer pays and a seller receives unless you add cr or db, or give each leg's, as in @ 4.20/1.35.",
+  ),
+  ("Ratio", "100/110 1x2 cs buys one call for every two that it sells."),
+  ("Lines", "Put orders on separate lines or on one. A note goes after a #."),
+]
+
+pub view Guide(on.close) {
+  fn add(structure: Structure) {
+    desk.add_line("buy {structure.sample}")
+    on.close()
+  }
+
+  <dialog.Sheet side={:right} class="guide" aria-label="How to write it" on.close={on.close()}>
+    <header>
+      <h2>"How to write it"</h2>
+      <button class="ghost icon" aria-label="Close" on.click={on.close()}>
+        <Icon name={icons.x}/>
+      </button>
+    </header>
+    <p class="anatomy">
+      for i, part in anatomy key i {
+        <span><code>{part.0}</code><small>{part.1}</small></span>
+      }
+    </p>
+    <dl>
+      for i, rule in rules key i {
+        <dt>{rule.0}</dt>
+        <dd>{rule.1}</dd>
+      }
+    </dl>
+    <h3 class="caption">"Kinds of trade. Click one to add it."</h3>
+    <ul>
+      for structure in Structure.all {
+        <li>
+          <button class="plain" aria-label="Add {structure.label}" on.click={add(structure)}>
+            <span>{structure.label}</span>
+            <code>{structure.sample}</code>
+          </button>
+        </li>
+      }
+    </ul>
+  </dialog.Sheet>
+}
