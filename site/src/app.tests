@@ -9,7 +9,7 @@ test "the first screen reads back a ratio spread, and its unlimited loss" {
   expect figures(tab) == ["$1,500", "$8,500", "Unlimited", "101.50 and 118.50"]
   expect tab.texts(css(".figures .note")) == ["you pay", "at 110", "as the price rises", "exactly"]
   expect tab.texts(css(".loss-warning")) == [
-    "Unlimited loss. Above 110, each $1 rise costs another $1,000, and nothing stops it. The profit is gone at 118.50.",
+    "Unlimited loss. Above 110, each $1 rise costs another $1,000, with no limit. The profit is gone at 118.50.",
   ]
 }
 
@@ -39,7 +39,9 @@ test "each expiry has its own card" {
   expect tab.texts(css(".preview h2")) == ["Long call calendar", "Short call", "Long call"]
   expect tab.texts(css(".expiry-card header .badge")) == ["19 Mar 2027", "18 Jun 2027"]
   expect figures(tab) == ["$300", "$300", "Unlimited", "103", "$500", "Unlimited", "$500", "105"]
-  expect tab.texts(css(".loss-warning b")) == ["Unlimited loss on this date's legs."]
+  expect tab.texts(css(".loss-warning b")) == ["Taken alone, these legs have an unlimited loss."]
+  expect tab.texts(css(".dates li"))
+    == ["19 Mar 2027: Short call, unlimited loss", "18 Jun 2027: Long call"]
 }
 
 test "there are no figures while a line can't be read" {
@@ -69,4 +71,12 @@ test "the guide adds a line to the pad" {
   tab.click("Add iron condor")
   expect tab.value("Shorthand") == "# mine\nbuy 90/95/105/110 ic"
   expect tab.texts(css(".expiry-card h2")) == ["Long iron condor"] and tab.count(css("dialog")) == 0
+}
+
+test "the page and its table fit a phone" {
+  tab = open_with("sell 50 Jun27 90/95/105/110 ic @ 2.10\n-1 120c @ 0.25")
+  tab.resize(390, 800)
+  tab.click("Check against another trade")
+  expect not tab.overflows_horizontally(css("html"))
+  expect not tab.overflows_horizontally(css(".slope-table"))
 }

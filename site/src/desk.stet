@@ -109,13 +109,21 @@ task save {
   if @written != @saved.value { @saved.set(@written) }
 }
 
-// This view is here because only a var's own file can tie a field to it.
+// This view is here because only a var's own file can tie a field to it. Python's colors suit
+// the shorthand, which also has numbers and notes that follow a #.
 pub view NotesField(which: Trade, marks: [Mark]) {
   if which == :first {
-    <CodeField id="first" aria-label="Shorthand" marks={marks} value={edit @written.first}/>
+    <CodeField
+      id="first"
+      language="python"
+      aria-label="Shorthand"
+      marks={marks}
+      value={edit @written.first}
+    />
   } else {
     <CodeField
       id="second"
+      language="python"
       aria-label="Shorthand for trade B"
       marks={marks}
       value={edit @written.second}

@@ -41,8 +41,8 @@ test "each expiry's graph has only its own legs" {
 
 test "the pointer reads off the exact profit" {
   tab = open_with("+3 100c @ 1.25 -3 110c @ 0")
-  tab.point_at(css(".plot"), coordinate(tab, css(".price-tick", text: "105"), "x"), 50.0)
-  expect tab.texts(css(".probe")) == ["+$1,125 at 105"]
+  tab.point_at(css(".plot"), coordinate(tab, css(".price-tick", text: "104"), "x"), 50.0)
+  expect tab.texts(css(".probe")) == ["+$825 at 104"]
   tab.hover("Shorthand")
   expect tab.count(css(".probe")) == 0
 }

@@ -11,7 +11,9 @@ test "clicking a slope highlights the legs that produce it, and their shorthand"
   tab = open_with(spread_and_put)
   tab.click("From 100 to 110: +$200 per $1")
   expect highlighted(tab) == ["1"]
-  expect tab.texts(css(".is-marked")) == ["+2 100c @ 4"]
+
+  // The pad colors each word and number separately, and the pieces come without their spaces.
+  expect tab.texts(css(".is-marked")).join("") == "+2100c@4"
   expect tab.texts(css(".explanation")) == ["From 100 to 110, each $1 rise adds $200."]
   expect read_line(tab, ".highlight", (100, 110), ("+$1k", 10)) == [(100, -4), (110, 16)]
 

@@ -48,9 +48,9 @@ pub fn Frame.price_near(self, x: F64) -> Price {
   steps * step
 }
 
-// Round prices for the axis, about 90 pixels apart or more.
+// Round prices for the axis, about 55 pixels apart or more.
 pub fn Frame.price_ticks(self) -> List<Price> {
-  round_numbers(@range.low, @range.high, @width / 90.0).map(it => Price(it))
+  round_numbers(@range.low, @range.high, @width / 55.0).map(it => Price(it))
 }
 
 pub fn Frame.profit_ticks(self) -> List<Money> { round_numbers(@least, @most, @height / 42.0) }

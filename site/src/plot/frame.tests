@@ -3,7 +3,7 @@ import ../payoff/curve { Curve }
 import ../payoff/samples { dollars }
 import ../shorthand/samples as shorthand { curve_of }
 
-fn frame_of(curve: Curve, width: F64 = 900.0) -> Frame {
+fn frame_of(curve: Curve, width: F64 = 550.0) -> Frame {
   prices = range.fit([curve])
   Frame(prices, prices.trace(curve), width, 360.0)
 }
@@ -72,4 +72,12 @@ test "a graph can be zoomed to either limit" (steps: List<Bool>) {
 
   frame = Frame(prices, prices.trace(curve), 900.0, 360.0)
   expect prices.low <= frame.price_near(each(-5.0, 450.0, 905.0)) <= prices.high
+}
+
+expect [1500, -20_000, 2_500_000, 250].map(it => labels.axis_profit(dollars(it)))
+  == ["+$1.5k", "−$20k", "+$2.5m", "+$250"]
+
+test "a price on the axis is never moved from its place" {
+  frame = frame_of(curve_of("100c @ 5.4"))
+  expect labels.axis_prices(frame)[0] == labels.Label { text: "98", x: frame.x(dollars(98)) }
 }

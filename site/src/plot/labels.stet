@@ -1,4 +1,5 @@
-// The words on a graph. One that would cover another is left out, since the table has them all.
+// The words on a graph. One that would cover another is left out, since the figures and the table
+// have them all.
 import ./frame { Frame }
 import ../payoff/curve { Curve }
 import ../payoff/levels
@@ -7,6 +8,9 @@ import ../words/figures
 
 // This is a little more than a digit takes.
 const pixels_per_character = 7.0
+
+// How far a label may reach into the margin on the right.
+const overhang = 18.0
 
 // `x` is the middle of the text.
 pub data Label { text: Text, x: F64 }
@@ -38,7 +42,9 @@ pub fn break_evens(frame: Frame, curve: Curve) -> List<Label> {
   labels = crossings(frame, curve).map(price => {
     label = Label { text: figures.exact(price), x: frame.exact_x(price) }
     is_left = (curve.stretch_at(price).slope > 0) == is_above
-    Label { ..label, x: label.x + label.width() / if is_left { -2.0 } else { 2.0 } }
+    half = label.width() / 2.0
+    x = if is_left { label.x - half } else { label.x + half }
+    Label { ..label, x: max(min(x, frame.width - half), half) }
   })
 
   spaced(frame, labels)
@@ -49,26 +55,27 @@ pub fn are_break_evens_above(frame: Frame, curve: Curve) -> Bool {
   curve.profit_at(frame.range.low) <= 0
 }
 
-// Moves labels in from the edges, and drops those that would overlap the one before.
+// Drops each label that would stick far out of the graph, or overlap the one before.
 fn spaced(frame: Frame, labels: [Label]) -> List<Label> {
   var kept = List<Label>()
   for label in labels {
     half = label.width() / 2.0
-    x = max(min(label.x, frame.width - half), half)
-    if kept.last() is some(last) and x - half < last.x + last.width() / 2.0 { continue }
-    kept.push(Label { ..label, x })
+    if label.x + half > frame.width + overhang { continue }
+    if kept.last() is some(last) and label.x - half < last.x + last.width() / 2.0 { continue }
+    kept.push(label)
   }
 
   kept
 }
 
-// A round amount, in short: $250, −$5k or $1.50m.
+// A round amount, in short: $250, −$5k or $1.5m.
 pub fn axis_profit(profit: Money) -> Text {
   for (size, suffix) in [
     (1_000_000_000_000, "tn"), (1_000_000_000, "bn"), (1_000_000, "m"), (1000, "k"),
   ] {
     if profit.abs() >= Money(size) * ticks_per_dollar {
-      return "{figures.signed_dollars(profit / size)}{suffix}"
+      amount = figures.signed_dollars(profit / size)
+      return "{if amount.has('.') { amount.strip_suffix("0") else amount } else { amount }}{suffix}"
     }
   }
 

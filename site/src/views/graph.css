@@ -14,3 +14,5 @@ figcaption { display: flex; flex-wrap: wrap; align-items: center; gap: 0 1.25rem
 
 /* The buttons place themselves in this box's corner, half a rem in. */
 .zoom { position: relative; width: 7.5rem; height: 2.75rem; margin: -0.25rem -0.5rem -0.75rem auto }
+.rightward { margin-left: auto }
+.rightward + .zoom { margin-left: 0 }

@@ -64,7 +64,9 @@ pub view Graph(
     <figcaption>
       <span>"Price at expiry"</span>
       if rival is not none { <span class="legend">{rival_name}</span> }
-      for note in labels.beyond(@frame, curve) { <span class="beyond">{note}</span> }
+      for note in labels.beyond(@frame, curve) {
+        <span class="beyond" class.rightward={note.ends_with("→")}>{note}</span>
+      }
       <div class="zoom">
         <buttons.Buttons
           can_zoom_in={@prices.can_narrow()}

@@ -11,6 +11,10 @@ const anatomy = [
 
 const rules = [
   (
+    "Options",
+    "A call is the right to buy at the strike price, and a put is the right to sell at it. The premium is what that right costs.",
+  ),
+  (
     "Side",
     "buy or +, sell or -. Without a side you buy, and without a quantity it's one contract. Stock is counted in shares.",
   ),
@@ -20,7 +24,7 @@ const rules = [
   ),
   (
     "Premium",
-    "It's for one share. Give a net premium, which a buyer pays and a seller receives unless you add cr or db, or give each leg's, as in @ 4.20/1.35.",
+    "It's for one share. Give a net premium, which a buyer pays and a seller receives unless you add cr or db, or give each leg's in order, as in @ 4.20/1.35.",
   ),
   ("Ratio", "100/110 1x2 cs buys one call for every two that it sells."),
   ("Lines", "Put orders on separate lines or on one. A note goes after a #."),

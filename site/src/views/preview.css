@@ -1,9 +1,13 @@
 .preview { display: grid; grid-template-columns: minmax(0, 1fr); gap: 1rem; align-content: start }
 h2, p, dl, dd { margin: 0 }
-h2 { font-size: 1.75rem; line-height: 1.15 }
+h2 { font-family: var(--font-heading); font-size: 1.85rem; line-height: 1.15 }
 
 .notice { display: grid; gap: 0.4rem; padding: 1rem 1.5rem; color: var(--muted-foreground) }
 .notice h2 { color: var(--foreground) }
+.dates { display: flex; flex-wrap: wrap; gap: 0.5rem; margin: 0.3rem 0 0; padding: 0; list-style: none }
+.dates li { margin: 0; padding: 0.35rem 0.7rem; border-radius: 8px; background: var(--muted); color: var(--foreground) }
+.dates strong { color: var(--loss) }
+
 .blank { display: grid; gap: 0.5rem; place-content: center; min-height: 22rem; padding: 1.5rem; text-align: center }
 .sketch { padding: 2rem 1.5rem }
 

@@ -23,15 +23,29 @@ pub view Preview() {
         <p>"For a start, try " <code>"buy 10 Mar 100c @ 4.20"</code> "."</p>
       </div>
     } else if desk.curves.size > 1 {
-      <div class="notice panel several">
-        <h2>{names.across_dates(desk.curves)}</h2>
-        <p>
-          "These legs don't expire together, so each date has its own curve, and nothing is added across dates. "
-          "What an option is worth before its expiry depends on more than the price."
-        </p>
-      </div>
+      <SeveralDates/>
     }
     for i, curve in desk.curves key i { <ExpiryCard curve={curve}/> }
+  </div>
+}
+
+// A later date's card is out of sight, so its unlimited loss is stated up here too.
+view SeveralDates() {
+  <div class="notice panel">
+    <h2>{names.across_dates(desk.curves)}</h2>
+    <p>
+      "These legs don't expire together, so each date has its own curve. They aren't added up, "
+      "because what a later option is worth on an earlier date depends on more than the price."
+    </p>
+    <ul class="dates">
+      for i, curve in desk.curves key i {
+        <li>
+          <b>"{figures.expiry(curve.expiry)}: "</b>
+          {names.of_curve(curve).title}
+          if readback.unlimited_loss(curve) is not none { ", " <strong>"unlimited loss"</strong> }
+        </li>
+      }
+    </ul>
   </div>
 }
 
@@ -89,7 +103,7 @@ view LossWarning(curve: Curve) {
       <span>
         <b>
           if desk.curves.size > 1 {
-            "Unlimited loss on this date's legs."
+            "Taken alone, these legs have an unlimited loss."
           } else {
             "Unlimited loss."
           }

@@ -92,7 +92,7 @@ pub fn unlimited_loss(curve: Curve) -> Text? {
 fn unlimited_loss_words(curve: Curve) -> Text {
   tail = curve.tail()
   place = if tail.from == 0 { "At any price" } else { "Above {figures.decimal(tail.from)}" }
-  growth = "{place}, each $1 rise costs another {per_dollar(tail.slope)}, and nothing stops it."
+  growth = "{place}, each $1 rise costs another {per_dollar(tail.slope)}, with no limit."
   if tail.starting_profit() <= 0 { return growth }
 
   last =

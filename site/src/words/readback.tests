@@ -43,7 +43,7 @@ test "a flat part at zero is neither a profit nor a loss" {
 
 test "an unlimited loss says where it starts and how fast it grows" {
   expect unlimited_loss(curve_of("+10 100c -11 200c"))
-    == "Above 200, each $1 rise costs another $1, and nothing stops it. The profit is gone at 1,200."
+    == "Above 200, each $1 rise costs another $1, with no limit. The profit is gone at 1,200."
   expect unlimited_loss(curve_of("-50 shares @ 0"))
-    == "At any price, each $1 rise costs another $50, and nothing stops it."
+    == "At any price, each $1 rise costs another $50, with no limit."
 }
