@@ -69,16 +69,21 @@ fn break_even(curve: Curve) -> Figure {
     return Figure { label: "Break-even", value: "None", note: "at any price" }
   }
 
-  is_decimal = spans.all(it => figures.is_whole_ticks(it.from))
-  Figure {
-    label: "Break-even",
-    value: figures.listed(spans.map(it => figures.span(it))),
-    note: if is_decimal {
-      "exactly"
-    } else {
-      figures.listed(spans.map(it => figures.nearest(it.from)))
-    },
+  value = figures.listed(spans.map(it => figures.span(it)))
+  Figure { label: "Break-even", value, note: other_spelling(spans) }
+}
+
+// Gives the decimals for prices that are shown as fractions, and the fractions for any that are
+// shown rounded.
+fn other_spelling(spans: [Span]) -> Text {
+  if spans.all(it => figures.is_whole_ticks(it.from)) { return "exactly" }
+
+  points = spans.filter(it => it.is_point()).map(it => it.from)
+  if points.all(it => figures.is_readable(it)) {
+    return figures.listed(points.map(it => figures.nearest(it)))
   }
+
+  "exactly {figures.listed(points.map(it => figures.exact(it)))}"
 }
 
 // It's none just when the loss has a limit.
@@ -97,7 +102,7 @@ fn unlimited_loss_words(curve: Curve) -> Text {
 
   last =
     levels.break_evens(curve).last() else panic("a falling line that starts above zero crosses it")
-  "{growth} The profit is gone at {figures.exact(last.from)}."
+  "{growth} The profit is gone at {figures.brief(last.from)}."
 }
 
 // Where the trade makes money and where it loses, as a sentence for each that happens.
@@ -139,9 +144,9 @@ fn zones_of(curve: Curve) -> List<Zone> {
 fn between(from: ExactPrice?, to: ExactPrice?) -> Text {
   match (from, to) {
     (none, none) => "at any price"
-    (none, some(high)) => "below {figures.exact(high)}"
-    (some(low), none) => "above {figures.exact(low)}"
-    (some(low), some(high)) => "between {figures.exact(low)} and {figures.exact(high)}"
+    (none, some(high)) => "below {figures.brief(high)}"
+    (some(low), none) => "above {figures.brief(low)}"
+    (some(low), some(high)) => "between {figures.brief(low)} and {figures.brief(high)}"
   }
 }
 

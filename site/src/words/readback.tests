@@ -47,3 +47,9 @@ test "an unlimited loss says where it starts and how fast it grows" {
   expect unlimited_loss(curve_of("-50 shares @ 0"))
     == "At any price, each $1 rise costs another $50, with no limit."
 }
+
+test "a long fraction gives way to a decimal that's marked as rounded" {
+  notes = "+100c @ 1, +300 100c @ 0"
+  expect summary(notes)[3] == "≈\u{a0}100.0033, exactly 100\u{a0}1/301"
+  expect outcome(curve_of(notes)).starts_with("It makes money above ≈\u{a0}100.0033.")
+}
