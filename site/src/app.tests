@@ -80,3 +80,19 @@ test "the page and its table fit a phone" {
   expect not tab.overflows_horizontally(css("html"))
   expect not tab.overflows_horizontally(css(".slope-table"))
 }
+
+test "random clicking and typing breaks nothing" {
+  set_time_limit(120s)
+  open_tab("/").run_random_steps(60)
+}
+
+test "the largest trade is shown" {
+  set_time_limit(120s)
+  lines =
+    List.filled_by(100, i => "{if i % 2 == 0 { "+" } else { "-" }}1,000,000 {999_901 + i}c @ 0")
+  tab = open_with("")
+  tab.paste("Shorthand", lines.join("\n"))
+  tab.type("Contract size", "1,000 shares a contract")
+  expect figures(tab) == ["$0", "$50,000,000,000", "$0", "999,901 or below"]
+  expect tab.count(css(".leg")) == 100
+}
