@@ -51,3 +51,13 @@ pub fn best(curve: Curve) -> Extreme {
 pub spec fn net_upside(curve: Curve) -> Int {
   curve.legs.sum(leg => if leg.kind == :put { 0 } else { leg.units })
 }
+
+// An unlimited loss is no false alarm: above the last strike, every rise costs at least as much
+// again.
+pub proof fn unlimited_loss_keeps_growing(curve: Curve, price: ExactPrice) {
+  require worst(curve) is :unlimited and curve.tail().covers(price)
+  claim profit(curve.legs, price)
+    <= (curve.tail().starting_profit() + curve.tail().from) * price.bottom - price.top
+
+  curve_is_exact(curve, price)
+}
