@@ -57,7 +57,6 @@ pub fn Curve.new(all_legs: [Leg], expiry: Expiry) -> Curve {
   var stretches = List<Stretch>()
   var from: Price = 0
   loop {
-    invariant every stretch in stretches { stretch.follows(legs) }
     invariant if stretches.is_empty() {
       from == 0
     } else {

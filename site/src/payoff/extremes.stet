@@ -56,8 +56,11 @@ pub spec fn net_upside(curve: Curve) -> Int {
 // again.
 pub proof fn unlimited_loss_keeps_growing(curve: Curve, price: ExactPrice) {
   require worst(curve) is :unlimited and curve.tail().covers(price)
+
+  spec corner = ExactPrice.whole(curve.tail().from)
   claim profit(curve.legs, price)
-    <= (curve.tail().starting_profit() + curve.tail().from) * price.bottom - price.top
+    <= profit(curve.legs, corner) * price.bottom - (price.top - corner.top * price.bottom)
 
   curve_is_exact(curve, price)
+  curve_is_exact(curve, corner)
 }

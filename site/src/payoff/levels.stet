@@ -36,7 +36,6 @@ pub fn prices_making(curve: Curve, level: Money) -> List<Span> {
 
   var spans = List<Span>()
   for at, stretch in curve.stretches {
-    invariant every span in spans { span.covers(span.from) }
     invariant every price: ExactPrice {
       is_among(price, spans) == any done in curve.stretches[..at] { makes(done, price, level) }
     }

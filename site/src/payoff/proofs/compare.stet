@@ -3,10 +3,7 @@ part of compare
 proof fn reversing_negates(legs: [Leg], price: ExactPrice) {
   claim profit(legs.map(reversed), price) == -profit(legs, price)
 
-  if legs.last() is some(last) {
-    prove leg_profit(reversed(last), price) == -leg_profit(last, price)
-    reversing_negates(legs[..legs.size - 1], price)
-  }
+  if legs.last() is some(last) { reversing_negates(legs[..legs.size - 1], price) }
 }
 
 // A curve that's as high one tick above its last corner as it is there ends flat.

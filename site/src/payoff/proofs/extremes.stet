@@ -15,7 +15,6 @@ proof fn stretches_meet(curve: Curve, at: Int) {
 
   corner = ExactPrice.whole(curve.stretches[at + 1].from)
   curve_is_exact(curve, corner)
-  prove curve.stretches[at].covers(corner) and curve.stretches[at + 1].covers(corner)
 }
 
 // A straight line stays between the heights of its ends.
