@@ -69,26 +69,14 @@ fn Reader.clause(edit self) -> Clause {
   clause
 }
 
-// The first number is a quantity if it's marked as one, or if a date or another number follows it.
+// The first number is a quantity unless the structure comes next, as it does in "100c".
 fn Reader.quantity(edit self) -> Price? {
   some(:number(quantity)) = @peek() else return none
-  if not @has_more_terms() { return none }
+  if @peek(ahead: 1) is not some(:number(_) | :times | :date(_) | :ratio(_, _)) { return none }
 
   @at += 1
   _ = @skip(:times)
   quantity
-}
-
-fn Reader.has_more_terms(self) -> Bool {
-  var ahead = 1
-  while @peek(ahead: ahead) is some(:word(_)) { ahead += 1 }
-  match @peek(ahead: ahead) {
-    some(:number(_)) => true
-    // In "100c Mar", the number is the strike.
-    some(:times) | some(:date(_)) => ahead == 1 or @peek(ahead: ahead + 1) is some(:number(_))
-    some(:ratio(_, _)) => @peek(ahead: ahead + 1) is some(:number(_)) | some(:date(_))
-    else => false
-  }
 }
 
 fn Reader.read_term(edit self, edit clause: Clause) {

@@ -5,8 +5,13 @@ fn read(text: Str) -> List<Clause> {
 }
 
 test "the quantity is told from the strike" {
-  text =
-    each("+5 Mar 100c", "buy 5x 100 call Mar", "b 5 calls 100", "5 calls Mar 100", "5 1x2 100 cs")
+  text = each(
+    "+5 Mar 100c",
+    "buy 5x 100 call Mar",
+    "b 5 lots call 100",
+    "5 Mar calls 100",
+    "5 1x2 100 cs",
+  )
   expect read(text).map(it => (it.quantity, it.strikes)) == [(50_000, [1_000_000])]
 }
 
@@ -25,6 +30,7 @@ test "a clause that could be misread is refused" {
   text = each(
     "buy Mar 27 100c",
     "1 100c 4.20",
+    "buy 100c 4.20",
     "100c @ -1",
     "100c @",
     "100/ cs",

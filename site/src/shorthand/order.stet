@@ -97,6 +97,11 @@ fn checked_strikes(clause: Clause, structure: Structure) -> List<Price> {
     refuse(clause.place, "Give {count.with_noun("strike", "strikes")}, as in {structure.sample}.")
   }
 
+  // In "sell 10 calls", the number is more likely to be a quantity than a strike.
+  if count == 1 and clause.quantity is none and clause.words.any(it => it.ends_with("s")) {
+    refuse(clause.place, "Give both a quantity and a strike, as in 10 x {structure.sample}.")
+  }
+
   if clause.strikes.has(0) { refuse(clause.place, "A strike has to be above zero.") }
 
   strikes = if is_written_downward(clause, structure) {

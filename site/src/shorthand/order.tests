@@ -49,12 +49,14 @@ test "a mistake is explained" {
     ("100/100 cs", "Give different strikes"),
     ("110/90/100 fly", "Give different strikes"),
     ("105/95 box", "Give different strikes"),
+    ("sell 10 calls @ 2", "Give both a quantity and a strike"),
+    ("sell 100c and 110c", "Say buy or sell"),
     ("0c", "A strike has to be above zero"),
     ("0 100c", "A quantity has to be"),
     ("1.5 100c", "A quantity has to be"),
     ("100 shares", "Stock needs"),
     ("stock @ 98", "Stock needs"),
-    ("100 1x2 straddle", "A ratio goes with"),
+    ("1 100 1x2 straddle", "A ratio goes with"),
     ("Mar/Jun 100c", "Only a calendar"),
     ("Jun27/Mar27 100 cal", "A calendar needs two dates"),
     ("Mar/Jun 100 cal @ 2", "Each date has its own curve"),

@@ -49,9 +49,17 @@ fn read_line(
   room: Int,
 ) -> List<Order> {
   var orders = List<Order>()
+  var is_after_sale = false
   for clause in clause.clauses(line) {
     if clause.dates is [date] { carried = date }
     if clause.is_only_a_date() { continue }
+
+    // An order with no side is bought, but "sell 100c and 110c" doesn't mean that.
+    if is_after_sale and clause.side is none {
+      refuse(clause.place, "Say buy or sell for this order too.")
+    }
+
+    is_after_sale = clause.side == some(:sell)
 
     orders.push(Order(clause, carried, size))
     if orders.sum(order => order.legs.size) > room {
