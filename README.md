@@ -1,3 +1,56 @@
 # Option Payoff Notepad
 
-Type a trader's shorthand for an option combination, and get its exact payoff at expiry.
+Type a trader's shorthand for an option combination. The page spells out every leg, names the combination, and graphs its profit or loss at expiry, with exact break-evens and any unlimited loss stated.
+
+    buy 10 Mar 100c @ 4.20
+    sell 20 110c @ 1.35
+
+That reads back as a call ratio spread that costs $1,500, makes at most $8,500, breaks even at 101.50 and 118.50, and has no limit to its loss.
+
+- **Click a slope,** on the graph or in the table, to highlight the legs that produce it. Point at the graph to read off the profit.
+- **Check against another trade** says whether two have the same payoff, the same shape at a different cost, or where they part.
+- **How to write it** has the shorthand, and **Examples** has trades to start from.
+- The notes are saved in the browser, and **Copy link** puts them in a link. There's no server.
+
+It's written in Stet, whose pages are experimental. It has been tried only in Chromium.
+
+    stet run --watch                 # serves it, with Node 22.15 or later
+    stet prove --thorough
+    stet test --thorough --scripts   # the page tests need Chromium
+    stet release                     # writes the site to site/dist
+
+## The rules, and what's proved
+
+These are proved for any list of legs, against the textbook definition of a leg's profit in [leg.stet](site/src/payoff/leg.stet). They hold at every price, including fractions that fall between two that can be typed.
+
+| Rule | What's proved | In site/src/payoff |
+|-|-|-|
+| The curve is exact. | Its straight stretches cover every price from zero up, and each equals the sum of the legs' profits. | curve.stet |
+| Break-evens are exact. | A price is among those found just when the profit there is zero. | levels.stet |
+| The extremes are exact. | If a best or a worst outcome is given, no price goes past it, and some price reaches it. | extremes.stet |
+| An unlimited loss is never missed. | A loss is called unlimited just when more calls and shares are sold than bought. It then grows with every rise above the last strike, and any other loss has a limit. The graph's range plays no part. | extremes.stet |
+| Different expiries are never merged. | A curve can't hold a leg of another date. Each date has one curve, with all of its legs. | curve.stet, trade.stet |
+| A slope's legs are the right ones. | They're just the legs whose own profit changes as that slope begins, and their slopes add up to it. | curve.stet |
+| A comparison is right. | On each date that either trade has, "same" means equal at every price, a difference in cost is that amount at every price, and "different" means that it's neither. | compare.stet |
+
+The proofs are about calls that return. Money is held in 128 bits, which is checked as the page runs, and tested with the largest legs that can be typed.
+
+**Everything on either side of those is only tested:** reading the shorthand and its dates, naming combinations, turning figures into words, drawing, saving and links. One test takes generated trades from shorthand to sentences, and compares them with trying each price. Page tests read back the figures, the table and the drawn lines.
+
+## What was decided where the brief is silent
+
+- **No figures are shown while any line can't be read,** since the missing leg could be the one that makes the loss unlimited. Shorthand that could mean two things, such as `sell 10 calls` or `buy 100c 4.20`, is refused.
+- **A calendar has no combined figure.** Each date is judged alone, so its sold call shows an unlimited loss although a later call is held. It needs a premium for each leg, since a net one can't be split between dates.
+- **A date carries on** to the orders after it, except a calendar's two. Options that come before any date have a curve of their own. Stock that does is valued with the first option.
+- **`Mar` is the next third Friday in March,** with no allowance for holidays. So saved notes and links move on a year once it has passed, and `Mar27` doesn't.
+- **To buy a structure** is to buy the lower call of a call spread, the higher put of a put spread, the call of a risk reversal, the put of a collar, the inner legs of an iron condor or iron butterfly, and the later leg of a calendar.
+- **A missing premium counts as zero,** and the page says so.
+- **A break-even that four decimals can't write is a fraction,** such as 102 2/3. A long one is shown as a decimal after ≈, with the fraction under the figure.
+- Prices start at zero, and money is in dollars. A number has up to four decimals and is at most 1,000,000, a leg is on at most a billion shares, and a trade has at most 100 legs.
+- Each tab edits its own copy of the notes, and the latest edit is the one that's saved.
+
+## The code
+
+In site/src, shorthand/ reads the notes into legs, payoff/ has the proved rules, words/ makes the sentences, and plot/ lays out a graph. None of those has any state. desk.stet has the page's state, and views/ draws it.
+
+The page uses Stet's look, code field, data table, zoom buttons, tabs, menus, dialog, toasts and icons. It leaves `Zoomable`, which magnifies a picture, because a graph has to be redrawn with new axes. It leaves tooltips, which attach to an element and can't follow a line, panes, because the pad needs no resizing, and extra/undo, because the pad has the browser's own undo.
