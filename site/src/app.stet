@@ -12,7 +12,7 @@ const config = site.Config { base: "./" }
 view Page() {
   <div class="page" on.keydown.escape={desk.clear_pick()}>
     <header class="masthead">
-      <img src="/icon.svg" alt="" width="34" height="34"/>
+      <img src="icon.svg" alt="" width="34" height="34"/>
       <div class="name">
         <h1>"Option Payoff Notepad"</h1>
         <p class="wide-only">
