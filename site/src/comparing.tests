@@ -67,3 +67,11 @@ test "closing the second pad goes back to the first trade, and loses nothing" {
   tab.click("Check against another trade")
   expect tab.value("Shorthand for trade B") == "90p"
 }
+
+test "the guide adds to the trade that's shown" {
+  tab = open_both("100c", "90p")
+  tab.click("Show B")
+  tab.click("How to write it")
+  tab.click("Add call")
+  expect tab.value("Shorthand") == "100c" and tab.value("Shorthand for trade B") == "90p\nbuy 100c"
+}

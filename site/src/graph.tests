@@ -43,6 +43,13 @@ test "the pointer reads off the exact profit" {
   tab = open_with("+3 100c @ 1.25 -3 110c @ 0")
   tab.point_at(css(".plot"), coordinate(tab, css(".price-tick", text: "104"), "x"), 50.0)
   expect tab.texts(css(".probe")) == ["+$825 at 104"]
+
+  // The dot is on the line, which is at −$375 on its left and climbs by $300 for each $1.
+  (dot, plot) = (tab.bounding_box(css(".probe")), tab.bounding_box(css(".plot")))
+  zero = coordinate(tab, css(".zero"), "y1")
+  thousand = coordinate(tab, css(".profit-tick", text: "+$1k"), "y")
+  expect (dot.y + dot.height / 2.0 - plot.y - (zero + (thousand - zero) * 0.825)).abs() < 1.0
+
   tab.hover("Shorthand")
   expect tab.count(css(".probe")) == 0
 }
@@ -65,4 +72,8 @@ test "zooming out finds a distant break-even, and a new strike fits the graph ag
   expect tab.texts(css(".break-even")) == ["1,200"]
   tab.type("Shorthand", "+50p @ 0")
   expect tab.texts(css(".price-tick")).has("54")
+}
+
+test "an unlimited profit is marked as one" {
+  expect open_with("100c @ 4").texts(css(".tail")) == ["Unlimited profit →"]
 }

@@ -23,3 +23,13 @@ test "a difference is shown at a price where it's real" {
   )
   expect compare.compare(legs_of(first), legs_of(second)).map(it => detail(it)) == [words]
 }
+
+test "an unlimited loss is put down to the right trade" {
+  (first, second, words) = each(
+    ("-100c", "100c", "A has an unlimited loss."),
+    ("-100p", "-100c", "B has an unlimited loss."),
+    ("-100c", "-110c", "Both have an unlimited loss."),
+  )
+  expect compare.compare(legs_of(first), legs_of(second)).filter_map(it => unlimited_losses(it))
+    == [words]
+}
