@@ -70,7 +70,24 @@ fn solve(stretch: Stretch, level: Money) -> Span? {
   }
 
   root = try crossing(stretch, level)
+
+  // A sloping line meets a level just once.
+  prove every price: ExactPrice {
+    makes(stretch, price, level) == (root.top * price.bottom == price.top * root.bottom)
+  } by {
+    crosses_once(stretch, level, root, price)
+  }
+
   Span { from: root, to: root }
+}
+
+proof fn crosses_once(stretch: Stretch, level: Money, root: ExactPrice, price: ExactPrice) {
+  require stretch.slope != 0 and makes(stretch, root, level)
+  claim makes(stretch, price, level) == (root.top * price.bottom == price.top * root.bottom)
+
+  // The price's height above the level is in proportion to its distance from the root.
+  prove (stretch.height(price) - level * price.bottom) * root.bottom
+    == stretch.slope * (price.top * root.bottom - root.top * price.bottom)
 }
 
 // A crossing at a corner is given as a whole price, so that both stretches spell it the same way.
