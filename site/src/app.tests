@@ -44,6 +44,30 @@ test "each expiry has its own card" {
     == ["19 Mar 2027: Short call, unlimited loss", "18 Jun 2027: Long call"]
 }
 
+test "an unlimited loss on a later date is stated on its card, on its graph and in the list" {
+  tab = open_with("+Mar27 100c -Jun27 100c -2 Sep27 110c")
+  expect tab.texts(css(".dates li")) == [
+    "19 Mar 2027: Long call",
+    "18 Jun 2027: Short call, unlimited loss",
+    "17 Sep 2027: Short call, unlimited loss",
+  ]
+  expect tab.texts(css(".tail")) == ["Unlimited profit →", "Unlimited loss →", "Unlimited loss →"]
+
+  warnings = [1, 2, 3].map(card => tab.texts(css("article:nth-of-type({card}) .loss-warning")))
+  alone = "Taken alone, these legs have an unlimited loss."
+  expect warnings[0].is_empty()
+  expect warnings[1] == ["{alone} Above 100, each $1 rise costs another $100, with no limit."]
+  expect warnings[2] == ["{alone} Above 110, each $1 rise costs another $200, with no limit."]
+}
+
+test "every break-even is listed, however many there are" {
+  tab = open_with("90/100/110 fly @ 2\n120/130/140 fly @ 1\n150c @ 0")
+  expect figures(tab)[3] == "93, 107, 123, 137 and 153"
+  expect tab.texts(css(".outcome")) == [
+    "It makes money between 93 and 107, between 123 and 137 or above 153. It loses money below 93, between 107 and 123 or between 137 and 153.",
+  ]
+}
+
 test "there are no figures while a line can't be read" {
   tab = open_with("buy 100c @ 4\nsell 2 110k @ 1")
   expect tab.texts(css(".problems li")) == ["Line 2: “k” isn't a known kind of trade."]

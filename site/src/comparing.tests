@@ -35,6 +35,26 @@ test "trades are compared date by date" {
   expect tab.count(css(".payoff")) == 2 and tab.count(css(".rival")) == 1
 }
 
+test "an unlimited loss is stated on the line of each date that has one" {
+  tab = open_both("+Mar27 100c -Jun27 100c -Sep27 100c", "+Mar27 100c -Sep27 100c -Dec27 100c")
+  expect verdict(tab) == [
+    "Different payoffs",
+    "19 Mar 2027: A and B come to the same amount at every price.",
+    "18 Jun 2027: Only A has legs here. A has an unlimited loss.",
+    "17 Sep 2027: A and B come to the same amount at every price. Both have an unlimited loss.",
+    "17 Dec 2027: Only B has legs here. B has an unlimited loss.",
+  ]
+}
+
+test "both trades are read at the chosen contract size" {
+  tab = open_both("100c @ 2", "100c @ 2")
+  tab.click("Show B")
+  for (size, premium) in [("1 share", "$2"), ("10 shares", "$20"), ("1,000 shares", "$2,000")] {
+    tab.type("Contract size", "{size} a contract")
+    expect verdict(tab)[0] == "Same payoff" and figures(tab)[0] == premium
+  }
+}
+
 test "either trade can be shown, with the other drawn over it" {
   tab = open_both("100/110 cs @ 4", "110/120 cs @ 2")
   expect read_line(tab, ".rival", (100, 120), ("+$500", 5))
