@@ -101,6 +101,9 @@ pub fn Curve.tail(self) -> Stretch { @stretches[@stretches.size - 1] }
 
 // At a corner, this is the stretch that starts there.
 pub fn Curve.stretch_at(self, price: ExactPrice) -> Stretch {
+  claim @stretches.has(result) and result.covers(price)
+  claim if result.to is some(end) { price.top < end * price.bottom }
+
   @stretches.last_where(it => it.from * price.bottom <= price.top)
     else panic("the first starts at zero")
 }
@@ -131,7 +134,18 @@ pub spec fn moves_above(leg: Leg, price: Price) -> Bool {
 }
 
 // What was paid for all the legs, which is negative for a credit.
-pub fn Curve.cost(self) -> Money { @legs.sum(leg => Money(leg.cost)) }
+pub fn Curve.cost(self) -> Money {
+  // At every price, it's just what the premiums take off the profit.
+  claim every price: ExactPrice {
+    profit(@legs, price) == profit(@legs.map(for_free), price) - result * price.bottom
+  } by {
+    premiums_come_off(@legs, price)
+  }
+
+  @legs.sum(leg => Money(leg.cost))
+}
+
+pub spec fn for_free(leg: Leg) -> Leg { Leg { ..leg, cost: 0 } }
 
 // Every price is on some stretch, and there the stretch's line is the legs' true profit.
 pub proof fn curve_is_exact(curve: Curve, price: ExactPrice) {

@@ -33,3 +33,10 @@ proof fn chain_covers(stretches: [Stretch], price: ExactPrice, at: Int) {
 
   if not stretches[at].covers(price) { chain_covers(stretches, price, at + 1) }
 }
+
+proof fn premiums_come_off(legs: [Leg], price: ExactPrice) {
+  claim profit(legs, price)
+    == profit(legs.map(for_free), price) - legs.sum(leg => Money(leg.cost)) * price.bottom
+
+  if legs.last() is some(last) { premiums_come_off(legs[..legs.size - 1], price) }
+}
