@@ -1,7 +1,7 @@
 // The prices at which a curve makes a given profit. Where that's zero, they are its break-evens.
 import ./curve { Curve, Stretch, curve_is_exact }
 import ./leg { profit }
-import ./price { ExactPrice, Money }
+import ./price { ExactPrice, Money, Price }
 
 // The prices from one to another, with both ends. It's a single price if they're equal, and it goes
 // on for ever if there's no `to`.
@@ -17,6 +17,20 @@ pub spec fn is_at_most(a: ExactPrice, b: ExactPrice) -> Bool {
   a.top * b.bottom <= b.top * a.bottom
 }
 
+pub spec fn is_below(a: ExactPrice, b: ExactPrice) -> Bool { a.top * b.bottom < b.top * a.bottom }
+
+// A span that isn't a point has some width, so one price is never shown as "100 to 100".
+pub spec fn Span.is_proper(self) -> Bool {
+  if @to is some(end) { end == @from or is_below(@from, end) }
+}
+
+// Each span ends before the next one starts.
+pub spec fn are_rising(spans: [Span]) -> Bool {
+  (every span in spans { span.is_proper() }) and every i in 1..spans.size {
+    spans[i - 1].to is some(end) and is_below(end, spans[i].from)
+  }
+}
+
 pub spec fn is_among(price: ExactPrice, spans: [Span]) -> Bool {
   any span in spans { span.covers(price) }
 }
@@ -24,15 +38,17 @@ pub spec fn is_among(price: ExactPrice, spans: [Span]) -> Bool {
 pub fn break_evens(curve: Curve) -> List<Span> {
   // Every break-even is listed, and nothing else is.
   claim every price: ExactPrice { is_among(price, result) == (profit(curve.legs, price) == 0) }
+  claim are_rising(result)
 
   prices_making(curve, 0)
 }
 
-// The spans are in rising order, and no two touch.
 pub fn prices_making(curve: Curve, level: Money) -> List<Span> {
   claim every price: ExactPrice {
     is_among(price, result) == (profit(curve.legs, price) == level * price.bottom)
   }
+
+  claim are_rising(result)
 
   var spans = List<Span>()
   for at, stretch in curve.stretches {
@@ -40,7 +56,15 @@ pub fn prices_making(curve: Curve, level: Money) -> List<Span> {
       is_among(price, spans) == any done in curve.stretches[..at] { makes(done, price, level) }
     }
 
-    if solve(stretch, level) is some(span) { append(edit spans, span) }
+    invariant are_rising(spans)
+    invariant if at < curve.stretches.size and spans.last() is some(last) {
+      last.ends_by(curve.stretches[at].from)
+    }
+
+    if solve(stretch, level) is some(span) {
+      proof if spans.last() is some(last) { corner_parts_spans(last, stretch.from, span) }
+      append(edit spans, span)
+    }
   }
 
   prove every price: ExactPrice {
@@ -52,6 +76,20 @@ pub fn prices_making(curve: Curve, level: Money) -> List<Span> {
   spans
 }
 
+// A span that reaches a corner spells it as a whole price, which is how `append` knows to join two.
+spec fn Span.ends_by(self, corner: Price) -> Bool {
+  @to is some(end) and (end == ExactPrice.whole(corner) or end.top < corner * end.bottom)
+}
+
+spec fn Span.starts_from(self, corner: Price) -> Bool {
+  @from == ExactPrice.whole(corner) or corner * @from.bottom < @from.top
+}
+
+proof fn corner_parts_spans(first: Span, corner: Price, second: Span) {
+  require first.ends_by(corner) and second.starts_from(corner)
+  claim first.to is some(end) and (end == second.from or is_below(end, second.from))
+}
+
 spec fn makes(stretch: Stretch, price: ExactPrice, level: Money) -> Bool {
   stretch.covers(price) and stretch.height(price) == level * price.bottom
 }
@@ -59,7 +97,8 @@ spec fn makes(stretch: Stretch, price: ExactPrice, level: Money) -> Bool {
 // The part of one stretch that's at the level.
 fn solve(stretch: Stretch, level: Money) -> Span? {
   require if stretch.to is some(end) { stretch.from < end }
-  claim if result is some(span) { span.covers(span.from) }
+  claim if result is some(span) { span.is_proper() and span.starts_from(stretch.from) }
+  claim if result is some(span) and stretch.to is some(end) { span.ends_by(end) }
   claim every price: ExactPrice {
     (result is some(span) and span.covers(price)) == makes(stretch, price, level)
   }
@@ -111,8 +150,12 @@ fn crossing(stretch: Stretch, level: Money) -> ExactPrice? {
 
 // A span that starts where the last one ends is joined to it.
 fn append(edit spans: List<Span>, span: Span) {
-  proved require span.covers(span.from) and every it in spans { it.covers(it.from) }
-  claim every it in spans { it.covers(it.from) }
+  proved require span.is_proper() and are_rising(spans)
+  proved require if spans.last() is some(last) {
+    last.to is some(end) and (end == span.from or is_below(end, span.from))
+  }
+
+  claim are_rising(spans) and spans.last() is some(last) and last.to == span.to
   claim every price: ExactPrice {
     is_among(price, spans) == (is_among(price, old spans) or span.covers(price))
   }
@@ -125,10 +168,8 @@ fn append(edit spans: List<Span>, span: Span) {
 }
 
 fn joined(first: Span, second: Span) -> Span {
-  proved require first.to == some(second.from)
-    and first.covers(first.from)
-    and second.covers(second.from)
-  claim result.covers(result.from)
+  proved require first.to == some(second.from) and first.is_proper() and second.is_proper()
+  claim result.is_proper()
   claim every price: ExactPrice {
     result.covers(price) == (first.covers(price) or second.covers(price))
   }
