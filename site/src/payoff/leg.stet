@@ -39,7 +39,8 @@ pub fn Leg.is_option(self) -> Bool { @kind != :stock }
 // What the leg gains for each tick that the price rises, just above `price`.
 pub fn Leg.slope_above(self, price: Price) -> i128 {
   claim result
-    == leg_profit(self, ExactPrice { top: price + 1, bottom: 1 }) - leg_profit(self, ExactPrice.whole(price))
+    == leg_profit(self, ExactPrice { top: price + 1, bottom: 1 })
+      - leg_profit(self, ExactPrice.whole(price))
 
   match @kind {
     :call => if price >= @strike { @units } else { 0 }

@@ -4,6 +4,7 @@ import ../payoff/curve { Curve, Stretch }
 import ../payoff/extremes
 import ../payoff/levels { Span }
 import ../payoff/price { ExactPrice, Money, ticks_per_dollar }
+import ../payoff/zones
 
 pub type Tone = neutral | gain | loss
 
@@ -107,11 +108,11 @@ fn unlimited_loss_words(curve: Curve) -> Text {
 
 // Where the trade makes money and where it loses, as a sentence for each that happens.
 pub fn outcome(curve: Curve) -> Text {
-  zones = zones_of(curve)
-  if zones.is_empty() { return "It breaks even at every price." }
+  found = zones.of_curve(curve)
+  if found.is_empty() { return "It breaks even at every price." }
 
-  sentences = [(Tone.gain, "makes"), (Tone.loss, "loses")].filter_map(((tone, verb)) => {
-    places = zones.filter(it => it.tone == tone).map(it => between(it.from, it.to))
+  sentences = [(true, "makes"), (false, "loses")].filter_map(((is_gain, verb)) => {
+    places = found.filter(it => it.is_gain == is_gain).map(it => between(it.from, it.to))
     if places.is_empty() {
       none
     } else {
@@ -120,25 +121,6 @@ pub fn outcome(curve: Curve) -> Text {
   })
 
   sentences.join(" ")
-}
-
-// The prices between two break-evens. An end is none where there's no break-even on that side.
-type Zone { from: ExactPrice?, to: ExactPrice?, tone: Tone }
-
-fn zones_of(curve: Curve) -> List<Zone> {
-  spans = levels.break_evens(curve)
-  var zones =
-    [Zone { from: none, to: spans.first()?.from, tone: tone_of(curve.profit_at(0)) }].list()
-  for i, span in spans {
-    end = span.to else break
-    zones.push(Zone {
-      from: end,
-      to: spans.get(i + 1)?.from,
-      tone: tone_of(curve.stretch_at(end).slope),
-    })
-  }
-
-  zones.filter(it => it.tone != :neutral)
 }
 
 fn between(from: ExactPrice?, to: ExactPrice?) -> Text {
