@@ -1,8 +1,8 @@
 // Whether two ways of writing a trade have the same payoff.
-import ./curve { Curve, curve_is_exact }
+import ./curve { Curve, Stretch, curve_is_exact }
 import ./extremes
 import ./leg { Expiry, Leg, leg_profit, profit }
-import ./price { ExactPrice, Money, Price }
+import ./price { ExactPrice, Money, Price, max_price, ticks_per_dollar }
 import ./trade
 
 part proofs/compare
@@ -13,8 +13,15 @@ pub type Verdict =
   | shifted(Money)
   | different
 
-// `gap` is the first curve less the second.
-pub data Comparison { first: Curve, second: Curve, gap: Curve, verdict: Verdict }
+pub type Comparison {
+  pub readonly first: Curve,
+  pub readonly second: Curve,
+  pub readonly gap: Curve,
+  pub readonly verdict: Verdict,
+}
+  // Only curves of one date are compared, and `gap` is the first less the second.
+  claim @first.expiry == @second.expiry and is_difference(@gap, @first, @second)
+  claim is_right(@verdict, @first.legs, @second.legs)
 
 // One comparison for each expiry that either trade has.
 pub fn compare(first: [Leg], second: [Leg]) -> List<Comparison> {
@@ -26,6 +33,15 @@ pub fn compare(first: [Leg], second: [Leg]) -> List<Comparison> {
     it.first.legs == first.filter(leg => leg.expiry == it.first.expiry)
       and it.second.legs == second.filter(leg => leg.expiry == it.first.expiry)
       and is_right(it.verdict, it.first.legs, it.second.legs)
+  }
+
+  // No date comes twice, and none is made up.
+  claim every j in 0..result.size {
+    every i in 0..j { result[i].first.expiry != result[j].first.expiry }
+  }
+
+  claim every it in result {
+    any leg in first + second { leg.expiry == it.first.expiry }
   }
 
   trade.expiries(first + second).map(expiry => compare_on(expiry, first, second))
@@ -50,6 +66,43 @@ pub spec fn is_ahead_by(first: [Leg], second: [Leg], gap: Money) -> Bool {
   }
 }
 
+pub spec fn is_difference(gap: Curve, first: Curve, second: Curve) -> Bool {
+  every price: ExactPrice {
+    profit(gap.legs, price) == profit(first.legs, price) - profit(second.legs, price)
+  }
+}
+
+// The lowest stretch on which the two slopes differ, and an end of it at which the profits do.
+pub fn Comparison.parting(self) -> (Stretch, Price) {
+  require @verdict == :different
+
+  spec stretch = result.0
+  spec shown = ExactPrice.whole(result.1)
+  claim every price: Price {
+    if stretch.to is none or (stretch.to is some(end) and price < end) {
+      (rise(@first, price) != rise(@second, price)) == (stretch.from <= price)
+    }
+  } by {
+    slopes_part_on(self, result.0, price)
+  }
+
+  // There's no price above max_price to show, but no strike that can be typed comes near it.
+  claim stretch.covers(shown)
+  claim stretch.from == max_price or profit(@first.legs, shown) != profit(@second.legs, shown)
+
+  sloping = @gap.stretches.first_where(it => it.slope != 0) else panic("the gap isn't flat")
+  top: Price = sloping.to else min(sloping.from + ticks_per_dollar, max_price)
+  price = if sloping.profit_at(top) != 0 { top } else { sloping.from }
+  proof curve_is_exact(@gap, ExactPrice.whole(price))
+  (sloping, price)
+}
+
+// What a curve gains as the price goes up by one tick.
+pub spec fn rise(curve: Curve, price: Price) -> Int {
+  profit(curve.legs, ExactPrice { top: price + 1, bottom: 1 })
+    - profit(curve.legs, ExactPrice.whole(price))
+}
+
 // To buy the first and sell the second has a flat payoff just if the two have the same shape.
 fn judge(first: Curve, second: Curve) -> Verdict {
   proved require first.expiry == second.expiry
@@ -66,17 +119,17 @@ fn judge(first: Curve, second: Curve) -> Verdict {
 
 fn difference(first: Curve, second: Curve) -> Curve {
   proved require first.expiry == second.expiry
-  claim every price: ExactPrice {
-    profit(result.legs, price) == profit(first.legs, price) - profit(second.legs, price)
-  }
+  claim is_difference(result, first, second)
 
+  legs = first.legs + second.legs.map(reversed)
+  prove legs.filter(leg => leg.expiry == first.expiry) == legs
   prove every price: ExactPrice {
-    profit(second.legs.map(reversed), price) == -profit(second.legs, price)
+    profit(legs, price) == profit(first.legs, price) - profit(second.legs, price)
   } by {
     reversing_negates(second.legs, price)
   }
 
-  Curve(first.legs + second.legs.map(reversed), first.expiry)
+  Curve(legs, first.expiry)
 }
 
 fn reversed(leg: Leg) -> Leg { Leg { ..leg, units: -leg.units, cost: -leg.cost } }

@@ -5,7 +5,7 @@ import ./slopes
 import ../payoff/compare { Comparison }
 import ../payoff/curve { Curve }
 import ../payoff/extremes
-import ../payoff/price { Money, Price, max_price, ticks_per_dollar }
+import ../payoff/price { Money }
 
 // The trades are only as alike as they are on their least alike date.
 pub table Likeness | title: Str {
@@ -35,6 +35,11 @@ pub fn detail(date: Comparison) -> Text {
 
 // The page spells out one trade at a time, and this keeps the other's unlimited loss in sight.
 pub fn unlimited_losses(date: Comparison) -> Text? {
+  // A trade is named just when its loss has no limit.
+  spec is_both = result == "Both have an unlimited loss."
+  claim (is_both or result == "A has an unlimited loss.") == (extremes.net_upside(date.first) < 0)
+  claim (is_both or result == "B has an unlimited loss.") == (extremes.net_upside(date.second) < 0)
+
   match (extremes.worst(date.first), extremes.worst(date.second)) {
     (:unlimited, :unlimited) => "Both have an unlimited loss."
     (:unlimited, _) => "A has an unlimited loss."
@@ -50,9 +55,7 @@ fn alone(letter: Str, curve: Curve) -> Text {
 
 // Says where the slopes first differ, and shows the difference at one end of that stretch.
 fn parting(date: Comparison) -> Text {
-  stretch = date.gap.stretches.first_where(it => it.slope != 0) else panic("the gap isn't flat")
-  end: Price = stretch.to else min(stretch.from + ticks_per_dollar, max_price)
-  price = if stretch.profit_at(end) != 0 { end } else { stretch.from }
+  (stretch, price) = date.parting()
   first = result_words(date.first.profit_at(price))
   second = result_words(date.second.profit_at(price))
   "{slopes.prices(stretch)}, their slopes differ. At {figures.decimal(price)}, A {first} and B {second}."
