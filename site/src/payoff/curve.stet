@@ -161,3 +161,18 @@ pub proof fn curve_is_exact(curve: Curve, price: ExactPrice) {
     line_is_profit(curve.legs, stretch, price)
   }
 }
+
+// The corners rise, and every option's strike is one of them.
+pub proof fn corners_are_strikes(curve: Curve) {
+  claim every j in 0..curve.stretches.size {
+    every i in 0..j { curve.stretches[i].from < curve.stretches[j].from }
+  }
+
+  claim every leg in curve.legs {
+    if leg.is_option() {
+      any it in curve.stretches { it.from == leg.strike }
+    }
+  } by {
+    curve_is_exact(curve, ExactPrice.whole(leg.strike))
+  }
+}

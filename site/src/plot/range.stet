@@ -1,5 +1,5 @@
 // Which prices a graph shows. No figure or warning depends on this.
-import ../payoff/curve { Curve, Stretch }
+import ../payoff/curve { Curve, Stretch, corners_are_strikes }
 import ../payoff/levels
 import ../payoff/price { ExactPrice, Money, Price, max_price }
 import ../payoff/leg { profit }
@@ -60,6 +60,16 @@ pub data Point { price: Price, profit: Money }
 pub fn Range.trace(self, curve: Curve) -> List<Point> {
   claim every it in result { it.profit == profit(curve.legs, ExactPrice.whole(it.price)) }
 
+  // The points run from edge to edge, and no strike falls between two, so no corner is cut.
+  claim result.size >= 2 and result[0].price == @low and result[result.size - 1].price == @high
+  claim every i in 1..result.size { result[i - 1].price < result[i].price }
+  claim every leg in curve.legs {
+    if leg.is_option() and @low < leg.strike < @high {
+      any it in result { it.price == leg.strike }
+    }
+  }
+
+  proof corners_are_strikes(curve)
   corners = curve.stretches.map(it => it.from).filter(it => @low < it < @high)
   ([@low] + corners + [@high]).map(price => Point { price, profit: curve.profit_at(price) })
 }
