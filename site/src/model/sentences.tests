@@ -1,6 +1,6 @@
 // Checks the whole way from shorthand to words against a slow model that shares none of that code.
-import ./words/readback
-import ./shorthand/samples { curve_of }
+import ../words/readback
+import ../shorthand/samples { curve_of }
 
 type Kind = call | put | stock
 type Small = Int where 1 <= it <= 4
