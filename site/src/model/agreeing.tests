@@ -1,8 +1,13 @@
 // Checks the whole way from shorthand to words against the slow model in this folder.
-import ./deals { Deals, positions, shorthand }
+import ./cards { Card, expected_cards }
+import ./deals { Deal, Deals, positions, shorthand }
+import ../payoff/curve { Curve }
+import ../payoff/trade
 import ../shorthand/order { ContractSize }
 import ../shorthand/samples { legs_of }
 import ../words/figures
+import ../words/readback
+import ../words/slopes
 
 test "shorthand is read as the legs that it stands for" (deals: Deals, size: ContractSize) {
   expect legs_of(shorthand(deals), size: size).map(
@@ -10,4 +15,36 @@ test "shorthand is read as the legs that it stands for" (deals: Deals, size: Con
   )
     == positions(deals, size.shares)
       .map(it => (it.kind.name, it.shares, it.strike, it.paid, Text(it.day.shown)))
+}
+
+fn card_of(curve: Curve) -> Card {
+  Card {
+    date: figures.expiry(curve.expiry),
+    figures: readback.key_figures(curve).flat_map(it => [it.value, it.note]),
+    outcome: readback.outcome(curve),
+    warning: readback.unlimited_loss(curve),
+    slopes: curve.stretches.flat_map(it => [
+      slopes.prices(it),
+      figures.signed_dollars(it.starting_profit()),
+      slopes.ending(it),
+      slopes.rate(it.slope),
+    ]),
+  }
+}
+
+fn expect_right_cards(deals: [Deal], size: ContractSize) {
+  expect trade.curves(legs_of(shorthand(deals), size: size)).map(it => card_of(it))
+    == expected_cards(positions(deals, size.shares))
+}
+
+test "each date's figures, sentences and slopes agree with trying prices" (
+  deals: Deals,
+  size: ContractSize,
+) {
+  expect_right_cards(deals, size)
+}
+
+// Dates share the legs out, and it takes many legs on one curve to cross zero again and again.
+test "so do those of many legs on one date" (deals: Deals, size: ContractSize) {
+  expect_right_cards(deals.map(it => Deal { ..it, day: :march }), size)
 }

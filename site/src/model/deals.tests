@@ -17,26 +17,26 @@ pub table Day | written: Str | shown: Str {
 pub data Position { kind: Kind, shares: i128, strike: i128, paid: i128, day: Day }
 
 // In `legs`, "-2cB" sells two calls at the second lowest strike.
-pub table Shape | word: Str       | legs: Str {
-  call          | "c"             | "+1cA"
-  put           | "put"           | "+1pA"
-  stock         | "shares"        | "+1sA"
-  call_spread   | "cs"            | "+1cA -1cB"
-  put_spread    | "put spread"    | "-1pA +1pB"
-  straddle      | "straddle"      | "+1cA +1pA"
-  strangle      | "strangle"      | "+1pA +1cB"
-  risk_reversal | "rr"            | "-1pA +1cB"
-  collar        | "collar"        | "+1pA -1cB"
-  synthetic     | "synthetic"     | "+1cA -1pA"
-  call_fly      | "fly"           | "+1cA -2cB +1cC"
-  put_fly       | "put fly"       | "+1pA -2pB +1pC"
-  iron_fly      | "iron fly"      | "-1pA +1pB +1cB -1cC"
-  call_condor   | "condor"        | "+1cA -1cB -1cC +1cD"
-  put_condor    | "put condor"    | "+1pA -1pB -1pC +1pD"
-  iron_condor   | "ic"            | "-1pA +1pB +1cC -1cD"
-  box_spread    | "box"           | "+1cA -1pA -1cB +1pB"
-  call_calendar | "cal"           | "-1cA +1cA"
-  put_calendar  | "put calendar"  | "-1pA +1pA"
+pub table Shape | word: Str      | legs: Str {
+  call          | "c"            | "+1cA"
+  put           | "put"          | "+1pA"
+  stock         | "shares"       | "+1sA"
+  call_spread   | "cs"           | "+1cA -1cB"
+  put_spread    | "put spread"   | "-1pA +1pB"
+  straddle      | "straddle"     | "+1cA +1pA"
+  strangle      | "strangle"     | "+1pA +1cB"
+  risk_reversal | "rr"           | "-1pA +1cB"
+  collar        | "collar"       | "+1pA -1cB"
+  synthetic     | "synthetic"    | "+1cA -1pA"
+  call_fly      | "fly"          | "+1cA -2cB +1cC"
+  put_fly       | "put fly"      | "+1pA -2pB +1pC"
+  iron_fly      | "iron fly"     | "-1pA +1pB +1cB -1cC"
+  call_condor   | "condor"       | "+1cA -1cB -1cC +1cD"
+  put_condor    | "put condor"   | "+1pA -1pB -1pC +1pD"
+  iron_condor   | "ic"           | "-1pA +1pB +1cC -1cD"
+  box_spread    | "box"          | "+1cA -1pA -1cB +1pB"
+  call_calendar | "cal"          | "-1cA +1cA"
+  put_calendar  | "put calendar" | "-1pA +1pA"
 }
 
 pub table Side | written: Str | sign: Int {
