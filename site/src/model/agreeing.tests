@@ -1,6 +1,8 @@
 // Checks the whole way from shorthand to words against the slow model in this folder.
 import ./cards { Card, expected_cards }
 import ./deals { Deal, Deals, positions, shorthand }
+import ./verdicts { Rewrite, expected_verdict, rewritten }
+import ../payoff/compare
 import ../payoff/curve { Curve }
 import ../payoff/trade
 import ../shorthand/order { ContractSize }
@@ -8,6 +10,7 @@ import ../shorthand/samples { legs_of }
 import ../words/figures
 import ../words/readback
 import ../words/slopes
+import ../words/verdict
 
 test "shorthand is read as the legs that it stands for" (deals: Deals, size: ContractSize) {
   expect legs_of(shorthand(deals), size: size).map(
@@ -47,4 +50,18 @@ test "each date's figures, sentences and slopes agree with trying prices" (
 // Dates share the legs out, and it takes many legs on one curve to cross zero again and again.
 test "so do those of many legs on one date" (deals: Deals, size: ContractSize) {
   expect_right_cards(deals.map(it => Deal { ..it, day: :march }), size)
+}
+
+test "a comparison agrees with trying prices" (deals: Deals, rewrite: Rewrite, size: ContractSize) {
+  others = rewritten(deals, rewrite)
+  dates =
+    compare.compare(legs_of(shorthand(deals), size: size), legs_of(shorthand(others), size: size))
+  lines = dates.map(it => {
+    date = if dates.size > 1 { "{figures.expiry(it.first.expiry)}: " } else { "" }
+    losses = if verdict.unlimited_losses(it) is some(warning) { " {warning}" } else { "" }
+    "{date}{verdict.detail(it)}{losses}"
+  })
+
+  expect [Text(verdict.likeness(dates).title)] + lines
+    == expected_verdict(positions(deals, size.shares), positions(others, size.shares))
 }

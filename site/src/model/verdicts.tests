@@ -1,0 +1,84 @@
+// What the comparison of two trades should say.
+import ./cards { days_of }
+import ./deals { Day, Deal, Deals, Position, Rung, dollar }
+import ./trying { corners, far_price, far_slope, profit, slope }
+import ./wording { money, number }
+
+// Two trades that are drawn apart are hardly ever alike, so most second trades are made from the
+// first.
+pub type Rewrite = copied | as_puts | repriced(Rung) | extended(Deal) | unrelated(Deals)
+
+pub fn rewritten(deals: [Deal], rewrite: Rewrite) -> List<Deal> {
+  match rewrite {
+    :copied => deals
+    :as_puts => deals.flat_map(it => {
+      if it.shape == :call { [Deal { ..it, shape: :put }, Deal { ..it, shape: :synthetic }] } else { [it] }
+    })
+    :repriced(premium) => [Deal { ..deals[0], premium }] + deals[1..]
+    :extended(deal) => deals + [deal]
+    :unrelated(others) => others
+  }
+}
+
+// The heading, and then a line for each date.
+pub fn expected_verdict(first: [Position], second: [Position]) -> List<Text> {
+  var lines = List<Text>()
+  var leads = List<i128?>()
+  days = days_of(first + second)
+  for day in days {
+    (a, b) = (first.filter(it => it.day == day), second.filter(it => it.day == day))
+    date = if days.size > 1 { "{day.shown}: " } else { "" }
+    lines.push("{date}{detail(a, b, day)}{losses(a, b)}")
+    leads.push(steady_lead(a, b))
+  }
+
+  heading = if leads.any(it => it is none) {
+    "Different payoffs"
+  } else if leads.any(it => it != some(0)) {
+    "Same shape, at a different cost"
+  } else {
+    "Same payoff"
+  }
+
+  [Text(heading)] + lines
+}
+
+// How far the first is ahead, if that's the same at every price.
+fn steady_lead(a: [Position], b: [Position]) -> i128? {
+  leads = (corners(a + b) + [far_price]).map(it => profit(a, it) - profit(b, it))
+  if leads.all(it => it == leads[0]) { leads[0] } else { none }
+}
+
+fn detail(a: [Position], b: [Position], day: Day) -> Text {
+  if steady_lead(a, b) is some(lead) {
+    if lead == 0 { return "A and B come to the same amount at every price." }
+    return "{if lead < 0 { "B" } else { "A" }} is {money(lead)} better off at every price."
+  }
+
+  if a.is_empty() or b.is_empty() {
+    advice = if day == :undated { " Give them a date to compare them." } else { "" }
+    return "Only {if a.is_empty() { "B" } else { "A" }} has legs here.{advice}"
+  }
+
+  all = corners(a + b)
+  at = all.find_where(it => slope(a, it) != slope(b, it)) else panic("they part somewhere")
+  (from, to) = (all[at], all.get(at + 1).map(it => it))
+  price = [to else (from + dollar), from].first_where(it => profit(a, it) != profit(b, it))
+    else panic("lines with different slopes meet only once")
+  results = "A {doing(profit(a, price))} and B {doing(profit(b, price))}"
+  "{wording.stretch(from, to)}, their slopes differ. At {number(price)}, {results}."
+}
+
+fn doing(amount: i128) -> Text {
+  if amount == 0 { return "breaks even" }
+  "{if amount < 0 { "loses" } else { "makes" }} {money(amount)}"
+}
+
+fn losses(a: [Position], b: [Position]) -> Text {
+  match (far_slope(a) < 0, far_slope(b) < 0) {
+    (true, true) => " Both have an unlimited loss."
+    (true, false) => " A has an unlimited loss."
+    (false, true) => " B has an unlimited loss."
+    (false, false) => ""
+  }
+}
