@@ -98,12 +98,12 @@ fn Deal.written_ratio(self) -> (Small, Small)? {
 fn Deal.is_calendar(self) -> Bool { @shape is :call_calendar | :put_calendar }
 
 // Only several legs of one date can have a net premium.
-fn Deal.written_pricing(self) -> Pricing {
+pub fn Deal.written_pricing(self) -> Pricing {
   if @shape == :stock { return :each_leg }
   if @pricing != :missing and (@parts().size == 1 or @is_calendar()) { :each_leg } else { @pricing }
 }
 
-fn Deal.premium_of(self, leg: Int) -> Int { premium_ladder[(@premium + 3 * leg) % 8] }
+pub fn Deal.premium_of(self, leg: Int) -> Int { premium_ladder[(@premium + 3 * leg) % 8] }
 
 fn Deal.calendar_days(self) -> List<Day> {
   if @day == :april { [:april, :january] } else { [:march, :april] }

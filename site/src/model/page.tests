@@ -1,0 +1,223 @@
+// Types generated trades into the page, and compares all that it shows with the model.
+import random
+import test_tabs { BrowserTab, css }
+import ./cards { Card, days_of, expected_cards }
+import ./deals { Day, Deal, Position, Pricing, Shape, Side, dollar, positions, shorthand }
+import ./spelling { expected_meaning, expected_premiums, expected_title }
+import ./trying { corners, far_slope, profit, slope }
+import ./verdicts { Rewrite, expected_verdict, rewritten }
+import ./wording
+import ../steps { coordinate, open_with }
+
+with test_tabs
+
+table Contract | shares: Int | label: Str {
+  one          | 1           | "1 share a contract"
+  ten          | 10          | "10 shares a contract"
+  hundred      | 100         | "100 shares a contract"
+  thousand     | 1000        | "1,000 shares a contract"
+}
+
+// A trade takes seconds in Chromium, so this draws a few, and agreeing.tests draws thousands.
+test "the page shows what the model does" {
+  set_time_limit(120s)
+  seed = each(0..10)
+  deals = draw_deals(seed, count: 1 + seed % 4)
+  rewrites: List<Rewrite> = [
+    :copied,
+    :as_puts,
+    :repriced(4),
+    :extended(draw_deals(100 + seed)[0]),
+    :unrelated(draw_deals(200 + seed, count: 3)),
+  ]
+
+  expect_right_page(deals, rewritten(deals, rewrites[seed % 5]), Contract.all[seed / 3])
+}
+
+fn draw_deals(seed: Int, count: Int = 1) -> List<Deal> {
+  var rng = random.new(seed)
+  List.filled_by(count, _ => Deal {
+    shape: Shape.all[rng.below(Shape.all.size)],
+    side: Side.all[rng.below(Side.all.size)],
+    count: 1 + rng.below(4),
+    day: Day.all[rng.below(Day.all.size)],
+    lowest: 1 + rng.below(4),
+    has_wide_wing: rng.below(2) == 0,
+    is_downward: rng.below(2) == 0,
+    ratio: (1 + rng.below(4), 1 + rng.below(4)),
+    pricing: Pricing.all[rng.below(Pricing.all.size)],
+    premium: rng.below(8),
+  })
+}
+
+test "the page shows three dates, with losses and many break-evens on the later ones" {
+  set_time_limit(120s)
+  first = [
+    Deal { shape: :stock, count: 3, lowest: 2 },
+    Deal { shape: :put_spread, day: :march, ratio: (2, 3), pricing: :credit, premium: 3 },
+    Deal { shape: :call_fly, day: :april, count: 2, pricing: :net, premium: 5 },
+    Deal {
+      shape: :call_spread,
+      count: 3,
+      lowest: 4,
+      ratio: (3, 4),
+      has_wide_wing: true,
+      pricing: :net,
+    },
+    Deal { shape: :strangle, side: :minus, day: :january, lowest: 3, premium: 2 },
+  ]
+
+  second = first[..4] + [Deal { shape: :call_calendar, side: :sell, day: :april, lowest: 2 }]
+  expect expected_cards(positions(first, 10)).map(it => it.warning is not none)
+    == [false, true, true]
+  expect_right_page(first, second, :ten)
+}
+
+fn expect_right_page(first: [Deal], second: [Deal], contract: Contract) {
+  (a, b) = (positions(first, contract.shares), positions(second, contract.shares))
+  tab = open_with("")
+  tab.paste("Shorthand", shorthand(first))
+  tab.type("Contract size", contract.label)
+  expect_right_trade(tab, first, contract.shares, rival: [])
+
+  tab.click("Check against another trade")
+  tab.paste("Shorthand for trade B", shorthand(second))
+  expect tab.texts(css(".verdict > *")) == expected_verdict(a, b)
+
+  tab.click("Show B")
+  expect_right_trade(tab, second, contract.shares, rival: a)
+  expect tab.texts(css(".verdict > *")) == expected_verdict(a, b)
+}
+
+fn expect_right_trade(tab: BrowserTab, deals: [Deal], contract: Int, rival: [Position] = []) {
+  all_legs = positions(deals, contract)
+  expect tab.texts(css(".leg .title")) == all_legs.map(it => expected_title(it, contract))
+  expect tab.texts(css(".leg .meaning")) == all_legs.map(it => expected_meaning(it))
+  expect tab.texts(css(".leg .expiry"))
+    == all_legs.filter(it => it.day != :undated).map(it => Text(it.day.shown))
+  expect tab.texts(css(".legs .premium")) == deals.flat_map(it => expected_premiums(it, contract))
+
+  expected = expected_cards(all_legs)
+  expect tab.count(css(".expiry-card")) == expected.size
+  expect tab.texts(css(".dates li"))
+      .map(it => (Text(it.cut(':').0), it.ends_with(", unlimited loss")))
+    == if expected.size > 1 { expected.map(it => (it.date, it.warning is not none)) } else { [] }
+
+  for i, day in days_of(all_legs) {
+    card = "article:nth-of-type({i + 1})"
+    legs = all_legs.filter(it => it.day == day)
+    expect read_card(tab, card, is_alone: expected.size == 1) == as_read(expected[i])
+    expect tab.texts(css("{card} .tail")) == match far_slope(legs).clamp(-1, 1) {
+      -1 => ["Unlimited loss →"]
+      1 => ["Unlimited profit →"]
+      else => List<Text>()
+    }
+
+    expect_line(tab, card, ".payoff", legs)
+    expect_line(tab, card, ".rival", rival.filter(it => it.day == day))
+    expect_highlights(tab, card, all_legs, legs)
+  }
+}
+
+fn read_card(tab: BrowserTab, card: Str, is_alone: Bool = true) -> Card {
+  heading = if is_alone {
+    "Unlimited loss. "
+  } else {
+    "Taken alone, these legs have an unlimited loss. "
+  }
+
+  // The outcome comes after the idea of any familiar combination, and also describes the graph.
+  outcome = tab.texts(css("{card} .outcome"))[0]
+  sentences = outcome[outcome.find_bytes("It ") else 0..]
+  expect tab.attribute(css("{card} .plot svg"), "aria-label").map(it => plain(it))
+    == "Profit at expiry. {sentences}"
+
+  Card {
+    date: tab.texts(css("{card} header .badge"))[0],
+    figures: tab.texts(css("{card} .figures dd")),
+    outcome: sentences,
+    warning: tab.texts(css("{card} .loss-warning"))
+      .first()
+      .map(it => Text(it.strip_prefix(heading) else "")),
+    slopes: tab.texts(css("{card} .slope-table td")),
+  }
+}
+
+// A test reads the page's no-break spaces as plain ones.
+fn plain(text: Str) -> Text { text.replace("\u{a0}", " ") }
+
+fn as_read(card: Card) -> Card {
+  Card {
+    ..card,
+    figures: card.figures.map(it => plain(it)),
+    outcome: plain(card.outcome),
+    warning: card.warning.map(it => plain(it)),
+  }
+}
+
+// Picks each slope of a card in turn, whose legs are `legs`.
+fn expect_highlights(tab: BrowserTab, card: Str, all_legs: [Position], legs: [Position]) {
+  all = corners(legs)
+  for row, corner in all {
+    tab.click(
+      css("{card} .row-link", text: wording.stretch(corner, all.get(row + 1).map(it => it)))
+    )
+    moving = List
+      .filled_by(all_legs.size, i => i)
+      .filter(i => legs.has(all_legs[i]) and slope([all_legs[i]], corner) != 0)
+    expect tab.texts(css(".driver .leg-number")) == moving.map(i => "{i + 1}")
+    expect tab.texts(css("{card} .slope-note .leg-number")) == moving.map(i => "{i + 1}")
+    expect tab.texts(css(".slope-note b")) == moving.map(i => cards.rate([all_legs[i]], corner))
+  }
+}
+
+// Read by the graph's own axes, the line has a point at each strike and each edge, and the profit
+// at each of them is right.
+fn expect_line(tab: BrowserTab, card: Str, line: Str, legs: [Position]) {
+  if legs.is_empty() {
+    expect tab.count(css("{card} {line}")) == 0
+    return
+  }
+
+  (across, up) =
+    (read_axis(tab, "{card} .price-tick", "x"), read_axis(tab, "{card} .profit-tick", "y"))
+  drawn = tab.attribute(css("{card} {line}"), "points") else panic("the line should be drawn")
+  points = drawn.split(' ').map(it => it.split(',').map(part => amount(part)))
+  prices = [across.value(0.0)]
+    + corners(legs)[1..]
+    + [across.value(tab.bounding_box(css("{card} .plot")).width)]
+  expect points.size == prices.size
+  for i, price in prices {
+    expect (points[i][0] - across.pixel(price)).abs() < 0.5
+    expect (points[i][1] - up.pixel(profit(legs, price))).abs() < 0.5
+  }
+}
+
+type Axis { zero: F64, per_unit: F64 }
+
+fn Axis.pixel(self, value: i128) -> F64 { @zero + F64(value) * @per_unit }
+
+fn Axis.value(self, pixel: F64) -> i128 {
+  ((pixel - @zero) / @per_unit).round().to_int() else panic("an axis has a scale")
+}
+
+fn read_axis(tab: BrowserTab, ticks: Str, name: Str) -> Axis {
+  labels = tab.texts(css(ticks))
+  ends = [labels[0], labels[labels.size - 1]]
+  values = ends.map(it => amount(it) * F64(dollar))
+  pixels = ends.map(it => coordinate(tab, css(ticks, text: it), name))
+  per_unit = (pixels[1] - pixels[0]) / (values[1] - values[0])
+  Axis { zero: pixels[0] - values[0] * per_unit, per_unit }
+}
+
+// Reads 1,250, 32.50 or −$1.5k.
+fn amount(label: Str) -> F64 {
+  label
+      .replace("−", "-")
+      .replace("$", "")
+      .replace(",", "")
+      .replace("k", "e3")
+      .replace("m", "e6")
+      .to_float()
+    else panic("“{label}” should be a number")
+}
