@@ -31,6 +31,18 @@ test "each structure is the legs that a desk means by it" {
   expect legs_of(short) == legs_of(long)
 }
 
+test "a sale can follow a date where it can't be that date's year" {
+  (short, long) = each(
+    ("Mar -27 100c", "sell 27 Mar 100c"),
+    ("Mar27-27 100c", "sell 27 Mar 100c"),
+    ("Mar-2 100c", "sell 2 Mar 100c"),
+    ("Mar-90p", "sell Mar 90p"),
+    ("Mar-90.5p", "sell Mar 90.5p"),
+    ("Mar-90/95 ps", "sell Mar 90/95 ps"),
+  )
+  expect legs_of(short) == legs_of(long)
+}
+
 test "each structure's sample can be read" { expect legs_of(each(Structure.all).sample).size > 0 }
 
 test "a net premium is paid by a buyer and received by a seller, unless it says otherwise" {
@@ -51,6 +63,8 @@ test "a mistake is explained" {
     ("105/95 box", "Give different strikes"),
     ("sell 10 calls @ 2", "Give both a quantity and a strike"),
     ("sell 100c and 110c", "Say buy or sell"),
+    ("Mar-27 100c @ 2", "That could be a year or a sale"),
+    ("19Mar-2027 100c", "That could be a year or a sale"),
     ("0c", "A strike has to be above zero"),
     ("0 100c", "A quantity has to be"),
     ("1.5 100c", "A quantity has to be"),

@@ -97,8 +97,21 @@ fn Scanner.month_date(edit self) -> Date? {
   month = try dates.month_number(@text[day_end..month_end])
 
   @at = @text.skip(month_end, digits)
+  if @at == month_end and @hyphenated_year_end() is some(end) {
+    @at = end
+    refuse(@place(), "That could be a year or a sale. Write Mar27, or put a space before the -.")
+  }
+
   dates.resolve(@text[@start..day_end], month, @text[month_end..@at], @today)
     else refuse(@place(), "There's no such date. Write one as Mar, Mar27 or 19Mar27.")
+}
+
+// A spreadsheet writes Mar27 as Mar-27, and that mustn't be taken for selling 27 contracts.
+fn Scanner.hyphenated_year_end(self) -> Size? {
+  ['-', ..] = @text.bytes[@at..] else return none
+  end = @text.skip(@at + 1, digits)
+  is_strike = @text.bytes[end..] is ['a'..='z' | '.' | '/', ..]
+  if end - @at - 1 is 2 | 4 and not is_strike { end } else { none }
 }
 
 // Reads a ratio such as 1x2. Longer numbers are a quantity and a strike, as in 10x100c.
