@@ -31,6 +31,54 @@ test "each structure is the legs that a desk means by it" {
   expect legs_of(short) == legs_of(long)
 }
 
+test "every spelling of a word means the same" {
+  (plain, others) = each(
+    ("+2 100c", "buy 2 100c|b 2 100 call|long 2 100 calls|2x100c|2×100c|2 lots 100c|2 lot 100c"),
+    ("-2 100p", "sell 2 100p|s 2 100 put|short 2 100 puts|write 2 contracts 100p|−2 100p|–2 100p"),
+    ("+100c +90p", "100c and 90p|100c; 90p|100c, 90p|100c\r\n90p|1 contract\t100c\u{a0}+90p"),
+    ("5 shares @ 98", "5 share at 98|5 sh @ $98|5 stock @ 98.0000"),
+    ("90/95 cs @ 2 cr", "90/95 call spread @ 2 credit|90/95 c spread at 2cr"),
+    ("-90/95 ps @ 2 db", "-90/95 put spread @ 2 debit|-90/95p spread @ 2db"),
+    ("90 straddle", "90 strad|1 90 straddles"),
+    ("90/95 strangle", "90/95 strang"),
+    ("90/95 rr", "90/95 risk reversal|90/95 risky"),
+    ("90/95 collar", "90/95 fence"),
+    ("90 synthetic", "90 synth"),
+    ("1/2/3 fly", "1/2/3 butterfly|1/2/3 call butterfly|1/2/3 call fly|1/2/3 cfly"),
+    ("1/2/3 put fly", "1/2/3 put butterfly|1/2/3 pfly"),
+    ("1/2/3 iron fly", "1/2/3 iron butterfly|1/2/3 ifly"),
+    ("1/2/3/4 condor", "1/2/3/4 call condor"),
+    ("1/2/3/4 put condor", "1/2/3/4 pcondor"),
+    ("1/2/3/4 ic", "1/2/3/4 iron condor"),
+    ("90/95 box", "90/95 box spread"),
+    ("Mar/Jun 90 cal", "Mar/Jun 90 calendar|Mar/Jun 90 call calendar|Mar/Jun 90 call cal"),
+    ("Mar/Jun 90 put calendar", "Mar/Jun 90 put cal|Mar/Jun 90p cal"),
+  )
+  for other in others.split('|') { expect legs_of(other) == legs_of(plain) }
+}
+
+test "no word of an order is passed over" {
+  notes = each(
+    "Mar/Jun 100 shares @ 98",
+    "5 1x2 shares @ 98",
+    "100 shares @ 98 cr",
+    "100 shares @ 98/99",
+    "5 100 shares @ 98",
+    "100/110 1x2 1x3 cs",
+    "100/110 cs @ 4/1 cr",
+    "100/110 cs @ 4/1/2",
+    "100/110c",
+    "100 call put",
+    "Mar/Mar 100 cal",
+    "Mar/Jun/Sep 100 cal",
+    "sell Mar",
+    "Mar @ 2",
+    "Mar/Jun",
+    "sell 100c, Jun, 110c",
+  )
+  expect read_notes(notes).problems.size == 1
+}
+
 test "a sale can follow a date where it can't be that date's year" {
   (short, long) = each(
     ("Mar -27 100c", "sell 27 Mar 100c"),

@@ -27,6 +27,11 @@ test "there's a limit on the legs" {
   expect read_notes("100 straddle\n".repeat(50) + "90p").problems.map(it => it.place.line) == [51]
 }
 
+test "a leg over the limit is refused on one line too" {
+  expect read_notes("+100c ".repeat(100)).legs().size == 100
+  expect not read_notes("+100c ".repeat(101)).is_complete()
+}
+
 const vocabulary: List<Text> = [
   "buy", "-", "2", "0", "100", "1,000,000", "90/100", "90/100/110", "90/95/105/110", "1x9", "x",
   "Mar", "Mar/Jun", "c", "ps", "fly", "ic", "cal", "box", "stock", "@", "@ 1", "@ 1/2", "cr", ",",
@@ -37,5 +42,18 @@ test "any jumble of shorthand is read or refused" (picks: List<u8>, size: Contra
   notes = picks.map(pick => vocabulary[Int(pick) % vocabulary.size]).join(" ")
   for problem in read_notes(notes, size: size).problems {
     expect problem.place.start < problem.place.end <= notes.lines()[problem.place.line - 1].size
+  }
+}
+
+// A line that was dropped in silence could be the one that makes the loss unlimited.
+test "every line that says more than a date gives an order or a problem" (picks: List<u8>) {
+  notes = picks.map(pick => vocabulary[Int(pick) % vocabulary.size]).join(" ")
+  reading = read_notes(notes)
+  for index, line in notes.lines() {
+    is_ordered = reading.orders.any(it => it.place.line == index + 1)
+    is_refused = reading.problems.any(it => it.place.line == index + 1)
+    expect not (is_ordered and is_refused)
+    if not line.replace("Mar", "").replace(",", "").is_blank() { expect is_ordered or is_refused }
+    if is_refused { expect not reading.is_complete() }
   }
 }
