@@ -53,3 +53,12 @@ test "a long fraction gives way to a decimal that's marked as rounded" {
   expect summary(notes)[3] == "≈\u{a0}100.0033, exactly 100\u{a0}1/301"
   expect outcome(curve_of(notes)).starts_with("It makes money above ≈\u{a0}100.0033.")
 }
+
+test "the largest trade has an exact break-even" {
+  notes = "-1,000,000 1,000,000c @ 1,000,000\n".repeat(99) + "-1 share @ 0"
+  curve = curve_of(notes, size: :thousand)
+  expect key_figures(curve).map(it => it.value)
+    == ["$99,000,000,000,000,000", "$99,000,000,000,000,000", "Unlimited", "≈\u{a0}2,000,000"]
+  expect key_figures(curve)[3].note == "exactly 1,999,999\u{a0}98998000001/99000000001"
+  expect outcome(curve).ends_with("It loses money above ≈\u{a0}2,000,000.")
+}

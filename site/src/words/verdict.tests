@@ -33,3 +33,11 @@ test "an unlimited loss is put down to the right trade" {
   expect compare.compare(legs_of(first), legs_of(second)).filter_map(it => unlimited_losses(it))
     == [words]
 }
+
+test "the largest trades can be compared" {
+  first = legs_of("+1,000,000 1,000,000p @ 0\n".repeat(100), size: :thousand)
+  second = legs_of("-1,000,000 1,000,000p @ 1,000,000\n".repeat(100), size: :thousand)
+  expect compare.compare(first, second).map(it => detail(it)) == [
+    "Below 1,000,000, their slopes differ. At 1,000,000, A breaks even and B makes $100,000,000,000,000,000.",
+  ]
+}

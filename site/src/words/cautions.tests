@@ -1,0 +1,19 @@
+import ../payoff/trade
+import ../shorthand/samples { read_notes, today }
+
+fn on_each_date(notes: Str) -> List<List<Text>> {
+  read = read_notes(notes)
+  trade.curves(read.legs()).map(curve => about(curve, read, today))
+}
+
+test "a missing premium is pointed out on the date that lacks it" {
+  expect on_each_date("Mar 100c\nJun 90/100 ps @ 1\nSep 100c @ 0, 90/100/110 fly") == [
+    ["These figures leave out the premium of 1 leg. Add one after an @."],
+    [],
+    ["These figures leave out the premium of 3 legs. Add one after an @."],
+  ]
+}
+
+test "an option that expires today hasn't passed" {
+  expect on_each_date("7Jan27 100c @ 1\n8Jan27 100c @ 1").map(it => it.size) == [1, 0]
+}
