@@ -76,6 +76,21 @@ test "there are no figures while a line can't be read" {
   expect tab.count(css(".problems li")) == 0 and figures(tab)[2] == "Unlimited"
 }
 
+test "no date has figures while any line can't be read, even a line about another date" {
+  tab = open_with("what\n-Mar27 100c @ 2\n+Jun27 100c @ 5")
+  expect tab.texts(css(".preview .notice")).map(it => Text(it.cut('.').0))
+    == ["Line 1 can't be read yet"]
+  expect tab.count(css(".expiry-card, .dates, .preview text")) == 0
+  tab.type("Shorthand", "-Mar27 100c @ 2\n+Jun27 100c @ 5")
+  expect tab.count(css(".expiry-card")) == 2 and tab.count(css(".dates")) == 1
+}
+
+test "a gain and a loss are told apart by their colors" {
+  tab = open_with("100/110 cs @ 4\n-Jun27 100c @ 2")
+  expect tab.texts(css(".figures [data-tone=gain] .value")) == ["$600", "$200"]
+  expect tab.texts(css(".figures [data-tone=loss] .value")) == ["$400", "Unlimited"]
+}
+
 test "an empty pad says how to start" {
   expect open_with("# nothing yet").is_visible("Type a trade to see its payoff")
 }

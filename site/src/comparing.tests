@@ -79,6 +79,31 @@ test "there's no verdict on a pad that's empty or half written" {
   expect verdict(tab).is_empty() and tab.count(css(".rival")) == 0
 }
 
+test "there's no verdict while the first pad is empty or half written either" {
+  tab = open_both("", "100c")
+  expect tab.is_visible("Write a trade in each pad, to see if they have the same payoff.")
+  tab.type("Shorthand", "100c\nsell")
+  expect tab.is_visible("The trades will be compared once every line can be read.")
+  expect verdict(tab).is_empty()
+
+  tab.click("Show B")
+  expect figures(tab)[1] == "Unlimited" and tab.count(css(".rival")) == 0
+}
+
+test "trade B has no figures while one of its own lines can't be read" {
+  tab = open_both("100c", "90p\nsell")
+  expect figures(tab).size == 4
+  tab.click("Show B")
+  expect figures(tab).is_empty() and tab.has_text(css(".preview .notice"), "Line 2 can't be read")
+}
+
+test "a slope of trade B marks its shorthand, and not the same leg of trade A" {
+  tab = open_both("+100c", "+90p\nbuy 100c")
+  tab.click("Show B")
+  tab.click("Above 100: +$100 per $1")
+  expect tab.texts(css(".is-marked")).join("") == "buy100c"
+}
+
 test "closing the second pad goes back to the first trade, and loses nothing" {
   tab = open_both("100c", "90p")
   tab.click("Show B")

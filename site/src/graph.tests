@@ -77,3 +77,23 @@ test "zooming out finds a distant break-even, and a new strike fits the graph ag
 test "an unlimited profit is marked as one" {
   expect open_with("100c @ 4").texts(css(".tail")) == ["Unlimited profit →"]
 }
+
+test "a break-even that's zoomed past on the left is pointed to" {
+  tab = open_with("+100c @ 1 -2 200c @ 0")
+  tab.click("Above 200: −$100 per $1")
+  for _ in 0..3 { tab.click("Zoom in") }
+  expect tab.texts(css(".beyond")) == ["← Breaks even at 101"]
+  expect tab.texts(css(".break-even")) == ["299"]
+}
+
+test "the pointer reads off a later date's own profit" {
+  tab = open_with("+Mar27 100c @ 1 -2 Jun27 100c @ 4")
+  card = "article:nth-of-type(2)"
+  tab.hover(css("{card} .plot"))
+  tab.point_at(
+    css("{card} .plot"),
+    coordinate(tab, css("{card} .price-tick", text: "105"), "x"),
+    50.0,
+  )
+  expect tab.texts(css(".probe")) == ["−$200 at 105"]
+}

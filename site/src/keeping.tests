@@ -1,4 +1,4 @@
-import test_tabs { BrowserTab, css, open_tab }
+import test_tabs { BrowserTab, css, open_blank_tab, open_tab, wait }
 import ./examples
 import ./steps { figures, open_with }
 
@@ -20,6 +20,46 @@ test "typing in one tab leaves another's notes alone" {
   second.type("Shorthand", "90p")
   expect first.value("Shorthand") == "100c"
   expect open_tab("/").value("Shorthand") == "90p"
+}
+
+test "when tabs take turns, each keeps its own notes and the latest edit is saved" {
+  tabs = [open_with("100c"), open_tab("/"), open_tab("/")]
+  for (which, notes) in [(1, "90p"), (2, "80p"), (0, "90p"), (1, "100c"), (2, "100c"), (0, "70p")] {
+    tabs[which].type("Shorthand", notes)
+    reader = open_tab("/")
+    expect reader.value("Shorthand") == notes
+    reader.close()
+  }
+
+  expect tabs.map(it => it.value("Shorthand")) == ["70p", "100c", "100c"]
+  tabs[1].reload()
+  expect tabs[1].value("Shorthand") == "70p"
+}
+
+test "notes that can't be saved still work, and the page says so" {
+  tab = open_with("100c")
+  tab.set_storage_full(true)
+  tab.type("Shorthand", "90p @ 2")
+  expect figures(tab)[3] == "88"
+  expect tab.has_text(css("body"), "Your changes couldn't be saved on this device.")
+}
+
+// A test starts just after 09:00 UTC on 1 March 2027, when it's still February in Pago Pago.
+test "a date with no year is counted from the reader's own day" {
+  (zone, date) = each(("Pacific/Pago_Pago", "28 Feb 2027"), ("Europe/London", "28 Feb 2028"))
+  tab = open_blank_tab()
+  tab.set_time_zone(zone)
+  tab.visit("/")
+  tab.type("Shorthand", "28Feb 100c")
+  expect tab.texts(css(".leg .expiry")) == [date]
+}
+
+test "a saved month moves on a year once it has passed, unless it has a year" {
+  tab = open_with("Mar 100c @ 1\nMar27 90p @ 1")
+  expect tab.texts(css(".leg .expiry")) == ["19 Mar 2027", "19 Mar 2027"]
+  tab.close()
+  wait(24h * 19)
+  expect open_tab("/").texts(css(".leg .expiry")) == ["17 Mar 2028", "19 Mar 2027"]
 }
 
 test "every example reads back as what it's called" {
@@ -72,6 +112,14 @@ test "a link opens the same trade for someone else, who can then edit it" {
   friend.type("Shorthand", "90p")
   friend.reload()
   expect friend.value("Shorthand") == "90p" and friend.address() == "/"
+}
+
+test "a link to a comparison opens both trades" {
+  sender = open_with("100c @ 2")
+  sender.click("Check against another trade")
+  sender.type("Shorthand for trade B", "100c @ 3")
+  friend = open_tab(copied_address(sender), browser: "friend")
+  expect friend.texts(css(".verdict p")) == ["A is $100 better off at every price."]
 }
 
 test "a link leaves out a trade that was put away, and offers back what it replaces" {

@@ -4,14 +4,21 @@ import ./wording { money, number }
 
 pub fn expected_title(leg: Position, contract: Int) -> Text {
   side = if leg.shares < 0 { "Sell" } else { "Buy" }
-  if leg.kind == :stock { return "{side} {counted(leg.shares, "share")} at {number(leg.strike)}" }
+  if leg.kind == :stock {
+    return "{side} {counted(leg.shares, "share")} at {number(leg.strike)}"
+  }
+
   "{side} {counted(leg.shares / contract, leg.kind.name)} struck at {number(leg.strike)}"
 }
 
 pub fn expected_meaning(leg: Position) -> Text {
   is_held = leg.shares > 0
   if leg.kind == :stock {
-    return if is_held { "You own the shares, and gain as they rise." } else { "You owe the shares, and lose as they rise." }
+    return if is_held {
+      "You own the shares, and gain as they rise."
+    } else {
+      "You owe the shares, and lose as they rise."
+    }
   }
 
   who = if is_held { "You may" } else { "You can be made to" }

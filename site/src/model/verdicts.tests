@@ -12,7 +12,11 @@ pub fn rewritten(deals: [Deal], rewrite: Rewrite) -> List<Deal> {
   match rewrite {
     :copied => deals
     :as_puts => deals.flat_map(it => {
-      if it.shape == :call { [Deal { ..it, shape: :put }, Deal { ..it, shape: :synthetic }] } else { [it] }
+      if it.shape == :call {
+        [Deal { ..it, shape: :put }, Deal { ..it, shape: :synthetic }]
+      } else {
+        [it]
+      }
     })
     :repriced(premium) => [Deal { ..deals[0], premium }] + deals[1..]
     :extended(deal) => deals + [deal]
