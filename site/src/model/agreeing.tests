@@ -1,6 +1,7 @@
 // Checks the whole way from shorthand to words against the slow model in this folder.
 import ./cards { Card, expected_cards }
 import ./deals { Deal, Deals, positions, shorthand }
+import ./trying { corners }
 import ./verdicts { Rewrite, expected_verdict, rewritten }
 import ../payoff/compare
 import ../payoff/curve { Curve }
@@ -50,6 +51,14 @@ test "each date's figures, sentences and slopes agree with trying prices" (
 // Dates share the legs out, and it takes many legs on one curve to cross zero again and again.
 test "so do those of many legs on one date" (deals: Deals, size: ContractSize) {
   expect_right_cards(deals.map(it => Deal { ..it, day: :march }), size)
+}
+
+test "each slope is explained by what its legs do" (deals: Deals, size: ContractSize) {
+  for curve in trade.curves(legs_of(shorthand(deals), size: size)) {
+    legs = positions(deals, size.shares).filter(it => it.day.shown == figures.expiry(curve.expiry))
+    expect curve.stretches.map(it => slopes.explanation(curve, it))
+      == corners(legs).map(it => cards.explanation(legs, it))
+  }
 }
 
 test "a comparison agrees with trying prices" (deals: Deals, rewrite: Rewrite, size: ContractSize) {

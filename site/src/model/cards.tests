@@ -1,6 +1,8 @@
 // What the card of each expiry should say.
 import ./deals { Day, Position, dollar }
-import ./trying { corners, far_price, far_slope, fraction, last_corner, profit, runs, slope }
+import ./trying {
+  Fraction, corners, far_price, far_slope, fraction, last_corner, profit, runs, slope,
+}
 import ./wording { in_brief, money, number, series, signed_money }
 
 // Each figure is followed by its note, and `slopes` has the table's cells.
@@ -45,8 +47,7 @@ fn break_even(legs: [Position]) -> List<Text> {
   found = runs(legs, 0).filter(it => it.sign == 0)
   if found.is_empty() { return ["None", "at any price"] }
 
-  points =
-    found.filter_map(it => if it.to == some(it.from else fraction(0, 1)) { it.to } else { none })
+  points = single_break_evens(legs)
   note = if points.any(it => wording.is_long(it)) {
     "exactly {series(points.map(it => wording.in_full(it)), "and")}"
   } else if points.any(it => it.bottom > 1) {
@@ -56,6 +57,12 @@ fn break_even(legs: [Position]) -> List<Text> {
   }
 
   [series(found.map(it => wording.with_ends(it)), "and"), note]
+}
+
+pub fn single_break_evens(legs: [Position]) -> List<Fraction> {
+  runs(legs, 0)
+    .filter(it => it.sign == 0 and it.to == some(it.from else fraction(0, 1)))
+    .filter_map(it => it.to)
 }
 
 fn outcome(legs: [Position]) -> Text {
@@ -104,4 +111,22 @@ fn slopes(legs: [Position]) -> List<Text> {
   }
 
   cells
+}
+
+// What's said of the slope that starts at a corner, once it's picked.
+pub fn explanation(legs: [Position], corner: i128) -> Text {
+  gain = slope(legs, corner) * dollar
+  why = if gain != 0 {
+    "each $1 rise {if gain < 0 { "costs" } else { "adds" }} {money(gain)}"
+  } else if legs.any(it => slope([it], corner) != 0) {
+    "the line is flat, because these legs cancel out"
+  } else {
+    "every option expires worthless, so only the premiums count"
+  }
+
+  "{stretch_above(legs, corner)}, {why}."
+}
+
+pub fn stretch_above(legs: [Position], corner: i128) -> Text {
+  wording.stretch(corner, corners(legs).filter(it => it > corner).min())
 }

@@ -1,12 +1,11 @@
 // Types generated trades into the page, and compares all that it shows with the model.
 import random
-import test_tabs { BrowserTab, css }
+import test_tabs { BoundingBox, BrowserTab, css }
 import ./cards { Card, days_of, expected_cards }
 import ./deals { Day, Deal, Position, Pricing, Shape, Side, dollar, positions, shorthand }
 import ./spelling { expected_meaning, expected_premiums, expected_title }
 import ./trying { corners, far_slope, profit, slope }
 import ./verdicts { Rewrite, expected_verdict, rewritten }
-import ./wording
 import ../steps { coordinate, open_with }
 
 with test_tabs
@@ -113,9 +112,8 @@ fn expect_right_trade(tab: BrowserTab, deals: [Deal], contract: Int, rival: [Pos
       else => List<Text>()
     }
 
-    expect_line(tab, card, ".payoff", legs)
-    expect_line(tab, card, ".rival", rival.filter(it => it.day == day))
-    expect_highlights(tab, card, all_legs, legs)
+    expect_graph(tab, card, legs, rival.filter(it => it.day == day))
+    expect_highlights(tab, card, all_legs, legs, contract)
   }
 }
 
@@ -156,41 +154,80 @@ fn as_read(card: Card) -> Card {
 }
 
 // Picks each slope of a card in turn, whose legs are `legs`.
-fn expect_highlights(tab: BrowserTab, card: Str, all_legs: [Position], legs: [Position]) {
-  all = corners(legs)
-  for row, corner in all {
-    tab.click(
-      css("{card} .row-link", text: wording.stretch(corner, all.get(row + 1).map(it => it)))
-    )
+fn expect_highlights(
+  tab: BrowserTab,
+  card: Str,
+  all_legs: [Position],
+  legs: [Position],
+  contract: Int,
+) {
+  for corner in corners(legs) {
+    tab.click(css("{card} .row-link", text: cards.stretch_above(legs, corner)))
     moving = List
       .filled_by(all_legs.size, i => i)
       .filter(i => legs.has(all_legs[i]) and slope([all_legs[i]], corner) != 0)
     expect tab.texts(css(".driver .leg-number")) == moving.map(i => "{i + 1}")
-    expect tab.texts(css("{card} .slope-note .leg-number")) == moving.map(i => "{i + 1}")
-    expect tab.texts(css(".slope-note b")) == moving.map(i => cards.rate([all_legs[i]], corner))
+    expect tab.texts(css("{card} .explanation")) == [cards.explanation(legs, corner)]
+    expect tab.texts(css(".slope-note li > *")) == moving.flat_map(i => [
+      "{i + 1}",
+      expected_title(all_legs[i], contract),
+      cards.rate([all_legs[i]], corner),
+    ])
   }
 }
 
-// Read by the graph's own axes, the line has a point at each strike and each edge, and the profit
-// at each of them is right.
-fn expect_line(tab: BrowserTab, card: Str, line: Str, legs: [Position]) {
-  if legs.is_empty() {
-    expect tab.count(css("{card} {line}")) == 0
-    return
+// Everything on a graph is read by its own axes, to within half a pixel.
+fn expect_graph(tab: BrowserTab, card: Str, legs: [Position], rival: [Position]) {
+  graph = Graph {
+    area: tab.bounding_box(css("{card} .plot")),
+    across: read_axis(tab, "{card} .price-tick", "x"),
+    up: read_axis(tab, "{card} .profit-tick", "y"),
   }
 
-  (across, up) =
-    (read_axis(tab, "{card} .price-tick", "x"), read_axis(tab, "{card} .profit-tick", "y"))
-  drawn = tab.attribute(css("{card} {line}"), "points") else panic("the line should be drawn")
-  points = drawn.split(' ').map(it => it.split(',').map(part => amount(part)))
-  prices = [across.value(0.0)]
-    + corners(legs)[1..]
-    + [across.value(tab.bounding_box(css("{card} .plot")).width)]
-  expect points.size == prices.size
-  for i, price in prices {
-    expect (points[i][0] - across.pixel(price)).abs() < 0.5
-    expect (points[i][1] - up.pixel(profit(legs, price))).abs() < 0.5
+  expect_line(tab, "{card} .payoff", graph, legs)
+  if rival.is_empty() {
+    expect tab.count(css("{card} .rival")) == 0
+  } else {
+    expect_line(tab, "{card} .rival", graph, rival)
   }
+
+  // The button for each slope is under that slope.
+  edges = graph.prices(legs).map(it => graph.area.x + graph.across.pixel(it))
+  for i, corner in corners(legs) {
+    label = "{cards.stretch_above(legs, corner)}: {cards.rate(legs, corner)}"
+    band = tab.bounding_box(css("{card} .band[aria-label='{label}']"))
+    expect is_near(band.x, edges[i]) and is_near(band.x + band.width, edges[i + 1])
+  }
+
+  // Each break-even that's a single price has a dot, if it's in view.
+  places = cards.single_break_evens(legs)
+    .map(it => graph.across.pixel(it.top / it.bottom))
+    .filter(it => -0.5 < it < graph.area.width + 0.5)
+  expect tab.count(css("{card} .crossing")) == places.size
+  for i, place in places {
+    dot = tab.bounding_boxes(css("{card} .crossing"))[i]
+    expect is_near(dot.x + dot.width / 2.0, graph.area.x + place)
+  }
+}
+
+fn expect_line(tab: BrowserTab, line: Str, graph: Graph, legs: [Position]) {
+  drawn = tab.attribute(css(line), "points") else panic("the line should be drawn")
+  points = drawn.split(' ').map(it => it.split(',').map(part => amount(part)))
+  expect points.size == graph.prices(legs).size
+  for i, price in graph.prices(legs) {
+    (x, y) = (points[i][0], points[i][1])
+    expect is_near(x, graph.across.pixel(price)) and is_near(y, graph.up.pixel(profit(legs, price)))
+    expect 0.0 <= y <= graph.area.height
+  }
+}
+
+fn is_near(a: F64, b: F64) -> Bool { (a - b).abs() < 0.5 }
+
+type Graph { area: BoundingBox, across: Axis, up: Axis }
+
+// The prices at the left edge, at each strike and at the right edge.
+fn Graph.prices(self, legs: [Position]) -> List<i128> {
+  [@across.value(0.0)] + corners(legs)[1..] + [@across.value(@area.width)]
 }
 
 type Axis { zero: F64, per_unit: F64 }
