@@ -134,4 +134,23 @@ test "the largest trade is shown" {
   tab.type("Contract size", "1,000 shares a contract")
   expect figures(tab) == ["$0", "$50,000,000,000", "$0", "999,901 or below"]
   expect tab.count(css(".leg")) == 100
+
+  // The table draws only the rows that are in view.
+  tab.scroll_by(css(".slope-table"), 0.0, 10_000.0)
+  expect tab.texts(css(".slope-table .row-link")).last() == "Above 1,000,000"
+}
+
+test "the last of the most dates that a trade can have still states its unlimited loss" {
+  set_time_limit(120s)
+  lines = List.filled_by(100, i => "{if i == 99 { "-" } else { "+" }}Mar{2030 + i} 100c @ 1")
+  tab = open_with("")
+  tab.paste("Shorthand", lines.join("\n"))
+  expect tab.count(css(".expiry-card")) == 100 and tab.count(css(".dates li")) == 100
+  expect tab.texts(css(".dates li:last-child")) == ["18 Mar 2129: Short call, unlimited loss"]
+  expect tab.count(css("article:last-of-type .loss-warning")) == 1
+
+  tab.click("Check against another trade")
+  tab.type("Shorthand for trade B", "Mar30 100c @ 1")
+  expect tab.texts(css(".verdict p:last-child"))
+    == ["18 Mar 2129: Only A has legs here. A has an unlimited loss."]
 }

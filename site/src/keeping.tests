@@ -96,6 +96,15 @@ test "Undo brings back one's own notes, even after a second example" {
   expect tab.value("Shorthand") == "my own 100c" and tab.is_visible("Check against another trade")
 }
 
+test "an example that's opened over trade B is the one that's shown" {
+  tab = open_with("100c")
+  tab.click("Check against another trade")
+  tab.click("Show B")
+  tab.click("Examples")
+  tab.click("Straddle")
+  expect tab.texts(css(".expiry-card h2")) == ["Long straddle"]
+}
+
 fn copied_address(tab: BrowserTab) -> Text {
   tab.click("Copy link")
   link = tab.copied() else panic("the link should be copied")

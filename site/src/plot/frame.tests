@@ -20,6 +20,12 @@ test "a break-even that's far away is pointed to, and not drawn" {
   expect labels.beyond(frame_of(curve), curve) == ["Breaks even at 1,200 →"]
 }
 
+test "the nearest break-even on each side is the one that's pointed to" {
+  curve = curve_of("90/100/110 fly @ 2, 120/130/140 fly @ 1")
+  frame = Frame { ..frame_of(curve), range: Range { low: dollars(110), high: dollars(120) } }
+  expect labels.beyond(frame, curve) == ["← Breaks even at 107", "Breaks even at 123 →"]
+}
+
 test "the axes have round numbers" {
   frame = frame_of(curve_of("1000 100 straddle @ 5"))
   expect labels.axis_prices(frame).map(it => it.text)
@@ -76,6 +82,15 @@ test "a graph can be zoomed to either limit" (steps: List<Bool>) {
 
 expect [1500, -20_000, 2_500_000, 250].map(it => labels.axis_profit(dollars(it)))
   == ["+$1.5k", "−$20k", "+$2.5m", "+$250"]
+
+expect [500_000_000, 2_000_000_000, -1_250_000_000_000].map(it => labels.axis_profit(dollars(it)))
+  == ["+$500m", "+$2bn", "−$1.25tn"]
+
+test "a frame has room for the highest and lowest points, wherever they are" {
+  curve = curve_of(each("100p @ 1", "-100p @ 1", "100c @ 1", "-100c @ 1", "-100 straddle @ 1"))
+  frame = frame_of(curve)
+  expect frame.line(curve).all(it => 0.0 < it.y < frame.height)
+}
 
 test "a price on the axis is never moved from its place" {
   frame = frame_of(curve_of("100c @ 5.4"))

@@ -14,6 +14,7 @@ test "a combination is named however it's written" {
     ("100 synthetic", "Synthetic long stock"),
     ("90/100 cs, -100/110 cs", "Long call butterfly"),
     ("90/100/115 put fly", "Long put butterfly, broken wing"),
+    ("85/100/110 fly", "Long call butterfly, broken wing"),
     ("-100 straddle +90/110 strangle", "Short iron butterfly"),
     ("sell 80/90/120/130 ic", "Short iron condor"),
     ("90/95/105/115 condor", "Long call condor, broken wing"),
@@ -116,6 +117,8 @@ test "a near miss isn't given a familiar name" {
 test "a trade across dates is named as a whole" {
   (notes, title) = each(
     ("Mar/Jun 100 call cal", "Long call calendar"),
+    ("sell Mar/Jun 100 put cal", "Short put calendar"),
+    ("-Mar 100c +Jun 95c", "Long call diagonal"),
     ("+Mar 100p -Jun 95p", "Short put diagonal"),
     ("-Mar 100c +2 Jun 100c", "Trade with 2 expiries"),
     ("-Mar 100c +Jun 100p", "Trade with 2 expiries"),

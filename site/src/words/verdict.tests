@@ -20,6 +20,7 @@ test "a difference is shown at a price where it's real" {
     ),
     ("", "1 share @ 5", "Only B has legs here. Give them a date to compare them."),
     ("100c @ 2", "100c @ 1.5", "B is $0.50 better off at every price."),
+    ("100c @ 1", "100c @ 1.0001", "A is $0.0001 better off at every price."),
   )
   expect compare.compare(legs_of(first), legs_of(second)).map(it => detail(it)) == [words]
 }
