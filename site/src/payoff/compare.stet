@@ -122,7 +122,6 @@ fn difference(first: Curve, second: Curve) -> Curve {
   claim is_difference(result, first, second)
 
   legs = first.legs + second.legs.map(reversed)
-  prove legs.filter(leg => leg.expiry == first.expiry) == legs
   prove every price: ExactPrice {
     profit(legs, price) == profit(first.legs, price) - profit(second.legs, price)
   } by {

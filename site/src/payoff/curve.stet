@@ -172,7 +172,5 @@ pub proof fn corners_are_strikes(curve: Curve) {
     if leg.is_option() {
       any it in curve.stretches { it.from == leg.strike }
     }
-  } by {
-    curve_is_exact(curve, ExactPrice.whole(leg.strike))
   }
 }

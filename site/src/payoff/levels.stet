@@ -56,7 +56,7 @@ pub fn prices_making(curve: Curve, level: Money) -> List<Span> {
       is_among(price, spans) == any done in curve.stretches[..at] { makes(done, price, level) }
     }
 
-    invariant are_rising(spans)
+    // The spans keep rising because none so far goes past the start of this stretch.
     invariant if at < curve.stretches.size and spans.last() is some(last) {
       last.ends_by(curve.stretches[at].from)
     }

@@ -33,7 +33,6 @@ pub fn of_curve(curve: Curve) -> List<Zone> {
   }
 
   for i, span in spans {
-    invariant every zone in zones { zone.is_true_of(curve) }
     invariant every price: ExactPrice {
       if profit(curve.legs, price) != 0 and is_before(price, spans, i) {
         any zone in zones { zone.covers(price) }

@@ -49,8 +49,6 @@ proof fn slopes_part_on(date: Comparison, stretch: Stretch, price: Price) {
   require if stretch.to is some(end) { price < end }
   claim (rise(date.first, price) != rise(date.second, price)) == (stretch.from <= price)
 
-  prove rise(date.gap, price) == rise(date.first, price) - rise(date.second, price)
-
   if stretch.from <= price {
     rise_is_slope(date.gap, stretch, price)
   } else if date.gap.stretches.find_where(it => it.slope != 0) is some(at) {

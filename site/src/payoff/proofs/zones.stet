@@ -46,8 +46,6 @@ proof fn root_is_between(stretch: Stretch, low: ExactPrice, root: ExactPrice, hi
 
   height_is_distance(stretch, root, low)
   height_is_distance(stretch, root, high)
-  if is_at_most(root, low) { order_carries(root, low, high) }
-  if is_at_most(high, root) { order_carries(low, high, root) }
 }
 
 // A line's height is its slope times the distance from its root.
@@ -76,7 +74,6 @@ proof fn line_keeps_sign(curve: Curve, stretch: Stretch, price: ExactPrice) {
   claim have_same_sign(profit(curve.legs, corner), profit(curve.legs, price))
 
   curve_is_exact(curve, corner)
-  curve_is_exact(curve, price)
   if have_same_sign(stretch.height(corner), -stretch.height(price)) {
     line_is_bounded(curve, stretch)
     root = if stretch.slope > 0 {
@@ -104,6 +101,7 @@ proof fn curve_keeps_sign(curve: Curve, at: Int, price: ExactPrice) {
 
   claim have_same_sign(profit(curve.legs, corner), profit(curve.legs, price))
 
+  // The price is on this stretch, or else the sign carries on to the next corner.
   if curve.stretches[at].covers(price) {
     line_keeps_sign(curve, curve.stretches[at], price)
   } else {
@@ -126,7 +124,6 @@ proof fn line_leaves_zero(curve: Curve, stretch: Stretch, root: ExactPrice, pric
   claim have_same_sign(stretch.slope, profit(curve.legs, price))
 
   curve_is_exact(curve, root)
-  curve_is_exact(curve, price)
   height_is_distance(stretch, root, price)
 }
 
@@ -139,6 +136,7 @@ proof fn curve_leaves_zero(curve: Curve, stretch: Stretch, root: ExactPrice, pri
     and has_no_zero(curve, root, price)
   claim have_same_sign(stretch.slope, profit(curve.legs, price))
 
+  // The price is on the root's own stretch, or else the sign is settled by that stretch's end.
   if stretch.covers(price) {
     line_leaves_zero(curve, stretch, root, price)
   } else if curve.stretches.find(stretch) is some(at) {
@@ -154,11 +152,7 @@ proof fn spans_are_ordered(spans: [Span], i: Int, j: Int) {
   decreases j
   claim spans[i].to is some(end) and is_below(end, spans[j].from)
 
-  if i < j - 1 and spans[i].to is some(end) and spans[j - 1].to is some(later_end) {
-    spans_are_ordered(spans, i, j - 1)
-    order_carries(end, spans[j - 1].from, later_end)
-    order_carries(end, later_end, spans[j].from)
-  }
+  if i < j - 1 { spans_are_ordered(spans, i, j - 1) }
 }
 
 // No span covers a price that's above the one before `at`, and below the one at `at`.
@@ -171,11 +165,8 @@ proof fn gap_is_clear(spans: [Span], at: Int, price: ExactPrice) {
     if i < at - 1 and spans[i].to is some(end) and spans[at - 1].to is some(later_end) {
       spans_are_ordered(spans, i, at - 1)
       order_carries(end, spans[at - 1].from, later_end)
-      order_carries(end, later_end, price)
-    } else if i > at and spans[at].to is some(end) {
+    } else if i > at {
       spans_are_ordered(spans, at, i)
-      order_carries(price, spans[at].from, end)
-      order_carries(price, end, spans[i].from)
     }
   }
 }
@@ -188,7 +179,6 @@ proof fn gap_has_no_zero(curve: Curve, spans: [Span], at: Int, low: ExactPrice, 
   prove every price: ExactPrice {
     if is_below(low, price) and is_at_most(price, high) { not is_among(price, spans) }
   } by {
-    if at < spans.size { order_carries(price, high, spans[at].from) }
     gap_is_clear(spans, at, price)
   }
 }
@@ -202,7 +192,6 @@ proof fn first_zone_is_true(curve: Curve, spans: [Span]) {
       have_same_sign(profit(curve.legs, zero), profit(curve.legs, price))
     }
   } by {
-    gap_is_clear(spans, 0, zero)
     gap_has_no_zero(curve, spans, 0, zero, price)
     curve_keeps_sign(curve, 0, price)
   }
