@@ -21,28 +21,41 @@ It's written in Stet, whose pages are experimental. It has been tried only in Ch
 
 ## The rules, and what's proved
 
-These are proved for any list of legs, against the textbook definition of a leg's profit in [leg.stet](site/src/payoff/leg.stet). They hold at every price, including fractions that fall between two that can be typed.
+These are proved for any list of legs, against the textbook definition of a leg's profit in [leg.stet](site/src/payoff/leg.stet). "Every price" includes the fractions that fall between two that can be typed.
 
-| Rule | What's proved | In site/src/payoff |
+| Rule | What's proved | In site/src |
 |-|-|-|
-| The curve is exact. | Its straight stretches cover every price from zero up, and each equals the sum of the legs' profits. | curve.stet |
-| Break-evens are exact. | A price is among those found just when the profit there is zero. | levels.stet |
-| The extremes are exact. | If a best or a worst outcome is given, no price goes past it, and some price reaches it. | extremes.stet |
-| An unlimited loss is never missed. | A loss is called unlimited just when more calls and shares are sold than bought. It then grows with every rise above the last strike, and any other loss has a limit. The graph's range plays no part. | extremes.stet |
-| Different expiries are never merged. | A curve can't hold a leg of another date. Each date has one curve, with all of its legs. | curve.stet, trade.stet |
-| A slope's legs are the right ones. | They're just the legs whose own profit changes as that slope begins, and their slopes add up to it. | curve.stet |
-| A comparison is right. | On each date that either trade has, "same" means equal at every price, a difference in cost is that amount at every price, and "different" means that it's neither. | compare.stet |
+| The curve is exact. | Its straight stretches cover every price from zero up, and each equals the sum of the legs' profits. | payoff/curve.stet |
+| The graph cuts no corner. | The points of its line rise in price from edge to edge, include every strike in view, and each has the true profit. | plot/range.stet |
+| The net premium is right. | It's just what the premiums take off the profit, at every price. | payoff/curve.stet |
+| Break-evens are exact. | A price is among those found just when the profit there is zero. They're in rising order, and no two touch. | payoff/levels.stet |
+| It's right about where a trade makes and loses money. | Every price in a range that's said to gain does, and likewise for a loss. Every price that doesn't break even is in one of those ranges. | payoff/zones.stet |
+| The extremes are exact. | If a best or a worst outcome is given, no price goes past it, and some price reaches it. | payoff/extremes.stet |
+| An unlimited loss is never missed. | A loss is called unlimited just when more calls and shares are sold than bought. It then grows with every rise above the last strike, and any other loss has a limit. The graph's range plays no part. Just such a curve has a warning, and is named in a comparison. | payoff/extremes.stet, words/readback.stet, words/verdict.stet |
+| Different expiries are never merged. | A curve can't hold a leg of another date. Each date has one curve, with all of its legs. | payoff/curve.stet, payoff/trade.stet |
+| A slope's legs are the right ones. | They're just the legs whose own profit changes as that slope begins. Each one's share is that change, and the shares add up to the slope. | payoff/curve.stet, payoff/leg.stet |
+| A comparison is right. | Each date that either trade has is compared once. "Same" means equal at every price, a difference in cost is how far A is ahead at every price, and "different" means that it's neither. | payoff/compare.stet |
+| Two trades part where they're said to. | Their slopes differ on that stretch and agree below it, at each step of $0.0001 up to $10,000,000. Their profits differ at the price that's shown, unless the stretch starts at $10,000,000, which is ten times what can be typed. | payoff/compare.stet |
 
-The proofs are about calls that return. Money is held in 128 bits, which is checked as the page runs, and tested with the largest legs that can be typed.
+The proofs are about calls that return, so they don't rule out a panic. Money is held in 128 bits, which is checked as the page runs, and tested with the largest trades that can be typed.
 
-**Everything on either side of those is only tested:** reading the shorthand and its dates, naming combinations, turning figures into words, drawing, saving and links. One test takes generated trades from shorthand to sentences, and compares them with trying each price. Page tests read back the figures, the table and the drawn lines.
+## What's only tested
+
+The proofs start at a list of legs, and stop at numbers. So these are only tested: reading the shorthand and its dates, naming combinations, turning figures into words, placing points in pixels, saving and links. No claim says what a view draws, so it's also only tested that each warning reaches the screen, and that there are no figures while a line can't be read.
+
+site/src/model/ has a slow model that works in exact fractions, and shares no code with the page.
+
+- **Thousands of generated trades** go from shorthand to words, and have to match it. They have up to six orders, with every structure, ratios, both kinds of premium, several dates and each contract size. That covers the legs, the four figures and their notes, the sentences, the warning, the table of slopes and the comparison.
+- **Eleven pairs of trades** are typed into the page in Chromium. Every card has to match the model, and so do the list of legs, each slope's highlight, the verdict, and the lines, dots and buttons on each graph.
+
+Dates are tested against counting the days. The rest is tested by examples, including every familiar name, 100 legs, 100 dates, and tabs that take turns to save.
 
 ## What was decided where the brief is silent
 
-- **No figures are shown while any line can't be read,** since the missing leg could be the one that makes the loss unlimited. Shorthand that could mean two things, such as `sell 10 calls` or `buy 100c 4.20`, is refused.
+- **A trade has no figures, and isn't compared, while any of its lines can't be read,** since the missing leg could be the one that makes the loss unlimited. Shorthand that could mean two things, such as `sell 10 calls`, `buy 100c 4.20` or `Mar-27 100c`, is refused.
 - **A calendar has no combined figure.** Each date is judged alone, so its sold call shows an unlimited loss although a later call is held. It needs a premium for each leg, since a net one can't be split between dates.
 - **A date carries on** to the orders after it, except a calendar's two. Options that come before any date have a curve of their own. Stock that does is valued with the first option.
-- **`Mar` is the next third Friday in March,** with no allowance for holidays. So saved notes and links move on a year once it has passed, and `Mar27` doesn't.
+- **`Mar` is the next third Friday in March,** counting from the day that the page was opened, with no allowance for holidays. So saved notes and links move on a year once it has passed, and `Mar27` doesn't.
 - **To buy a structure** is to buy the lower call of a call spread, the higher put of a put spread, the call of a risk reversal, the put of a collar, the inner legs of an iron condor or iron butterfly, and the later leg of a calendar.
 - **A missing premium counts as zero,** and the page says so.
 - **A break-even that four decimals can't write is a fraction,** such as 102 2/3. A long one is shown as a decimal after ≈, with the fraction under the figure.
