@@ -8,6 +8,11 @@ test "a date carries on until the next one" {
     == [none, march, march, june, june]
 }
 
+test "a date between two orders is refused if it could be either's" {
+  expect read_notes("Mar sell 10 100c Jun buy 10 100c").problems.map(it => it.message)
+    == ["This order ends in a date that could be the next one's. Put a comma before or after it."]
+}
+
 test "a calendar's dates don't carry on" {
   expect expiries("Mar/Jun 100 cal; 90p") == [march, june, none]
 }
