@@ -1,0 +1,52 @@
+// The proofs start at the legs, so shorthand that's misread gets exact figures for the wrong trade.
+// These tests write a trade in many ways. Each has to be read as it was meant, or else refused.
+import ./samples { legs_of, read_notes }
+
+fn expect_meant_or_refused(notes: Str, meant: Str) {
+  reading = read_notes(notes)
+  if reading.is_complete() { expect (notes, reading.legs()) == (notes, legs_of(meant)) }
+}
+
+table Month | written: Str {
+  march     | "Mar"
+  june      | "Jun27"
+  september | "2027-09-17"
+}
+
+type DatePlace = before_side | after_side | last
+
+table Gap | written: Str {
+  space   | " "
+  comma   | ", "
+  line    | "\n"
+}
+
+// An order may leave its date out if the one before has the same.
+type Dated { month: Month, is_sold: Bool, repeats_date: Bool, gap: Gap }
+
+test "each order keeps its own date, wherever dates are written" (
+  orders: List<Dated>,
+  place: DatePlace,
+) {
+  var notes = "", meant = ""
+  few = orders[..min(orders.size, 6)]
+  for i, order in few {
+    side = if order.is_sold { "sell" } else { "buy" }
+    is_carried = i > 0 and few[i - 1].month == order.month and not order.repeats_date
+    date = if is_carried { "" } else { order.month.written }
+    meant.add("{side} {order.month.written} 100c\n")
+    notes.add(match place {
+      :before_side => "{date} {side} 100c{order.gap.written}"
+      :after_side => "{side} {date} 100c{order.gap.written}"
+      :last => "{side} 100c {date}{order.gap.written}"
+    })
+  }
+
+  expect_meant_or_refused(notes, meant)
+
+  // These leave no doubt, so they can't be refused.
+  is_each_dated = place == :last and few.all(it => it.repeats_date)
+  if place == :after_side or is_each_dated or few.all(it => it.gap != :space) {
+    expect read_notes(notes).is_complete()
+  }
+}
