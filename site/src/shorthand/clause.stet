@@ -20,6 +20,8 @@ pub data Clause {
   words: List<Text> = [],
   premiums: List<Price> = [],
   direction: Direction? = none,
+  // Its date has only a space between it and the next order, as Jun has in "-100c Jun +110c".
+  is_date_between: Bool = false,
 }
 
 pub fn Clause.is_only_a_date(self) -> Bool {
@@ -65,7 +67,10 @@ fn Reader.clause(edit self) -> Clause {
     if @skip(:at) { @read_premiums(edit clause) } else { @read_term(edit clause) }
   }
 
-  clause.place = clause.place.through(@tokens[@at - 1].place)
+  last = @tokens[@at - 1]
+  clause.place = clause.place.through(last.place)
+  clause.is_date_between =
+    not clause.words.is_empty() and last.piece is :date(_) and @peek() is some(:side(_))
   clause
 }
 

@@ -1,6 +1,6 @@
 // Reads a whole pad of notes.
 import time { Date }
-import ./clause
+import ./clause { Clause }
 import ./order { ContractSize, Order }
 import ./problem { Problem, refuse }
 import ./tokens
@@ -50,8 +50,13 @@ fn read_line(
 ) -> List<Order> {
   var orders = List<Order>()
   var is_after_sale = false
-  for clause in clause.clauses(line) {
-    if clause.dates is [date] { carried = date }
+  clauses = clause.clauses(line)
+  for i, clause in clauses {
+    if clause.dates is [date] {
+      if carried is some(earlier) and earlier != date { check_own_date(clauses[i..]) }
+      carried = date
+    }
+
     if clause.is_only_a_date() { continue }
 
     // An order with no side is bought, but "sell 100c and 110c" doesn't mean that.
@@ -68,6 +73,17 @@ fn read_line(
   }
 
   orders
+}
+
+// In "Mar -100c Jun +100c", June could be the date of either order. In "-100c Jun +100c Sep" it
+// can't, since the next has its own. This checks the first of these clauses.
+fn check_own_date(clauses: [Clause]) {
+  if clauses.first_where(it => not it.is_date_between) is some(last) and last.dates.is_empty() {
+    refuse(
+      clauses[0].place,
+      "This order ends in a date that could be the next one's. Put a comma before or after it.",
+    )
+  }
 }
 
 // Stock doesn't expire, so if it's written before any date, it's valued with the first option.
