@@ -113,6 +113,8 @@ test "a mistake is explained" {
     ("sell 100c and 110c", "Say buy or sell"),
     ("Mar-27 100c @ 2", "That could be a year or a sale"),
     ("19Mar-2027 100c", "That could be a year or a sale"),
+    ("Mar–27 100c @ 2", "That could be a year or a sale"),
+    ("sell 10 Mar27.5c", "Put a space between the date and"),
     ("0c", "A strike has to be above zero"),
     ("0 100c", "A quantity has to be"),
     ("1.5 100c", "A quantity has to be"),
