@@ -50,3 +50,18 @@ test "each order keeps its own date, wherever dates are written" (
     expect read_notes(notes).is_complete()
   }
 }
+
+type Whole = Int where 1 <= it <= 99_999
+
+test "a strike that's joined to its date stays whole" (whole: Whole, has_commas: Bool) {
+  date = each("Mar", "19Mar", "Mar27", "2027-03-19")
+  strike = "{if has_commas { whole.with_commas() } else { "{whole}" }}{each("", ".5", ".25")}"
+  expect_meant_or_refused("sell 10 {date}{strike}c", "sell 10 {date} {strike}c")
+}
+
+test "a year is never a quantity, whatever joins it to its month" {
+  (month, year) = (each("Mar", "19Mar"), each("27", "2027"))
+  for joint in "-‐‑‒–—−'’./_ ".chars {
+    expect_meant_or_refused("{month}{joint}{year} 100c", "{month}{year} 100c")
+  }
+}
