@@ -3,8 +3,8 @@
 import ./samples { legs_of, read_notes }
 
 fn expect_meant_or_refused(notes: Str, meant: Str) {
-  reading = read_notes(notes)
-  if reading.is_complete() { expect (notes, reading.legs()) == (notes, legs_of(meant)) }
+  (reading, legs) = (read_notes(notes), legs_of(meant))
+  expect not reading.is_complete() or reading.legs() == legs
 }
 
 table Month | written: Str {

@@ -25,6 +25,7 @@ pub data Token { piece: Piece, place: Place }
 const digits = ascii_set("0123456789")
 const letters = ascii_set_where(c => c is 'a'..='z')
 const iso_date_size = 10
+const minus_signs = ["-", "−", "–"]
 
 type Scanner { text: Str, line: Size, today: Date, start: Size = 0, at: Size = 0 }
 
@@ -68,10 +69,10 @@ table word_piece(word: Str) -> Piece {
 fn Scanner.symbol(edit self) -> Piece? {
   symbol = @text[@at..].chars.first() else panic("the line has more in it")
   @at += "{symbol}".size
+  if minus_signs.has("{symbol}") { return :side(:sell) }
   match symbol {
     ' ' | '\t' | '\r' | '\u{a0}' | '$' => none
     '+' => :side(:buy)
-    '-' | '−' | '–' => :side(:sell)
     '×' => :times
     '/' => :slash
     '@' => :at
@@ -86,7 +87,8 @@ fn Scanner.iso_date(edit self) -> Date? {
   if rest.size < iso_date_size or rest.skip(0, digits) != 4 { return none }
   if rest[4] != '-' or rest.skip(5, digits) != 7 or rest[7] != '-' { return none }
 
-  @at += rest.skip(8, digits)
+  @at += 8
+  @skip_date_digits()
   Date.parse(@text.bytes[@start..@at]) else refuse(@place(), "There's no such date.")
 }
 
@@ -96,7 +98,8 @@ fn Scanner.month_date(edit self) -> Date? {
   month_end = @text.skip(day_end, letters)
   month = try dates.month_number(@text[day_end..month_end])
 
-  @at = @text.skip(month_end, digits)
+  @at = month_end
+  @skip_date_digits()
   if @at == month_end and @hyphenated_year_end() is some(end) {
     @at = end
     refuse(@place(), "That could be a year or a sale. Write Mar27, or put a space before the -.")
@@ -106,12 +109,24 @@ fn Scanner.month_date(edit self) -> Date? {
     else refuse(@place(), "There's no such date. Write one as Mar, Mar27 or 19Mar27.")
 }
 
+// The digits that end a date mustn't be the start of a longer number, as they are in Mar27.5c.
+fn Scanner.skip_date_digits(edit self) {
+  end = @text.skip(@at, digits)
+  if end == @at { return }
+
+  @at = @number_end(@at)
+  if @at != end {
+    refuse(@place(), "Put a space between the date and the number after it.")
+  }
+}
+
 // A spreadsheet writes Mar27 as Mar-27, and that mustn't be taken for selling 27 contracts.
 fn Scanner.hyphenated_year_end(self) -> Size? {
-  ['-', ..] = @text.bytes[@at..] else return none
-  end = @text.skip(@at + 1, digits)
+  sign = try minus_signs.first_where(it => @text[@at..].starts_with(it))
+  start = @at + sign.size
+  end = @text.skip(start, digits)
   is_strike = @text.bytes[end..] is ['a'..='z' | '.' | '/', ..]
-  if end - @at - 1 is 2 | 4 and not is_strike { end } else { none }
+  if end - start is 2 | 4 and not is_strike { end } else { none }
 }
 
 // Reads a ratio such as 1x2. Longer numbers are a quantity and a strike, as in 10x100c.
