@@ -111,6 +111,7 @@ test "a mistake is explained" {
     ("105/95 box", "Give different strikes"),
     ("sell 10 calls @ 2", "Give both a quantity and a strike"),
     ("sell 100c and 110c", "Say buy or sell"),
+    ("sell 100c and\n110c", "Say buy or sell"),
     ("Mar-27 100c @ 2", "That could be a year or a sale"),
     ("19Mar-2027 100c", "That could be a year or a sale"),
     ("Mar–27 100c @ 2", "That could be a year or a sale"),
