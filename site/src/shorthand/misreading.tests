@@ -65,3 +65,13 @@ test "a year is never a quantity, whatever joins it to its month" {
     expect_meant_or_refused("{month}{joint}{year} 100c", "{month}{year} 100c")
   }
 }
+
+test "an order that's joined to a sale isn't bought unless it says so, wherever the line breaks" {
+  breaks = [" ", "\n", " # a note\n", "\n\n", "\n# a note\n"]
+  joint = "{each(breaks)}{each("and", ",", ";")}{each(breaks)}{each("", "Jun, ")}"
+  expect_meant_or_refused("sell 100c{joint}110c", "sell 100c{joint}sell 110c")
+  expect legs_of("sell 100c{joint}buy 110c").map(it => it.units) == [-1, 1]
+
+  // A line that isn't joined to the sale starts afresh.
+  expect legs_of("buy 90c{joint}sell 100c\n110c").map(it => it.units) == [1, -1, 1]
+}
