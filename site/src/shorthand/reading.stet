@@ -18,9 +18,13 @@ pub fn Reading.legs(self) -> List<Leg> { @orders.flat_map(order => order.legs) }
 // has figures worth showing.
 pub fn Reading.is_complete(self) -> Bool { @problems.is_empty() }
 
+// What a line takes from those before it. `is_open` is true after one that ends in a comma or
+// "and".
+type Carried { date: Expiry = none, is_after_sale: Bool = false, is_open: Bool = false }
+
 pub fn read(notes: Str, today: Date, size: ContractSize) -> Reading {
   var reading = Reading {}
-  var carried: Expiry = none
+  var carried = Carried {}
   var room = max_legs
   for index, line in notes.lines() {
     orders = read_line(
@@ -44,29 +48,32 @@ pub fn read(notes: Str, today: Date, size: ContractSize) -> Reading {
 // A date carries on to the orders after it, until another is written.
 fn read_line(
   line: [tokens.Token],
-  edit carried: Expiry,
+  edit carried: Carried,
   size: ContractSize,
   room: Int,
 ) -> List<Order> {
+  if line.is_empty() { return [] }
+  if not carried.is_open and line[0].piece != :separator { carried.is_after_sale = false }
+  carried.is_open = line[line.size - 1].piece == :separator
+
   var orders = List<Order>()
-  var is_after_sale = false
   clauses = clause.clauses(line)
   for i, clause in clauses {
     if clause.dates is [date] {
-      if carried is some(earlier) and earlier != date { check_own_date(clauses[i..]) }
-      carried = date
+      if carried.date is some(earlier) and earlier != date { check_own_date(clauses[i..]) }
+      carried.date = date
     }
 
     if clause.is_only_a_date() { continue }
 
     // An order with no side is bought, but "sell 100c and 110c" doesn't mean that.
-    if is_after_sale and clause.side is none {
+    if carried.is_after_sale and clause.side is none {
       refuse(clause.place, "Say buy or sell for this order too.")
     }
 
-    is_after_sale = clause.side == some(:sell)
+    carried.is_after_sale = clause.side == some(:sell)
 
-    orders.push(Order(clause, carried, size))
+    orders.push(Order(clause, carried.date, size))
     if orders.sum(order => order.legs.size) > room {
       refuse(clause.place, "A trade can have at most {max_legs} legs.")
     }
