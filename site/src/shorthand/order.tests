@@ -121,6 +121,9 @@ test "a mistake is explained" {
     ("1.5 100c", "A quantity has to be"),
     ("100 shares", "Stock needs"),
     ("stock @ 98", "Stock needs"),
+    ("buy $5,000 stock @ 98", "Stock is counted in shares"),
+    ("sell 5 lots stock @ 98", "Stock is counted in shares"),
+    ("buy $2 100c", "A quantity isn't in dollars"),
     ("1 100 1x2 straddle", "A ratio goes with"),
     ("Mar/Jun 100c", "Only a calendar"),
     ("Jun27/Mar27 100 cal", "A calendar needs two dates"),
