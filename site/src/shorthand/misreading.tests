@@ -1,6 +1,7 @@
 // The proofs start at the legs, so shorthand that's misread gets exact figures for the wrong trade.
 // These tests write a trade in many ways. Each has to be read as it was meant, or else refused.
 import ./samples { legs_of, read_notes }
+import ./structures { Structure }
 
 fn expect_meant_or_refused(notes: Str, meant: Str) {
   (reading, legs) = (read_notes(notes), legs_of(meant))
@@ -74,4 +75,31 @@ test "an order that's joined to a sale isn't bought unless it says so, wherever 
 
   // A line that isn't joined to the sale starts afresh.
   expect legs_of("buy 90c{joint}sell 100c\n110c").map(it => it.units) == [1, -1, 1]
+}
+
+test "a quantity is read just when it's in the units that its trade is counted in" {
+  structure = each(Structure.all)
+  trade = if structure == :stock { "stock @ 98" } else { structure.sample }
+  (quantity, unit) = each(
+    ("5", ""),
+    ("5 x", ""),
+    ("5×", ""),
+    ("5 lots", "contracts"),
+    ("5 contracts", "contracts"),
+    ("$5", "dollars"),
+    ("$ 5 x", "dollars"),
+    ("5$", "dollars"),
+  )
+
+  notes = "sell {quantity} {trade}"
+  if unit == "" or (unit == "contracts" and structure != :stock) {
+    expect legs_of(notes) == legs_of("sell 5 {trade}")
+  } else {
+    expect not read_notes(notes).is_complete()
+  }
+}
+
+test "a strike or a premium may be in dollars" {
+  expect legs_of("sell 5 $100/$110 cs @ $2, buy 90$ put @ 1$, buy 5 shares @ $98")
+    == legs_of("sell 5 100/110 cs @ 2, buy 90 put @ 1, buy 5 shares @ 98")
 }
