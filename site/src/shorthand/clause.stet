@@ -20,6 +20,8 @@ pub data Clause {
   words: List<Text> = [],
   premiums: List<Price> = [],
   direction: Direction? = none,
+  // A number before the @ is in dollars or in contracts, so it can't be a number of shares.
+  has_unit: Bool = false,
   // Its date has only a space between it and the next order, as Jun has in "-100c Jun +110c".
   is_date_between: Bool = false,
 }
@@ -62,10 +64,11 @@ fn Reader.clause(edit self) -> Clause {
     @at += 1
   }
 
+  start = @at
   clause.quantity = @quantity()
-  while not @is_at_end() {
-    if @skip(:at) { @read_premiums(edit clause) } else { @read_term(edit clause) }
-  }
+  while not @is_at_end() and @peek() != some(:at) { @read_term(edit clause) }
+  clause.has_unit = @tokens[start..@at].any(it => it.is_in_dollars or it.piece == :contracts)
+  if @skip(:at) { @read_premiums(edit clause) }
 
   last = @tokens[@at - 1]
   clause.place = clause.place.through(last.place)
@@ -77,10 +80,16 @@ fn Reader.clause(edit self) -> Clause {
 // The first number is a quantity unless the structure comes next, as it does in "100c".
 fn Reader.quantity(edit self) -> Price? {
   some(:number(quantity)) = @peek() else return none
-  if @peek(ahead: 1) is not some(:number(_) | :times | :date(_) | :ratio(_, _)) { return none }
+  if @peek(ahead: 1) is not some(:number(_) | :times | :contracts | :date(_) | :ratio(_, _)) {
+    return none
+  }
+
+  if @tokens[@at].is_in_dollars {
+    @refuse_here("A quantity isn't in dollars. An order looks like: buy 10 Mar 100c @ 4.20")
+  }
 
   @at += 1
-  _ = @skip(:times)
+  _ = @skip(:times) or @skip(:contracts)
   quantity
 }
 

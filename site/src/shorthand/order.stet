@@ -46,6 +46,10 @@ fn structure_of(clause: Clause) -> Structure {
 }
 
 fn stock_order(clause: Clause, carried: Expiry) -> Order {
+  if clause.has_unit {
+    refuse(clause.place, "Stock is counted in shares, as in {Structure.stock.sample}.")
+  }
+
   // Stock has no strike, so a number by itself is its quantity.
   numbers = [clause.quantity].filter_map(it => it) + clause.strikes
   is_plain = clause.dates.size <= 1 and clause.ratio is none and clause.direction is none

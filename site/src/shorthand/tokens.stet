@@ -16,11 +16,12 @@ pub type Piece =
   | ratio(bought: Int, sold: Int)
   | word(Text)
   | times
+  | contracts
   | slash
   | at
   | separator
 
-pub data Token { piece: Piece, place: Place }
+pub data Token { piece: Piece, place: Place, is_in_dollars: Bool }
 
 const digits = ascii_set("0123456789")
 const letters = ascii_set_where(c => c is 'a'..='z')
@@ -35,13 +36,20 @@ pub fn scan(text: Str, line: Size, today: Date) -> List<Token> {
   var tokens = List<Token>()
   while scanner.at < scanner.text.size {
     scanner.start = scanner.at
-    if scanner.next_piece() is some(piece) { tokens.push(Token { piece, place: scanner.place() }) }
+    if scanner.next_piece() is some(piece) {
+      is_in_dollars = piece is :number(_) and scanner.is_beside_dollar_sign()
+      tokens.push(Token { piece, place: scanner.place(), is_in_dollars })
+    }
   }
 
   tokens
 }
 
 fn Scanner.place(self) -> Place { Place { line: @line, start: @start, end: @at } }
+
+fn Scanner.is_beside_dollar_sign(self) -> Bool {
+  @text[..@start].trim_end().ends_with("$") or @text[@at..].starts_with("$")
+}
 
 // Returns none for a space, or anything else that means nothing.
 fn Scanner.next_piece(edit self) -> Piece? {
@@ -60,7 +68,8 @@ fn Scanner.next_piece(edit self) -> Piece? {
 table word_piece(word: Str) -> Piece {
   "buy" or "b" or "long"              => :side(:buy)
   "sell" or "s" or "short" or "write" => :side(:sell)
-  "x" or "lot" or "lots" or "contract" or "contracts" => :times
+  "x"                                 => :times
+  "lot" or "lots" or "contract" or "contracts" => :contracts
   "at"                                => :at
   "and"                               => :separator
   else                                => :word(word)
