@@ -85,6 +85,19 @@ test "every example reads back as what it's called" {
   expect not tab.is_visible("Undo")
 }
 
+test "the calendar example and the guide's calendar can be read in April" {
+  wait(24h * 40)
+  tab = open_tab("/")
+  tab.click("Examples")
+  tab.click("Calendar")
+  expect tab.texts(css(".preview h2")).first() == "Long call calendar"
+
+  tab.type("Shorthand", "")
+  tab.click("How to write it")
+  tab.click("Add put calendar")
+  expect tab.texts(css(".preview h2")).first() == "Long put calendar"
+}
+
 test "Undo brings back one's own notes, even after a second example" {
   tab = open_with("my own 100c")
   for title in ["Straddle", "Covered call or short put"] {
