@@ -76,6 +76,20 @@ test "there are no figures while a line can't be read" {
   expect tab.count(css(".problems li")) == 0 and figures(tab)[2] == "Unlimited"
 }
 
+test "shorthand that could mean two things has no figures" {
+  tab = open_tab("/")
+  for notes in [
+    "Mar -100c Jun +100c",
+    "Mar27.5c",
+    "Mar–27 100c",
+    "-100c,\n110c",
+    "5 lots sh @ 98",
+  ] {
+    tab.type("Shorthand", notes)
+    expect tab.count(css(".problems li")) == 1 and figures(tab).is_empty()
+  }
+}
+
 test "no date has figures while any line can't be read, even a line about another date" {
   tab = open_with("what\n-Mar27 100c @ 2\n+Jun27 100c @ 5")
   expect tab.texts(css(".preview .notice")).map(it => Text(it.cut('.').0))

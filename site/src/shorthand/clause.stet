@@ -66,7 +66,7 @@ fn Reader.clause(edit self) -> Clause {
 
   start = @at
   clause.quantity = @quantity()
-  while not @is_at_end() and @peek() != some(:at) { @read_term(edit clause) }
+  while not @is_at_end() and @peek() is not some(:at) { @read_term(edit clause) }
   clause.has_unit = @tokens[start..@at].any(it => it.is_in_dollars or it.piece == :contracts)
   if @skip(:at) { @read_premiums(edit clause) }
 
