@@ -1,0 +1,23 @@
+import time { Date }
+import ./shorthand/reading
+import ./shorthand/samples
+import ./shorthand/structures { Structure }
+
+type DaysOn = Int where 0 <= it <= 4000
+
+fn day(count: Int) -> Date { samples.today.plus_days(count) else panic("that's a date") }
+
+test "every trade that the page offers can be read on any day, and hasn't expired" (count: DaysOn) {
+  today = day(count)
+  offered =
+    all.flat_map(it => [it.notes.first, it.notes.second]) + Structure.all.map(it => Text(it.sample))
+  for notes in offered {
+    read = reading.read(notes, today, :hundred)
+    expect read.problems.map(it => it.message) == []
+    expect read.legs().all(leg => (leg.expiry else today) >= today)
+  }
+}
+
+test "a trade that's given as advice can be read on any day" (count: DaysOn) {
+  expect reading.read(each(Structure.all).sample, day(count), :hundred).is_complete()
+}
