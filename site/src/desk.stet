@@ -14,11 +14,12 @@ import ./plot/range
 import ./shorthand/order { ContractSize }
 import ./shorthand/reading { Reading }
 
-live saved = storage.slot("notes", examples.all[0].notes)
+pub var today = locale.local_date(Clock.now()) else time.date(Clock.now())
+
+live saved = storage.slot("notes", examples.all(@today)[0].notes)
 
 // Each tab works on its own copy, and the next one to open starts from the latest edit.
 pub var written = @saved.value
-pub var today = locale.local_date(Clock.now()) else time.date(Clock.now())
 
 // The trade that the preview spells out.
 pub var shown = Trade.first
@@ -86,7 +87,7 @@ pub fn add_line(line: Str) {
 
 // Puts other notes on the desk. If that covers up someone's own work, they're offered it back.
 pub fn open(next: Notes, message: Str) {
-  is_own_work = not examples.all.any(it => it.notes == @written)
+  is_own_work = not examples.all(@today).any(it => it.notes == @written)
   if is_own_work and next != @written { offer_back(@written, message) }
   replace_notes(next)
 }

@@ -9,8 +9,8 @@ fn day(count: Int) -> Date { samples.today.plus_days(count) else panic("that's a
 
 test "every trade that the page offers can be read on any day, and hasn't expired" (count: DaysOn) {
   today = day(count)
-  offered =
-    all.flat_map(it => [it.notes.first, it.notes.second]) + Structure.all.map(it => Text(it.sample))
+  offered = all(today).flat_map(it => [it.notes.first, it.notes.second])
+    + Structure.all.map(it => it.sample_on(today))
   for notes in offered {
     read = reading.read(notes, today, :hundred)
     expect read.problems.map(it => it.message) == []

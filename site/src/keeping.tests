@@ -1,5 +1,6 @@
 import test_tabs { BrowserTab, css, open_blank_tab, open_tab, wait }
 import ./examples
+import ./shorthand/samples
 import ./steps { figures, open_with }
 
 with test_tabs
@@ -65,7 +66,7 @@ test "a saved month moves on a year once it has passed, unless it has a year" {
 test "every example reads back as what it's called" {
   tab = open_tab("/")
   var titles = List<Text>()
-  for example in examples.all {
+  for example in examples.all(samples.today) {
     tab.click("Examples")
     tab.click(example.title)
     titles.push(tab.texts(css(".verdict h2, .preview h2"))[0])

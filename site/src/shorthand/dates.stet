@@ -34,3 +34,11 @@ fn date_in(year: Int, month: Int, day: Str) -> Date? {
   first = try Date.of(year, month, 1)
   Date.of(year, month, 15 + (friday - first.weekday()).floor_mod(7))
 }
+
+// The next two quarterly expiries, such as Mar/Jun. No one pair is in that order all year.
+pub fn next_quarters(today: Date) -> Text {
+  months = [3, 6, 9, 12]
+    .map(month => resolve("", month, "", today) else panic("every month has a third Friday"))
+    .sorted()
+  months[..2].map(date => Text(month_names[date.month - 1][..3])).join("/")
+}

@@ -90,7 +90,10 @@ fn check_dates(clause: Clause, structure: Structure) {
       refuse(clause.place, "Only a calendar has more than one date.")
     }
   } else if clause.dates.size != 2 or clause.dates[0] >= clause.dates[1] {
-    refuse(clause.place, "A calendar needs two dates, the earlier first, as in {structure.sample}.")
+    refuse(
+      clause.place,
+      "A calendar needs two dates, the earlier first, as in {structure.sample}. A month with no year is the next one to come.",
+    )
   }
 }
 

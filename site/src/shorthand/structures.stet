@@ -1,4 +1,6 @@
 // The things that one order can name, and the legs that buying each of them stands for.
+import time { Date }
+import ./dates
 import ../payoff/leg { Kind }
 
 // `strike` and `date` count from the lowest and the earliest that the order gives. A negative
@@ -23,8 +25,8 @@ pub table Structure | label: Str       | spellings: Str                | sample:
   put_condor        | "put condor"     | "pcondor"                     | "90/95/105/110 put condor"
   iron_condor       | "iron condor"    | "ic"                          | "90/95/105/110 ic"
   box_spread        | "box"            | "box spread"                  | "95/105 box"
-  call_calendar     | "call calendar"  | "cal,calendar,call cal"       | "Mar/Jun 100 call cal"
-  put_calendar      | "put calendar"   | "put cal"                     | "Mar/Jun 100 put cal"
+  call_calendar     | "call calendar"  | "cal,calendar,call cal"       | "Mar27/Jun27 100 call cal"
+  put_calendar      | "put calendar"   | "put cal"                     | "Mar27/Jun27 100 put cal"
 }
 
 // Takes any of a structure's names, in the singular or the plural.
@@ -43,6 +45,11 @@ fn spelled(words: Str) -> Structure? { Structure.all.first_where(it => it.names(
 
 pub fn Structure.names(self) -> List<Text> {
   [Text(@label)] + @spellings.split(',').filter(it => not it.is_empty()).map(it => Text(it))
+}
+
+// The sample, with any dates moved to ones that are still to come.
+pub fn Structure.sample_on(self, today: Date) -> Text {
+  @sample.replace("Mar27/Jun27", dates.next_quarters(today))
 }
 
 // The parts are in the order that their premiums are written in.

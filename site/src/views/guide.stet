@@ -32,7 +32,7 @@ const rules = [
 
 pub view Guide(on.close) {
   fn add(structure: Structure) {
-    desk.add_line("buy {structure.sample}")
+    desk.add_line("buy {structure.sample_on(desk.today)}")
     on.close()
   }
 
@@ -60,7 +60,7 @@ pub view Guide(on.close) {
         <li>
           <button class="plain" aria-label="Add {structure.label}" on.click={add(structure)}>
             <span>{structure.label}</span>
-            <code>{structure.sample}</code>
+            <code>{structure.sample_on(desk.today)}</code>
           </button>
         </li>
       }

@@ -22,7 +22,7 @@ pub view Toolbar() {
 view ExampleMenu() {
   <menus.Menu>
     view label() { <Icon name={icons.sparkles}/>"Examples" }
-    for example in examples.all {
+    for example in examples.all(desk.today) {
       <menus.MenuItem
         aria-label={example.title}
         on.click={desk.open(example.notes, "The example replaced your notes.")}
