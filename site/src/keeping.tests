@@ -63,6 +63,13 @@ test "a saved month moves on a year once it has passed, unless it has a year" {
   expect open_tab("/").texts(css(".leg .expiry")) == ["17 Mar 2028", "19 Mar 2027"]
 }
 
+test "a tab that's left open overnight says that a date has passed" {
+  tab = open_with("1Mar27 100c @ 1")
+  expect tab.count(css(".caution")) == 0
+  wait(16h)
+  expect tab.has_text(css(".caution"), "This date has passed.")
+}
+
 test "every example reads back as what it's called" {
   tab = open_tab("/")
   var titles = List<Text>()
