@@ -70,6 +70,29 @@ test "a tab that's left open overnight says that a date has passed" {
   expect tab.has_text(css(".caution"), "This date has passed.")
 }
 
+fn open_in(zone: Str) -> BrowserTab {
+  tab = open_blank_tab()
+  tab.set_time_zone(zone)
+  tab.visit("/")
+  tab
+}
+
+// These waits end a few minutes before the first midnight in Tokyo or New York, or after it.
+test "a tab that's been left open shows what a new one would" {
+  set_time_limit(120s)
+  (zone, waited) = each(
+    ("Asia/Tokyo", 6h - 3m),
+    ("Asia/Tokyo", 6h + 3m),
+    ("America/New_York", 20h - 3m),
+    ("America/New_York", 20h + 3m),
+  )
+
+  tab = open_in(zone)
+  tab.type("Shorthand", "1Mar 100c @ 1\n1Mar27 90p @ 1")
+  wait(waited)
+  expect tab.texts(css(".legs, .preview")) == open_in(zone).texts(css(".legs, .preview"))
+}
+
 test "every example reads back as what it's called" {
   tab = open_tab("/")
   var titles = List<Text>()
