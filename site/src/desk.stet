@@ -14,7 +14,17 @@ import ./plot/range
 import ./shorthand/order { ContractSize }
 import ./shorthand/reading { Reading }
 
-pub var today = locale.local_date(Clock.now()) else time.date(Clock.now())
+pub var today = local_day()
+
+fn local_day() -> time.Date { locale.local_date(Clock.now()) else time.date(Clock.now()) }
+
+// A desk may leave the page open for weeks.
+task follow_the_day {
+  loop {
+    await sleep(1m)
+    @today = local_day()
+  }
+}
 
 live saved = storage.slot("notes", examples.all(@today)[0].notes)
 

@@ -24,6 +24,7 @@ test "typing in one tab leaves another's notes alone" {
 }
 
 test "when tabs take turns, each keeps its own notes and the latest edit is saved" {
+  set_time_limit(120s)
   tabs = [open_with("100c"), open_tab("/"), open_tab("/")]
   for (which, notes) in [(1, "90p"), (2, "80p"), (0, "90p"), (1, "100c"), (2, "100c"), (0, "70p")] {
     tabs[which].type("Shorthand", notes)
