@@ -24,6 +24,12 @@ test "the verdict follows each edit" {
   ]
 }
 
+test "a verdict says that the trade which isn't shown has no premium" {
+  tab = open_both("100c @ 2", "100c")
+  expect verdict(tab)[1] == "B is $200 better off at every price."
+  expect tab.is_visible("This leaves out the premium of 1 leg of B.")
+}
+
 test "trades are compared date by date" {
   tab = open_both("+Mar27 100c +Jun27 100p", "+Mar27 100c +Sep27 100p")
   expect verdict(tab) == [
