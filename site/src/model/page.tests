@@ -5,7 +5,7 @@ import ./cards { Card, days_of, expected_cards }
 import ./deals { Day, Deal, Position, Pricing, Shape, Side, dollar, positions, shorthand }
 import ./spelling { expected_meaning, expected_premiums, expected_title }
 import ./trying { corners, far_slope, profit, slope }
-import ./verdicts { Rewrite, expected_verdict, rewritten }
+import ./verdicts { Rewrite, expected_cautions, expected_verdict, rewritten }
 import ../steps { coordinate, open_with }
 
 with test_tabs
@@ -82,10 +82,12 @@ fn expect_right_page(first: [Deal], second: [Deal], contract: Contract) {
   tab.click("Check against another trade")
   tab.paste("Shorthand for trade B", shorthand(second))
   expect tab.texts(css(".verdict > *")) == expected_verdict(a, b)
+  expect tab.texts(css(".writing .caution")) == expected_cautions(first, second)
 
   tab.click("Show B")
   expect_right_trade(tab, second, contract.shares, rival: a)
   expect tab.texts(css(".verdict > *")) == expected_verdict(a, b)
+  expect tab.texts(css(".writing .caution")) == expected_cautions(first, second)
 }
 
 fn expect_right_trade(tab: BrowserTab, deals: [Deal], contract: Int, rival: [Position] = []) {

@@ -1,6 +1,6 @@
 // What the comparison of two trades should say.
 import ./cards { days_of }
-import ./deals { Day, Deal, Deals, Position, Rung, dollar }
+import ./deals { Day, Deal, Deals, Position, Rung, dollar, positions }
 import ./trying { corners, far_price, far_slope, profit, slope }
 import ./wording { money, number }
 
@@ -45,6 +45,18 @@ pub fn expected_verdict(first: [Position], second: [Position]) -> List<Text> {
   }
 
   [Text(heading)] + lines
+}
+
+// Whichever trade is shown, a verdict says of each how many of its legs were counted as free.
+pub fn expected_cautions(first: [Deal], second: [Deal]) -> List<Text> {
+  var lines = List<Text>()
+  for (letter, deals) in [("A", first), ("B", second)] {
+    count = positions(deals.filter(it => it.written_pricing() == :missing), 1).size
+    noun = if count == 1 { "leg" } else { "legs" }
+    if count > 0 { lines.push("This leaves out the premium of {count} {noun} of {letter}.") }
+  }
+
+  lines
 }
 
 // How far the first is ahead, if that's the same at every price.
