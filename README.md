@@ -57,7 +57,7 @@ Dates are tested against counting the days. The rest is tested by examples, incl
 - **A date carries on** to the orders after it, except a calendar's two. Options that come before any date have a curve of their own. Stock that does is valued with the first option.
 - **`Mar` is the next third Friday in March,** counting from the reader's own day, with no allowance for holidays. So open notes, saved ones and links move on a year once it has passed, and `Mar27` doesn't.
 - **To buy a structure** is to buy the lower call of a call spread, the higher put of a put spread, the call of a risk reversal, the put of a collar, the inner legs of an iron condor or iron butterfly, and the later leg of a calendar.
-- **A missing premium counts as zero,** and the page says so.
+- **A missing premium counts as zero,** and the page says so, on the card and under a verdict.
 - **A break-even that four decimals can't write is a fraction,** such as 102 2/3. A long one is shown as a decimal after ≈, with the fraction under the figure.
 - Prices start at zero, and money is in dollars. A number has up to four decimals and is at most 1,000,000, a leg is on at most a billion shares, and a trade has at most 100 legs.
 - Each tab edits its own copy of the notes, and the latest edit is the one that's saved.

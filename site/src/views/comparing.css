@@ -8,6 +8,7 @@
 
 h2 { display: flex; align-items: center; gap: 0.5rem; margin: 0; color: var(--tone); font-size: 1.1rem }
 .verdict p { margin: 0 }
+.caution { margin: 0.4rem 1rem 0; color: var(--warning); font-size: 0.85rem }
 strong { color: var(--loss) }
 
 .previews :global([role="tabpanel"]) { margin: 0; padding: 0.75rem 0 0 }

@@ -6,6 +6,7 @@ import ./preview { Preview }
 import ../desk
 import ../notes { Trade }
 import ../payoff/compare { Comparison }
+import ../words/cautions
 import ../words/figures
 import ../words/verdict
 
@@ -35,6 +36,11 @@ view Result() {
     <p class="waiting">"Write a trade in each pad, to see if they have the same payoff."</p>
   } else {
     <Verdict dates={compare.compare(@first.legs(), @second.legs())}/>
+    for which in Trade.all {
+      if cautions.about_verdict(desk.reading_of(which), which.letter) is some(caution) {
+        <p class="caution">{caution}</p>
+      }
+    }
   }
 }
 

@@ -1,6 +1,7 @@
 // Things that can be read, but that may not be what was meant.
 import time { Date }
 import ../payoff/curve { Curve }
+import ../payoff/leg { Leg }
 import ../shorthand/reading { Reading }
 
 pub fn about(curve: Curve, read: Reading, today: Date) -> List<Text> {
@@ -11,8 +12,7 @@ pub fn about(curve: Curve, read: Reading, today: Date) -> List<Text> {
     )
   }
 
-  unpriced = read.orders.filter(order => order.pricing is :missing).flat_map(order => order.legs)
-  count = unpriced.count(leg => leg.expiry == curve.expiry)
+  count = unpriced(read).count(leg => leg.expiry == curve.expiry)
   if count > 0 {
     found.push(
       "These figures leave out the premium of {count.with_noun("leg", "legs")}. Add one after an @."
@@ -20,4 +20,15 @@ pub fn about(curve: Curve, read: Reading, today: Date) -> List<Text> {
   }
 
   found
+}
+
+// Only one trade's cards are shown, but a verdict rests on the premiums of both.
+pub fn about_verdict(read: Reading, letter: Str) -> Text? {
+  count = unpriced(read).size
+  if count == 0 { return none }
+  "This leaves out the premium of {count.with_noun("leg", "legs")} of {letter}."
+}
+
+fn unpriced(read: Reading) -> List<Leg> {
+  read.orders.filter(order => order.pricing is :missing).flat_map(order => order.legs)
 }
