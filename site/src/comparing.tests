@@ -30,6 +30,11 @@ test "a verdict says that the trade which isn't shown has no premium" {
   expect tab.is_visible("This leaves out the premium of 1 leg of B.")
 }
 
+test "shares have the same payoff as their synthetic" {
+  tab = open_both("100 shares @ 98", "Mar 100 synthetic @ 2 cr")
+  expect verdict(tab) == ["Same payoff", "A and B come to the same amount at every price."]
+}
+
 test "trades are compared date by date" {
   tab = open_both("+Mar27 100c +Jun27 100p", "+Mar27 100c +Sep27 100p")
   expect verdict(tab) == [
