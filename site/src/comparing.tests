@@ -35,6 +35,35 @@ test "shares have the same payoff as their synthetic" {
   expect verdict(tab) == ["Same payoff", "A and B come to the same amount at every price."]
 }
 
+test "shares alone are compared as they would be with the other trade's date" {
+  set_time_limit(120s)
+  (shares, dated, other) = each(
+    ("100 sh @ 98", "100 Jun sh @ 98", "Jun 100 synthetic @ 0"),
+    ("-50 sh @ 98, -50 sh @ 99", "Jun, -50 sh @ 98, -50 sh @ 99", "Jun 100p @ 3, Sep 90p @ 1"),
+    ("100 sh @ 98", "100 Mar sh @ 98", "100 sh @ 98, -Mar 105c @ 2"),
+  )
+
+  (pad, other_pad) =
+    each(("Shorthand", "Shorthand for trade B"), ("Shorthand for trade B", "Shorthand"))
+
+  tab = open_both("", "")
+  tab.type(other_pad, other)
+  tab.type(pad, dated)
+  expected = tab.texts(css(".verdict, .legs, .preview"))
+  tab.type(pad, shares)
+  expect tab.texts(css(".verdict, .legs, .preview")) == expected
+}
+
+test "a trade borrows a date only for shares that have none, and only while it's compared" {
+  tab = open_both("100 Sep sh @ 98", "Jun 100c @ 1")
+  expect tab.texts(css(".expiry-card header .badge")) == ["17 Sep 2027"]
+  tab.type("Shorthand", "100 sh @ 98, -105c @ 2")
+  expect tab.texts(css(".expiry-card header .badge")) == ["No date"]
+  tab.type("Shorthand", "100 sh @ 98")
+  tab.click("Stop comparing")
+  expect tab.texts(css(".expiry-card header .badge")) == ["No date"]
+}
+
 test "trades are compared date by date" {
   tab = open_both("+Mar27 100c +Jun27 100p", "+Mar27 100c +Sep27 100p")
   expect verdict(tab) == [
