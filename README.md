@@ -46,7 +46,7 @@ The proofs start at a list of legs, and stop at numbers. So these are only teste
 site/src/model/ has a slow model that works in exact fractions, and shares no code with the page.
 
 - **Thousands of generated trades** go from shorthand to words, and have to match it. They have up to six orders, with every structure, ratios, both kinds of premium, several dates and each contract size. That covers the legs, the four figures and their notes, the sentences, the warning, the table of slopes and the comparison.
-- **Eleven pairs of trades** are typed into the page in Chromium. Every card has to match the model, and so do the list of legs, each slope's highlight, the verdict, and the lines, dots and buttons on each graph.
+- **Twelve pairs of trades** are typed into the page in Chromium. Every card has to match the model, and so do the list of legs, each slope's highlight, the verdict, and the lines, dots and buttons on each graph.
 
 Dates are tested against counting the days. The rest is tested by examples, including every familiar name, 100 legs, 100 dates, and tabs that take turns to save.
 
@@ -54,7 +54,7 @@ Dates are tested against counting the days. The rest is tested by examples, incl
 
 - **A trade has no figures, and isn't compared, while any of its lines can't be read,** since the missing leg could be the one that makes the loss unlimited. Shorthand that could mean two things, such as `sell 10 calls`, `buy 100c 4.20`, `Mar-27 100c` or `Mar -100c Jun +100c`, is refused.
 - **A calendar has no combined figure.** Each date is judged alone, so its sold call shows an unlimited loss although a later call is held. It needs a premium for each leg, since a net one can't be split between dates.
-- **A date carries on** to the orders after it, except a calendar's two. Options that come before any date have a curve of their own. Stock that does is valued with the first option.
+- **A date carries on** to the orders after it, except a calendar's two. Options that come before any date have a curve of their own. Stock that does is valued with the first option, or if its trade has none, with that of the trade it's compared with.
 - **`Mar` is the next third Friday in March,** counting from the reader's own day, with no allowance for holidays. So open notes, saved ones and links move on a year once it has passed, and `Mar27` doesn't.
 - **To buy a structure** is to buy the lower call of a call spread, the higher put of a put spread, the call of a risk reversal, the put of a collar, the inner legs of an iron condor or iron butterfly, and the later leg of a calendar.
 - **A missing premium counts as zero,** and the page says so, on the card and under a verdict.

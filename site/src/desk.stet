@@ -41,7 +41,8 @@ live first = reading.read(@written.first, @today, @written.size)
 live second = reading.read(@written.second, @today, @written.size)
 
 pub fn reading_of(which: Trade) -> Reading {
-  if which == :first { @first } else { @second }
+  if which == :second { return @second.compared_with(@first) }
+  if @written.is_comparing { @first.compared_with(@second) } else { @first }
 }
 
 pub live read = reading_of(@shown)

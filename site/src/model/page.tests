@@ -5,7 +5,7 @@ import ./cards { Card, days_of, expected_cards }
 import ./deals { Day, Deal, Position, Pricing, Shape, Side, dollar, positions, shorthand }
 import ./spelling { expected_meaning, expected_premiums, expected_title }
 import ./trying { corners, far_slope, profit, slope }
-import ./verdicts { Rewrite, expected_cautions, expected_verdict, rewritten }
+import ./verdicts { Rewrite, beside, expected_cautions, expected_verdict, rewritten }
 import ../steps { coordinate, open_with }
 
 with test_tabs
@@ -72,8 +72,14 @@ test "the page shows three dates, with losses and many break-evens on the later 
   expect_right_page(first, second, :ten)
 }
 
+test "the page compares shares alone on the other trade's first date" {
+  set_time_limit(120s)
+  expect_right_page([Deal { shape: :put_calendar, day: :april }], [Deal { shape: :stock }], :one)
+}
+
 fn expect_right_page(first: [Deal], second: [Deal], contract: Contract) {
-  (a, b) = (positions(first, contract.shares), positions(second, contract.shares))
+  a = positions(beside(first, second), contract.shares)
+  b = positions(beside(second, first), contract.shares)
   tab = open_with("")
   tab.paste("Shorthand", shorthand(first))
   tab.type("Contract size", contract.label)
@@ -85,7 +91,7 @@ fn expect_right_page(first: [Deal], second: [Deal], contract: Contract) {
   expect tab.texts(css(".writing .caution")) == expected_cautions(first, second)
 
   tab.click("Show B")
-  expect_right_trade(tab, second, contract.shares, rival: a)
+  expect_right_trade(tab, beside(second, first), contract.shares, rival: a)
   expect tab.texts(css(".verdict > *")) == expected_verdict(a, b)
   expect tab.texts(css(".writing .caution")) == expected_cautions(first, second)
 }

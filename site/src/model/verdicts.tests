@@ -24,6 +24,14 @@ pub fn rewritten(deals: [Deal], rewrite: Rewrite) -> List<Deal> {
   }
 }
 
+// A trade as it's compared with another. If it's only shares, it starts on the other's first date.
+pub fn beside(deals: [Deal], others: [Deal]) -> List<Deal> {
+  if deals.any(it => it.shape != :stock) or deals[0].day != :undated { return deals }
+
+  day = positions(others, 1).first_where(it => it.kind != :stock)?.day else :undated
+  [Deal { ..deals[0], day }] + deals[1..]
+}
+
 // The heading, and then a line for each date.
 pub fn expected_verdict(first: [Position], second: [Position]) -> List<Text> {
   var lines = List<Text>()
@@ -53,7 +61,9 @@ pub fn expected_cautions(first: [Deal], second: [Deal]) -> List<Text> {
   for (letter, deals) in [("A", first), ("B", second)] {
     count = positions(deals.filter(it => it.written_pricing() == :missing), 1).size
     noun = if count == 1 { "leg" } else { "legs" }
-    if count > 0 { lines.push("This leaves out the premium of {count} {noun} of {letter}.") }
+    if count > 0 {
+      lines.push("This leaves out the premium of {count} {noun} of {letter}.")
+    }
   }
 
   lines

@@ -41,8 +41,7 @@ pub fn read(notes: Str, today: Date, size: ContractSize) -> Reading {
     reading.orders.append(orders)
   }
 
-  date_early_stock(edit reading)
-  reading
+  reading.with_stock_dated_by(reading)
 }
 
 // A date carries on to the orders after it, until another is written.
@@ -93,12 +92,20 @@ fn check_own_date(clauses: [Clause]) {
   }
 }
 
+// Shares that have no option beside them are compared on the date of the other trade's first.
+pub fn Reading.compared_with(self, other: Reading) -> Reading {
+  if @legs().any(leg => leg.is_option()) { self } else { @with_stock_dated_by(other) }
+}
+
 // Stock doesn't expire, so if it's written before any date, it's valued with the first option.
-fn date_early_stock(edit reading: Reading) {
-  first = reading.legs().first_where(leg => leg.is_option()) else return
-  for edit order in reading.orders {
+fn Reading.with_stock_dated_by(self, options: Reading) -> Reading {
+  first = options.legs().first_where(leg => leg.is_option()) else return self
+  var dated = copy self
+  for edit order in dated.orders {
     for edit leg in order.legs {
       if not leg.is_option() and leg.expiry is none { leg.expiry = first.expiry }
     }
   }
+
+  dated
 }
