@@ -1,7 +1,7 @@
 import test_tabs { BrowserTab, css, open_blank_tab, open_tab, wait }
 import ./examples
 import ./shorthand/samples
-import ./steps { figures, open_with }
+import ./steps { figures, kept_notes, open_with }
 
 with test_tabs
 
@@ -197,4 +197,33 @@ test "a damaged link leaves the notes as they were" {
   tab = open_tab("/#%7B%22first%22:%22100")
   expect tab.is_visible("That link is damaged, so your own notes are shown.")
   expect tab.value("Shorthand") == "90p"
+}
+
+test "one's own notes outlast the Undo of an example or a link" {
+  tab = open_with("-90p @ 2")
+  if each(true, false) {
+    tab.click("Examples")
+    tab.click("Straddle")
+  } else {
+    tab.visit("/#%7B%22first%22:%22100c%22%7D")
+  }
+
+  wait(21s)
+  expect not tab.is_visible("Undo") and kept_notes().has("-90p @ 2")
+}
+
+test "Undo doesn't lose what was typed over the example" {
+  tab = open_with("-90p @ 2")
+  tab.click("Examples")
+  tab.click("Straddle")
+  tab.type("Shorthand", "+95c @ 3")
+  tab.click("Undo")
+  expect kept_notes() == ["-90p @ 2", "+95c @ 3"]
+}
+
+test "a click in a tab that was left open doesn't lose the work of one that's been closed" {
+  stale = open_tab("/")
+  open_with("-90p @ 2").close()
+  stale.click("Check against another trade")
+  expect kept_notes().has("-90p @ 2")
 }

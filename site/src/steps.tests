@@ -7,6 +7,16 @@ pub fn open_with(notes: Str) -> BrowserTab {
   tab
 }
 
+// All the shorthand that someone who opens the page afresh can get back.
+pub fn kept_notes() -> List<Text> {
+  tab = open_tab("/")
+  pad = tab.value("Shorthand")
+  if tab.is_visible("Earlier notes") { tab.click("Earlier notes") }
+  kept = [pad] + tab.texts(css(".earlier pre"))
+  tab.close()
+  kept
+}
+
 // The net premium, max profit, max loss and break-even of each expiry.
 pub fn figures(tab: BrowserTab) -> List<Text> { tab.texts(css(".figures .value")) }
 
