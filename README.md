@@ -11,6 +11,7 @@ That reads back as a call ratio spread that costs $1,500, makes at most $8,500, 
 - **Check against another trade** says whether two have the same payoff, the same shape at a different cost, or where they part.
 - **How to write it** has the shorthand, and **Examples** has trades to start from.
 - The notes are saved in the browser, and **Copy link** puts them in a link. There's no server.
+- **Earlier notes** has any that an example, a link or another tab replaced.
 
 It's written in Stet, whose pages are experimental. It has been tried only in Chromium.
 
@@ -60,10 +61,10 @@ Dates are tested against counting the days. The rest is tested by examples, incl
 - **A missing premium counts as zero,** and the page says so, on the card and under a verdict.
 - **A break-even that four decimals can't write is a fraction,** such as 102 2/3. A long one is shown as a decimal after ≈, with the fraction under the figure.
 - Prices start at zero, and money is in dollars. A number has up to four decimals and is at most 1,000,000, a leg is on at most a billion shares, and a trade has at most 100 legs.
-- Each tab edits its own copy of the notes, and the latest edit is the one that's saved.
+- Each tab edits its own copy of the notes, and the next to open starts from the latest edit. Notes that are replaced by anything but typing stay under Earlier notes until they're opened or deleted, unless the browser's storage is full.
 
 ## The code
 
-In site/src, shorthand/ reads the notes into legs, payoff/ has the proved rules, words/ makes the sentences, and plot/ lays out a graph. None of those has any state. desk.stet has the page's state, and views/ draws it.
+In site/src, shorthand/ reads the notes into legs, payoff/ has the proved rules, words/ makes the sentences, and plot/ lays out a graph. None of those has any state. desk.stet and shelf.stet have the page's state, and views/ draws it.
 
 The page uses Stet's look, code field, data table, zoom buttons, tabs, menus, dialog, toasts and icons. It leaves `Zoomable`, which magnifies a picture, because a graph has to be redrawn with new axes. It leaves tooltips, which attach to an element and can't follow a line, panes, because the pad needs no resizing, and extra/undo, because the pad has the browser's own undo.

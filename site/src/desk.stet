@@ -11,6 +11,7 @@ import ./payoff/leg { Expiry, Leg }
 import ./payoff/price { Price }
 import ./payoff/trade
 import ./plot/range
+import ./shelf
 import ./shorthand/order { ContractSize }
 import ./shorthand/reading { Reading }
 
@@ -26,10 +27,13 @@ task follow_the_day {
   }
 }
 
-live saved = storage.slot("notes", examples.all(@today)[0].notes)
+live saved = storage.slot("notes", examples.all(@today)[0].notes, on.outside_change: give_way())
 
 // Each tab works on its own copy, and the next one to open starts from the latest edit.
 pub var written = @saved.value
+
+// It's false while the notes that are saved are another tab's.
+var is_saved = true
 
 // The trade that the preview spells out.
 pub var shown = Trade.first
@@ -98,8 +102,7 @@ pub fn add_line(line: Str) {
 
 // Puts other notes on the desk. If that covers up someone's own work, they're offered it back.
 pub fn open(next: Notes, message: Str) {
-  is_own_work = not examples.all(@today).any(it => it.notes == @written)
-  if is_own_work and next != @written { offer_back(@written, message) }
+  if is_own_work(@written) and next != @written { offer_back(@written, message) }
   replace_notes(next)
 }
 
@@ -109,16 +112,45 @@ action offer_back(earlier: Notes, message: Text) {
   if await toasts.show_with_button(message, "Undo", duration: 20s) { replace_notes(earlier) }
 }
 
-fn replace_notes(next: Notes) {
+pub fn replace_notes(next: Notes) {
+  put_aside(@written)
   @written = next
   @shown = :first
   clear_pick()
+  save()
+  if not @saved.has_failed { shelf.remove(next) }
 }
 
-task save {
+fn is_own_work(notes: Notes) -> Bool {
+  is_blank = notes.first.is_blank() and notes.second.is_blank()
+  not is_blank and not examples.all(@today).any(it => it.notes == notes)
+}
+
+fn put_aside(notes: Notes) {
+  if is_own_work(notes) { shelf.put(notes) }
+}
+
+task save_edits {
   restart on @written
 
-  if @written != @saved.value { @saved.set(@written) }
+  save()
+}
+
+// The tab whose notes this overwrites may have been closed, so they're put aside from here.
+fn save() {
+  if @written != @saved.value {
+    if not @is_saved { put_aside(@saved.value) }
+    @saved.set(@written)
+  }
+
+  @is_saved = true
+}
+
+// Once another tab has saved its notes, these would go with this tab.
+fn give_way() {
+  was_saved = @is_saved
+  @is_saved = @written == @saved.value
+  if was_saved and not @is_saved { put_aside(@written) }
 }
 
 // This view is here because only a var's own file can tie a field to it. Python's colors suit

@@ -227,3 +227,38 @@ test "a click in a tab that was left open doesn't lose the work of one that's be
   stale.click("Check against another trade")
   expect kept_notes().has("-90p @ 2")
 }
+
+test "earlier notes come back with both trades and their contract size" {
+  tab = open_with("-90p @ 2")
+  tab.type("Contract size", "10 shares a contract")
+  tab.click("Check against another trade")
+  tab.type("Shorthand for trade B", "-90p @ 3")
+  tab.click("Examples")
+  tab.click("Straddle")
+  tab.reload()
+  tab.click("Earlier notes")
+  expect tab.texts(css(".earlier pre")) == ["-90p @ 2", "-90p @ 3"]
+  tab.click("Open")
+  expect tab.texts(css(".verdict p")) == ["B is $10 better off at every price."]
+
+  // They're off the list, and an example isn't put on it.
+  expect not tab.is_visible("Earlier notes") and tab.is_focused("Shorthand")
+}
+
+test "a tab can take back its own notes after another tab has saved" {
+  tab = open_with("-90p @ 2")
+  open_with("100c").close()
+  tab.click("Earlier notes")
+  tab.click("Open")
+  expect kept_notes() == ["-90p @ 2", "100c"]
+}
+
+test "earlier notes can be deleted, and that can be undone" {
+  tab = open_with("-90p @ 2")
+  other = open_with("100c")
+  other.click("Earlier notes")
+  other.click("Delete")
+  expect other.count(css(".earlier li")) == 0 and not tab.is_visible("Earlier notes")
+  other.click("Undo")
+  expect other.texts(css(".earlier pre")) == ["-90p @ 2"]
+}

@@ -1,22 +1,31 @@
 // The buttons beside the page's name.
 import icons { Icon }
 import widgets/menus
+import ./earlier { EarlierNotes }
 import ./guide { Guide }
 import ../desk
 import ../examples
 import ../links
+import ../shelf
 
 pub view Toolbar() {
   var is_guide_open = false
+  var is_earlier_open = false
 
   <div class="toolbar">
     <button on.click={@is_guide_open = true}>
       <Icon name={icons.book_open}/>"How to write it"
     </button>
     <ExampleMenu/>
+    if @is_earlier_open or not shelf.all.is_empty() {
+      <button on.click={@is_earlier_open = true}>
+        <Icon name={icons.history}/>"Earlier notes"
+      </button>
+    }
     <button on.click={links.copy_link()}><Icon name={icons.link}/>"Copy link"</button>
   </div>
   if @is_guide_open { <Guide on.close={@is_guide_open = false}/> }
+  if @is_earlier_open { <EarlierNotes on.close={@is_earlier_open = false}/> }
 }
 
 view ExampleMenu() {
