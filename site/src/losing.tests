@@ -7,11 +7,25 @@ import ./steps { kept_notes }
 
 with test_tabs
 
-type Step = write | follow_link | undo | let_undo_go | reload | reopen | change_size | bring_back
+type Step =
+  | write
+  | write_and_close
+  | follow_link
+  | undo
+  | let_undo_go
+  | reload
+  | reopen
+  | change_size
+  | bring_back
 
 fn take_step(step: Step, edit tab: BrowserTab, text: Str) {
   match step {
     :write => tab.type("Shorthand", text)
+    :write_and_close => {
+      passing = open_tab("/")
+      passing.type("Shorthand", text)
+      passing.close()
+    }
     :follow_link => {
       fragment: Href = "#{json.encode(Notes { first: text })}"
       tab.visit("/{fragment}")
@@ -40,11 +54,15 @@ test "whatever three tabs do, all that wasn't typed over can be got back" {
   var owed: List<Text> = ["# first"]
   for count in 0..16 {
     (which, step) = (rng.below(3), Step.all[rng.below(Step.all.size)])
-    before = tabs[which].value("Shorthand")
+    before = if step == :write_and_close { kept_notes()[0] } else { tabs[which].value("Shorthand") }
     take_step(step, edit tabs[which], "# {count}")
 
     // What's typed over is gone, unless another tab still shows it.
-    if step == :write { owed.retain(it => it != before) }
+    if step is :write | :write_and_close {
+      owed.retain(it => it != before)
+      owed.push("# {count}")
+    }
+
     owed.append(tabs.map(it => it.value("Shorthand")))
   }
 
