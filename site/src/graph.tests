@@ -54,6 +54,21 @@ test "the pointer reads off the exact profit" {
   expect tab.count(css(".probe")) == 0
 }
 
+test "the arrow keys read off the profit too" {
+  tab = open_with("+3 100c @ 1.25 -3 110c @ 0")
+  tab.focus("From 100 to 110: +$300 per $1")
+  tab.press("right")
+  expect tab.texts(css(".probe")) == ["+$1,125 at 105"]
+  tab.press("left")
+  expect tab.texts(css(".probe")) == ["+$1,095 at 104.90"]
+
+  // They start again from the middle of the next slope.
+  tab.press("tab")
+  expect tab.count(css(".probe")) == 0
+  tab.press("left")
+  expect tab.texts(css(".probe")) == ["+$2,625 at 112"]
+}
+
 test "zooming in on a picked slope keeps the unlimited loss stated" {
   tab = open_with("+100c @ 1 -2 200c @ 0")
   tab.click("Below 100: flat")
