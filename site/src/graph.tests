@@ -69,6 +69,32 @@ test "the arrow keys read off the profit too" {
   expect tab.texts(css(".probe")) == ["+$2,625 at 112"]
 }
 
+test "the keys reach every reading that the pointer does, from edge to edge" {
+  set_time_limit(120s)
+  (notes, band) = each(("100c", "Below 100: flat"), ("+10p @ 1 -3 70c @ 2", "From 10 to 70: flat"))
+  tab = open_with(notes)
+  tab.hover(css(".plot"))
+  width = tab.bounding_box(css(".plot")).width
+  pointed = List.filled_by(21, i => {
+    tab.point_at(css(".plot"), 1.0 + (width - 2.0) * F64(i) / 20.0, 50.0)
+    tab.texts(css(".probe"))
+  })
+
+  tab.hover("Shorthand")
+  tab.focus(band)
+  var keyed = List<List<Text>>()
+  for key in ["left", "right"] {
+    loop {
+      tab.press(key)
+      reading = tab.texts(css(".probe"))
+      if keyed.last() == reading { break }
+      keyed.push(reading)
+    }
+  }
+
+  expect pointed.filter(it => it.size != 1 or not keyed.has(it)) == []
+}
+
 test "zooming in on a picked slope keeps the unlimited loss stated" {
   tab = open_with("+100c @ 1 -2 200c @ 0")
   tab.click("Below 100: flat")
