@@ -7,7 +7,7 @@ Type a trader's shorthand for an option combination. The page spells out every l
 
 That reads back as a call ratio spread that costs $1,500, makes at most $8,500, breaks even at 101.50 and 118.50, and has no limit to its loss.
 
-- **Click a slope,** on the graph or in the table, to highlight the legs that produce it. Point at the graph to read off the profit.
+- **Click a slope,** on the graph or in the table, to highlight the legs that produce it. Point at the graph, or press the arrow keys on it, to read off the profit.
 - **Check against another trade** says whether two have the same payoff, the same shape at a different cost, or where they part.
 - **How to write it** has the shorthand, and **Examples** has trades to start from.
 - The notes are saved in the browser, and **Copy link** puts them in a link. There's no server.

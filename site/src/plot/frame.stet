@@ -42,11 +42,18 @@ pub fn Frame.ends(self, stretch: Stretch) -> (Pixel, Pixel)? {
 
 // A round price near a pixel, so that the pointer can land on one that's worth reading.
 pub fn Frame.price_near(self, x: F64) -> Price {
-  step = Int(round_step(@range.width() / 200))
+  step = @price_step()
   price = F64(@range.low) + x / @width * F64(@range.width())
   steps = (price / F64(step)).round().to_int_clamped(@range.low.ceil_div(step), @range.high / step)
   steps * step
 }
+
+// The pixel that's a number of those round prices to the right of another, or to the left.
+pub fn Frame.stepped(self, x: F64, steps: Int) -> F64 {
+  @x(@price_near(x)) + F64(steps * @price_step()) / F64(@range.width()) * @width
+}
+
+fn Frame.price_step(self) -> Int { Int(round_step(@range.width() / 200)) }
 
 // Round prices for the axis, about 55 pixels apart or more.
 pub fn Frame.price_ticks(self) -> List<Price> {

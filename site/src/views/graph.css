@@ -9,6 +9,7 @@
 }
 
 figcaption { display: flex; flex-wrap: wrap; align-items: center; gap: 0 1.25rem; color: var(--muted-foreground); font-size: 0.8rem }
+.graph:not(:has(.band:focus-visible)) .keys { display: none }
 .legend::before { content: ""; display: inline-block; width: 1.6rem; margin-right: 0.4rem; border-top: 2.5px dashed var(--rival); vertical-align: middle }
 .beyond { color: var(--primary-text); font-weight: 600 }
 

@@ -21,7 +21,7 @@ pub view Graph(
 ) {
   var width = 700.0
   var zoomed: Range? = none
-  var pointer_x: F64? = none
+  var probe_x: F64? = none
   live prices = @zoomed else fit
   live rival_points = rival.map(it => @prices.trace(it)) else []
   live frame = Frame(@prices, @prices.trace(curve) + @rival_points, @width, height)
@@ -52,17 +52,18 @@ pub view Graph(
     <div
       class="plot"
       on.mount={measure(element)}
-      on.pointermove={@pointer_x = event.x}
-      on.pointerleave={@pointer_x = none}
+      on.pointermove={@probe_x = event.x}
+      on.pointerleave={@probe_x = none}
     >
-      <Bands frame={@frame} curve={curve} picked={picked} on.pick={on.pick(value)}/>
+      <Bands frame={@frame} curve={curve} picked={picked} probe_x={edit @probe_x} on.pick={on.pick(value)}/>
       <Drawing frame={@frame} curve={curve} rival={rival} picked={picked}/>
-      if @pointer_x is some(x) {
+      if @probe_x is some(x) {
         <Probe frame={@frame} curve={curve} price={@frame.price_near(x)}/>
       }
     </div>
     <figcaption>
       <span>"Price at expiry"</span>
+      <span class="keys">"← and → read off the profit"</span>
       if rival is not none { <span class="legend">{rival_name}</span> }
       for note in labels.beyond(@frame, curve) {
         <span class="beyond" class.rightward={note.ends_with("→")}>{note}</span>
@@ -79,9 +80,15 @@ pub view Graph(
 }
 
 // Each stretch has a button as tall as the graph, which is easier to hit than a line.
-view Bands(frame: Frame, curve: Curve, picked: Stretch?, on.pick: Stretch) {
+view Bands(frame: Frame, curve: Curve, picked: Stretch?, edit probe_x: F64?, on.pick: Stretch) {
+  // The arrow keys move the probe as the pointer does, and start it in the middle of their band.
+  fn step(steps: Int, middle: F64) {
+    @probe_x = if @probe_x is some(x) { frame.stepped(x, steps) } else { middle }
+  }
+
   for stretch in curve.stretches key stretch.from {
     (left, right) = frame.ends(stretch) else continue
+    middle = (left.x + right.x) / 2.0
     <button
       class="band"
       aria-label="{slopes.prices(stretch)}: {slopes.rate(stretch.slope)}"
@@ -89,6 +96,9 @@ view Bands(frame: Frame, curve: Curve, picked: Stretch?, on.pick: Stretch) {
       style.left="{left.x}px"
       style.width="{right.x - left.x}px"
       on.click={on.pick(stretch)}
+      on.keydown.left.prevent={step(-1, middle)}
+      on.keydown.right.prevent={step(1, middle)}
+      on.blur={@probe_x = none}
     ></button>
   }
 }
