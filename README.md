@@ -33,7 +33,7 @@ These are proved for any list of legs, against the textbook definition of a leg'
 | It's right about where a trade makes and loses money. | Every price in a range that's said to gain does, and likewise for a loss. Every price that doesn't break even is in one of those ranges. | payoff/zones.stet |
 | The extremes are exact. | If a best or a worst outcome is given, no price goes past it, and some price reaches it. | payoff/extremes.stet |
 | An unlimited loss is never missed. | A loss is called unlimited just when more calls and shares are sold than bought. It then grows with every rise above the last strike, and any other loss has a limit. The graph's range plays no part. Just such a curve has a warning, and is named in a comparison. | payoff/extremes.stet, words/readback.stet, words/verdict.stet |
-| Different expiries are never merged. | A curve can't hold a leg of another date. Each date has one curve, with all of its legs. | payoff/curve.stet, payoff/trade.stet |
+| Different expiries are never merged. | A curve can't hold a leg of another date. Each date has one curve, with all of its legs, and no other date has one. Which date a typed leg gets is only tested. | payoff/curve.stet, payoff/trade.stet |
 | A slope's legs are the right ones. | They're just the legs whose own profit changes as that slope begins. Each one's share is that change, and the shares add up to the slope. | payoff/curve.stet, payoff/leg.stet |
 | A comparison is right. | Each date that either trade has is compared once. "Same" means equal at every price, a difference in cost is how far A is ahead at every price, and "different" means that it's neither. | payoff/compare.stet |
 | Two trades part where they're said to. | Their slopes differ on that stretch and agree below it, at each step of $0.0001 up to $10,000,000. Their profits differ at the price that's shown, unless the stretch starts at $10,000,000, which is ten times what can be typed. | payoff/compare.stet |

@@ -35,5 +35,10 @@ pub fn curves(legs: [Leg]) -> List<Curve> {
     every i in 0..j { result[i].expiry != result[j].expiry }
   }
 
+  // No date is made up.
+  claim every curve in result {
+    any leg in legs { leg.expiry == curve.expiry }
+  }
+
   expiries(legs).map(expiry => Curve(legs, expiry))
 }

@@ -55,7 +55,13 @@ pub view Graph(
       on.pointermove={@probe_x = event.x}
       on.pointerleave={@probe_x = none}
     >
-      <Bands frame={@frame} curve={curve} picked={picked} probe_x={edit @probe_x} on.pick={on.pick(value)}/>
+      <Bands
+        frame={@frame}
+        curve={curve}
+        picked={picked}
+        probe_x={edit @probe_x}
+        on.pick={on.pick(value)}
+      />
       <Drawing frame={@frame} curve={curve} rival={rival} picked={picked}/>
       if @probe_x is some(x) {
         <Probe frame={@frame} curve={curve} price={@frame.price_near(x)}/>

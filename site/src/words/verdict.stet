@@ -39,6 +39,8 @@ pub fn unlimited_losses(date: Comparison) -> Text? {
   spec is_both = result == "Both have an unlimited loss."
   claim (is_both or result == "A has an unlimited loss.") == (extremes.net_upside(date.first) < 0)
   claim (is_both or result == "B has an unlimited loss.") == (extremes.net_upside(date.second) < 0)
+  claim (result is none)
+    == (extremes.net_upside(date.first) >= 0 and extremes.net_upside(date.second) >= 0)
 
   match (extremes.worst(date.first), extremes.worst(date.second)) {
     (:unlimited, :unlimited) => "Both have an unlimited loss."
