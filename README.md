@@ -20,6 +20,16 @@ It's written in Stet, whose pages are experimental. It has been tried only in Ch
     stet test --thorough --scripts   # the page tests need Chromium
     stet release                     # writes the site to site/dist
 
+## Questions for the owner
+
+The brief doesn't settle these, and each could mislead someone.
+
+1. **Should saved notes and links keep the dates that they had when they were written?** They don't. After 19 March 2027, `-Mar 100c, +Mar28 100c` is one flat curve, since `Mar` has become March 2028. Saving the day with the notes would show that leg as expired, but old notes would then misdate a month that's newly typed in them.
+2. **Which date should shares have in a trade of several?** It depends on where they're written. Put first, they cover the call in `-Mar 105c, +Jun 90p`. Put last, they go with June, March shows an unlimited loss, and the two are called different. The page could ask for a date instead.
+3. **Should more shorthand be refused?** `19 Mar 100c` is 19 contracts, `Mar28` is in 2028, `Mar-100c` is a sale, and a line with no side buys, even under one that sells. Each is spelled out in the list of legs, and refusing them would turn away common orders.
+4. **Should options with no date be compared with dated ones?** `100c` against `Mar 100c` is headed "Different payoffs", with the advice to give a date. The page could hold back its verdict instead.
+5. **Should a calendar's second month count from its first?** `Dec/Mar` is refused in January, when the next March comes before the next December. Accepting it would also accept `Jun/Mar` from someone who writes the later month first.
+
 ## The rules, and what's proved
 
 These are proved for any list of legs, against the textbook definition of a leg's profit in [leg.stet](site/src/payoff/leg.stet). "Every price" includes the fractions that fall between two that can be typed.
@@ -49,11 +59,11 @@ site/src/model/ has a slow model that works in exact fractions, and shares no co
 - **Thousands of generated trades** go from shorthand to words, and have to match it. They have up to six orders, with every structure, ratios, both kinds of premium, several dates and each contract size. That covers the legs, the four figures and their notes, the sentences, the warning, the table of slopes and the comparison.
 - **Twelve pairs of trades** are typed into the page in Chromium. Every card has to match the model, and so do the list of legs, each slope's highlight, the verdict, and the lines, dots and buttons on each graph.
 
-Dates are tested against counting the days. The rest is tested by examples, including every familiar name, 100 legs, 100 dates, and tabs that take turns to save.
+Dates are tested against counting the days. Shorthand is written in many ways, each of which has to be read as it was meant or else refused. Twelve drawn sessions in three tabs check that only typing loses notes. The rest is tested by examples, including every familiar name, 100 legs and 100 dates.
 
 ## What was decided where the brief is silent
 
-- **A trade has no figures, and isn't compared, while any of its lines can't be read,** since the missing leg could be the one that makes the loss unlimited. Shorthand that could mean two things, such as `sell 10 calls`, `buy 100c 4.20`, `Mar-27 100c` or `Mar -100c Jun +100c`, is refused.
+- **A trade has no figures, and isn't compared, while any of its lines can't be read,** since the missing leg could be the one that makes the loss unlimited. Shorthand that could mean two things, such as `sell 10 calls`, `buy 100c 4.20`, `buy $5,000 stock @ 98`, `Mar-27 100c`, `Mar27.5c` or `Mar -100c Jun +100c`, is refused.
 - **A calendar has no combined figure.** Each date is judged alone, so its sold call shows an unlimited loss although a later call is held. It needs a premium for each leg, since a net one can't be split between dates.
 - **A date carries on** to the orders after it, except a calendar's two. Options that come before any date have a curve of their own. Stock that does is valued with the first option, or if its trade has none, with that of the trade it's compared with.
 - **`Mar` is the next third Friday in March,** counting from the reader's own day, with no allowance for holidays. So open notes, saved ones and links move on a year once it has passed, and `Mar27` doesn't.
@@ -66,5 +76,7 @@ Dates are tested against counting the days. The rest is tested by examples, incl
 ## The code
 
 In site/src, shorthand/ reads the notes into legs, payoff/ has the proved rules, words/ makes the sentences, and plot/ lays out a graph. None of those has any state. desk.stet and shelf.stet have the page's state, and views/ draws it.
+
+Plain tests don't run the page's own build. In that build, Stet 56 gets `x == some(:case)` wrong if another case of the variant holds a value, so write `x is some(:case)`.
 
 The page uses Stet's look, code field, data table, zoom buttons, tabs, menus, dialog, toasts and icons. It leaves `Zoomable`, which magnifies a picture, because a graph has to be redrawn with new axes. It leaves tooltips, which attach to an element and can't follow a line, panes, because the pad needs no resizing, and extra/undo, because the pad has the browser's own undo.
