@@ -1,14 +1,7 @@
 import test_tabs { BrowserTab, css }
-import ./steps { figures, open_with, read_line }
+import ./steps { figures, open_both, open_with, read_line }
 
 with test_tabs
-
-fn open_both(first: Str, second: Str) -> BrowserTab {
-  tab = open_with(first)
-  tab.click("Check against another trade")
-  tab.type("Shorthand for trade B", second)
-  tab
-}
 
 fn verdict(tab: BrowserTab) -> List<Text> { tab.texts(css(".verdict > *")) }
 

@@ -1,7 +1,7 @@
 import test_tabs { BrowserTab, css, open_blank_tab, open_tab, wait }
 import ./examples
 import ./shorthand/samples
-import ./steps { figures, kept_notes, open_with }
+import ./steps { copied_address, figures, kept_notes, open_with }
 
 with test_tabs
 
@@ -148,12 +148,6 @@ test "an example that's opened over trade B is the one that's shown" {
   tab.click("Examples")
   tab.click("Straddle")
   expect tab.texts(css(".expiry-card h2")) == ["Long straddle"]
-}
-
-fn copied_address(tab: BrowserTab) -> Text {
-  tab.click("Copy link")
-  link = tab.copied() else panic("the link should be copied")
-  "/#{link.cut('#').1 else panic("a link has a fragment")}"
 }
 
 test "a link opens the same trade for someone else, who can then edit it" {

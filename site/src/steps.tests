@@ -7,6 +7,19 @@ pub fn open_with(notes: Str) -> BrowserTab {
   tab
 }
 
+pub fn open_both(first: Str, second: Str) -> BrowserTab {
+  tab = open_with(first)
+  tab.click("Check against another trade")
+  tab.type("Shorthand for trade B", second)
+  tab
+}
+
+pub fn copied_address(tab: BrowserTab) -> Text {
+  tab.click("Copy link")
+  link = tab.copied() else panic("the link should be copied")
+  "/#{link.cut('#').1 else panic("a link has a fragment")}"
+}
+
 // All the shorthand that someone who opens the page afresh can get back.
 pub fn kept_notes() -> List<Text> {
   tab = open_tab("/")

@@ -1,0 +1,78 @@
+// A date keeps the day that it meant when it was typed. A test starts on 1 March 2027.
+import test_tabs { BrowserTab, css, open_tab, wait }
+import ./steps { copied_address, figures, open_both, open_with }
+
+with test_tabs
+
+const day = 24h
+const two_marches = "-1 Mar 100c @ 3\n+1 Mar28 100c @ 5"
+
+fn leg_dates(tab: BrowserTab) -> List<Text> { tab.texts(css(".leg .expiry")) }
+
+fn pick_example(tab: BrowserTab, title: Str) {
+  tab.click("Examples")
+  tab.click(title)
+}
+
+type Way = same_tab | new_tab | link | earlier_notes
+
+// Leaves the tab's notes for some time, and gets back to them.
+fn come_back(tab: BrowserTab, way: Way, time: Duration) -> BrowserTab {
+  address = if way == :link { copied_address(tab) } else { "/" }
+  if way == :earlier_notes { pick_example(tab, "Straddle") }
+  if way != :same_tab { tab.close() }
+  wait(time)
+  if way == :same_tab { return tab }
+
+  later = open_tab(address, browser: if way == :link { "client" } else { "tab" })
+  if way == :earlier_notes {
+    later.click("Earlier notes")
+    later.click("Open")
+  }
+
+  later
+}
+
+test "a month stays as it was typed up to its expiry" {
+  set_time_limit(120s)
+  tab = come_back(open_with(two_marches), each(Way.all), day * 18)
+  expect tab.value("Shorthand") == two_marches and tab.count(css(".years-written, .caution")) == 0
+}
+
+test "a month that has passed gets its year, and one that's typed then is the next to come" {
+  set_time_limit(120s)
+  tab = come_back(open_with(two_marches), each(Way.all), day * 19)
+  expect tab.value("Shorthand") == "-1 Mar27 100c @ 3\n+1 Mar28 100c @ 5"
+  expect tab.texts(css(".years-written"))
+    == ["The year was written into Mar27, so that it keeps the day that it meant."]
+  expect tab.texts(css(".expiry-card header .badge")) == ["19 Mar 2027", "17 Mar 2028"]
+  expect figures(tab) == ["$300", "$300", "Unlimited", "103", "$500", "Unlimited", "$500", "105"]
+  expect tab.texts(css("article:nth-of-type(1) .caution"))
+    == ["This date has passed. A day goes before its month and a year after it, as in 19Mar27."]
+
+  longer = "{tab.value("Shorthand")}\n+1 Mar 90p @ 1"
+  tab.type("Shorthand", longer)
+  tab.reload()
+  expect tab.value("Shorthand") == longer
+  expect leg_dates(tab) == ["19 Mar 2027", "17 Mar 2028", "17 Mar 2028"]
+  expect figures(tab)[6..] == ["$600", "84 and 106"]
+}
+
+test "a link keeps the dates of both trades, and leaves a note alone" {
+  (days, months) = each((31, "Mar27/Jun"), (122, "Mar27/Jun27"))
+  sender = open_both("buy 10 Mar/Jun 100 cal @ 3.10/5.40 # Mar roll", "+1 5Mar 100c @ 2")
+  tab = come_back(sender, :link, day * days)
+  expect tab.value("Shorthand") == "buy 10 {months} 100 cal @ 3.10/5.40 # Mar roll"
+  expect tab.value("Shorthand for trade B") == "+1 5Mar27 100c @ 2"
+  expect leg_dates(tab) == ["19 Mar 2027", "18 Jun 2027"]
+}
+
+test "a link from before notes had a day counts from when it's opened" {
+  wait(day * 31)
+  tab = open_tab("/#%7B%22first%22:%22%2B1%20Mar%20100c%20@%202%22%7D")
+  expect tab.value("Shorthand") == "+1 Mar 100c @ 2" and leg_dates(tab) == ["17 Mar 2028"]
+
+  // This is 18 March 2028.
+  later = come_back(tab, :new_tab, day * 352)
+  expect later.value("Shorthand") == "+1 Mar28 100c @ 2" and leg_dates(later) == ["17 Mar 2028"]
+}
