@@ -1,5 +1,7 @@
 // A date keeps the day that it meant when it was typed. A test starts on 1 March 2027.
+import random
 import test_tabs { BrowserTab, css, open_tab, wait }
+import time { Date }
 import ./steps { copied_address, figures, open_both, open_with }
 
 with test_tabs
@@ -16,15 +18,15 @@ fn pick_example(tab: BrowserTab, title: Str) {
 
 type Way = same_tab | new_tab | link | earlier_notes
 
-// Leaves the tab's notes for some time, and gets back to them.
-fn come_back(tab: BrowserTab, way: Way, time: Duration) -> BrowserTab {
+// Leaves the tab's notes for some time, and gets back to them. A link is opened by `reader`.
+fn come_back(tab: BrowserTab, way: Way, away: Duration, reader: Str = "client") -> BrowserTab {
   address = if way == :link { copied_address(tab) } else { "/" }
   if way == :earlier_notes { pick_example(tab, "Straddle") }
   if way != :same_tab { tab.close() }
-  wait(time)
+  wait(away)
   if way == :same_tab { return tab }
 
-  later = open_tab(address, browser: if way == :link { "client" } else { "tab" })
+  later = open_tab(address, browser: if way == :link { reader } else { "tab" })
   if way == :earlier_notes {
     later.click("Earlier notes")
     later.click("Open")
@@ -75,4 +77,45 @@ test "a link from before notes had a day counts from when it's opened" {
   // This is 18 March 2028.
   later = come_back(tab, :new_tab, day * 352)
   expect later.value("Shorthand") == "+1 Mar28 100c @ 2" and leg_dates(later) == ["17 Mar 2028"]
+}
+
+fn days_on(count: Int) -> Date {
+  Date { year: 2027, month: 3, day: 1 }.plus_days(count) else panic("that's a date")
+}
+
+// Each line is written without its year, for a day that's drawn first. Half of those are soon, so
+// that they pass in a tab that's left open. A session takes seconds in Chromium, so this draws a
+// few.
+test "every leg keeps the day that it was typed for, however and whenever it's got back to" {
+  set_time_limit(120s)
+  var rng = random.new(each(0..4))
+  var tab = open_both("", "")
+  var meant: List<List<Text>> = [[], []]
+  var today = 0
+  for _ in 0..8 {
+    var ahead = today + rng.below(if rng.below(2) == 0 { 2 } else { 330 })
+    is_month = rng.below(3) == 0
+    while is_month and not (days_on(ahead).weekday() == 5 and days_on(ahead).day is 15..=21) {
+      ahead += 1
+    }
+
+    date = days_on(ahead)
+    month = time.month_names[date.month - 1][..3]
+    which = rng.below(2)
+    pad = ["Shorthand", "Shorthand for trade B"][which]
+    tab.type(pad, "{tab.value(pad)}+1 {if is_month { "" } else { "{date.day}" }}{month} 100c\n")
+    meant[which].push("{date.day} {month} {date.year}")
+
+    way = Way.all[rng.below(Way.all.size)]
+    days = 1 + rng.below(if way == :same_tab { 2 } else { 400 })
+    tab = come_back(tab, way, day * days, reader: "tab")
+    today += days
+    for i, letter in ["A", "B"] {
+      tab.click("Show {letter}")
+      expect leg_dates(tab) == meant[i]
+    }
+
+    // Time alone has made no second version of the notes.
+    expect not tab.is_visible("Earlier notes")
+  }
 }
