@@ -27,6 +27,11 @@ pub fn resolve(day: Str, month: Int, year: Str, today: Date) -> Date? {
   }
 }
 
+// The digits that `resolve` takes for this date's year.
+pub fn year_digits(date: Date) -> Text {
+  if date.year is 2000..=2099 { (date.year - 2000).zero_pad(2) } else { date.year.zero_pad(4) }
+}
+
 fn date_in(year: Int, month: Int, day: Str) -> Date? {
   if not day.is_empty() { return Date.of(year, month, try day.to_int()) }
 

@@ -31,8 +31,8 @@ const minus_signs = ["-", "−", "–"]
 type Scanner { text: Str, line: Size, today: Date, start: Size = 0, at: Size = 0 }
 
 pub fn scan(text: Str, line: Size, today: Date) -> List<Token> {
-  without_note = text.cut('#').0.lower_ascii()
-  var scanner = Scanner { text: without_note, line, today }
+  shorthand = without_note(text)
+  var scanner = Scanner { text: shorthand, line, today }
   var tokens = List<Token>()
   while scanner.at < scanner.text.size {
     scanner.start = scanner.at
@@ -44,6 +44,22 @@ pub fn scan(text: Str, line: Size, today: Date) -> List<Token> {
 
   tokens
 }
+
+// Every date on a line, even one that comes after a mistake.
+pub fn dates_in(text: Str, line: Size, today: Date) -> List<(Date, Place)> {
+  shorthand = without_note(text)
+  var scanner = Scanner { text: shorthand, line, today }
+  var found = List<(Date, Place)>()
+  while scanner.at < scanner.text.size {
+    scanner.start = scanner.at
+    piece = scanner.next_piece() catch _ { continue }
+    if piece is some(:date(date)) { found.push((date, scanner.place())) }
+  }
+
+  found
+}
+
+fn without_note(line: Str) -> Text { line.cut('#').0.lower_ascii() }
 
 fn Scanner.place(self) -> Place { Place { line: @line, start: @start, end: @at } }
 
