@@ -24,11 +24,17 @@ It's written in Stet, whose pages are experimental. It has been tried only in Ch
 
 The brief doesn't settle these, and each could mislead someone.
 
-1. **Should saved notes and links keep the dates that they had when they were written?** They don't. After 19 March 2027, `-Mar 100c, +Mar28 100c` is one flat curve, since `Mar` has become March 2028. Saving the day with the notes would show that leg as expired, but old notes would then misdate a month that's newly typed in them.
-2. **Which date should shares have in a trade of several?** It depends on where they're written. Put first, they cover the call in `-Mar 105c, +Jun 90p`. Put last, they go with June, March shows an unlimited loss, and the two are called different. The page could ask for a date instead.
-3. **Should more shorthand be refused?** `19 Mar 100c` is 19 contracts, `Mar28` is in 2028, `Mar-100c` is a sale, and a line with no side buys, even under one that sells. Each is spelled out in the list of legs, and refusing them would turn away common orders.
-4. **Should options with no date be compared with dated ones?** `100c` against `Mar 100c` is headed "Different payoffs", with the advice to give a date. The page could hold back its verdict instead.
-5. **Should a calendar's second month count from its first?** `Dec/Mar` is refused in January, when the next March comes before the next December. Accepting it would also accept `Jun/Mar` from someone who writes the later month first.
+1. **Which date should shares have in a trade of several?** It depends on where they're written. Put first, they cover the call in `-Mar 105c, +Jun 90p`. Put last, they go with June, March shows an unlimited loss, and the two are called different. The page could ask for a date instead.
+2. **Should more shorthand be refused?** `19 Mar 100c` is 19 contracts, `Mar28` is in 2028, `Mar-100c` is a sale, and a line with no side buys, even under one that sells. Each is spelled out in the list of legs, and refusing them would turn away common orders.
+3. **Should options with no date be compared with dated ones?** `100c` against `Mar 100c` is headed "Different payoffs", with the advice to give a date. The page could hold back its verdict instead.
+4. **Should a calendar's second month count from its first?** `Dec/Mar` is refused in January, when the next March comes before the next December. Accepting it would also accept `Jun/Mar` from someone who writes the later month first.
+
+## Dates
+
+- **A date keeps the day that it meant when it was typed:** in an open tab, in saved notes, in a link and under Earlier notes, for both trades. A month that's newly typed is the next one to come, even in old notes. An example counts from the day when it's picked, and the first screen's from the day when it's first shown.
+- **Once a date with no year would mean another day, the page writes its year into the pad,** so `Mar` becomes `Mar27` and `5Mar` becomes `5Mar27`, and it says so under that pad. That goes for a line that can't be read yet, and for a link from a time zone where it's already tomorrow. Nothing after a `#` changes. No other text does either, except that a space keeps the year out of the next number in `Mar.5c` or `Mar,100c`.
+- **Writing in a year isn't an edit.** It saves nothing, so it can't replace another tab's notes, and the page says it again at each visit until the notes are edited.
+- **Notes and links from before dates were kept have no record of their day.** They still open, but their dates count from the day when they're next opened, so a `Mar` that has passed by then is next year's. For such a link, that's each time that it's followed, and for earlier notes, it's when Open is pressed.
 
 ## The rules, and what's proved
 
@@ -52,21 +58,21 @@ The proofs are about calls that return, so they don't rule out a panic. Money is
 
 ## What's only tested
 
-The proofs start at a list of legs, and stop at numbers. So these are only tested: reading the shorthand and its dates, naming combinations, turning figures into words, placing points in pixels, saving and links. No claim says what a view draws, so it's also only tested that each warning reaches the screen, and that there are no figures while a line can't be read.
+The proofs start at a list of legs, and stop at numbers. So these are only tested: reading the shorthand and its dates, writing in years, naming combinations, turning figures into words, placing points in pixels, saving and links. No claim says what a view draws, so it's also only tested that each warning reaches the screen, and that there are no figures while a line can't be read.
 
 site/src/model/ has a slow model that works in exact fractions, and shares no code with the page.
 
 - **Thousands of generated trades** go from shorthand to words, and have to match it. They have up to six orders, with every structure, ratios, both kinds of premium, several dates and each contract size. That covers the legs, the four figures and their notes, the sentences, the warning, the table of slopes and the comparison.
 - **Twelve pairs of trades** are typed into the page in Chromium. Every card has to match the model, and so do the list of legs, each slope's highlight, the verdict, and the lines, dots and buttons on each graph.
 
-Dates are tested against counting the days. Shorthand is written in many ways, each of which has to be read as it was meant or else refused. Twelve drawn sessions in three tabs check that only typing loses notes. The rest is tested by examples, including every familiar name, 100 legs and 100 dates.
+Dates are tested against counting the days. Shorthand is written in many ways, each of which has to be read as it was meant or else refused. Generated notes have to keep their legs and all of their text on any other day, and four drawn sessions come back to them by a tab, a link and Earlier notes. Twelve drawn sessions in three tabs check that only typing loses notes. The rest is tested by examples, including every familiar name, 100 legs and 100 dates.
 
 ## What was decided where the brief is silent
 
 - **A trade has no figures, and isn't compared, while any of its lines can't be read,** since the missing leg could be the one that makes the loss unlimited. Shorthand that could mean two things, such as `sell 10 calls`, `buy 100c 4.20`, `buy $5,000 stock @ 98`, `Mar-27 100c`, `Mar27.5c` or `Mar -100c Jun +100c`, is refused.
 - **A calendar has no combined figure.** Each date is judged alone, so its sold call shows an unlimited loss although a later call is held. It needs a premium for each leg, since a net one can't be split between dates.
 - **A date carries on** to the orders after it, except a calendar's two. Options that come before any date have a curve of their own. Stock that does is valued with the first option, or if its trade has none, with that of the trade it's compared with.
-- **`Mar` is the next third Friday in March,** counting from the reader's own day, with no allowance for holidays. So open notes, saved ones and links move on a year once it has passed, and `Mar27` doesn't.
+- **`Mar` is the next third Friday in March,** counting from the reader's own day, with no allowance for holidays.
 - **To buy a structure** is to buy the lower call of a call spread, the higher put of a put spread, the call of a risk reversal, the put of a collar, the inner legs of an iron condor or iron butterfly, and the later leg of a calendar.
 - **A missing premium counts as zero,** and the page says so, on the card and under a verdict.
 - **A break-even that four decimals can't write is a fraction,** such as 102 2/3. A long one is shown as a decimal after ≈, with the fraction under the figure.

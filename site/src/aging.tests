@@ -1,8 +1,8 @@
 // A date keeps the day that it meant when it was typed. A test starts on 1 March 2027.
 import random
-import test_tabs { BrowserTab, css, open_tab, wait }
+import test_tabs { BrowserTab, css, open_blank_tab, open_tab, wait }
 import time { Date }
-import ./steps { copied_address, figures, open_both, open_with }
+import ./steps { copied_address, figures, kept_notes, open_both, open_with }
 
 with test_tabs
 
@@ -14,6 +14,12 @@ fn leg_dates(tab: BrowserTab) -> List<Text> { tab.texts(css(".leg .expiry")) }
 fn pick_example(tab: BrowserTab, title: Str) {
   tab.click("Examples")
   tab.click(title)
+}
+
+// Stet 56 counts a wait twice on the page's clock if no tab has been opened yet.
+fn start_after(time_passed: Duration) {
+  open_blank_tab().close()
+  wait(time_passed)
 }
 
 type Way = same_tab | new_tab | link | earlier_notes
@@ -70,13 +76,103 @@ test "a link keeps the dates of both trades, and leaves a note alone" {
 }
 
 test "a link from before notes had a day counts from when it's opened" {
-  wait(day * 31)
+  start_after(day * 31)
   tab = open_tab("/#%7B%22first%22:%22%2B1%20Mar%20100c%20@%202%22%7D")
   expect tab.value("Shorthand") == "+1 Mar 100c @ 2" and leg_dates(tab) == ["17 Mar 2028"]
 
-  // This is 18 March 2028.
-  later = come_back(tab, :new_tab, day * 352)
+  // These are 17 and 18 March 2028.
+  on_expiry = come_back(tab, :new_tab, day * 351)
+  expect on_expiry.value("Shorthand") == "+1 Mar 100c @ 2"
+  later = come_back(on_expiry, :new_tab, day)
   expect later.value("Shorthand") == "+1 Mar28 100c @ 2" and leg_dates(later) == ["17 Mar 2028"]
+}
+
+test "saved and earlier notes from before they had a day count from when each is opened" {
+  tab = open_blank_tab()
+  tab.store(:local, "notes", `{"first":"Mar 100c"}`)
+  tab.store(:local, "earlier", `[{"first":"Mar 90p"}]`)
+  tab.visit("/")
+  later = come_back(tab, :new_tab, day * 19)
+  expect later.value("Shorthand") == "Mar27 100c"
+  later.click("Earlier notes")
+  later.click("Open")
+  expect leg_dates(later) == ["17 Mar 2028"] and later.count(css(".years-written")) == 0
+  expect kept_notes() == ["Mar 90p", "Mar27 100c"]
+}
+
+test "an example counts from the day when it's picked, and a year doesn't make it one's own" {
+  tab = open_tab("/")
+  if each(true, false) { pick_example(tab, "Ratio spread") }
+  later = come_back(tab, :new_tab, day * 19)
+  expect leg_dates(later) == ["19 Mar 2027", "19 Mar 2027"]
+  pick_example(later, "Ratio spread")
+  expect leg_dates(later) == ["17 Mar 2028", "17 Mar 2028"]
+  expect not later.is_visible("Undo") and not later.is_visible("Earlier notes")
+}
+
+test "a trade that's put away keeps its dates, and its own pad says so" {
+  tab = open_both("Jun 100c", "Mar 100c, 5Mar 90p, Mar 80p")
+  tab.click("Stop comparing")
+  later = come_back(tab, :new_tab, day * 19)
+  expect later.count(css(".years-written")) == 0
+  later.click("Check against another trade")
+  expect later.texts(css(".years-written"))
+    == ["The year was written into Mar27 and 5Mar27, so that each keeps the day that it meant."]
+
+  // It says so for as long as the dates are there.
+  later.paste("Shorthand for trade B", "\n70p")
+  expect later.count(css(".years-written")) == 1
+  later.type("Shorthand for trade B", "Mar 100c")
+  expect later.count(css(".years-written")) == 0
+}
+
+test "a link keeps its dates for a reader whose day is behind the sender's" {
+  address = copied_address(open_with("28Feb 100c"))
+  tab = open_blank_tab(browser: "client")
+  tab.set_time_zone("Pacific/Pago_Pago")
+  tab.visit(address)
+  for _ in 0..2 {
+    expect tab.value("Shorthand") == "28Feb28 100c" and leg_dates(tab) == ["28 Feb 2028"]
+    expect tab.count(css(".years-written")) == 1
+    wait(3h)
+  }
+}
+
+test "Undo brings notes back with their dates, though midnight has passed" {
+  start_after(15h - 10s)
+  tab = open_with("1Mar 100c")
+  pick_example(tab, "Straddle")
+  wait(12s)
+  tab.click("Undo")
+  expect tab.value("Shorthand") == "1Mar27 100c"
+}
+
+test "when tabs all write in a year at midnight, none overwrites or doubles another's notes" {
+  set_time_limit(120s)
+  tabs = [open_with("1Mar 100c"), open_tab("/"), open_with("1Mar 90p"), open_tab("/")]
+  wait(16h)
+  expect tabs.map(it => it.value("Shorthand"))
+    == ["1Mar27 100c", "1Mar27 100c", "1Mar27 90p", "1Mar27 90p"]
+  expect kept_notes() == ["1Mar27 90p", "1Mar27 100c"]
+
+  tabs[0].click("Earlier notes")
+  tabs[0].click("Open")
+  expect kept_notes() == ["1Mar27 100c", "1Mar27 90p"]
+}
+
+test "a year is written in, and the saved notes keep their day, while storage is full" {
+  tab = open_with("1Mar 100c")
+  tab.set_storage_full(true)
+  wait(16h)
+  expect tab.value("Shorthand") == "1Mar27 100c" and kept_notes() == ["1Mar27 100c"]
+}
+
+test "saved notes that can't be read stay where they are until something is typed" {
+  tab = open_blank_tab()
+  tab.store(:local, "notes", "damaged")
+  tab.visit("/")
+  wait(16h)
+  expect tab.stored(:local, "notes") == "damaged"
 }
 
 fn days_on(count: Int) -> Date {

@@ -23,14 +23,40 @@ fn local_day() -> time.Date { locale.local_date(Clock.now()) else time.date(Cloc
 task follow_the_day {
   loop {
     await sleep(1m)
-    @today = local_day()
+    catch_up()
   }
+}
+
+// Writing in a year isn't an edit, so it saves nothing, and can't overwrite another tab's notes.
+fn catch_up() {
+  save_any_edit()
+  if local_day() == @today { return }
+
+  @today = local_day()
+  @years_written.append(years_due(@written))
+  @written = @typed.on(@today)
 }
 
 live saved = storage.slot("notes", examples.all(@today)[0].notes, on.outside_change: give_way())
 
 // Each tab works on its own copy, and the next one to open starts from the latest edit.
-pub var written = @saved.value
+// These are the notes as they were last edited or opened, which is how they're saved and put aside.
+var typed = opened(@saved.value)
+
+// The same notes as the pads have them today.
+pub var written = @typed.on(@today)
+
+// The dates in each pad that the page has given a year.
+pub var years_written = years_due(@saved.value)
+
+// Notes from a place where it's already tomorrow keep any year that they need here.
+fn opened(notes: Notes) -> Notes {
+  if notes.day is some(day) and day <= @today { notes } else { notes.on(@today) }
+}
+
+fn years_due(notes: Notes) -> List<(Trade, Text)> {
+  Trade.all.flat_map(which => notes.with_years(which, @today).dates.map(date => (which, date)))
+}
 
 // It's false while the notes that are saved are another tab's.
 var is_saved = true
@@ -102,7 +128,8 @@ pub fn add_line(line: Str) {
 
 // Puts other notes on the desk. If that covers up someone's own work, they're offered it back.
 pub fn open(next: Notes, message: Str) {
-  if is_own_work(@written) and next != @written { offer_back(@written, message) }
+  catch_up()
+  if is_own_work(@typed) and next.on(@today) != @written { offer_back(@typed, message) }
   replace_notes(next)
 }
 
@@ -113,34 +140,54 @@ action offer_back(earlier: Notes, message: Text) {
 }
 
 pub fn replace_notes(next: Notes) {
-  put_aside(@written)
-  @written = next
+  catch_up()
+  put_aside(@typed)
+  @typed = opened(next)
+  @written = @typed.on(@today)
+  @years_written = years_due(next)
   @shown = :first
   clear_pick()
   save()
-  if not @saved.has_failed { shelf.remove(next) }
+  if not @saved.has_failed {
+    shelf.remove(next)
+    shelf.remove(@typed)
+  }
 }
 
 fn is_own_work(notes: Notes) -> Bool {
   is_blank = notes.first.is_blank() and notes.second.is_blank()
-  not is_blank and not examples.all(@today).any(it => it.notes == notes)
+  day = notes.day else @today
+  not is_blank and not examples.all(day).any(it => it.notes.on(day) == notes.on(day))
 }
 
 fn put_aside(notes: Notes) {
   if is_own_work(notes) { shelf.put(notes) }
 }
 
+// Notes that had no day have one from now on.
+task save_the_day {
+  if not @saved.is_unreadable { save() }
+}
+
 task save_edits {
   restart on @written
 
+  save_any_edit()
+  @years_written.retain(((which, date)) => @written.text(which).contains(date))
+}
+
+fn save_any_edit() {
+  if @written == @typed.on(@today) { return }
+
+  @typed = @written
   save()
 }
 
 // The tab whose notes this overwrites may have been closed, so they're put aside from here.
 fn save() {
-  if @written != @saved.value {
+  if not @typed.is_same_as(@saved.value) {
     if not @is_saved { put_aside(@saved.value) }
-    @saved.set(@written)
+    @saved.set(@typed)
   }
 
   @is_saved = true
@@ -149,8 +196,8 @@ fn save() {
 // Once another tab has saved its notes, these would go with this tab.
 fn give_way() {
   was_saved = @is_saved
-  @is_saved = @written == @saved.value
-  if was_saved and not @is_saved { put_aside(@written) }
+  @is_saved = @typed.is_same_as(@saved.value)
+  if was_saved and not @is_saved { put_aside(@typed) }
 }
 
 // This view is here because only a var's own file can tie a field to it. Python's colors suit

@@ -56,12 +56,12 @@ test "a date with no year is counted from the reader's own day" {
   expect tab.texts(css(".leg .expiry")) == [date]
 }
 
-test "a saved month moves on a year once it has passed, unless it has a year" {
+test "a saved month keeps its day once it has passed, whether or not it has a year" {
   tab = open_with("Mar 100c @ 1\nMar27 90p @ 1")
   expect tab.texts(css(".leg .expiry")) == ["19 Mar 2027", "19 Mar 2027"]
   tab.close()
   wait(24h * 19)
-  expect open_tab("/").texts(css(".leg .expiry")) == ["17 Mar 2028", "19 Mar 2027"]
+  expect open_tab("/").texts(css(".leg .expiry")) == ["19 Mar 2027", "19 Mar 2027"]
 }
 
 test "a tab that's left open overnight says that a date has passed" {

@@ -9,7 +9,9 @@ live saved = storage.slot("earlier", List<Notes>())
 pub live all = @saved.value
 
 pub fn put(notes: Notes) {
-  @saved.change(it => if not it.has(notes) { it.insert(0, notes) })
+  @saved.change(it => if not it.any(other => other.is_same_as(notes)) { it.insert(0, notes) })
 }
 
-pub fn remove(notes: Notes) { @saved.change(it => it.retain(other => other != notes)) }
+pub fn remove(notes: Notes) {
+  @saved.change(it => it.retain(other => not other.is_same_as(notes)))
+}

@@ -8,6 +8,8 @@ pub data WithYears { text: Text = "", dates: List<Text> = [] }
 
 // Writes the year into each date that would mean another day today than it did when it was typed.
 pub fn write_in(notes: Str, typed_on: Date, today: Date) -> WithYears {
+  if typed_on == today { return WithYears { text: notes } }
+
   var written = WithYears {}
   for index, line in notes.split('\n').list() {
     if index > 0 { written.text.add("\n") }

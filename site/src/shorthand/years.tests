@@ -71,7 +71,6 @@ test "any notes have the same legs on any other day, and lose nothing" (
 ) {
   notes = picks.map(pick => scraps[Int(pick) % scraps.size]).join("")
   expect_same_meaning(notes, days_on(typed_on), days_on(today))
-  expect write_in(notes, days_on(today), days_on(today)) == WithYears { text: notes }
 }
 
 test "so does a month with any three scraps after it" {

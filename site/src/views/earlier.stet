@@ -33,7 +33,8 @@ pub view EarlierNotes(on.close) {
     <ul tabindex="-1">
       for notes in shelf.all key notes {
         <li class="panel">
-          for i, text in [notes.first, notes.second] if not text.is_blank() key i {
+          current = notes.on(desk.today)
+          for i, text in [current.first, current.second] if not text.is_blank() key i {
             <pre>{text}</pre>
           }
           <div class="row">

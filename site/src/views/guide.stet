@@ -20,7 +20,7 @@ const rules = [
   ),
   (
     "Expiry",
-    "Mar is the next third Friday in March, and Mar27 is that of 2027. For another day, write 5Mar, 5Mar27 or 2027-03-05. A date carries on to the orders after it.",
+    "Mar is the next third Friday in March, and Mar27 is that of 2027. For another day, write 5Mar, 5Mar27 or 2027-03-05. A date carries on to the orders after it. Once it has passed, its year is written in for you.",
   ),
   (
     "Premium",

@@ -26,6 +26,8 @@ select { width: auto; border-color: transparent; background-color: transparent; 
 .pad :global(.viewer-frame), .pad :global(.viewer-frame *) { outline: 0 !important; box-shadow: none !important }
 .pad:has(:global(textarea:focus)) { outline: 2px solid var(--ring); outline-offset: -1px }
 
+.years-written { margin: 0; padding: 0.5rem 1rem; background: var(--warning-soft); color: var(--warning); font-size: 0.875rem }
+
 .problems { margin: 0; padding: 0; list-style: none }
 .problems li { padding: 0.5rem 1rem; background: var(--destructive-soft); color: var(--destructive); font-size: 0.875rem }
 

@@ -5,6 +5,7 @@ import ../desk
 import ../notes { Trade }
 import ../shorthand/order { ContractSize }
 import ../shorthand/problem { Place }
+import ../words/cautions
 
 // A pasted page of prose would otherwise have a problem listed for every line.
 const max_problems_listed = 3
@@ -15,6 +16,7 @@ pub view Pad(which: Trade) {
     which == desk.shown and order.legs.any(leg => desk.drivers.has(leg))
   })
 
+  live given_years = desk.years_written.filter(it => it.0 == which).map(it => it.1)
   live marked = @problems.map(it => it.place) + @picked.map(it => it.place)
 
   <section
@@ -29,6 +31,11 @@ pub view Pad(which: Trade) {
       if which == :first { <SizePicker/> } else { <CloseButton/> }
     </header>
     <desk.NotesField which={which} marks={@marked.map(mark)}/>
+    <div aria-live="polite">
+      if cautions.about_years(@given_years) is some(notice) {
+        <p class="years-written">{notice}</p>
+      }
+    </div>
     <ul class="problems" aria-live="polite">
       for i, problem in @problems if i < max_problems_listed key i {
         <li><b>"Line {problem.place.line}:"</b> " {problem.message}"</li>

@@ -1,5 +1,6 @@
 // Things that can be read, but that may not be what was meant.
 import time { Date }
+import ./figures
 import ../payoff/curve { Curve }
 import ../payoff/leg { Leg }
 import ../shorthand/reading { Reading }
@@ -27,6 +28,15 @@ pub fn about_verdict(read: Reading, letter: Str) -> Text? {
   count = unpriced(read).size
   if count == 0 { return none }
   "This leaves out the premium of {count.with_noun("leg", "legs")} of {letter}."
+}
+
+// Says which dates the page has given a year.
+pub fn about_years(dates: [Text]) -> Text? {
+  match Set.of(dates).map(it => it) {
+    [] => none
+    [date] => "The year was written into {date}, so that it keeps the day that it meant."
+    several => "The year was written into {figures.listed(several)}, so that each keeps the day that it meant."
+  }
 }
 
 fn unpriced(read: Reading) -> List<Leg> {
