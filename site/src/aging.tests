@@ -147,6 +147,40 @@ test "Undo brings notes back with their dates, though midnight has passed" {
   expect tab.value("Shorthand") == "1Mar27 100c"
 }
 
+// The page looks at the clock each minute, and next does so 40 seconds after this midnight.
+test "a date that's added just after midnight counts from the new day" {
+  start_after(15h - 20s)
+  tab = open_with("1Mar 100c @ 1, ")
+  wait(25s)
+  if each(true, false) {
+    for key in ["1", "m", "a", "r", "space", "9", "p"] { tab.press(key) }
+  } else {
+    tab.paste("Shorthand", "1mar 9p")
+  }
+
+  wait(1m)
+  expect tab.value("Shorthand") == "1Mar27 100c @ 1, 1mar 9p"
+  expect leg_dates(tab) == ["1 Mar 2027", "1 Mar 2028"]
+}
+
+test "a key that's pressed as years are written in goes where the caret was" {
+  start_after(15h - 20s)
+  tab = open_with("1Mar 100c\n90p @ 1\n1Mar 80p")
+  tab.press("up")
+  wait(25s)
+  tab.press("5")
+  expect tab.value("Shorthand") == "1Mar27 100c\n90p @ 15\n1Mar27 80p"
+}
+
+test "notes that are all selected as years are written in can still be typed over" {
+  start_after(15h - 20s)
+  tab = open_with("1Mar 100c\n1Mar 80p")
+  tab.press("ctrl+a")
+  wait(25s)
+  tab.press("5")
+  expect tab.value("Shorthand") == "5"
+}
+
 test "when tabs all write in a year at midnight, none overwrites or doubles another's notes" {
   set_time_limit(120s)
   tabs = [open_with("1Mar 100c"), open_tab("/"), open_with("1Mar 90p"), open_tab("/")]

@@ -10,7 +10,14 @@ import ./views/toolbar { Toolbar }
 const config = site.Config { base: "./" }
 
 view Page() {
-  <div class="page" on.keydown.escape={desk.clear_pick()}>
+  // The day may have changed since the last look at the clock, as when a laptop has just woken.
+  <div
+    class="page"
+    on.keydown.escape={desk.clear_pick()}
+    on.beforeinput={desk.catch_up()}
+    on.paste={desk.catch_up()}
+    on.pointerdown={desk.catch_up()}
+  >
     <header class="masthead">
       <img src="icon.svg" alt="" width="34" height="34"/>
       <div class="name">

@@ -1,4 +1,5 @@
 // What's on the desk: the notes, and all that follows from them.
+import browser
 import locale
 import storage
 import time
@@ -14,6 +15,7 @@ import ./plot/range
 import ./shelf
 import ./shorthand/order { ContractSize }
 import ./shorthand/reading { Reading }
+import ./shorthand/years
 
 pub var today = local_day()
 
@@ -28,13 +30,26 @@ task follow_the_day {
 }
 
 // Writing in a year isn't an edit, so it saves nothing, and can't overwrite another tab's notes.
-fn catch_up() {
+pub fn catch_up() {
   save_any_edit()
   if local_day() == @today { return }
 
+  last_day = @today
   @today = local_day()
-  @years_written.append(years_due(@written))
+  due = years_due(@written)
+  @years_written.extend(due)
   @written = @typed.on(@today)
+  if not due.is_empty() { keep_caret(last_day) }
+}
+
+// A caret between two dates that get a year would otherwise jump to the second. A selection
+// of everything stays as it is.
+fn keep_caret(last_day: time.Date) {
+  pad = document.active_element?.as<HTMLTextAreaElement>() else return
+  if pad.selection_end - pad.selection_start == pad.value.utf16_size() { return }
+
+  before = String.slice(pad.value, 0, pad.selection_start)
+  Window.place_caret(pad.id, years.write_in(before, last_day, @today).text)
 }
 
 live saved = storage.slot("notes", examples.all(@today)[0].notes, on.outside_change: give_way())
