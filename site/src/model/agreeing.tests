@@ -1,13 +1,15 @@
 // Checks the whole way from shorthand to words against the slow model in this folder.
+import random
 import ./cards { Card, expected_cards }
-import ./deals { Deal, Deals, positions, shorthand }
+import ./deals { Day, Deal, Deals, positions, shorthand }
 import ./trying { corners }
-import ./verdicts { Rewrite, expected_verdict, rewritten }
+import ./verdicts { Rewrite, beside, expected_verdict, rewritten }
 import ../payoff/compare
 import ../payoff/curve { Curve }
+import ../payoff/leg { Leg }
 import ../payoff/trade
 import ../shorthand/order { ContractSize }
-import ../shorthand/samples { legs_of }
+import ../shorthand/samples { legs_of, read_notes }
 import ../words/figures
 import ../words/readback
 import ../words/slopes
@@ -61,16 +63,59 @@ test "each slope is explained by what its legs do" (deals: Deals, size: Contract
   }
 }
 
-test "a comparison agrees with trying prices" (deals: Deals, rewrite: Rewrite, size: ContractSize) {
-  others = rewritten(deals, rewrite)
-  dates =
-    compare.compare(legs_of(shorthand(deals), size: size), legs_of(shorthand(others), size: size))
+fn verdict_words(first: [Leg], second: [Leg]) -> List<Text> {
+  dates = compare.compare(first, second)
   lines = dates.map(it => {
     date = if dates.size > 1 { "{figures.expiry(it.first.expiry)}: " } else { "" }
     losses = if verdict.unlimited_losses(it) is some(warning) { " {warning}" } else { "" }
     "{date}{verdict.detail(it)}{losses}"
   })
 
-  expect [Text(verdict.likeness(dates).title)] + lines
-    == expected_verdict(positions(deals, size.shares), positions(others, size.shares))
+  [Text(verdict.likeness(dates).title)] + lines
+}
+
+test "a comparison agrees with trying prices" (deals: Deals, rewrite: Rewrite, size: ContractSize) {
+  others = rewritten(deals, rewrite)
+  expect verdict_words(
+    legs_of(shorthand(deals), size: size),
+    legs_of(shorthand(others), size: size),
+  ) == expected_verdict(positions(deals, size.shares), positions(others, size.shares))
+}
+
+test "shares alone are compared on the date that the model gives them" (
+  shares: Deals,
+  others: Deals,
+) {
+  alone = shares.map(it => Deal { ..it, shape: :stock })
+  read = read_notes(shorthand(alone)).compared_with(read_notes(shorthand(others)))
+  expect read.legs().map(it => figures.expiry(it.expiry))
+    == positions(beside(alone, others), 1).map(it => Text(it.day.shown))
+}
+
+type FewDays = List<Day> where it.size <= 3
+
+// This asks the model nothing, so it holds whichever date the rules give to shares.
+test "if each option has its own date, reordering lines changes no figure and no verdict" (
+  drawn: Deals,
+  share_days: FewDays,
+  others: Deals,
+  seed: u16,
+) {
+  deals = drawn.map(it => Deal {
+    ..it,
+    shape: if it.shape == :stock { :call } else { it.shape },
+    day: if it.day == :undated { :january } else { it.day },
+  }) + share_days.map(day => Deal { shape: :stock, day })
+
+  var shuffled = copy deals
+  var rng = random.new(seed)
+  rng.shuffle(edit shuffled)
+  (before, after) = (read_notes(shorthand(deals)), read_notes(shorthand(shuffled)))
+  expect trade.curves(after.legs()).map(it => card_of(it))
+    == trade.curves(before.legs()).map(it => card_of(it))
+  expect verdict.likeness(compare.compare(before.legs(), after.legs())) == :same
+  for other in [read_notes(shorthand(others)), read_notes("1 share @ 20")] {
+    expect verdict_words(after.legs(), other.compared_with(after).legs())
+      == verdict_words(before.legs(), other.compared_with(before).legs())
+  }
 }

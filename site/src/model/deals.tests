@@ -157,17 +157,25 @@ fn Deal.positions(self, carried: Day, contract: Int) -> List<Position> {
   found
 }
 
+// The days are listed from the earliest, and no date counts as the earliest of all.
+pub fn earliest_option(legs: [Position]) -> Day? {
+  Day.all.first_where(day => legs.any(it => it.kind != :stock and it.day == day))
+}
+
 // `contract` is how many shares an option contract is on.
 pub fn positions(deals: [Deal], contract: Int) -> List<Position> {
-  var found = List<Position>()
+  var found = List<List<Position>>()
   var carried = Day.undated
   for deal in deals {
     if deal.day != :undated and not deal.is_calendar() { carried = deal.day }
-    found.append(deal.positions(carried, contract))
+    found.push(deal.positions(carried, contract))
   }
 
-  first_day = found.first_where(it => it.kind != :stock)?.day else :undated
-  found.map(it => {
-    if it.kind == :stock and it.day == :undated { Position { ..it, day: first_day } } else { it }
-  })
+  if earliest_option(found.flat_map(it => it)) is some(earliest) {
+    for i, deal in deals {
+      if deal.shape == :stock and deal.day == :undated { found[i][0].day = earliest }
+    }
+  }
+
+  found.flat_map(it => it)
 }

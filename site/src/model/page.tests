@@ -72,7 +72,7 @@ test "the page shows three dates, with losses and many break-evens on the later 
   expect_right_page(first, second, :ten)
 }
 
-test "the page compares shares alone on the other trade's first date" {
+test "the page compares shares alone on the other trade's earliest date" {
   set_time_limit(120s)
   expect_right_page([Deal { shape: :put_calendar, day: :april }], [Deal { shape: :stock }], :one)
 }

@@ -1,6 +1,6 @@
 // What the comparison of two trades should say.
 import ./cards { days_of }
-import ./deals { Day, Deal, Deals, Position, Rung, dollar, positions }
+import ./deals { Day, Deal, Deals, Position, Rung, dollar, earliest_option, positions }
 import ./trying { corners, far_price, far_slope, profit, slope }
 import ./wording { money, number }
 
@@ -24,11 +24,12 @@ pub fn rewritten(deals: [Deal], rewrite: Rewrite) -> List<Deal> {
   }
 }
 
-// A trade as it's compared with another. If it's only shares, it starts on the other's first date.
+// A trade as it's compared with another. If it's only shares, it starts on the date of the
+// other's earliest option.
 pub fn beside(deals: [Deal], others: [Deal]) -> List<Deal> {
   if deals.any(it => it.shape != :stock) or deals[0].day != :undated { return deals }
 
-  day = positions(others, 1).first_where(it => it.kind != :stock)?.day else :undated
+  day = earliest_option(positions(others, 1)) else :undated
   [Deal { ..deals[0], day }] + deals[1..]
 }
 
