@@ -24,10 +24,9 @@ It's written in Stet, whose pages are experimental. It has been tried only in Ch
 
 The brief doesn't settle these, and each could mislead someone.
 
-1. **Which date should shares have in a trade of several?** It depends on where they're written. Put first, they cover the call in `-Mar 105c, +Jun 90p`. Put last, they go with June, March shows an unlimited loss, and the two are called different. The page could ask for a date instead.
-2. **Should more shorthand be refused?** `19 Mar 100c` is 19 contracts, `Mar28` is in 2028, `Mar-100c` is a sale, and a line with no side buys, even under one that sells. Each is spelled out in the list of legs, and refusing them would turn away common orders.
-3. **Should options with no date be compared with dated ones?** `100c` against `Mar 100c` is headed "Different payoffs", with the advice to give a date. The page could hold back its verdict instead.
-4. **Should a calendar's second month count from its first?** `Dec/Mar` is refused in January, when the next March comes before the next December. Accepting it would also accept `Jun/Mar` from someone who writes the later month first.
+1. **Should more shorthand be refused?** `19 Mar 100c` is 19 contracts, `Mar28` is in 2028, `Mar-100c` is a sale, and a line with no side buys, even under one that sells. Each is spelled out in the list of legs, and refusing them would turn away common orders.
+2. **Should options with no date be compared with dated ones?** `100c` against `Mar 100c` is headed "Different payoffs", with the advice to give a date. The page could hold back its verdict instead.
+3. **Should a calendar's second month count from its first?** `Dec/Mar` is refused in January, when the next March comes before the next December. Accepting it would also accept `Jun/Mar` from someone who writes the later month first.
 
 ## Dates
 
@@ -35,6 +34,9 @@ The brief doesn't settle these, and each could mislead someone.
 - **Once a date with no year would mean another day, the page writes its year into the pad,** so `Mar` becomes `Mar27` and `5Mar` becomes `5Mar27`, and it says so under that pad. That goes for a line that can't be read yet, and for a link from a time zone where it's already tomorrow. Nothing after a `#` changes. No other text does either, except that a space keeps the year out of the next number in `Mar.5c` or `Mar,100c`.
 - **Writing in a year isn't an edit.** It saves nothing, so it can't replace another tab's notes, and the page says it again at each visit until the notes are edited.
 - **Notes and links from before dates were kept have no record of their day.** They still open, but their dates count from the day when they're next opened, so a `Mar` that has passed by then is next year's. For such a link, that's each time that it's followed, and for earlier notes, it's when Open is pressed.
+- **In a trade that has options, shares with no date in their own order go with its earliest option,** wherever they're written, and no date carries on to them. Options with no date count as the earliest. If the trade has several dates, that card says where the shares are counted. So if each option has its own date, reordering the lines changes no figure and no verdict. A line that could mean two things in its new place is still refused, as `-100c Jun +100 shares @ 98` is under a March option.
+- **Shares with a date of their own keep it,** and it carries on to later options. `Jun +100 shares @ 98` has its own, but with a comma or a line break after `Jun` it doesn't.
+- **In a trade of shares alone,** a date carries on to later shares. Those that have none are compared on the other trade's earliest option.
 
 ## The rules, and what's proved
 
@@ -50,6 +52,7 @@ These are proved for any list of legs, against the textbook definition of a leg'
 | The extremes are exact. | If a best or a worst outcome is given, no price goes past it, and some price reaches it. | payoff/extremes.stet |
 | An unlimited loss is never missed. | A loss is called unlimited just when more calls and shares are sold than bought. It then grows with every rise above the last strike, and any other loss has a limit. The graph's range plays no part. Just such a curve has a warning, and is named in a comparison. | payoff/extremes.stet, words/readback.stet, words/verdict.stet |
 | Different expiries are never merged. | A curve can't hold a leg of another date. Each date has one curve, with all of its legs, and no other date has one. Which date a typed leg gets is only tested. | payoff/curve.stet, payoff/trade.stet |
+| The earliest option is the right one. | It's one of the trade's options, and none has an earlier date. It's undated if any is, and there's none just when the trade is all shares. Moving the shares to its date is only tested. | payoff/trade.stet |
 | A slope's legs are the right ones. | They're just the legs whose own profit changes as that slope begins. Each one's share is that change, and the shares add up to the slope. | payoff/curve.stet, payoff/leg.stet |
 | A comparison is right. | Each date that either trade has is compared once. "Same" means equal at every price, a difference in cost is how far A is ahead at every price, and "different" means that it's neither. | payoff/compare.stet |
 | Two trades part where they're said to. | Their slopes differ on that stretch and agree below it, at each step of $0.0001 up to $10,000,000. Their profits differ at the price that's shown, unless the stretch starts at $10,000,000, which is ten times what can be typed. | payoff/compare.stet |
@@ -62,7 +65,7 @@ The proofs start at a list of legs, and stop at numbers. So these are only teste
 
 site/src/model/ has a slow model that works in exact fractions, and shares no code with the page.
 
-- **Thousands of generated trades** go from shorthand to words, and have to match it. They have up to six orders, with every structure, ratios, both kinds of premium, several dates and each contract size. That covers the legs, the four figures and their notes, the sentences, the warning, the table of slopes and the comparison.
+- **Thousands of generated trades** go from shorthand to words, and have to match it. They have up to six orders, with every structure, ratios, both kinds of premium, several dates and each contract size. That covers the legs, the four figures and their notes, the sentences, the warning, the table of slopes and the comparison. They're also shuffled, and have to keep their figures and verdicts.
 - **Twelve pairs of trades** are typed into the page in Chromium. Every card has to match the model, and so do the list of legs, each slope's highlight, the verdict, and the lines, dots and buttons on each graph.
 
 Dates are tested against counting the days. Shorthand is written in many ways, each of which has to be read as it was meant or else refused. Generated notes have to keep their legs and all of their text on any other day, and four drawn sessions come back to them by a tab, a link and Earlier notes. Twelve drawn sessions in three tabs check that only typing loses notes. The rest is tested by examples, including every familiar name, 100 legs and 100 dates.
@@ -71,7 +74,7 @@ Dates are tested against counting the days. Shorthand is written in many ways, e
 
 - **A trade has no figures, and isn't compared, while any of its lines can't be read,** since the missing leg could be the one that makes the loss unlimited. Shorthand that could mean two things, such as `sell 10 calls`, `buy 100c 4.20`, `buy $5,000 stock @ 98`, `Mar-27 100c`, `Mar27.5c` or `Mar -100c Jun +100c`, is refused.
 - **A calendar has no combined figure.** Each date is judged alone, so its sold call shows an unlimited loss although a later call is held. It needs a premium for each leg, since a net one can't be split between dates.
-- **A date carries on** to the orders after it, except a calendar's two. Options that come before any date have a curve of their own. Stock that does is valued with the first option, or if its trade has none, with that of the trade it's compared with.
+- **A date carries on** to the options after it, except a calendar's two. Options that come before any date have a curve of their own.
 - **`Mar` is the next third Friday in March,** counting from the reader's own day, with no allowance for holidays.
 - **To buy a structure** is to buy the lower call of a call spread, the higher put of a put spread, the call of a risk reversal, the put of a collar, the inner legs of an iron condor or iron butterfly, and the later leg of a calendar.
 - **A missing premium counts as zero,** and the page says so, on the card and under a verdict.

@@ -33,6 +33,7 @@ test "shares alone are compared as they would be with the other trade's date" {
   (shares, dated, other) = each(
     ("100 sh @ 98", "100 Jun sh @ 98", "Jun 100 synthetic @ 0"),
     ("-50 sh @ 98, -50 sh @ 99", "Jun, -50 sh @ 98, -50 sh @ 99", "Jun 100p @ 3, Sep 90p @ 1"),
+    ("100 sh @ 98", "100 Jun sh @ 98", "Sep 90p @ 1, Jun 100p @ 3"),
     ("100 sh @ 98", "100 Mar sh @ 98", "100 sh @ 98, -Mar 105c @ 2"),
   )
 

@@ -18,8 +18,24 @@ pub fn expiries(legs: [Leg]) -> List<Expiry> {
     if not found.has(leg.expiry) { found.push(leg.expiry) }
   }
 
-  found.sort_by(expiry => expiry?.day_number() else Int.min_value())
+  found.sort_by(rank)
   found
+}
+
+fn rank(expiry: Expiry) -> Int { expiry?.day_number() else Int.min_value() }
+
+// An option with no date counts as the earliest.
+pub fn earliest_option(legs: [Leg]) -> Leg? {
+  claim (result is none) == every leg in legs { leg.kind == :stock }
+  claim if result is some(found) {
+    legs.has(found) and found.kind != :stock and every leg in legs {
+      if leg.kind != :stock and found.expiry is some(day) {
+        leg.expiry is some(other) and day.day_number() <= other.day_number()
+      }
+    }
+  }
+
+  legs.filter(leg => leg.is_option()).min_by(leg => rank(leg.expiry))
 }
 
 pub fn curves(legs: [Leg]) -> List<Curve> {

@@ -24,6 +24,8 @@ pub data Clause {
   has_unit: Bool = false,
   // Its date has only a space between it and the next order, as Jun has in "-100c Jun +110c".
   is_date_between: Bool = false,
+  // Only a space comes between it and a date before it, as in "Jun +110c".
+  is_after_date: Bool = false,
 }
 
 pub fn Clause.is_only_a_date(self) -> Bool {
@@ -59,6 +61,7 @@ fn Reader.refuse_here(self, message: Str) -> never {
 
 fn Reader.clause(edit self) -> Clause {
   var clause = Clause { place: @tokens[@at].place }
+  clause.is_after_date = @at > 0 and @tokens[@at - 1].piece is :date(_)
   if @peek() is some(:side(side)) {
     clause.side = side
     @at += 1

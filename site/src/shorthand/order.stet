@@ -16,7 +16,13 @@ pub table ContractSize | shares: Int {
 // With a `net` premium, the order's first leg carries the whole cost. It's negative for a credit.
 pub type Pricing = per_leg | net(Money) | missing
 
-pub data Order { place: Place, legs: List<Leg>, pricing: Pricing }
+pub data Order {
+  place: Place,
+  legs: List<Leg>,
+  pricing: Pricing,
+  // It's for shares, and has no date of its own.
+  is_undated_stock: Bool = false,
+}
 
 // `carried` is the expiry for a clause that gives none.
 pub fn Order.new(clause: Clause, carried: Expiry, size: ContractSize) -> Order {
@@ -34,6 +40,10 @@ pub fn Order.new(clause: Clause, carried: Expiry, size: ContractSize) -> Order {
   })
 
   priced(clause, legs, units)
+}
+
+pub fn Order.on(self, expiry: Expiry) -> Order {
+  Order { ..self, legs: @legs.map(leg => Leg { ..leg, expiry }) }
 }
 
 fn structure_of(clause: Clause) -> Structure {

@@ -5,6 +5,7 @@ import ./order { ContractSize, Order }
 import ./problem { Problem, refuse }
 import ./tokens
 import ../payoff/leg { Expiry, Leg }
+import ../payoff/trade
 
 // The page redraws at every key, and this keeps that quick.
 pub const max_legs = 100
@@ -41,7 +42,7 @@ pub fn read(notes: Str, today: Date, size: ContractSize) -> Reading {
     reading.orders.append(orders)
   }
 
-  reading.with_stock_dated_by(reading)
+  reading.with_stock_dated()
 }
 
 // A date carries on to the orders after it, until another is written.
@@ -72,8 +73,12 @@ fn read_line(
 
     carried.is_after_sale = clause.side == some(:sell)
 
-    orders.push(Order(clause, carried.date, size))
-    if orders.sum(order => order.legs.size) > room {
+    var order = Order(clause, carried.date, size)
+    is_dated =
+      not clause.dates.is_empty() or (clause.is_after_date and clauses[i - 1].is_only_a_date())
+    order.is_undated_stock = not is_dated and not order.legs[0].is_option()
+    orders.push(order)
+    if orders.sum(it => it.legs.size) > room {
       refuse(clause.place, "A trade can have at most {max_legs} legs.")
     }
   }
@@ -92,20 +97,22 @@ fn check_own_date(clauses: [Clause]) {
   }
 }
 
-// Shares that have no option beside them are compared on the date of the other trade's first.
-pub fn Reading.compared_with(self, other: Reading) -> Reading {
-  if @legs().any(leg => leg.is_option()) { self } else { @with_stock_dated_by(other) }
+// Stock doesn't expire, so unless it has a date of its own, it's valued with the earliest option.
+fn Reading.with_stock_dated(self) -> Reading {
+  earliest = trade.earliest_option(@legs()) else return self
+  Reading {
+    ..self,
+    orders: @orders.map(it => if it.is_undated_stock { it.on(earliest.expiry) } else { it }),
+  }
 }
 
-// Stock doesn't expire, so if it's written before any date, it's valued with the first option.
-fn Reading.with_stock_dated_by(self, options: Reading) -> Reading {
-  first = options.legs().first_where(leg => leg.is_option()) else return self
-  var dated = copy self
-  for edit order in dated.orders {
-    for edit leg in order.legs {
-      if not leg.is_option() and leg.expiry is none { leg.expiry = first.expiry }
-    }
-  }
+// Shares that have no date, and no option beside them, go with the other trade's earliest option.
+pub fn Reading.compared_with(self, other: Reading) -> Reading {
+  if @legs().any(leg => leg.is_option()) { return self }
 
-  dated
+  earliest = trade.earliest_option(other.legs()) else return self
+  Reading {
+    ..self,
+    orders: @orders.map(it => if it.legs[0].expiry is none { it.on(earliest.expiry) } else { it }),
+  }
 }

@@ -11,14 +11,29 @@ test "a date carries on until the next one" {
 test "a date between two orders is refused if it could be either's" {
   expect read_notes("Mar sell 10 100c Jun buy 10 100c").problems.map(it => it.message)
     == ["This order ends in a date that could be the next one's. Put a comma before or after it."]
+  expect not read_notes("+Mar 90p\n-100c Jun +1 share @ 98").is_complete()
 }
 
 test "a calendar's dates don't carry on" {
   expect expiries("Mar/Jun 100 cal; 90p") == [march, june, none]
 }
 
-test "stock that comes before any date is valued with the first option" {
-  expect expiries("1 share @ 98\n-Jun 105c\n+Mar 90p") == [june, june, march]
+test "stock with no date is valued with the earliest option, and no date carries on to it" {
+  expect expiries("1 share @ 98\n-Jun 105c\n+Mar 90p") == [march, june, march]
+  expect expiries("+Mar 90p\nJun\n1 share @ 98\n-105c") == [march, march, june]
+  expect expiries("+Mar 90p\nJun, +1 share @ 98") == [march, march]
+  expect expiries("-105c Jun +1 share @ 98\n+Mar 90p") == [june, march, march]
+  expect expiries("Mar/Jun 100 cal\n1 share @ 98") == [march, june, march]
+  expect expiries("90p\n-Jun 105c\n1 share @ 98") == [none, june, none]
+}
+
+test "stock keeps a date of its own, wherever in its order that's written, and passes it on" {
+  stock = each("+1 Jun share @ 98", "+1 share Jun @ 98", "Jun +1 share @ 98")
+  expect expiries("+Mar 90p\n{stock}\n-105c") == [march, june, june]
+}
+
+test "in a trade of stock alone, a date carries on" {
+  expect expiries("1 share @ 97\n1 Jun share @ 98\n1 share @ 99") == [none, june, june]
 }
 
 test "each line that can't be read is reported, and gives no legs" {

@@ -20,8 +20,9 @@ const rules = [
   ),
   (
     "Expiry",
-    "Mar is the next third Friday in March, and Mar27 is that of 2027. For another day, write 5Mar, 5Mar27 or 2027-03-05. A date carries on to the orders after it. Once it has passed, its year is written in for you.",
+    "Mar is the next third Friday in March, and Mar27 is that of 2027. For another day, write 5Mar, 5Mar27 or 2027-03-05. A date carries on to the options after it. Once it has passed, its year is written in for you.",
   ),
+  ("Shares", "Unless they have a date of their own, they go with the trade's earliest option."),
   (
     "Premium",
     "It's for one share. Give a net premium, which a buyer pays and a seller receives unless you add cr or db, or give each leg's in order, as in @ 4.20/1.35.",

@@ -13,6 +13,12 @@ pub fn about(curve: Curve, read: Reading, today: Date) -> List<Text> {
     )
   }
 
+  if has_undated_stock(curve, read) and read.legs().any(leg => leg.expiry != curve.expiry) {
+    found.push(
+      "Shares with no date are counted here, with the earliest option. Giving them a date moves them."
+    )
+  }
+
   count = unpriced(read).count(leg => leg.expiry == curve.expiry)
   if count > 0 {
     found.push(
@@ -37,6 +43,12 @@ pub fn about_years(dates: [Text]) -> Text? {
     [date] => "The year was written into {date}, so that it keeps the day that it meant."
     several => "The year was written into {figures.listed(several)}, so that each keeps the day that it meant."
   }
+}
+
+// Whether the curve has shares that were put there to be with its options.
+fn has_undated_stock(curve: Curve, read: Reading) -> Bool {
+  curve.legs.any(leg => leg.is_option())
+    and read.orders.any(order => order.is_undated_stock and order.legs[0].expiry == curve.expiry)
 }
 
 fn unpriced(read: Reading) -> List<Leg> {

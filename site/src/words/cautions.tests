@@ -17,3 +17,14 @@ test "a missing premium is pointed out on the date that lacks it" {
 test "an option that expires today hasn't passed" {
   expect on_each_date("7Jan27 100c @ 1\n8Jan27 100c @ 1").map(it => it.size) == [1, 0]
 }
+
+test "shares with no date are pointed out on their card, if the trade has options and other dates" {
+  cases: List<(Str, List<Int>)> = [
+    ("Jun 100c @ 1\n1 share @ 98\nMar 90p @ 1", [1, 0]),
+    ("100c @ 1\nJun 90p @ 1\n1 share @ 98", [1, 0]),
+    ("1 Mar share @ 98\nJun 100c @ 1\n1 share @ 98", [0, 1]),
+    ("Jun 100c @ 1\n1 share @ 98", [0]),
+    ("1 share @ 98\n1 Jun share @ 98", [0, 0]),
+  ]
+  for (notes, counts) in cases { expect on_each_date(notes).map(it => it.size) == counts }
+}
