@@ -58,6 +58,26 @@ test "a trade borrows a date only for shares that have none, and only while it's
   expect tab.texts(css(".expiry-card header .badge")) == ["No date"]
 }
 
+test "options with no date aren't compared with dated ones, but their unlimited loss is named" {
+  tab = open_both("-1 100c @ 2", "-1 Mar28 100c @ 2")
+  expect verdict(tab) == [
+    "Not compared yet",
+    "A needs a date on each of its options, to be compared with B.",
+    "No date: A has an unlimited loss.",
+    "17 Mar 2028: B has an unlimited loss.",
+  ]
+
+  (pad, notes) = each(("Shorthand", "-1 Mar28 100c @ 2"), ("Shorthand for trade B", "-1 100c @ 2"))
+  tab.type(pad, notes)
+  expect verdict(tab)[0] == "Same payoff"
+}
+
+test "one option with no date holds back the verdict on every date" {
+  tab = open_both("Mar28 100c @ 2", "90p @ 1, Mar28 100c @ 3")
+  expect verdict(tab)
+    == ["Not compared yet", "B needs a date on each of its options, to be compared with A."]
+}
+
 test "trades are compared date by date" {
   tab = open_both("+Mar27 100c +Jun27 100p", "+Mar27 100c +Sep27 100p")
   expect verdict(tab) == [
