@@ -119,3 +119,13 @@ test "if each option has its own date, reordering lines changes no figure and no
       == verdict_words(before.legs(), other.compared_with(before).legs())
   }
 }
+
+test "leaving the date off a trade never makes it differ from itself" (drawn: Deals) {
+  deals =
+    drawn.filter(it => it.shape is not :call_calendar | :put_calendar) + [Deal { shape: :call }]
+  (undated, dated) =
+    (deals.map(it => Deal { ..it, day: :undated }), deals.map(it => Deal { ..it, day: :march }))
+  (first, second) = each((undated, dated), (dated, undated))
+  expect verdict_words(legs_of(shorthand(first)), legs_of(shorthand(second)))[0]
+    == "Not compared yet"
+}

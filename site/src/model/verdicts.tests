@@ -35,6 +35,11 @@ pub fn beside(deals: [Deal], others: [Deal]) -> List<Deal> {
 
 // The heading, and then a line for each date.
 pub fn expected_verdict(first: [Position], second: [Position]) -> List<Text> {
+  (a_starts, b_starts) = (earliest_option(first), earliest_option(second))
+  if a_starts is some(a_day) and b_starts is some(b_day) and (a_day == :undated) != (b_day == :undated) {
+    return held_back(first, second, if a_day == :undated { ("A", "B") } else { ("B", "A") })
+  }
+
   var lines = List<Text>()
   var leads = List<i128?>()
   days = days_of(first + second)
@@ -54,6 +59,21 @@ pub fn expected_verdict(first: [Position], second: [Position]) -> List<Text> {
   }
 
   [Text(heading)] + lines
+}
+
+// In place of a verdict comes which trade needs a date, and then only the unlimited losses.
+fn held_back(first: [Position], second: [Position], letters: (Str, Str)) -> List<Text> {
+  var lines: List<Text> = [
+    "Not compared yet",
+    "{letters.0} needs a date on each of its options, to be compared with {letters.1}.",
+  ]
+
+  for day in days_of(first + second) {
+    named = losses(first.filter(it => it.day == day), second.filter(it => it.day == day))
+    if not named.is_empty() { lines.push("{day.shown}:{named}") }
+  }
+
+  lines
 }
 
 // Whichever trade is shown, a verdict says of each how many of its legs were counted as free.
