@@ -20,14 +20,6 @@ It's written in Stet, whose pages are experimental. It has been tried only in Ch
     stet test --thorough --scripts   # the page tests need Chromium
     stet release                     # writes the site to site/dist
 
-## Questions for the owner
-
-The brief doesn't settle these, and each could mislead someone.
-
-1. **Should more shorthand be refused?** `19 Mar 100c` is 19 contracts, `Mar28` is in 2028, `Mar-100c` is a sale, and a line with no side buys, even under one that sells. Each is spelled out in the list of legs, and refusing them would turn away common orders.
-2. **Should options with no date be compared with dated ones?** `100c` against `Mar 100c` is headed "Different payoffs", with the advice to give a date. The page could hold back its verdict instead.
-3. **Should a calendar's second month count from its first?** `Dec/Mar` is refused in January, when the next March comes before the next December. Accepting it would also accept `Jun/Mar` from someone who writes the later month first.
-
 ## Dates
 
 - **A date keeps the day that it meant when it was typed:** in an open tab, in saved notes, in a link and under Earlier notes, for both trades. A month that's newly typed is the next one to come, even in old notes. An example counts from the day when it's picked, and the first screen's from the day when it's first shown.
@@ -37,6 +29,9 @@ The brief doesn't settle these, and each could mislead someone.
 - **In a trade that has options, shares with no date in their own order go with its earliest option,** wherever they're written, and no date carries on to them. Options with no date count as the earliest. If the trade has several dates, that card says where the shares are counted. So if each option has its own date, reordering the lines changes no figure and no verdict. A line that could mean two things in its new place is still refused, as `-100c Jun +100 shares @ 98` is under a March option.
 - **Shares with a date of their own keep it,** and it carries on to later options. `Jun +100 shares @ 98` has its own, but with a comma or a line break after `Jun` it doesn't.
 - **In a trade of shares alone,** a date carries on to later shares. Those that have none are compared on the other trade's earliest option.
+- **When both trades have options, and just one has options with no date, they're "Not compared yet".** The page says which needs a date, and still names any unlimited loss. Two undated trades are compared.
+- **A calendar's months each count from today,** so `Dec/Mar` is refused in January.
+- **`19 Mar 100c` is 19 contracts,** `Mar28` is in 2028, `Mar-100c` is a sale, and a fresh line with no side buys.
 
 ## The rules, and what's proved
 
@@ -55,6 +50,7 @@ These are proved for any list of legs, against the textbook definition of a leg'
 | The earliest option is the right one. | It's one of the trade's options, and none has an earlier date. It's undated if any is, and there's none just when the trade is all shares. Moving the shares to its date is only tested. | payoff/trade.stet |
 | A slope's legs are the right ones. | They're just the legs whose own profit changes as that slope begins. Each one's share is that change, and the shares add up to the slope. | payoff/curve.stet, payoff/leg.stet |
 | A comparison is right. | Each date that either trade has is compared once. "Same" means equal at every price, a difference in cost is how far A is ahead at every price, and "different" means that it's neither. | payoff/compare.stet |
+| A missing date gets no verdict. | The heading is "Not compared yet" just when both trades have options and only one has any with no date, and that's the one that's found to need a date. | words/verdict.stet |
 | Two trades part where they're said to. | Their slopes differ on that stretch and agree below it, at each step of $0.0001 up to $10,000,000. Their profits differ at the price that's shown, unless the stretch starts at $10,000,000, which is ten times what can be typed. | payoff/compare.stet |
 
 The proofs are about calls that return, so they don't rule out a panic. Money is held in 128 bits, which is checked as the page runs, and tested with the largest trades that can be typed.

@@ -65,13 +65,20 @@ test "each slope is explained by what its legs do" (deals: Deals, size: Contract
 
 fn verdict_words(first: [Leg], second: [Leg]) -> List<Text> {
   dates = compare.compare(first, second)
+  heading = Text(verdict.likeness(dates).title)
+  if verdict.date_advice(dates) is some(advice) {
+    return [heading, advice] + dates.filter_map(it => {
+      "{figures.expiry(it.first.expiry)}: {try verdict.unlimited_losses(it)}"
+    })
+  }
+
   lines = dates.map(it => {
     date = if dates.size > 1 { "{figures.expiry(it.first.expiry)}: " } else { "" }
     losses = if verdict.unlimited_losses(it) is some(warning) { " {warning}" } else { "" }
     "{date}{verdict.detail(it)}{losses}"
   })
 
-  [Text(verdict.likeness(dates).title)] + lines
+  [heading] + lines
 }
 
 test "a comparison agrees with trying prices" (deals: Deals, rewrite: Rewrite, size: ContractSize) {

@@ -36,7 +36,9 @@ pub fn beside(deals: [Deal], others: [Deal]) -> List<Deal> {
 // The heading, and then a line for each date.
 pub fn expected_verdict(first: [Position], second: [Position]) -> List<Text> {
   (a_starts, b_starts) = (earliest_option(first), earliest_option(second))
-  if a_starts is some(a_day) and b_starts is some(b_day) and (a_day == :undated) != (b_day == :undated) {
+  if a_starts is some(a_day)
+      and b_starts is some(b_day)
+      and (a_day == :undated) != (b_day == :undated) {
     return held_back(first, second, if a_day == :undated { ("A", "B") } else { ("B", "A") })
   }
 

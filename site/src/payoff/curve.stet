@@ -96,6 +96,8 @@ fn next_strike(legs: [Leg], above: Price) -> Price? {
   legs.filter(leg => leg.is_option() and leg.strike > above).min_by(leg => leg.strike)?.strike
 }
 
+pub fn Curve.has_option(self) -> Bool { @legs.any(leg => leg.is_option()) }
+
 // The stretch above the highest strike.
 pub fn Curve.tail(self) -> Stretch { @stretches[@stretches.size - 1] }
 

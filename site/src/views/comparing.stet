@@ -53,14 +53,18 @@ view Verdict(dates: List<Comparison>) {
         :same => <Icon name={icons.equal}/>
         :same_shape => <Icon name={icons.move_vertical}/>
         :different => <Icon name={icons.equal_not}/>
+        :not_compared => <Icon name={icons.calendar}/>
       }
       {@likeness.title}
     </h2>
+    if verdict.date_advice(dates) is some(advice) { <p>{advice}</p> }
     for i, date in dates key i {
+      losses = verdict.unlimited_losses(date)
+      if @likeness == :not_compared and losses is none { continue }
       <p>
         if dates.size > 1 { <b>"{figures.expiry(date.first.expiry)}: "</b> }
-        {verdict.detail(date)}
-        if verdict.unlimited_losses(date) is some(warning) { <strong>" {warning}"</strong> }
+        if @likeness != :not_compared { {verdict.detail(date)} }
+        if losses is some(warning) { <strong>" {warning}"</strong> }
       </p>
     }
   </section>

@@ -47,7 +47,7 @@ pub fn about_years(dates: [Text]) -> Text? {
 
 // Whether the curve has shares that were put there to be with its options.
 fn has_undated_stock(curve: Curve, read: Reading) -> Bool {
-  curve.legs.any(leg => leg.is_option())
+  curve.has_option()
     and read.orders.any(order => order.is_undated_stock and order.legs[0].expiry == curve.expiry)
 }
 

@@ -2,6 +2,7 @@
 import ./figures
 import ./readback
 import ./slopes
+import ../notes { Trade }
 import ../payoff/compare { Comparison }
 import ../payoff/curve { Curve }
 import ../payoff/extremes
@@ -12,14 +13,49 @@ pub table Likeness | title: Str {
   same             | "Same payoff"
   same_shape       | "Same shape, at a different cost"
   different        | "Different payoffs"
+  not_compared     | "Not compared yet"
 }
 
 pub fn likeness(dates: [Comparison]) -> Likeness {
-  claim (result == :same) == every it in dates { it.verdict == :same }
-  claim (result == :different) == any it in dates { it.verdict == :different }
+  spec is_compared = needing_date(dates) is none
+  claim (result == :not_compared) == (not is_compared)
+  claim (result == :same) == (is_compared and every it in dates { it.verdict == :same })
+  claim (result == :different) == (is_compared and any it in dates { it.verdict == :different })
 
+  if needing_date(dates) is not none { return :not_compared }
   if dates.any(it => it.verdict == :different) { return :different }
   if dates.all(it => it.verdict == :same) { :same } else { :same_shape }
+}
+
+// If both trades have options, and just one has any with no date, they may or may not expire
+// together. This is that one.
+fn needing_date(dates: [Comparison]) -> Trade? {
+  spec a_has = any it in dates { holds_option(it.first) }
+  spec b_has = any it in dates { holds_option(it.second) }
+  spec a_lacks = any it in dates { it.first.expiry is none and holds_option(it.first) }
+  spec b_lacks = any it in dates { it.second.expiry is none and holds_option(it.second) }
+  claim (result is some(:first)) == (a_lacks and b_has and not b_lacks)
+  claim (result is some(:second)) == (b_lacks and a_has and not a_lacks)
+
+  if not dates.any(it => it.first.has_option()) or not dates.any(it => it.second.has_option()) {
+    return none
+  }
+
+  undated = dates.filter(it => it.first.expiry is none)
+  match (undated.any(it => it.first.has_option()), undated.any(it => it.second.has_option())) {
+    (true, false) => :first
+    (false, true) => :second
+    else => none
+  }
+}
+
+spec fn holds_option(curve: Curve) -> Bool {
+  any leg in curve.legs { leg.kind != :stock }
+}
+
+pub fn date_advice(dates: [Comparison]) -> Text? {
+  which = try needing_date(dates)
+  "{which.letter} needs a date on each of its options, to be compared with {which.other().letter}."
 }
 
 pub fn detail(date: Comparison) -> Text {
