@@ -13,3 +13,27 @@ test "an index iron condor can be seen from its side to its premium" {
   tab.click("Show {letter}")
   expect figures(tab)[2] == "$80,375"
 }
+
+// A test's browser draws no scroll bars, but the pad and its column may each need one.
+const scroll_bars = 34.0
+
+test "a line of 60 characters is in view, with a mistake at either end marked in its place" {
+  set_time_limit(120s)
+  pad = each("Shorthand", "Shorthand for trade B")
+  tab = open_both("", "")
+  tab.resize(1366, 800)
+
+  // The numbers of a hundred lines take more room.
+  above = "\n".repeat(each(0, 99))
+  marks = ["?{"W".repeat(59)}", "{"W".repeat(59)}?"].map(line => {
+    tab.type(pad, "")
+    tab.paste(pad, "{above}{line}")
+    expect not tab.overflows_horizontally(css(".code-field"))
+    tab.bounding_box(css(".is-marked"))
+  })
+
+  field = tab.bounding_box(css(".has-problems .code-field"))
+  (first, last) = (marks[0], marks[1])
+  expect field.x <= first.x and last.x + last.width + scroll_bars <= field.x + field.width
+  expect (last.x - first.x - 59.0 * first.width).abs() < 2.0 and last.y == first.y
+}
