@@ -76,6 +76,7 @@ Dates are tested against counting the days. Shorthand is written in many ways, e
 - **A missing premium counts as zero,** and the page says so, on the card and under a verdict.
 - **A break-even that four decimals can't write is a fraction,** such as 102 2/3. A long one is shown as a decimal after ≈, with the fraction under the figure.
 - Prices start at zero, and money is in dollars. A number has up to four decimals and is at most 1,000,000, a leg is on at most a billion shares, and a trade has at most 100 legs.
+- In a window 1,366 pixels wide or more, either pad shows a line of 60 characters on one row. A line that doesn't fit scrolls sideways, since Stet's code field doesn't wrap.
 - Each tab edits its own copy of the notes, and the next to open starts from the latest edit. Notes that are replaced by anything but typing stay under Earlier notes until they're opened or deleted, unless the browser's storage is full.
 
 ## The code

@@ -14,6 +14,11 @@ main { display: grid; grid-template-columns: minmax(20rem, 26rem) minmax(0, 1fr)
   .writing { position: sticky; top: 1rem; max-height: calc(100dvh - 2rem); overflow-y: auto; grid-auto-rows: max-content; margin: -2px; padding: 2px }
 }
 
+/* The pads don't wrap, so they grow until a line of 60 characters fits, beside any scroll bars. */
+@media (width >= 72rem) {
+  main { grid-template-columns: min(100vw - 46rem, 39rem) minmax(0, 1fr) }
+}
+
 /* In one column, the payoff comes straight after the shorthand, and the legs follow it. */
 @media (width < 60rem) {
   .page { padding: 0.75rem }

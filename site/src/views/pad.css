@@ -31,6 +31,10 @@ select { width: auto; border-color: transparent; background-color: transparent; 
 .problems { margin: 0; padding: 0; list-style: none }
 .problems li { padding: 0.5rem 1rem; background: var(--destructive-soft); color: var(--destructive); font-size: 0.875rem }
 
+@media (width >= 72rem) {
+  .pad :global(.code-field) { font-size: 0.875rem }
+}
+
 @media (width < 60rem) {
   .pad { --code-min-height: 4.5rem }
 }
