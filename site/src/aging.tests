@@ -249,3 +249,15 @@ test "every leg keeps the day that it was typed for, however and whenever it's g
     expect not tab.is_visible("Earlier notes")
   }
 }
+
+test "the most dates that a trade can have all keep their days" {
+  set_time_limit(120s)
+  dates = List.filled_by(100, i => days_on(i))
+  typed = dates.map(it => "{it.day}{time.month_names[it.month - 1][..3]}")
+  tab = open_with("")
+  tab.paste("Shorthand", typed.map(it => "-{it} 100c @ 1").join("\n"))
+  before = leg_dates(tab)
+  later = come_back(tab, :link, day * 100)
+  expect later.value("Shorthand") == typed.map(it => "-{it}27 100c @ 1").join("\n")
+  expect leg_dates(later) == before and later.count(css(".expiry-card .caution")) == 100
+}
