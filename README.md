@@ -71,7 +71,7 @@ Dates are tested against counting the days. Shorthand is written in many ways, e
 - **A trade has no figures, and isn't compared, while any of its lines can't be read,** since the missing leg could be the one that makes the loss unlimited. Shorthand that could mean two things, such as `sell 10 calls`, `buy 100c 4.20`, `buy $5,000 stock @ 98`, `Mar-27 100c`, `Mar27.5c` or `Mar -100c Jun +100c`, is refused.
 - **A calendar has no combined figure.** Each date is judged alone, so its sold call shows an unlimited loss although a later call is held. It needs a premium for each leg, since a net one can't be split between dates.
 - **A date carries on** to the options after it, except a calendar's two. Options that come before any date have a curve of their own.
-- **`Mar` is the next third Friday in March,** counting from the reader's own day, with no allowance for holidays.
+- **`Mar` is the next third Friday in March,** counting from the day when it's typed in the writer's own time zone, with no allowance for holidays.
 - **To buy a structure** is to buy the lower call of a call spread, the higher put of a put spread, the call of a risk reversal, the put of a collar, the inner legs of an iron condor or iron butterfly, and the later leg of a calendar.
 - **A missing premium counts as zero,** and the page says so, on the card and under a verdict.
 - **A break-even that four decimals can't write is a fraction,** such as 102 2/3. A long one is shown as a decimal after ≈, with the fraction under the figure.
