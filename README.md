@@ -20,6 +20,30 @@ It's written in Stet, whose pages are experimental. It has been tried only in Ch
     stet test --thorough --scripts   # the page tests need Chromium
     stet release                     # writes the site to site/dist
 
+## Tickers
+
+- **A ticker is one to five capitals that aren't a word of the shorthand,** perhaps with a class of one capital, as in `BRK.B`. After a leading `$`, as in `$MAR` or `$C`, they're always a ticker, and never get a year.
+- **Capitals that touch a digit aren't a ticker,** so `buy 10K 100c` is refused, and `$JUN28` is still a date. A `$` that ends a number, as in `90$P`, isn't a leading one.
+- **It stands alone, or in an order before the strikes.** Such an order must say its side, so `SEL 10 100c` is refused. Shares have no strike, so `+100 shares AAPL @ 98` is read too.
+- **It holds for the whole trade,** and shows on each leg and card. Two different tickers in a trade are refused, with both named.
+- **Trades on different tickers get the heading "Different tickers",** even if a date is missing. Any unlimited loss is still named. Neither trade appears in the other's graph or table, or lends it a date. If just one has a ticker, they're compared as usual.
+
+## The spot
+
+- **`ref 200` or `spot 200` gives the current price,** which is above zero. It stands alone, after a lone ticker or date, or at the end of an order. It holds for the whole trade, wherever it's written, and not for the other trade. Two different spots are refused.
+- **Strikes, premiums and share prices may be percents of the spot.** The strike `atm` is 100%, and shares with no price trade at the spot. Without a spot these are refused, with a message that asks for one.
+- **A `%` after the last price covers those before it,** so `95/105%` means `95%/105%`. Any other mix of dollars and percents is refused, such as `95%/105`, `$95/105%` or `190/atm`.
+- **A percent becomes a price rounded to four decimals, a half upward.** The figures and limits use that price, and the list of legs shows both.
+- **The graph marks the spot,** which is in view until you zoom.
+- **Each break-even, or each end of a range of them, is also given as a move from the spot,** under the figure. That's a percent to one decimal, with a half going away from zero. One that rounds to 0.0% has no sign.
+- **Each date has a table of the price and the profit after moves of −20, −10, −5, −2, 0, +2, +5, +10 and +20%,** with no total. It has the other trade's profit too, if that trade's curve is on the card's graph. If either of those curves has an unlimited loss, the last row says whose.
+
+These must always hold:
+
+- Legs on different tickers never share a curve, and are never said to have the same payoff or shape.
+- Each profit in the table is exactly its curve's at the price shown.
+- Adding or changing a spot changes no curve, break-even or verdict of a trade whose prices are all written in dollars.
+
 ## Dates
 
 - **A date keeps the day that it meant when it was typed:** in an open tab, in saved notes, in a link and under Earlier notes, for both trades. A month that's newly typed is the next one to come, even in old notes. An example counts from the day when it's picked, and the first screen's from the day when it's first shown.
@@ -74,7 +98,9 @@ Dates are tested against counting the days. Shorthand is written in many ways, e
 - **`Mar` is the next third Friday in March,** counting from the day when it's typed in the writer's own time zone, with no allowance for holidays.
 - **To buy a structure** is to buy the lower call of a call spread, the higher put of a put spread, the call of a risk reversal, the put of a collar, the inner legs of an iron condor or iron butterfly, and the later leg of a calendar.
 - **A missing premium counts as zero,** and the page says so, on the card and under a verdict.
-- **A break-even that four decimals can't write is a fraction,** such as 102 2/3. A long one is shown as a decimal after ≈, with the fraction under the figure.
+- **A card that makes money at any price cautions you to check its premiums.** One that at worst breaks even doesn't.
+- **A break-even that four decimals can't write is shown as a decimal after ≈,** with its fraction, such as 102 2/3, under the figure.
+- A strike's label that would overlap another goes in a second row. It's left out only if there's no room there either.
 - Prices start at zero, and money is in dollars. A number has up to four decimals and is at most 1,000,000, a leg is on at most a billion shares, and a trade has at most 100 legs.
 - In a window 1,366 pixels wide or more, either pad shows a line of 60 characters on one row. A line that doesn't fit scrolls sideways, since Stet's code field doesn't wrap.
 - Each tab edits its own copy of the notes, and the next to open starts from the latest edit. Notes that are replaced by anything but typing stay under Earlier notes until they're opened or deleted, unless the browser's storage is full.
