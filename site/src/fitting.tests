@@ -1,6 +1,6 @@
-// In a window 1,366 pixels wide, either pad shows the whole of a line of 60 characters.
+// In a window 1,366 pixels wide, an index trade can be read, in either pad and on its card.
 import test_tabs { css }
-import ./steps { figures, open_both }
+import ./steps { figures, open_both, open_with }
 
 with test_tabs
 
@@ -36,4 +36,16 @@ test "a line of 60 characters is in view, with a mistake at either end marked in
   (first, last) = (marks[0], marks[1])
   expect field.x <= first.x and last.x + last.width + scroll_bars <= field.x + field.width
   expect (last.x - first.x - 59.0 * first.width).abs() < 2.0 and last.y == first.y
+}
+
+test "a break-even in sixtieths is a decimal everywhere, with its fraction under the figure" {
+  tab = open_with("sell 3 Mar28 5800/6150 strangle @ 17.85\nbuy 2 5000p @ 1.10")
+  tab.resize(1366, 800)
+  (low, high) = ("≈ 5,782.8833", "≈ 6,167.1167")
+  expect figures(tab)[3] == "{low} and {high}"
+  expect tab.texts(css(".figures .note"))[3] == "exactly 5,782 53/60 and 6,167 7/60"
+  expect tab.texts(css(".outcome"))
+    == ["It makes money between {low} and {high}. It loses money below {low} or above {high}."]
+  expect tab.texts(css(".loss-warning"))[0].ends_with("The profit is gone at {high}.")
+  expect tab.texts(css(".break-even")) == [low, high]
 }

@@ -3,7 +3,7 @@ import ./deals { Day, Position, dollar }
 import ./trying {
   Fraction, corners, far_price, far_slope, fraction, last_corner, profit, runs, slope,
 }
-import ./wording { in_brief, money, number, series, signed_money }
+import ./wording { money, number, rounded, series, signed_money }
 
 // Each figure is followed by its note, and `slopes` has the table's cells.
 pub data Card { date: Text, figures: List<Text>, outcome: Text, warning: Text?, slopes: List<Text> }
@@ -48,10 +48,8 @@ fn break_even(legs: [Position]) -> List<Text> {
   if found.is_empty() { return ["None", "at any price"] }
 
   points = single_break_evens(legs)
-  note = if points.any(it => wording.is_long(it)) {
+  note = if points.any(it => it.bottom > 1) {
     "exactly {series(points.map(it => wording.in_full(it)), "and")}"
-  } else if points.any(it => it.bottom > 1) {
-    series(points.map(it => wording.rounded(it)), "and")
   } else {
     "exactly"
   }
@@ -83,7 +81,7 @@ fn warning(legs: [Position]) -> Text? {
   if profit(legs, last_corner(legs)) <= 0 { return growth }
 
   losing = runs(legs, 0).last()?.from else panic("the loss starts somewhere")
-  "{growth} The profit is gone at {in_brief(losing)}."
+  "{growth} The profit is gone at {rounded(losing)}."
 }
 
 pub fn rate(legs: [Position], corner: i128) -> Text {

@@ -30,27 +30,19 @@ pub fn rounded(price: Fraction) -> Text {
   "≈\u{a0}{number(price.top / price.bottom + if is_nearer_above { 1 } else { 0 })}"
 }
 
-pub fn is_long(price: Fraction) -> Bool {
-  in_full(price).cut('/').1 is some(under) and under.size > 2
-}
-
-pub fn in_brief(price: Fraction) -> Text {
-  if is_long(price) { rounded(price) } else { in_full(price) }
-}
-
 // The prices of a run, with its ends.
 pub fn with_ends(run: Run) -> Text {
   from = run.from else fraction(0, 1)
-  if run.to == some(from) { return in_brief(from) }
-  to = run.to else return if run.from is none { "any price" } else { "{in_brief(from)} or above" }
-  if run.from is none { "{in_brief(to)} or below" } else { "{in_brief(from)} to {in_brief(to)}" }
+  if run.to == some(from) { return rounded(from) }
+  to = run.to else return if run.from is none { "any price" } else { "{rounded(from)} or above" }
+  if run.from is none { "{rounded(to)} or below" } else { "{rounded(from)} to {rounded(to)}" }
 }
 
 pub fn without_ends(run: Run) -> Text {
   from = run.from
-    else return if run.to is some(to) { "below {in_brief(to)}" } else { "at any price" }
-  to = run.to else return "above {in_brief(from)}"
-  "between {in_brief(from)} and {in_brief(to)}"
+    else return if run.to is some(to) { "below {rounded(to)}" } else { "at any price" }
+  to = run.to else return "above {rounded(from)}"
+  "between {rounded(from)} and {rounded(to)}"
 }
 
 // From one corner to the next, if there is one.

@@ -40,7 +40,7 @@ pub fn crossings(frame: Frame, curve: Curve) -> List<ExactPrice> {
 pub fn break_evens(frame: Frame, curve: Curve) -> List<Label> {
   is_above = are_break_evens_above(frame, curve)
   labels = crossings(frame, curve).map(price => {
-    label = Label { text: figures.brief(price), x: frame.exact_x(price) }
+    label = Label { text: figures.nearest(price), x: frame.exact_x(price) }
     is_left = (curve.stretch_at(price).slope > 0) == is_above
     half = label.width() / 2.0
     x = if is_left { label.x - half } else { label.x + half }
@@ -87,11 +87,11 @@ pub fn beyond(frame: Frame, curve: Curve) -> List<Text> {
   hidden = levels.break_evens(curve).filter(it => it.is_point() and not frame.range.has(it.from))
   var notes = List<Text>()
   if hidden.last_where(it => frame.exact_x(it.from) < 0.0) is some(left) {
-    notes.push("← Breaks even at {figures.brief(left.from)}")
+    notes.push("← Breaks even at {figures.nearest(left.from)}")
   }
 
   if hidden.first_where(it => frame.exact_x(it.from) > 0.0) is some(right) {
-    notes.push("Breaks even at {figures.brief(right.from)} →")
+    notes.push("Breaks even at {figures.nearest(right.from)} →")
   }
 
   notes

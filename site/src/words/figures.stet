@@ -49,23 +49,13 @@ pub fn nearest(price: ExactPrice) -> Text {
   if is_whole_ticks(price) { decimal(ticks) } else { "≈\u{a0}{decimal(ticks)}" }
 }
 
-// The exact price, unless its fraction is too long to take in at a glance.
-pub fn brief(price: ExactPrice) -> Text {
-  if is_readable(price) { exact(price) } else { nearest(price) }
-}
-
-pub fn is_readable(price: ExactPrice) -> Bool {
-  per_dollar = price.bottom * ticks_per_dollar
-  is_whole_ticks(price) or per_dollar / greatest_common_divisor(price.top, per_dollar) < 100
-}
-
 pub fn span(prices: Span) -> Text {
-  if prices.is_point() { return brief(prices.from) }
+  if prices.is_point() { return nearest(prices.from) }
   match (prices.from.top == 0, prices.to) {
     (true, none) => "any price"
-    (true, some(to)) => "{brief(to)} or below"
-    (false, none) => "{brief(prices.from)} or above"
-    (false, some(to)) => "{brief(prices.from)} to {brief(to)}"
+    (true, some(to)) => "{nearest(to)} or below"
+    (false, none) => "{nearest(prices.from)} or above"
+    (false, some(to)) => "{nearest(prices.from)} to {nearest(to)}"
   }
 }
 

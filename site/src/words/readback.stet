@@ -71,20 +71,15 @@ fn break_even(curve: Curve) -> Figure {
   }
 
   value = figures.listed(spans.map(it => figures.span(it)))
-  Figure { label: "Break-even", value, note: other_spelling(spans) }
+  Figure { label: "Break-even", value, note: exact_spelling(spans) }
 }
 
-// Gives the decimals for prices that are shown as fractions, and the fractions for any that are
-// shown rounded.
-fn other_spelling(spans: [Span]) -> Text {
+// Gives the fractions, if any break-even is shown rounded.
+fn exact_spelling(spans: [Span]) -> Text {
   if spans.all(it => figures.is_whole_ticks(it.from)) { return "exactly" }
 
-  points = spans.filter(it => it.is_point()).map(it => it.from)
-  if points.all(it => figures.is_readable(it)) {
-    return figures.listed(points.map(it => figures.nearest(it)))
-  }
-
-  "exactly {figures.listed(points.map(it => figures.exact(it)))}"
+  points = spans.filter(it => it.is_point())
+  "exactly {figures.listed(points.map(it => figures.exact(it.from)))}"
 }
 
 // It's none just when the loss has a limit.
@@ -103,7 +98,7 @@ fn unlimited_loss_words(curve: Curve) -> Text {
 
   last =
     levels.break_evens(curve).last() else panic("a falling line that starts above zero crosses it")
-  "{growth} The profit is gone at {figures.brief(last.from)}."
+  "{growth} The profit is gone at {figures.nearest(last.from)}."
 }
 
 // Where the trade makes money and where it loses, as a sentence for each that happens.
@@ -126,9 +121,9 @@ pub fn outcome(curve: Curve) -> Text {
 fn between(from: ExactPrice?, to: ExactPrice?) -> Text {
   match (from, to) {
     (none, none) => "at any price"
-    (none, some(high)) => "below {figures.brief(high)}"
-    (some(low), none) => "above {figures.brief(low)}"
-    (some(low), some(high)) => "between {figures.brief(low)} and {figures.brief(high)}"
+    (none, some(high)) => "below {figures.nearest(high)}"
+    (some(low), none) => "above {figures.nearest(low)}"
+    (some(low), some(high)) => "between {figures.nearest(low)} and {figures.nearest(high)}"
   }
 }
 

@@ -17,12 +17,12 @@ test "an iron condor's figures say where each is reached" {
   expect unlimited_loss(curve_of(notes)) is none
 }
 
-test "a break-even that no decimal can write is a fraction" {
+test "a break-even that no decimal can write is rounded, and keeps its fraction" {
   expect summary("+100c @ 1, +2 100c @ 0") == [
     "$1, you pay",
     "Unlimited, as the price rises",
     "$1, at 100 or below",
-    "100\u{a0}1/3, ≈\u{a0}100.3333",
+    "≈\u{a0}100.3333, exactly 100\u{a0}1/3",
   ]
 }
 
