@@ -117,6 +117,14 @@ test "a missing premium and a date in the past are pointed out" {
   ]
 }
 
+test "swapped premiums that look like free money are pointed out" {
+  tab = open_with("buy 10 Mar28 95/100 ps @ 4/2")
+  expect tab.texts(css(".caution"))
+    == ["This makes money at any price. Check its premiums, in case they're swapped."]
+  tab.type("Shorthand", "buy 10 Mar28 95/100 ps @ 2/4")
+  expect tab.count(css(".caution")) == 0
+}
+
 test "the guide adds a line to the pad" {
   tab = open_with("# mine")
   tab.click("How to write it")

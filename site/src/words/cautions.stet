@@ -2,7 +2,9 @@
 import time { Date }
 import ./figures
 import ../payoff/curve { Curve }
-import ../payoff/leg { Leg }
+import ../payoff/extremes
+import ../payoff/leg { Leg, profit }
+import ../payoff/price { ExactPrice }
 import ../shorthand/reading { Reading }
 
 pub fn about(curve: Curve, read: Reading, today: Date) -> List<Text> {
@@ -26,7 +28,17 @@ pub fn about(curve: Curve, read: Reading, today: Date) -> List<Text> {
     )
   }
 
+  if always_gains(curve) {
+    found.push("This makes money at any price. Check its premiums, in case they're swapped.")
+  }
+
   found
+}
+
+fn always_gains(curve: Curve) -> Bool {
+  claim result == every price: ExactPrice { profit(curve.legs, price) > 0 }
+
+  extremes.worst(curve) is :limited(least) and least > 0
 }
 
 // Only one trade's cards are shown, but a verdict rests on the premiums of both.

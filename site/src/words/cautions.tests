@@ -28,3 +28,9 @@ test "shares with no date are pointed out on their card, if the trade has option
   ]
   for (notes, counts) in cases { expect on_each_date(notes).map(it => it.size) == counts }
 }
+
+test "only a date that makes money at every price is told to check its premiums" {
+  check = "This makes money at any price. Check its premiums, in case they're swapped."
+  expect on_each_date("Mar 95/100 ps @ 2/4\nJun 95/100 ps @ 2.0001/2") == [[], [check]]
+  expect on_each_date(each("95/100 ps @ 2/2", "95/105 box @ 11", "-100c @ 1,000")) == [[]]
+}
