@@ -49,3 +49,18 @@ test "a break-even in sixtieths is a decimal everywhere, with its fraction under
   expect tab.texts(css(".loss-warning"))[0].ends_with("The profit is gone at {high}.")
   expect tab.texts(css(".break-even")) == [low, high]
 }
+
+test "all four strikes of an index iron condor are labeled over their corners, with no overlap" {
+  strikes = each("5,800/5,850/6,150/6,200", "5,845/5,850/6,150/6,155")
+  tab = open_with("sell 25 Jun28 {strikes} ic @ 17.85")
+  tab.resize(1366, 800)
+  expect tab.texts(css(".strike")).join("/") == strikes
+
+  (boxes, corners) = (tab.bounding_boxes(css(".strike")), tab.bounding_boxes(css(".corner")))
+  for i, box in boxes {
+    expect (box.x + box.width / 2.0 - corners[i].x - corners[i].width / 2.0).abs() < 1.0
+    for left in boxes[..i] {
+      expect left.x + left.width < box.x or (left.y - box.y).abs() >= box.height
+    }
+  }
+}

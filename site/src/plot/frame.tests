@@ -48,9 +48,10 @@ test "the shading changes color where the line crosses zero" {
   expect path(losses) == "0.0,10.0 0.0,12.0 25.0,10.0 100.0,10.0 100.0,10.0"
 }
 
-test "a label that would overlap is left out" {
-  curve = curve_of("100c, 101c, 200c")
-  expect labels.strikes(frame_of(curve), curve).map(it => it.text) == ["100", "200"]
+test "a strike that would overlap is raised, and left out if it would overlap there too" {
+  curve = curve_of("100c, 101c, 102c, 200c")
+  expect labels.strikes(frame_of(curve), curve).map(it => (it.text, it.is_raised))
+    == [("100", false), ("101", true), ("200", false)]
 }
 
 test "the smallest and the largest trades can be framed" {

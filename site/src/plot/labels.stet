@@ -13,7 +13,7 @@ const pixels_per_character = 7.0
 const overhang = 18.0
 
 // `x` is the middle of the text.
-pub data Label { text: Text, x: F64 }
+pub data Label { text: Text, x: F64, is_raised: Bool = false }
 
 pub fn Label.width(self) -> F64 { F64(@text.char_count()) * pixels_per_character + 12.0 }
 
@@ -25,9 +25,12 @@ pub fn corners(frame: Frame, curve: Curve) -> List<Price> {
   curve.stretches[1..].map(it => it.from).filter(it => frame.range.has(ExactPrice.whole(it)))
 }
 
+// A strike that has no room beside the one before goes in a second row.
 pub fn strikes(frame: Frame, curve: Curve) -> List<Label> {
-  spaced(frame, corners(frame, curve)
-    .map(it => Label { text: figures.decimal(it), x: frame.x(it) }))
+  all = corners(frame, curve).map(it => Label { text: figures.decimal(it), x: frame.x(it) })
+  lower = spaced(frame, all)
+  upper = spaced(frame, all.filter(it => not lower.has(it)))
+  (lower + upper.map(it => Label { ..it, is_raised: true })).sorted_by(it => it.x)
 }
 
 pub fn crossings(frame: Frame, curve: Curve) -> List<ExactPrice> {
