@@ -1,14 +1,13 @@
 // Sorts a line's tokens into clauses, each of which says
 //
-//     [side] [quantity] [dates] strikes [ratio] structure [@ premiums [cr or db]]
+//     [side] [quantity] [ticker] [dates] strikes [ratio] structure [@ premiums [cr or db]]
 //
-// The dates, strikes, ratio and structure may come in any order.
+// The dates, strikes, ratio and structure may come in any order, and the ticker anywhere between
+// the side and the strikes.
 import time { Date }
 import ./problem { Place, refuse }
-import ./tokens { Piece, Side, Token }
+import ./tokens { Direction, Piece, Side, Token }
 import ../payoff/price { Price }
-
-pub type Direction = debit | credit
 
 pub data Clause {
   place: Place,
@@ -20,16 +19,21 @@ pub data Clause {
   words: List<Text> = [],
   premiums: List<Price> = [],
   direction: Direction? = none,
+  // It names a ticker, which is the whole trade's.
+  has_ticker: Bool = false,
+  // Where it has a ticker after its strikes.
+  late_ticker: Place? = none,
   // A number before the @ is in dollars or in contracts, so it can't be a number of shares.
   has_unit: Bool = false,
   // Its date has only a space between it and the next order, as Jun has in "-100c Jun +110c".
   is_date_between: Bool = false,
-  // Only a space comes between it and a date before it, as in "Jun +110c".
-  is_after_date: Bool = false,
+  // Only a space comes between it and the clause before, as in "Jun +110c".
+  is_joined: Bool = false,
 }
 
-pub fn Clause.is_only_a_date(self) -> Bool {
-  @dates.size == 1 and self == Clause { place: @place, dates: @dates }
+// A heading orders nothing. It only gives a date, a ticker or both.
+pub fn Clause.is_heading(self) -> Bool {
+  @dates.size <= 1 and self == Clause { place: @place, dates: @dates, has_ticker: @has_ticker }
 }
 
 type Reader { tokens: [Token], at: Size = 0 }
@@ -61,13 +65,14 @@ fn Reader.refuse_here(self, message: Str) -> never {
 
 fn Reader.clause(edit self) -> Clause {
   var clause = Clause { place: @tokens[@at].place }
-  clause.is_after_date = @at > 0 and @tokens[@at - 1].piece is :date(_)
+  clause.is_joined = @at > 0 and @tokens[@at - 1].piece is not :separator
   if @peek() is some(:side(side)) {
     clause.side = side
     @at += 1
   }
 
   start = @at
+  if @peek() is some(:ticker(_)) { @read_term(edit clause) }
   clause.quantity = @quantity()
   while not @is_at_end() and @peek() is not some(:at) { @read_term(edit clause) }
   clause.has_unit = @tokens[start..@at].any(it => it.is_in_dollars or it.piece == :contracts)
@@ -83,7 +88,8 @@ fn Reader.clause(edit self) -> Clause {
 // The first number is a quantity unless the structure comes next, as it does in "100c".
 fn Reader.quantity(edit self) -> Price? {
   some(:number(quantity)) = @peek() else return none
-  if @peek(ahead: 1) is not some(:number(_) | :times | :contracts | :date(_) | :ratio(_, _)) {
+  if @peek(ahead: 1)
+      is not some(:number(_) | :times | :contracts | :ticker(_) | :date(_) | :ratio(_, _)) {
     return none
   }
 
@@ -104,6 +110,11 @@ fn Reader.read_term(edit self, edit clause: Clause) {
     :date(_) => @refuse_here("This order already has a date.")
     :ratio(bought, sold) if clause.ratio is none => {
       clause.ratio = (bought, sold)
+      @at += 1
+    }
+    :ticker(_) => {
+      clause.has_ticker = true
+      if not clause.strikes.is_empty() { clause.late_ticker = @tokens[@at].place }
       @at += 1
     }
     :word(word) => {
@@ -144,7 +155,7 @@ fn Reader.read_premiums(edit self, edit clause: Clause) {
   if @peek() is not some(:number(_)) { @refuse_here("A premium has to follow the @.") }
 
   clause.premiums = @numbers()
-  if @peek() is some(:word(word)) and direction_of(word) is some(direction) {
+  if @peek() is some(:word(word)) and tokens.direction_of(word) is some(direction) {
     clause.direction = direction
     @at += 1
   }
@@ -152,10 +163,4 @@ fn Reader.read_premiums(edit self, edit clause: Clause) {
   if not @is_at_end() {
     @refuse_here("The premium ends an order. Start the next with buy, sell or a new line.")
   }
-}
-
-table direction_of(word: Str) -> Direction? {
-  "cr" or "credit" => :credit
-  "db" or "debit"  => :debit
-  else             => none
 }

@@ -23,7 +23,7 @@ test "a number by itself is a strike" {
 test "a side or a separator starts another clause" {
   found = read("Mar +1 100c @ 4 -1 110c;; 90p")
   expect found.map(it => (it.place.start, it.place.end)) == [(0, 3), (4, 15), (16, 23), (26, 29)]
-  expect found.map(it => it.is_only_a_date()) == [true, false, false, false]
+  expect found.map(it => it.is_heading()) == [true, false, false, false]
 }
 
 test "a clause that could be misread is refused" {

@@ -26,6 +26,7 @@ pub data Order {
 
 // `carried` is the expiry for a clause that gives none.
 pub fn Order.new(clause: Clause, carried: Expiry, size: ContractSize) -> Order {
+  check_ticker(clause)
   structure = structure_of(clause)
   if structure == :stock { return stock_order(clause, carried) }
 
@@ -44,6 +45,20 @@ pub fn Order.new(clause: Clause, carried: Expiry, size: ContractSize) -> Order {
 
 pub fn Order.on(self, expiry: Expiry) -> Order {
   Order { ..self, legs: @legs.map(leg => Leg { ..leg, expiry }) }
+}
+
+// Any slip in capitals looks like a ticker, as in "SEL 10 100c" or "BUY 100 CLAL".
+fn check_ticker(clause: Clause) {
+  if clause.late_ticker is some(place) and Structure.named(clause.words) is not some(:stock) {
+    refuse(
+      place,
+      "This is read as a ticker, which goes before the strikes, as in buy 10 AAPL 100c.",
+    )
+  }
+
+  if clause.has_ticker and clause.side is none {
+    refuse(clause.place, "An order with a ticker has to say buy or sell, as in sell 10 AAPL 100c.")
+  }
 }
 
 fn structure_of(clause: Clause) -> Structure {

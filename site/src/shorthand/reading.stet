@@ -11,7 +11,7 @@ import ../payoff/trade
 pub const max_legs = 100
 
 // A line that has a problem gives no orders.
-pub data Reading { orders: List<Order> = [], problems: List<Problem> = [] }
+pub data Reading { orders: List<Order> = [], problems: List<Problem> = [], ticker: Text? = none }
 
 pub fn Reading.legs(self) -> List<Leg> { @orders.flat_map(order => order.legs) }
 
@@ -21,7 +21,12 @@ pub fn Reading.is_complete(self) -> Bool { @problems.is_empty() }
 
 // What a line takes from those before it. `is_open` is true after one that ends in a comma or
 // "and".
-type Carried { date: Expiry = none, is_after_sale: Bool = false, is_open: Bool = false }
+type Carried {
+  date: Expiry = none,
+  ticker: Text? = none,
+  is_after_sale: Bool = false,
+  is_open: Bool = false,
+}
 
 pub fn read(notes: Str, today: Date, size: ContractSize) -> Reading {
   var reading = Reading {}
@@ -42,6 +47,7 @@ pub fn read(notes: Str, today: Date, size: ContractSize) -> Reading {
     reading.orders.append(orders)
   }
 
+  reading.ticker = carried.ticker
   reading.with_stock_dated()
 }
 
@@ -55,6 +61,7 @@ fn read_line(
   if line.is_empty() { return [] }
   if not carried.is_open and line[0].piece != :separator { carried.is_after_sale = false }
   carried.is_open = line[line.size - 1].piece == :separator
+  settle_ticker(line, edit carried.ticker)
 
   var orders = List<Order>()
   clauses = clause.clauses(line)
@@ -64,7 +71,7 @@ fn read_line(
       carried.date = date
     }
 
-    if clause.is_only_a_date() { continue }
+    if clause.is_heading() { continue }
 
     // An order with no side is bought, but "sell 100c and 110c" doesn't mean that.
     if carried.is_after_sale and clause.side is none {
@@ -74,8 +81,9 @@ fn read_line(
     carried.is_after_sale = clause.side == some(:sell)
 
     var order = Order(clause, carried.date, size)
-    is_dated =
-      not clause.dates.is_empty() or (clause.is_after_date and clauses[i - 1].is_only_a_date())
+    is_after_date =
+      clause.is_joined and clauses[i - 1].is_heading() and not clauses[i - 1].dates.is_empty()
+    is_dated = not clause.dates.is_empty() or is_after_date
     order.is_undated_stock = not is_dated and not order.legs[0].is_option()
     orders.push(order)
     if orders.sum(it => it.legs.size) > room {
@@ -84,6 +92,25 @@ fn read_line(
   }
 
   orders
+}
+
+// The first ticker that's written is the whole trade's, and any other is refused.
+fn settle_ticker(line: [tokens.Token], edit ticker: Text?) {
+  claim if old ticker is some(first) { ticker == some(first) }
+  claim if succeeds {
+    every token in line {
+      if token.piece is :ticker(name) { ticker == some(name) }
+    }
+  }
+
+  for token in line {
+    :ticker(name) = token.piece else continue
+    if ticker is some(first) and first != name {
+      refuse(token.place, "A trade has one ticker, but this one has both {first} and {name}.")
+    }
+
+    ticker = name
+  }
 }
 
 // In "Mar -100c Jun +100c", June could be the date of either order. In "-100c Jun +100c Sep" it

@@ -22,3 +22,7 @@ pub fn curve_of(notes: Str, size: ContractSize = :one) -> Curve {
   [curve] = trade.curves(legs_of(notes, size: size)) else panic("{notes} should have one expiry")
   curve
 }
+
+pub fn problems_of(notes: Str) -> List<Text> {
+  read_notes(notes).problems.map(it => "{it.place.line}: {it.message}")
+}

@@ -35,6 +35,11 @@ pub fn Structure.named(words: [Text]) -> Structure? {
   spelled(name) else spelled(try name.strip_suffix("s"))
 }
 
+pub fn is_in_a_name(word: Str) -> Bool {
+  Structure.named([word]) is not none
+    or Structure.all.any(it => it.names().any(name => name.split(' ').any(part => part == word)))
+}
+
 table in_full(word: Str) -> Str {
   "c"  => "call"
   "p"  => "put"

@@ -1,12 +1,14 @@
-// Cuts a line of shorthand into numbers, dates, words and signs.
+// Cuts a line of shorthand into numbers, dates, tickers, words and signs.
 import time { Date }
 import ./dates
 import ./problem { Place, refuse }
+import ./structures
 import ../payoff/price { Price, ticks_per_dollar }
 
 pub const max_number = 1_000_000
 
 pub type Side = buy | sell
+pub type Direction = debit | credit
 
 pub type Piece =
   | side(Side)
@@ -14,6 +16,7 @@ pub type Piece =
   | number(Price)
   | date(Date)
   | ratio(bought: Int, sold: Int)
+  | ticker(Text)
   | word(Text)
   | times
   | contracts
@@ -25,14 +28,25 @@ pub data Token { piece: Piece, place: Place, is_in_dollars: Bool }
 
 const digits = ascii_set("0123456789")
 const letters = ascii_set_where(c => c is 'a'..='z')
+const capitals = ascii_set_where(c => c is 'A'..='Z')
+const max_ticker_size = 5
 const iso_date_size = 10
 const minus_signs = ["-", "−", "–"]
 
-type Scanner { text: Str, line: Size, today: Date, start: Size = 0, at: Size = 0 }
+// `text` is what was `typed`, in lower case and without its note.
+type Scanner {
+  typed: Str,
+  text: Str,
+  line: Size,
+  today: Date,
+  start: Size = 0,
+  at: Size = 0,
+  last_number_end: Size? = none,
+}
 
 pub fn scan(text: Str, line: Size, today: Date) -> List<Token> {
   shorthand = without_note(text)
-  var scanner = Scanner { text: shorthand, line, today }
+  var scanner = Scanner { typed: text, text: shorthand, line, today }
   var tokens = List<Token>()
   while scanner.at < scanner.text.size {
     scanner.start = scanner.at
@@ -48,7 +62,7 @@ pub fn scan(text: Str, line: Size, today: Date) -> List<Token> {
 // Every date on a line, even one that comes after a mistake.
 pub fn dates_in(text: Str, line: Size, today: Date) -> List<(Date, Place)> {
   shorthand = without_note(text)
-  var scanner = Scanner { text: shorthand, line, today }
+  var scanner = Scanner { typed: text, text: shorthand, line, today }
   var found = List<(Date, Place)>()
   while scanner.at < scanner.text.size {
     scanner.start = scanner.at
@@ -69,6 +83,7 @@ fn Scanner.is_beside_dollar_sign(self) -> Bool {
 
 // Returns none for a space, or anything else that means nothing.
 fn Scanner.next_piece(edit self) -> Piece? {
+  if @ticker() is some(ticker) { return :ticker(ticker) }
   if @iso_date() is some(date) { return :date(date) }
   if @month_date() is some(date) { return :date(date) }
   if @ratio() is some(ratio) { return ratio }
@@ -89,6 +104,38 @@ table word_piece(word: Str) -> Piece {
   "at"                                => :at
   "and"                               => :separator
   else                                => :word(word)
+}
+
+pub table direction_of(word: Str) -> Direction? {
+  "cr" or "credit" => :credit
+  "db" or "debit"  => :debit
+  else             => none
+}
+
+// Reads a ticker such as AAPL, BRK.B or $MAR. In 90$P, the $ is the number's.
+fn Scanner.ticker(edit self) -> Text? {
+  if @last_number_end == some(@at) { return none }
+
+  is_marked = @text[@at] == '$'
+  start = if is_marked { @at + 1 } else { @at }
+  name_end = @typed.skip(start, capitals)
+  if not (1 <= name_end - start <= max_ticker_size) { return none }
+  if not is_marked and is_shorthand(@text[start..name_end]) { return none }
+
+  // It has to be a whole word, or 10K would be ten of K.
+  end = if @typed.bytes[name_end..] is ['.', 'A'..='Z', ..] { name_end + 2 } else { name_end }
+  if start > 0 and digits.has(@text[start - 1]) { return none }
+  if @text.bytes[end..] is ['a'..='z' | '0'..='9', ..] { return none }
+
+  @at = end
+  Text(@typed[start..end])
+}
+
+fn is_shorthand(word: Str) -> Bool {
+  word_piece(word) is not :word(_)
+    or direction_of(word) is not none
+    or dates.month_number(word) is not none
+    or structures.is_in_a_name(word)
 }
 
 fn Scanner.symbol(edit self) -> Piece? {
@@ -174,6 +221,7 @@ fn Scanner.number_end(self, from: Size) -> Size {
 
 fn Scanner.number(edit self) -> Price {
   @at = @number_end(@at)
+  @last_number_end = @at
   (grouped, point) = @text[@start..@at].cut('.')
   decimals = point else ""
   if not is_grouped_in_threes(grouped)

@@ -20,6 +20,10 @@ test "a year doesn't make a sale of Mar-27, or run into the next number" {
   expect in_april("Mar, 100c") == "Mar27, 100c"
 }
 
+test "a ticker never gets a year" {
+  expect in_april("$MAR\n+1 $MAR MAR 100c €") == "$MAR\n+1 $MAR MAR27 100c €"
+}
+
 test "a year is written for a reader whose day is behind the writer's" {
   expect write_in("Mar 100c", day("2027-03-20"), day("2027-03-19")).text == "Mar28 100c"
 }
@@ -33,7 +37,7 @@ test "a year that two digits can't give has four" {
 const scraps: List<Text> = [
   "Mar", "5Mar", "dec", "29Feb", "Jun27", "2027-03-19", " ", " ", "\n", "\n", "+", "-", "–", ",",
   ".", "/", "$", "#", "€", "27", "5", "x", "1x2", "100c", ".5p", " 100 cal", " sh @ 9", "\n-Mar",
-  " 100c\n",
+  " 100c\n", "$MAR", "IBM",
 ]
 
 // This goes past 2100.
@@ -50,7 +54,7 @@ fn expect_same_meaning(notes: Str, typed_on: Date, today: Date) {
   // Dates end in 9999, so a month that's typed late in that year is refused, and has no day to
   // keep.
   if typed_on.year < 9999 {
-    expect after.legs() == before.legs()
+    expect after.legs() == before.legs() and after.ticker == before.ticker
     expect after.problems.map(it => it.place.line) == before.problems.map(it => it.place.line)
   }
 

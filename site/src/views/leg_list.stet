@@ -27,7 +27,7 @@ view OrderLegs(order: Order, first_number: Int) {
           <span class="leg-number">"{first_number + i}"</span>
           <div>
             <p class="heading">
-              <b class="title">{legs.title(leg, desk.written.size)}</b>
+              <b class="title">{legs.title(leg, desk.written.size, ticker: desk.read.ticker)}</b>
               if leg.expiry is not none { <span class="expiry">{figures.expiry(leg.expiry)}</span> }
             </p>
             <p class="meaning">{legs.meaning(leg)}</p>

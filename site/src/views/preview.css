@@ -12,7 +12,9 @@ h2 { font-family: var(--font-heading); font-size: 1.85rem; line-height: 1.15 }
 .sketch { padding: 2rem 1.5rem }
 
 .expiry-card { display: grid; grid-template-columns: minmax(0, 1fr); gap: 0.9rem; padding: 1.25rem 1.5rem; container-type: inline-size }
-.expiry-card > header { display: flex; flex-wrap: wrap; align-items: center; justify-content: space-between; gap: 0.5rem }
+.expiry-card > header { display: flex; flex-wrap: wrap; align-items: center; gap: 0.5rem }
+.expiry-card h2 { margin-right: auto }
+.ticker { font-weight: 700 }
 .outcome { margin-top: -0.5rem; color: var(--muted-foreground) }
 
 .figures { display: grid; grid-template-columns: repeat(4, auto); gap: 0.75rem 1.5rem; padding-top: 0.9rem; border-top: 1px solid var(--border) }

@@ -56,6 +56,7 @@ view ExpiryCard(curve: Curve) {
     <article class="expiry-card panel">
       <header>
         <h2>{@name.title}</h2>
+        if desk.read.ticker is some(ticker) { <span class="badge ticker">{ticker}</span> }
         <span class="badge">
           <Icon name={icons.calendar}/>
           {figures.expiry(curve.expiry)}

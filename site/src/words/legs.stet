@@ -4,14 +4,16 @@ import ../payoff/leg { Kind, Leg }
 import ../payoff/price { Money }
 import ../shorthand/order { ContractSize, Order }
 
-pub fn title(leg: Leg, size: ContractSize) -> Text {
+pub fn title(leg: Leg, size: ContractSize, ticker: Text? = none) -> Text {
   side = if leg.units > 0 { "Buy" } else { "Sell" }
-  if not leg.is_option() {
-    return "{side} {shares(leg)} at {figures.decimal(leg.strike)}"
+  (count, kind, at) = if leg.is_option() {
+    (leg.units.abs() / size.shares, leg.kind.name, "struck at")
+  } else {
+    (leg.units.abs(), "share", "at")
   }
 
-  contracts = leg.units.abs() / size.shares
-  "{side} {contracts.with_noun(leg.kind.name, "{leg.kind.name}s")} struck at {figures.decimal(leg.strike)}"
+  noun = if ticker is some(name) { "{name} {kind}" } else { Text(kind) }
+  "{side} {count.with_noun(noun, "{noun}s")} {at} {figures.decimal(leg.strike)}"
 }
 
 pub fn meaning(leg: Leg) -> Text {
