@@ -78,6 +78,22 @@ test "one option with no date holds back the verdict on every date" {
     == ["Not compared yet", "B needs a date on each of its options, to be compared with A."]
 }
 
+test "trades on different tickers aren't compared or drawn together, even if a date is missing" {
+  (date, shown) = each(("Jun28", "16 Jun 2028"), ("", "No date"))
+  tab = open_both("-1 AAPL Jun28 100c @ 2", "")
+  axis = tab.texts(css(".price-tick"))
+  tab.type("Shorthand for trade B", "-1 MSFT {date} 400c @ 2")
+  expect verdict(tab) == [
+    "Different tickers",
+    "A is on AAPL and B is on MSFT, so their payoffs aren't compared.",
+    "16 Jun 2028: A has an unlimited loss.",
+    "{shown}: B has an unlimited loss.",
+  ]
+  expect tab.count(css(".rival, .legend")) == 0 and tab.texts(css(".price-tick")) == axis
+  tab.click("Show B")
+  expect tab.count(css(".rival, .legend")) == 0 and tab.texts(css(".ticker")) == ["MSFT"]
+}
+
 test "trades are compared date by date" {
   tab = open_both("+Mar27 100c +Jun27 100p", "+Mar27 100c +Sep27 100p")
   expect verdict(tab) == [

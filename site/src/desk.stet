@@ -95,8 +95,7 @@ pub live curves = trade.curves(@read.legs())
 
 // The curves of the trade that isn't shown, to draw behind those of the one that is.
 live other_curves: List<Curve> = {
-  other = reading_of(@shown.other())
-  if @written.is_comparing and other.is_complete() { trade.curves(other.legs()) } else { [] }
+  if @written.is_comparing { @read.rival_curves(reading_of(@shown.other())) } else { [] }
 }
 
 pub fn rival_of(curve: Curve) -> Curve? {

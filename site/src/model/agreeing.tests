@@ -3,12 +3,11 @@ import random
 import ./cards { Card, expected_cards }
 import ./deals { Day, Deal, Deals, positions, shorthand }
 import ./trying { corners }
-import ./verdicts { Rewrite, beside, expected_verdict, rewritten }
-import ../payoff/compare
+import ./verdicts { Rewrite, beside, expected_apart, expected_verdict, rewritten }
 import ../payoff/curve { Curve }
-import ../payoff/leg { Leg }
 import ../payoff/trade
 import ../shorthand/order { ContractSize }
+import ../shorthand/reading { Reading }
 import ../shorthand/samples { legs_of, read_notes }
 import ../words/figures
 import ../words/readback
@@ -63,10 +62,10 @@ test "each slope is explained by what its legs do" (deals: Deals, size: Contract
   }
 }
 
-fn verdict_words(first: [Leg], second: [Leg]) -> List<Text> {
-  dates = compare.compare(first, second)
-  heading = Text(verdict.likeness(dates).title)
-  if verdict.date_advice(dates) is some(advice) {
+fn verdict_words(first: Reading, second: Reading) -> List<Text> {
+  found = verdict.between(first, second)
+  (heading, dates) = (Text(found.likeness.title), found.dates)
+  if found.reason is some(advice) {
     return [heading, advice] + dates.filter_map(it => {
       "{figures.expiry(it.first.expiry)}: {try verdict.unlimited_losses(it)}"
     })
@@ -84,8 +83,8 @@ fn verdict_words(first: [Leg], second: [Leg]) -> List<Text> {
 test "a comparison agrees with trying prices" (deals: Deals, rewrite: Rewrite, size: ContractSize) {
   others = rewritten(deals, rewrite)
   expect verdict_words(
-    legs_of(shorthand(deals), size: size),
-    legs_of(shorthand(others), size: size),
+    read_notes(shorthand(deals), size: size),
+    read_notes(shorthand(others), size: size),
   ) == expected_verdict(positions(deals, size.shares), positions(others, size.shares))
 }
 
@@ -120,10 +119,10 @@ test "if each option has its own date, reordering lines changes no figure and no
   (before, after) = (read_notes(shorthand(deals)), read_notes(shorthand(shuffled)))
   expect trade.curves(after.legs()).map(it => card_of(it))
     == trade.curves(before.legs()).map(it => card_of(it))
-  expect verdict.likeness(compare.compare(before.legs(), after.legs())) == :same
+  expect verdict.between(before, after).likeness == :same
   for other in [read_notes(shorthand(others)), read_notes("1 share @ 20")] {
-    expect verdict_words(after.legs(), other.compared_with(after).legs())
-      == verdict_words(before.legs(), other.compared_with(before).legs())
+    expect verdict_words(after, other.compared_with(after))
+      == verdict_words(before, other.compared_with(before))
   }
 }
 
@@ -133,6 +132,22 @@ test "leaving the date off a trade never makes it differ from itself" (drawn: De
   (undated, dated) =
     (deals.map(it => Deal { ..it, day: :undated }), deals.map(it => Deal { ..it, day: :march }))
   (first, second) = each((undated, dated), (dated, undated))
-  expect verdict_words(legs_of(shorthand(first)), legs_of(shorthand(second)))[0]
+  expect verdict_words(read_notes(shorthand(first)), read_notes(shorthand(second)))[0]
     == "Not compared yet"
+}
+
+test "trades on different tickers are kept apart, however alike" (deals: Deals, rewrite: Rewrite) {
+  others = rewritten(deals, rewrite)
+  (a, b) = (read_notes("AAPL\n{shorthand(deals)}"), read_notes("{shorthand(others)}\nMSFT"))
+  expect verdict_words(a.compared_with(b), b.compared_with(a))
+    == expected_apart(positions(deals, 1), positions(others, 1))
+  expect a.rival_curves(b).is_empty() and b.rival_curves(a).is_empty()
+}
+
+test "one ticker between two trades changes no verdict" (deals: Deals, rewrite: Rewrite) {
+  others = rewritten(deals, rewrite)
+  (first, second) = each(("AAPL", ""), ("", "AAPL"), ("AAPL", "$AAPL"))
+  (a, b) = (read_notes("{first}\n{shorthand(deals)}"), read_notes("{second}\n{shorthand(others)}"))
+  expect verdict_words(a, b) == expected_verdict(positions(deals, 1), positions(others, 1))
+  expect a.rival_curves(b) == trade.curves(b.legs())
 }

@@ -4,6 +4,7 @@ import ./clause { Clause }
 import ./order { ContractSize, Order }
 import ./problem { Problem, refuse }
 import ./tokens
+import ../payoff/curve { Curve }
 import ../payoff/leg { Expiry, Leg }
 import ../payoff/trade
 
@@ -135,11 +136,24 @@ fn Reading.with_stock_dated(self) -> Reading {
 
 // Shares that have no date, and no option beside them, go with the other trade's earliest option.
 pub fn Reading.compared_with(self, other: Reading) -> Reading {
-  if @legs().any(leg => leg.is_option()) { return self }
+  if @legs().any(leg => leg.is_option()) or @different_tickers(other) is not none { return self }
 
   earliest = trade.earliest_option(other.legs()) else return self
   Reading {
     ..self,
     orders: @orders.map(it => if it.legs[0].expiry is none { it.on(earliest.expiry) } else { it }),
   }
+}
+
+// A trade with no ticker could be on the other's.
+pub fn Reading.different_tickers(self, other: Reading) -> (Text, Text)? {
+  (own, others) = (try @ticker, try other.ticker)
+  if own == others { none } else { (own, others) }
+}
+
+// The other trade's curves, if they may be shown beside this one's.
+pub fn Reading.rival_curves(self, other: Reading) -> List<Curve> {
+  claim if @ticker is some(a) and other.ticker is some(b) and a != b { result.is_empty() }
+
+  if other.is_complete() and @different_tickers(other) is none { trade.curves(other.legs()) } else { [] }
 }

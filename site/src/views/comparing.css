@@ -5,7 +5,7 @@
 .verdict[data-likeness="same"] { --tone: var(--gain); background: var(--success-soft) }
 .verdict[data-likeness="same_shape"] { --tone: var(--warning); background: var(--warning-soft) }
 .verdict[data-likeness="different"] { --tone: var(--primary-text); background: var(--selected) }
-.verdict[data-likeness="not_compared"] { --tone: var(--foreground); border-style: dashed }
+.verdict[data-likeness="not_compared"], .verdict[data-likeness="different_tickers"] { --tone: var(--foreground); border-style: dashed }
 
 h2 { display: flex; align-items: center; gap: 0.5rem; margin: 0; color: var(--tone); font-size: 1.1rem }
 .verdict p { margin: 0 }

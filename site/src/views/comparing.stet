@@ -5,10 +5,9 @@ import ./pad { Pad }
 import ./preview { Preview }
 import ../desk
 import ../notes { Trade }
-import ../payoff/compare { Comparison }
 import ../words/cautions
 import ../words/figures
-import ../words/verdict
+import ../words/verdict { Finding }
 
 pub view SecondTrade() {
   fn start() {
@@ -35,7 +34,7 @@ view Result() {
   } else if @first.orders.is_empty() or @second.orders.is_empty() {
     <p class="waiting">"Write a trade in each pad, to see if they have the same payoff."</p>
   } else {
-    <Verdict dates={compare.compare(@first.legs(), @second.legs())}/>
+    <Verdict finding={verdict.between(@first, @second)}/>
     for which in Trade.all {
       if cautions.about_verdict(desk.reading_of(which), which.letter) is some(caution) {
         <p class="caution">{caution}</p>
@@ -44,26 +43,24 @@ view Result() {
   }
 }
 
-view Verdict(dates: List<Comparison>) {
-  live likeness = verdict.likeness(dates)
-
-  <section class="verdict" data-likeness={@likeness.name}>
+view Verdict(finding: Finding) {
+  <section class="verdict" data-likeness={finding.likeness.name}>
     <h2>
-      match @likeness {
+      match finding.likeness {
         :same => <Icon name={icons.equal}/>
         :same_shape => <Icon name={icons.move_vertical}/>
-        :different => <Icon name={icons.equal_not}/>
+        :different | :different_tickers => <Icon name={icons.equal_not}/>
         :not_compared => <Icon name={icons.calendar}/>
       }
-      {@likeness.title}
+      {finding.likeness.title}
     </h2>
-    if verdict.date_advice(dates) is some(advice) { <p>{advice}</p> }
-    for i, date in dates key i {
+    if finding.reason is some(reason) { <p>{reason}</p> }
+    for i, date in finding.dates key i {
       losses = verdict.unlimited_losses(date)
-      if @likeness == :not_compared and losses is none { continue }
+      if finding.reason is not none and losses is none { continue }
       <p>
-        if dates.size > 1 { <b>"{figures.expiry(date.first.expiry)}: "</b> }
-        if @likeness != :not_compared { {verdict.detail(date)} }
+        if finding.dates.size > 1 { <b>"{figures.expiry(date.first.expiry)}: "</b> }
+        if finding.reason is none { {verdict.detail(date)} }
         if losses is some(warning) { <strong>" {warning}"</strong> }
       </p>
     }

@@ -7,17 +7,45 @@ import ../payoff/compare { Comparison }
 import ../payoff/curve { Curve }
 import ../payoff/extremes
 import ../payoff/price { Money }
+import ../shorthand/reading { Reading }
 
 // The trades are only as alike as they are on their least alike date.
-pub table Likeness | title: Str {
-  same             | "Same payoff"
-  same_shape       | "Same shape, at a different cost"
-  different        | "Different payoffs"
-  not_compared     | "Not compared yet"
+pub table Likeness  | title: Str {
+  same              | "Same payoff"
+  same_shape        | "Same shape, at a different cost"
+  different         | "Different payoffs"
+  not_compared      | "Not compared yet"
+  different_tickers | "Different tickers"
 }
 
-pub fn likeness(dates: [Comparison]) -> Likeness {
+// If there's a `reason` not to compare the trades, the dates only give their unlimited losses.
+pub data Finding { likeness: Likeness, reason: Text?, dates: List<Comparison> }
+
+pub fn between(first: Reading, second: Reading) -> Finding {
+  spec are_apart = first.ticker is some(a) and second.ticker is some(b) and a != b
+  claim (result.likeness == :different_tickers) == are_apart
+
+  // Legs on different tickers are never set against each other.
+  claim if are_apart {
+    result.reason is not none
+      and every it in result.dates { it.first.legs.is_empty() or it.second.legs.is_empty() }
+  }
+
+  if first.different_tickers(second) is some((a, b)) {
+    return Finding {
+      likeness: :different_tickers,
+      reason: "A is on {a} and B is on {b}, so their payoffs aren't compared.",
+      dates: compare.compare(first.legs(), []) + compare.compare([], second.legs()),
+    }
+  }
+
+  dates = compare.compare(first.legs(), second.legs())
+  Finding { likeness: likeness(dates), reason: date_advice(dates), dates }
+}
+
+fn likeness(dates: [Comparison]) -> Likeness {
   spec is_compared = needing_date(dates) is none
+  claim result != :different_tickers
   claim (result == :not_compared) == (not is_compared)
   claim (result == :same) == (is_compared and every it in dates { it.verdict == :same })
   claim (result == :different) == (is_compared and any it in dates { it.verdict == :different })
@@ -53,7 +81,7 @@ spec fn holds_option(curve: Curve) -> Bool {
   any leg in curve.legs { leg.kind != :stock }
 }
 
-pub fn date_advice(dates: [Comparison]) -> Text? {
+fn date_advice(dates: [Comparison]) -> Text? {
   which = try needing_date(dates)
   "{which.letter} needs a date on each of its options, to be compared with {which.other().letter}."
 }
