@@ -103,7 +103,7 @@ pub fn rival_of(curve: Curve) -> Curve? {
 }
 
 // Every graph shows the same prices, so that they line up.
-pub live fit = range.fit(@curves + @other_curves)
+pub live fit = range.fit(@curves + @other_curves, spot: @read.spot)
 
 // The legs that produce the picked slope.
 pub live drivers: List<Leg> = @curves.flat_map(curve => {

@@ -1,8 +1,10 @@
 // A trade that's quoted against its ticker and its spot.
 import test_tabs { css }
-import ./steps { figures, open_with }
+import ./steps { coordinate, figures, open_both, open_with }
 
 with test_tabs
+
+const hidden_tail = "+20 Jun28 100c @ 6\n-21 120c @ 1.50"
 
 test "a ticker shows on every leg and card, wherever it's written" {
   tab = open_with("+100 shares @ 98\n-1 Mar28 105c @ 2\n+2 BRK.B Jun28 90p @ 3")
@@ -18,4 +20,25 @@ test "a ticker shows on every leg and card, wherever it's written" {
 
   tab.type("Shorthand", "BUY 10 JUN28 100 CALL @ 4")
   expect tab.count(css(".ticker")) == 0 and figures(tab)[3] == "104"
+}
+
+test "a distant spot changes no figure, and is on the graph until it's zoomed" {
+  tab = open_with("{hidden_tail}\nref 100")
+  before = figures(tab)
+  tab.type("Shorthand", "{hidden_tail}\nref 40")
+  expect figures(tab) == before
+    and before == ["$8,850", "$31,150", "Unlimited", "104.425 and 431.50"]
+  expect tab.texts(css(".spot")) == ["Spot 40"]
+  expect coordinate(tab, css(".spot-line"), "x1")
+    == coordinate(tab, css(".price-tick", text: "40"), "x")
+  tab.click("Zoom in")
+  expect tab.count(css(".spot, .spot-line")) == 0
+}
+
+test "a spot doesn't hold for the other trade" {
+  tab = open_both("100c @ 2 ref 90", "100c @ 2")
+  tab.click("Show B")
+  expect tab.count(css(".spot")) == 0
+  tab.type("Shorthand for trade B", "100c @ 2 ref 95")
+  expect tab.texts(css(".spot")) == ["Spot 95"] and tab.texts(css(".verdict h2")) == ["Same payoff"]
 }

@@ -1,9 +1,10 @@
 // Checks the whole way from shorthand to words against the slow model in this folder.
 import random
 import ./cards { Card, expected_cards }
-import ./deals { Day, Deal, Deals, positions, shorthand }
+import ./deals { Day, Deal, Deals, dollar, positions, shorthand }
 import ./trying { corners }
 import ./verdicts { Rewrite, beside, expected_apart, expected_verdict, rewritten }
+import ./wording { number }
 import ../payoff/curve { Curve }
 import ../payoff/trade
 import ../shorthand/order { ContractSize }
@@ -96,6 +97,23 @@ test "shares alone are compared on the date that the model gives them" (
   read = read_notes(shorthand(alone)).compared_with(read_notes(shorthand(others)))
   expect read.legs().map(it => figures.expiry(it.expiry))
     == positions(beside(alone, others), 1).map(it => Text(it.day.shown))
+}
+
+type Ticks = Int where 1 <= it <= 1_000_000 * dollar
+
+test "a spot changes no curve, figure or verdict of a trade that's priced in dollars" (
+  deals: Deals,
+  rewrite: Rewrite,
+  spot: Ticks,
+  line: u8,
+  is_alone: Bool,
+) {
+  var lines = shorthand(deals).lines().map(it => Text(it))
+  lines[Int(line) % deals.size].add("{if is_alone { "\n" } else { " " }}ref {number(spot)}")
+  (before, after) = (read_notes(shorthand(deals)), read_notes(lines.join("\n")))
+  other = read_notes(shorthand(rewritten(deals, rewrite)))
+  expect after.spot == some(spot) and trade.curves(after.legs()) == trade.curves(before.legs())
+  expect verdict_words(after, other) == verdict_words(before, other)
 }
 
 type FewDays = List<Day> where it.size <= 3

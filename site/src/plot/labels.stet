@@ -4,6 +4,7 @@ import ./frame { Frame }
 import ../payoff/curve { Curve }
 import ../payoff/levels
 import ../payoff/price { ExactPrice, Money, Price, ticks_per_dollar }
+import ../payoff/spot { Spot }
 import ../words/figures
 
 // This is a little more than a digit takes.
@@ -16,6 +17,11 @@ const overhang = 18.0
 pub data Label { text: Text, x: F64, is_raised: Bool = false }
 
 pub fn Label.width(self) -> F64 { F64(@text.char_count()) * pixels_per_character + 12.0 }
+
+fn Label.within(self, frame: Frame) -> Label {
+  half = @width() / 2.0
+  Label { ..self, x: max(min(@x, frame.width - half), half) }
+}
 
 pub fn axis_prices(frame: Frame) -> List<Label> {
   spaced(frame, frame.price_ticks().map(it => Label { text: figures.decimal(it), x: frame.x(it) }))
@@ -33,6 +39,12 @@ pub fn strikes(frame: Frame, curve: Curve) -> List<Label> {
   (lower + upper.map(it => Label { ..it, is_raised: true })).sorted_by(it => it.x)
 }
 
+// It's none if the spot has been zoomed out of view.
+pub fn of_spot(frame: Frame, spot: Spot) -> Label? {
+  if not frame.range.has(ExactPrice.whole(spot)) { return none }
+  Label { text: "Spot {figures.decimal(spot)}", x: frame.x(spot) }.within(frame)
+}
+
 pub fn crossings(frame: Frame, curve: Curve) -> List<ExactPrice> {
   levels.break_evens(curve)
     .filter(it => it.is_point() and frame.range.has(it.from))
@@ -47,7 +59,7 @@ pub fn break_evens(frame: Frame, curve: Curve) -> List<Label> {
     is_left = (curve.stretch_at(price).slope > 0) == is_above
     half = label.width() / 2.0
     x = if is_left { label.x - half } else { label.x + half }
-    Label { ..label, x: max(min(x, frame.width - half), half) }
+    Label { ..label, x }.within(frame)
   })
 
   spaced(frame, labels)

@@ -3,6 +3,7 @@ import ../payoff/curve { Curve, Stretch, corners_are_strikes }
 import ../payoff/levels
 import ../payoff/price { ExactPrice, Money, Price, max_price }
 import ../payoff/leg { profit }
+import ../payoff/spot { Spot }
 
 // A narrower graph would have fewer prices than it has grid lines.
 const least_width = 20
@@ -15,9 +16,11 @@ pub fn Range.has(self, price: ExactPrice) -> Bool {
   @low * price.bottom <= price.top <= @high * price.bottom
 }
 
-// Shows every strike with some room on each side. It takes in the break-evens too, but not one
-// that's so far off that the strikes would be squeezed together.
-pub fn fit(curves: [Curve]) -> Range {
+// Shows every strike and the spot, with some room on each side. It takes in the break-evens too,
+// but not one that's so far off that the strikes would be squeezed together.
+pub fn fit(curves: [Curve], spot: Spot? = none) -> Range {
+  claim if spot is some(price) { result.low <= price <= result.high }
+
   var marks: List<Int> = curves.flat_map(curve => curve.legs.map(leg => Int(leg.strike)))
   (lowest, highest) = (marks.min() else 0, marks.max() else 0)
   reach = max(3 * (highest - lowest), highest / 2)
@@ -26,6 +29,7 @@ pub fn fit(curves: [Curve]) -> Range {
     if span.is_point() and lowest - reach <= price <= highest + reach { marks.push(Int(price)) }
   }
 
+  if spot is some(price) { marks.push(price) }
   (low, high) = (marks.min() else 0, marks.max() else 0)
   room = if low == high { high / 10 } else { (high - low) * 2 / 5 }
   between(low - max(room, least_width), high + max(room, least_width))

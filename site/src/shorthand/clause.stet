@@ -1,6 +1,6 @@
 // Sorts a line's tokens into clauses, each of which says
 //
-//     [side] [quantity] [ticker] [dates] strikes [ratio] structure [@ premiums [cr or db]]
+//     [side] [quantity] [ticker] [dates] strikes [ratio] structure [@ premiums [cr or db]] [ref spot]
 //
 // The dates, strikes, ratio and structure may come in any order, and the ticker anywhere between
 // the side and the strikes.
@@ -8,6 +8,7 @@ import time { Date }
 import ./problem { Place, refuse }
 import ./tokens { Direction, Piece, Side, Token }
 import ../payoff/price { Price }
+import ../payoff/spot { Spot }
 
 pub data Clause {
   place: Place,
@@ -19,6 +20,7 @@ pub data Clause {
   words: List<Text> = [],
   premiums: List<Price> = [],
   direction: Direction? = none,
+  spot: (Spot, Place)? = none,
   // It names a ticker, which is the whole trade's.
   has_ticker: Bool = false,
   // Where it has a ticker after its strikes.
@@ -31,9 +33,10 @@ pub data Clause {
   is_joined: Bool = false,
 }
 
-// A heading orders nothing. It only gives a date, a ticker or both.
+// A heading orders nothing. It only gives a date, a ticker, a spot or several of those.
 pub fn Clause.is_heading(self) -> Bool {
-  @dates.size <= 1 and self == Clause { place: @place, dates: @dates, has_ticker: @has_ticker }
+  @dates.size <= 1
+    and self == Clause { place: @place, dates: @dates, has_ticker: @has_ticker, spot: @spot }
 }
 
 type Reader { tokens: [Token], at: Size = 0 }
@@ -59,6 +62,8 @@ fn Reader.skip(edit self, piece: Piece) -> Bool {
 // A side starts the next clause, so "+1 100c -1 110c" needs no comma.
 fn Reader.is_at_end(self) -> Bool { @peek() is none | some(:separator) | some(:side(_)) }
 
+fn Reader.is_past_order(self) -> Bool { @is_at_end() or @peek() is some(:spot) }
+
 fn Reader.refuse_here(self, message: Str) -> never {
   refuse(@tokens[min(@at, @tokens.size - 1)].place, message)
 }
@@ -74,9 +79,10 @@ fn Reader.clause(edit self) -> Clause {
   start = @at
   if @peek() is some(:ticker(_)) { @read_term(edit clause) }
   clause.quantity = @quantity()
-  while not @is_at_end() and @peek() is not some(:at) { @read_term(edit clause) }
+  while not @is_past_order() and @peek() is not some(:at) { @read_term(edit clause) }
   clause.has_unit = @tokens[start..@at].any(it => it.is_in_dollars or it.piece == :contracts)
   if @skip(:at) { @read_premiums(edit clause) }
+  if @skip(:spot) { clause.spot = @spot() }
 
   last = @tokens[@at - 1]
   clause.place = clause.place.through(last.place)
@@ -160,7 +166,33 @@ fn Reader.read_premiums(edit self, edit clause: Clause) {
     @at += 1
   }
 
-  if not @is_at_end() {
+  if not @is_past_order() {
     @refuse_here("The premium ends an order. Start the next with buy, sell or a new line.")
   }
+}
+
+fn Reader.spot(edit self) -> (Spot, Place) {
+  spot = @peek_spot() else @refuse_here("A spot is a price above zero, as in ref 200.")
+  @at += 1
+  if not @is_at_end() {
+    @refuse_here("A spot is one price in dollars. It stands alone, or at the end of an order.")
+  }
+
+  (spot, @tokens[@at - 1].place)
+}
+
+fn Reader.peek_spot(self) -> Spot? {
+  some(:number(price)) = @peek() else return none
+  Spot.of(price)
+}
+
+// The rest of the line needn't make sense.
+pub fn first_spot(line: [Token]) -> Spot? {
+  for i, token in line {
+    if token.piece is :spot and Reader { tokens: line, at: i + 1 }.peek_spot() is some(spot) {
+      return spot
+    }
+  }
+
+  none
 }

@@ -6,13 +6,20 @@ import ./problem { Problem, refuse }
 import ./tokens
 import ../payoff/curve { Curve }
 import ../payoff/leg { Expiry, Leg }
+import ../payoff/spot { Spot }
 import ../payoff/trade
+import ../words/figures
 
 // The page redraws at every key, and this keeps that quick.
 pub const max_legs = 100
 
 // A line that has a problem gives no orders.
-pub data Reading { orders: List<Order> = [], problems: List<Problem> = [], ticker: Text? = none }
+pub data Reading {
+  orders: List<Order> = [],
+  problems: List<Problem> = [],
+  ticker: Text? = none,
+  spot: Spot? = none,
+}
 
 pub fn Reading.legs(self) -> List<Leg> { @orders.flat_map(order => order.legs) }
 
@@ -30,13 +37,14 @@ type Carried {
 }
 
 pub fn read(notes: Str, today: Date, size: ContractSize) -> Reading {
-  var reading = Reading {}
+  var reading = Reading { spot: first_spot(notes, today) }
   var carried = Carried {}
   var room = max_legs
   for index, line in notes.lines() {
     orders = read_line(
       tokens.scan(line, index + 1, today),
       edit carried,
+      reading.spot,
       size,
       room,
     ) catch problem {
@@ -52,21 +60,36 @@ pub fn read(notes: Str, today: Date, size: ContractSize) -> Reading {
   reading.with_stock_dated()
 }
 
+// A spot holds for the lines above it too, and while its own line is half typed.
+fn first_spot(notes: Str, today: Date) -> Spot? {
+  for index, line in notes.lines() {
+    (found, _) = tokens.scan_past_mistakes(line, index + 1, today)
+    if clause.first_spot(found) is some(spot) { return spot }
+  }
+
+  none
+}
+
 // A date carries on to the orders after it, until another is written.
 fn read_line(
   line: [tokens.Token],
   edit carried: Carried,
+  spot: Spot?,
   size: ContractSize,
   room: Int,
 ) -> List<Order> {
-  if line.is_empty() { return [] }
-  if not carried.is_open and line[0].piece != :separator { carried.is_after_sale = false }
-  carried.is_open = line[line.size - 1].piece == :separator
+  // Like a blank line, a ticker or a spot doesn't part an order from the sale that it's joined to.
+  if line.any(it => it.piece is not :ticker(_) | :spot | :number(_)) {
+    if not carried.is_open and line[0].piece != :separator { carried.is_after_sale = false }
+    carried.is_open = line[line.size - 1].piece == :separator
+  }
+
   settle_ticker(line, edit carried.ticker)
 
   var orders = List<Order>()
   clauses = clause.clauses(line)
   for i, clause in clauses {
+    check_spot(clause, spot)
     if clause.dates is [date] {
       if carried.date is some(earlier) and earlier != date { check_own_date(clauses[i..]) }
       carried.date = date
@@ -114,6 +137,15 @@ fn settle_ticker(line: [tokens.Token], edit ticker: Text?) {
   }
 }
 
+fn check_spot(clause: Clause, spot: Spot?) {
+  if spot is some(first) and clause.spot is some((own, place)) and own != first {
+    refuse(
+      place,
+      "A trade has one spot, but this one has both {figures.decimal(first)} and {figures.decimal(own)}.",
+    )
+  }
+}
+
 // In "Mar -100c Jun +100c", June could be the date of either order. In "-100c Jun +100c Sep" it
 // can't, since the next has its own. This checks the first of these clauses.
 fn check_own_date(clauses: [Clause]) {
@@ -155,5 +187,9 @@ pub fn Reading.different_tickers(self, other: Reading) -> (Text, Text)? {
 pub fn Reading.rival_curves(self, other: Reading) -> List<Curve> {
   claim if @ticker is some(a) and other.ticker is some(b) and a != b { result.is_empty() }
 
-  if other.is_complete() and @different_tickers(other) is none { trade.curves(other.legs()) } else { [] }
+  if other.is_complete() and @different_tickers(other) is none {
+    trade.curves(other.legs())
+  } else {
+    []
+  }
 }

@@ -1,7 +1,7 @@
 // Cuts a line of shorthand into numbers, dates, tickers, words and signs.
 import time { Date }
 import ./dates
-import ./problem { Place, refuse }
+import ./problem { Place, Problem, refuse }
 import ./structures
 import ../payoff/price { Price, ticks_per_dollar }
 
@@ -22,6 +22,7 @@ pub type Piece =
   | contracts
   | slash
   | at
+  | spot
   | separator
 
 pub data Token { piece: Piece, place: Place, is_in_dollars: Bool }
@@ -45,32 +46,37 @@ type Scanner {
 }
 
 pub fn scan(text: Str, line: Size, today: Date) -> List<Token> {
+  (tokens, problem) = scan_past_mistakes(text, line, today)
+  if problem is some(first) { fail first }
+  tokens
+}
+
+// Every token on a line, even one that comes after a mistake, and the first such mistake.
+pub fn scan_past_mistakes(text: Str, line: Size, today: Date) -> (List<Token>, Problem?) {
   shorthand = without_note(text)
   var scanner = Scanner { typed: text, text: shorthand, line, today }
   var tokens = List<Token>()
+  var first_problem: Problem? = none
   while scanner.at < scanner.text.size {
     scanner.start = scanner.at
-    if scanner.next_piece() is some(piece) {
+    next = scanner.next_piece() catch problem {
+      if first_problem is none { first_problem = problem }
+      continue
+    }
+
+    if next is some(piece) {
       is_in_dollars = piece is :number(_) and scanner.is_beside_dollar_sign()
       tokens.push(Token { piece, place: scanner.place(), is_in_dollars })
     }
   }
 
-  tokens
+  (tokens, first_problem)
 }
 
-// Every date on a line, even one that comes after a mistake.
 pub fn dates_in(text: Str, line: Size, today: Date) -> List<(Date, Place)> {
-  shorthand = without_note(text)
-  var scanner = Scanner { typed: text, text: shorthand, line, today }
-  var found = List<(Date, Place)>()
-  while scanner.at < scanner.text.size {
-    scanner.start = scanner.at
-    piece = scanner.next_piece() catch _ { continue }
-    if piece is some(:date(date)) { found.push((date, scanner.place())) }
-  }
-
-  found
+  scan_past_mistakes(text, line, today).0.filter_map(token => {
+    if token.piece is :date(date) { (date, token.place) } else { none }
+  })
 }
 
 fn without_note(line: Str) -> Text { line.cut('#').0.lower_ascii() }
@@ -102,6 +108,7 @@ table word_piece(word: Str) -> Piece {
   "x"                                 => :times
   "lot" or "lots" or "contract" or "contracts" => :contracts
   "at"                                => :at
+  "ref" or "spot"                     => :spot
   "and"                               => :separator
   else                                => :word(word)
 }

@@ -3,12 +3,14 @@ svg { position: relative; display: block; width: 100%; overflow: visible; pointe
 text { fill: var(--muted-foreground); font-size: 12px; text-anchor: middle; dominant-baseline: central }
 .profit-tick { text-anchor: end }
 .strike { fill: var(--foreground); font-weight: 600 }
+.spot { fill: var(--warning); font-weight: 700 }
 .break-even { paint-order: stroke; stroke: var(--card); stroke-width: 3; fill: var(--primary-text); font-size: 13px; font-weight: 700 }
 .tail { fill: var(--tone); font-size: 13px; font-weight: 700; text-anchor: end }
 
 .rule { stroke: var(--border); opacity: 0.7 }
 .zero { stroke: var(--input) }
 .strike-line { stroke: var(--input); stroke-dasharray: 2 4; opacity: 0.7 }
+.spot-line { stroke: var(--warning); stroke-width: 1.5 }
 
 polyline { fill: none; stroke-linecap: round; stroke-linejoin: round }
 .gains { fill: var(--gain); opacity: 0.16 }

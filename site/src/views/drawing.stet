@@ -1,16 +1,18 @@
 // The lines, shading and labels of a payoff diagram.
 import ../payoff/curve { Curve, Stretch }
 import ../payoff/extremes
+import ../payoff/spot { Spot }
 import ../plot/frame { Frame, path }
 import ../plot/labels
 import ../plot/range { Range }
 import ../words/readback
 
-pub view Drawing(frame: Frame, curve: Curve, rival: Curve?, picked: Stretch?) {
+pub view Drawing(frame: Frame, curve: Curve, rival: Curve?, spot: Spot?, picked: Stretch?) {
   <svg height={frame.height} role="img" aria-label="Profit at expiry. {readback.outcome(curve)}">
     <Grid frame={frame}/>
     <Strikes frame={frame} curve={curve}/>
     <Areas frame={frame} curve={curve}/>
+    if spot is some(price) { <SpotMark frame={frame} spot={price}/> }
     if picked is some(stretch) { <Highlight frame={frame} stretch={stretch}/> }
     <Payoff frame={frame} curve={curve}/>
     if rival is some(other) { <polyline class="rival" points={path(frame.line(other))}/> }
@@ -52,6 +54,14 @@ view Strikes(frame: Frame, curve: Curve) {
   }
   for i, label in labels.strikes(frame, curve) key i {
     <text class="strike" x={label.x} y={if label.is_raised { -26 } else { -10 }}>{label.text}</text>
+  }
+}
+
+// Its label has a row of its own, under the axis.
+view SpotMark(frame: Frame, spot: Spot) {
+  if labels.of_spot(frame, spot) is some(label) {
+    <line class="spot-line" x1={frame.x(spot)} x2={frame.x(spot)} y2={frame.height + 4.0}/>
+    <text class="spot" x={label.x} y={frame.height + 30.0}>{label.text}</text>
   }
 }
 

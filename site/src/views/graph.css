@@ -1,5 +1,6 @@
 .graph { position: relative; margin: 0; padding: 2rem 0 0 3.4rem }
 .plot { position: relative; margin-bottom: 1.5rem }
+.has-spot { margin-bottom: 2.5rem }
 
 .band { position: absolute; top: 0; min-width: 0; height: 100%; padding: 0; border: 0; border-radius: 0; background: none; box-shadow: none; cursor: pointer }
 .band[aria-pressed="true"] { background: var(--highlighter-wash) }

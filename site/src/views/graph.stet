@@ -4,6 +4,7 @@ import extra/zoomable/buttons
 import ./drawing { Drawing }
 import ./probe { Probe }
 import ../payoff/curve { Curve, Stretch }
+import ../payoff/spot { Spot }
 import ../plot/frame { Frame }
 import ../plot/labels
 import ../plot/range { Range }
@@ -15,6 +16,7 @@ pub view Graph(
   curve: Curve,
   rival: Curve?,
   rival_name: Str,
+  spot: Spot?,
   fit: Range,
   picked: Stretch?,
   on.pick: Stretch,
@@ -51,6 +53,7 @@ pub view Graph(
   <figure class="graph">
     <div
       class="plot"
+      class.has-spot={spot is not none}
       on.mount={measure(element)}
       on.pointermove={@probe_x = event.x}
       on.pointerleave={@probe_x = none}
@@ -62,7 +65,7 @@ pub view Graph(
         probe_x={edit @probe_x}
         on.pick={on.pick(value)}
       />
-      <Drawing frame={@frame} curve={curve} rival={rival} picked={picked}/>
+      <Drawing frame={@frame} curve={curve} rival={rival} spot={spot} picked={picked}/>
       if @probe_x is some(x) {
         <Probe frame={@frame} curve={curve} price={@frame.price_near(x)}/>
       }

@@ -71,6 +71,7 @@ view ExpiryCard(curve: Curve) {
       <Graph
         curve={curve}
         rival={desk.rival_of(curve)}
+        spot={desk.read.spot}
         fit={desk.fit}
         rival_name="Trade {desk.shown.other().letter}"
         picked={desk.picked_on(curve)}
