@@ -42,3 +42,20 @@ test "a spot doesn't hold for the other trade" {
   tab.type("Shorthand for trade B", "100c @ 2 ref 95")
   expect tab.texts(css(".spot")) == ["Spot 95"] and tab.texts(css(".verdict h2")) == ["Same payoff"]
 }
+
+test "a quote that can't be trusted has no figures" {
+  tab = open_with("")
+  for notes in [
+    "+10 AAPL Jun28 100c @ 4\n-10 MSFT 100c @ 5",
+    "+1 100c ref 200\nref 201",
+    "+1 100c ref 0",
+    "+1 95% p",
+    "+100 shares",
+    "+1 95%/105 strangle ref 200",
+    "+1 200% c ref 600,000",
+    "SEL 10 100c",
+  ] {
+    tab.type("Shorthand", notes)
+    expect tab.count(css(".problems li")) == 1 and figures(tab).is_empty()
+  }
+}

@@ -5,10 +5,11 @@
 // The dates, strikes, ratio and structure may come in any order, and the ticker anywhere between
 // the side and the strikes.
 import time { Date }
+import ./prices { Number }
 import ./problem { Place, refuse }
 import ./tokens { Direction, Piece, Side, Token }
 import ../payoff/price { Price }
-import ../payoff/spot { Spot }
+import ../payoff/spot { Percent, Spot, whole_spot }
 
 pub data Clause {
   place: Place,
@@ -20,6 +21,9 @@ pub data Clause {
   words: List<Text> = [],
   premiums: List<Price> = [],
   direction: Direction? = none,
+  // These are empty unless the prices were written as percents of the spot.
+  strike_percents: List<Percent> = [],
+  premium_percents: List<Percent> = [],
   spot: (Spot, Place)? = none,
   // It names a ticker, which is the whole trade's.
   has_ticker: Bool = false,
@@ -39,10 +43,10 @@ pub fn Clause.is_heading(self) -> Bool {
     and self == Clause { place: @place, dates: @dates, has_ticker: @has_ticker, spot: @spot }
 }
 
-type Reader { tokens: [Token], at: Size = 0 }
+type Reader { tokens: [Token], trade_spot: Spot? = none, at: Size = 0 }
 
-pub fn clauses(line: [Token]) -> List<Clause> {
-  var reader = Reader { tokens: line }
+pub fn clauses(line: [Token], trade_spot: Spot? = none) -> List<Clause> {
+  var reader = Reader { tokens: line, trade_spot }
   var found = List<Clause>()
   while reader.at < line.size {
     if not reader.skip(:separator) { found.push(reader.clause()) }
@@ -94,8 +98,9 @@ fn Reader.clause(edit self) -> Clause {
 // The first number is a quantity unless the structure comes next, as it does in "100c".
 fn Reader.quantity(edit self) -> Price? {
   some(:number(quantity)) = @peek() else return none
-  if @peek(ahead: 1)
-      is not some(:number(_) | :times | :contracts | :ticker(_) | :date(_) | :ratio(_, _)) {
+  if @peek(ahead: 1) is not some(
+    :number(_) | :at_the_money | :times | :contracts | :ticker(_) | :date(_) | :ratio(_, _)
+  ) {
     return none
   }
 
@@ -110,8 +115,10 @@ fn Reader.quantity(edit self) -> Price? {
 
 fn Reader.read_term(edit self, edit clause: Clause) {
   match @tokens[@at].piece {
-    :number(_) if clause.strikes.is_empty() => clause.strikes = @numbers()
-    :number(_) => @refuse_here(stray_number)
+    :number(_) | :at_the_money if clause.strikes.is_empty() => {
+      (clause.strikes, clause.strike_percents) = @prices(are_strikes: true)
+    }
+    :number(_) | :at_the_money => @refuse_here(stray_number)
     :date(_) if clause.dates.is_empty() => clause.dates = @dates()
     :date(_) => @refuse_here("This order already has a date.")
     :ratio(bought, sold) if clause.ratio is none => {
@@ -133,14 +140,28 @@ fn Reader.read_term(edit self, edit clause: Clause) {
 
 const stray_number = "This is one number too many. The quantity goes first, strikes are joined by /, and a premium follows @."
 
-fn Reader.numbers(edit self) -> List<Price> {
-  var found = List<Price>()
-  loop {
-    some(:number(number)) = @peek() else @refuse_here("A number has to follow the /.")
-    found.push(number)
-    @at += 1
-    if not @skip(:slash) { return found }
+fn Reader.prices(edit self, are_strikes: Bool = false) -> (List<Price>, List<Percent>) {
+  start = @tokens[@at].place
+  var numbers: List<Number> = [@number(are_strikes)]
+  while @skip(:slash) { numbers.push(@number(are_strikes)) }
+  prices.resolve(numbers, @trade_spot, start.through(@tokens[@at - 1].place))
+}
+
+fn Reader.number(edit self, is_strike: Bool) -> Number {
+  if is_strike and @skip(:at_the_money) { return Number { value: whole_spot, unit: :at_the_money } }
+
+  some(:number(value)) = @peek() else @refuse_here("A number has to follow the /.")
+  is_in_dollars = @tokens[@at].is_in_dollars
+  @at += 1
+  if not @skip(:percent) {
+    return Number { value, unit: if is_in_dollars { :dollars } else { :unsaid } }
   }
+
+  if is_in_dollars {
+    refuse(@tokens[@at - 1].place, "A price is in dollars or a percent, and not both.")
+  }
+
+  Number { value, unit: :percent }
 }
 
 fn Reader.dates(edit self) -> List<Date> {
@@ -160,7 +181,7 @@ fn Reader.read_premiums(edit self, edit clause: Clause) {
 
   if @peek() is not some(:number(_)) { @refuse_here("A premium has to follow the @.") }
 
-  clause.premiums = @numbers()
+  (clause.premiums, clause.premium_percents) = @prices()
   if @peek() is some(:word(word)) and tokens.direction_of(word) is some(direction) {
     clause.direction = direction
     @at += 1

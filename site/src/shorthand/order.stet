@@ -4,6 +4,7 @@ import ./problem { Place, refuse }
 import ./structures { Part, Structure }
 import ../payoff/leg { Expiry, Leg, Units }
 import ../payoff/price { Money, Price, ticks_per_dollar }
+import ../payoff/spot { Percent, Spot, whole_spot }
 
 // How many shares one option contract is on.
 pub table ContractSize | shares: Int {
@@ -16,19 +17,24 @@ pub table ContractSize | shares: Int {
 // With a `net` premium, the order's first leg carries the whole cost. It's negative for a credit.
 pub type Pricing = per_leg | net(Money) | missing
 
+// The percents of the spot that a leg's prices were written as, if they were.
+pub data Percents { strike: Percent?, premium: Percent? = none }
+
 pub data Order {
   place: Place,
   legs: List<Leg>,
   pricing: Pricing,
+  // There's one for each leg.
+  percents: List<Percents>,
   // It's for shares, and has no date of its own.
   is_undated_stock: Bool = false,
 }
 
 // `carried` is the expiry for a clause that gives none.
-pub fn Order.new(clause: Clause, carried: Expiry, size: ContractSize) -> Order {
+pub fn Order.new(clause: Clause, carried: Expiry, spot: Spot?, size: ContractSize) -> Order {
   check_ticker(clause)
   structure = structure_of(clause)
-  if structure == :stock { return stock_order(clause, carried) }
+  if structure == :stock { return stock_order(clause, carried, spot) }
 
   check_dates(clause, structure)
   units = signed_quantity(clause, clause.quantity) * size.shares
@@ -70,29 +76,41 @@ fn structure_of(clause: Clause) -> Structure {
     else refuse(clause.place, "“{clause.words.join(" ")}” isn't a known kind of trade.")
 }
 
-fn stock_order(clause: Clause, carried: Expiry) -> Order {
-  if clause.has_unit {
+fn stock_order(clause: Clause, carried: Expiry, spot: Spot?) -> Order {
+  if clause.has_unit or not clause.strike_percents.is_empty() {
     refuse(clause.place, "Stock is counted in shares, as in {Structure.stock.sample}.")
   }
 
   // Stock has no strike, so a number by itself is its quantity.
   numbers = [clause.quantity].filter_map(it => it) + clause.strikes
   is_plain = clause.dates.size <= 1 and clause.ratio is none and clause.direction is none
-  if numbers.size != 1 or clause.premiums.size != 1 or not is_plain {
+  if numbers.size != 1 or clause.premiums.size > 1 or not is_plain {
     refuse(
       clause.place,
       "Stock needs a number of shares and a price, as in {Structure.stock.sample}.",
     )
   }
 
+  price = clause.premiums.first()
+    else spot
+    else refuse(
+      clause.place,
+      "Stock needs a price, as in @ 98, or a spot to trade at, as in ref 98.",
+    )
+  percent = if clause.premiums.is_empty() { whole_spot } else { clause.premium_percents.first() }
   leg = Leg {
     kind: :stock,
     units: checked_units(clause, signed_quantity(clause, numbers[0])),
-    strike: clause.premiums[0],
+    strike: price,
     expiry: if clause.dates.is_empty() { carried } else { clause.dates[0] },
   }
 
-  Order { place: clause.place, legs: [leg], pricing: :per_leg }
+  Order {
+    place: clause.place,
+    legs: [leg],
+    pricing: :per_leg,
+    percents: [Percents { strike: percent }],
+  }
 }
 
 fn signed_quantity(clause: Clause, written: Price?) -> Int {
@@ -173,8 +191,13 @@ fn parts_of(clause: Clause, structure: Structure) -> List<Part> {
 // `units` is the order's own size in shares, which is negative if it's sold.
 fn priced(clause: Clause, take legs: List<Leg>, units: Int) -> Order {
   place = clause.place
+  percents = List.filled_by(legs.size, i => Percents {
+    strike: strike_percent(clause, legs[i].strike),
+    premium: clause.premium_percents.get(i),
+  })
+
   match clause.premiums {
-    [] => Order { place, legs, pricing: :missing }
+    [] => Order { place, legs, pricing: :missing, percents }
     [premium] if legs.size > 1 => {
       if legs.any(leg => leg.expiry != legs[0].expiry) {
         refuse(place, "Each date has its own curve, so give each leg's premium, as in @ 3.10/5.40.")
@@ -182,14 +205,18 @@ fn priced(clause: Clause, take legs: List<Leg>, units: Int) -> Order {
 
       net = if is_paying(clause) { Money(premium) } else { -Money(premium) }
       legs[0].cost = net * units.abs()
-      Order { place, legs, pricing: :net(net) }
+      Order { place, legs, pricing: :net(net), percents }
     }
     else => {
       check_leg_premiums(clause, legs.size)
       for i, edit leg in legs { leg.cost = Money(leg.units) * clause.premiums[i] }
-      Order { place, legs, pricing: :per_leg }
+      Order { place, legs, pricing: :per_leg, percents }
     }
   }
+}
+
+fn strike_percent(clause: Clause, strike: Price) -> Percent? {
+  clause.strike_percents.get(try clause.strikes.find(strike))
 }
 
 // Unless it says cr or db, a buyer pays and a seller receives.

@@ -87,7 +87,7 @@ fn read_line(
   settle_ticker(line, edit carried.ticker)
 
   var orders = List<Order>()
-  clauses = clause.clauses(line)
+  clauses = clause.clauses(line, trade_spot: spot)
   for i, clause in clauses {
     check_spot(clause, spot)
     if clause.dates is [date] {
@@ -104,7 +104,7 @@ fn read_line(
 
     carried.is_after_sale = clause.side == some(:sell)
 
-    var order = Order(clause, carried.date, size)
+    var order = Order(clause, carried.date, spot, size)
     is_after_date =
       clause.is_joined and clauses[i - 1].is_heading() and not clauses[i - 1].dates.is_empty()
     is_dated = not clause.dates.is_empty() or is_after_date

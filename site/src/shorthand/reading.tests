@@ -65,6 +65,21 @@ test "any jumble of shorthand is read or refused" (picks: List<u8>, size: Contra
   }
 }
 
+test "so is any jumble with tickers, spots and percents, and no order is passed over" (
+  picks: List<u8>,
+) {
+  words = vocabulary + ["AAPL", "$MAR", "ref", "ref 200", "ref 200", "%", "%", "atm", "/", "\n"]
+  notes = picks.map(pick => words[Int(pick) % words.size]).join(" ")
+  reading = read_notes(notes)
+  places = reading.orders.map(it => it.place) + reading.problems.map(it => it.place)
+  expect places.all(it => it.start < it.end <= notes.lines()[it.line - 1].size)
+  for index, line in notes.lines() {
+    if ["buy", "-", "c", "ps", "fly", "box", "@", "%", "atm"].any(it => line.contains(it)) {
+      expect places.any(it => it.line == index + 1)
+    }
+  }
+}
+
 // A line that was dropped in silence could be the one that makes the loss unlimited.
 test "every line that says more than a date gives an order or a problem" (picks: List<u8>) {
   notes = picks.map(pick => vocabulary[Int(pick) % vocabulary.size]).join(" ")

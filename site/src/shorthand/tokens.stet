@@ -12,7 +12,7 @@ pub type Direction = debit | credit
 
 pub type Piece =
   | side(Side)
-  // A quantity is read as a price is, in ticks.
+  // A quantity or a percent is read as a price is, in ticks.
   | number(Price)
   | date(Date)
   | ratio(bought: Int, sold: Int)
@@ -23,6 +23,8 @@ pub type Piece =
   | slash
   | at
   | spot
+  | percent
+  | at_the_money
   | separator
 
 pub data Token { piece: Piece, place: Place, is_in_dollars: Bool }
@@ -109,6 +111,7 @@ table word_piece(word: Str) -> Piece {
   "lot" or "lots" or "contract" or "contracts" => :contracts
   "at"                                => :at
   "ref" or "spot"                     => :spot
+  "atm" => :at_the_money
   "and"                               => :separator
   else                                => :word(word)
 }
@@ -155,6 +158,7 @@ fn Scanner.symbol(edit self) -> Piece? {
     '×' => :times
     '/' => :slash
     '@' => :at
+    '%' => :percent
     ',' | ';' => :separator
     else => refuse(@place(), "“{symbol}” isn't part of the shorthand. A note goes after a #.")
   }
