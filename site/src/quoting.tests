@@ -59,3 +59,23 @@ test "a quote that can't be trusted has no figures" {
     expect tab.count(css(".problems li")) == 1 and figures(tab).is_empty()
   }
 }
+
+test "the list of legs has each percent beside its price" {
+  tab = open_with(
+    "buy 10 AAPL Jun28 95/105% strangle @ 4.5% ref 200\n110%/atm cs @ 0/1.25%\n5 shares\n190p @ 3"
+  )
+  expect tab.texts(css(".leg .title")) == [
+    "Buy 10 AAPL puts struck at 190 (95% of spot)",
+    "Buy 10 AAPL calls struck at 210 (105% of spot)",
+    "Sell 1 AAPL call struck at 220 (110% of spot)",
+    "Buy 1 AAPL call struck at 200 (100% of spot)",
+    "Buy 5 AAPL shares at 200 (100% of spot)",
+    "Buy 1 AAPL put struck at 190",
+  ]
+  expect tab.texts(css(".legs .premium")) == [
+    "These 2 legs together: pay $9 a share (4.5% of spot), $9,000 in all.",
+    "No premium changes hands (0% of spot).",
+    "Pay $2.50 a share (1.25% of spot), $250 in all.",
+    "Pay $3 a share, $300 in all.",
+  ]
+}

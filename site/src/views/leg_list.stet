@@ -27,11 +27,14 @@ view OrderLegs(order: Order, first_number: Int) {
           <span class="leg-number">"{first_number + i}"</span>
           <div>
             <p class="heading">
-              <b class="title">{legs.title(leg, desk.written.size, ticker: desk.read.ticker)}</b>
+              <b class="title">
+                {legs.title(leg, desk.written.size, ticker: desk.read.ticker)}
+                {legs.percent_note(order.percents[i].strike)}
+              </b>
               if leg.expiry is not none { <span class="expiry">{figures.expiry(leg.expiry)}</span> }
             </p>
             <p class="meaning">{legs.meaning(leg)}</p>
-            if legs.premium(leg, order) is some(premium) {
+            if legs.premium(order, i) is some(premium) {
               <p class="premium" class.missing={order.pricing is :missing}>{premium}</p>
             }
           </div>

@@ -2,6 +2,7 @@
 import ../payoff/leg { Expiry }
 import ../payoff/levels { Span }
 import ../payoff/price { ExactPrice, Money, ticks_per_dollar }
+import ../payoff/spot { Percent }
 import ../shorthand/dates
 
 // A whole number with commas, and without its sign.
@@ -26,6 +27,12 @@ pub fn signed_dollars(amount: Money) -> Text { "{sign(amount)}{dollars(amount)}"
 
 pub fn sign(number: i128) -> Str {
   if number > 0 { "+" } else if number < 0 { "−" } else { "" }
+}
+
+// Gives 95%, 4.5% or 1.25%.
+pub fn percent(amount: Percent) -> Text {
+  digits = decimal(amount)
+  "{if digits.has('.') { digits.strip_suffix("0") else digits } else { digits }}%"
 }
 
 pub fn is_whole_ticks(price: ExactPrice) -> Bool { price.top % price.bottom == 0 }

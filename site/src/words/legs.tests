@@ -2,8 +2,10 @@ import ../shorthand/samples { read_notes }
 
 fn spelled(notes: Str) -> List<Text> {
   order = read_notes(notes, size: :hundred).orders[0]
-  lines =
-    order.legs.map(leg => "{title(leg, :hundred)}. {meaning(leg)} {premium(leg, order) else "-"}")
+  lines = List.filled_by(order.legs.size, i => {
+    "{title(order.legs[i], :hundred)}. {meaning(order.legs[i])} {premium(order, i) else "-"}"
+  })
+
   lines + [net_premium(order) else "-"]
 }
 
