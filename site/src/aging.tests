@@ -75,6 +75,21 @@ test "a link keeps the dates of both trades, and leaves a note alone" {
   expect leg_dates(tab) == ["19 Mar 2027", "18 Jun 2027"]
 }
 
+test "a link's month gets its year, and a ticker that looks like a month doesn't" {
+  sender = open_with("+500 $MAR shares ref 240\n-5 Mar 105% c @ 2")
+  shown = css(".expiry-card h2, .ticker, .figures .value, .figures .moves, .leg .title")
+  expected: List<Text> = [
+    "Buy 500 MAR shares at 240 (100% of spot)",
+    "Sell 5 MAR calls struck at 252 (105% of spot)",
+    "Covered call", "MAR", "$1,000", "$7,000", "$119,000", "238", "−0.8% from spot",
+  ]
+  expect sender.texts(shown) == expected
+
+  tab = come_back(sender, :link, day * 19)
+  expect tab.value("Shorthand") == "+500 $MAR shares ref 240\n-5 Mar27 105% c @ 2"
+  expect tab.texts(shown) == expected
+}
+
 test "a link from before notes had a day counts from when it's opened" {
   start_after(day * 31)
   tab = open_tab("/#%7B%22first%22:%22%2B1%20Mar%20100c%20@%202%22%7D")

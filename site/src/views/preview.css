@@ -21,6 +21,7 @@ h2 { font-family: var(--font-heading); font-size: 1.85rem; line-height: 1.15 }
 .value { color: var(--tone); font-size: 1.4rem; font-weight: 650; line-height: 2rem; overflow-wrap: anywhere }
 .value.long { font-size: 1.1rem }
 .note { color: var(--muted-foreground); font-size: 0.8rem }
+.moves { font-size: 0.85rem; font-weight: 600 }
 
 .loss-warning { display: flex; gap: 0.6rem; padding: 0.6rem 0.9rem; border-radius: 8px; background: var(--destructive-soft); font-size: 0.9rem }
 .loss-warning b, .loss-warning :global(svg) { color: var(--loss) }

@@ -88,11 +88,12 @@ view ExpiryCard(curve: Curve) {
 
 view KeyFigures(curve: Curve) {
   <dl class="figures">
-    for figure in readback.key_figures(curve) {
+    for figure in readback.key_figures(curve, spot: desk.read.spot) {
       <div data-tone={figure.tone.name}>
         <dt class="caption">{figure.label}</dt>
         <dd class="value" class.long={figure.value.size > 12}>{figure.value}</dd>
         <dd class="note">{figure.note}</dd>
+        if figure.moves is some(moves) { <dd class="moves">{moves}</dd> }
       </div>
     }
   </dl>

@@ -2,7 +2,7 @@
 import ../payoff/leg { Expiry }
 import ../payoff/levels { Span }
 import ../payoff/price { ExactPrice, Money, ticks_per_dollar }
-import ../payoff/spot { Percent }
+import ../payoff/spot { Percent, Spot, move_to }
 import ../shorthand/dates
 
 // A whole number with commas, and without its sign.
@@ -56,13 +56,22 @@ pub fn nearest(price: ExactPrice) -> Text {
   if is_whole_ticks(price) { decimal(ticks) } else { "≈\u{a0}{decimal(ticks)}" }
 }
 
-pub fn span(prices: Span) -> Text {
-  if prices.is_point() { return nearest(prices.from) }
+pub fn span(prices: Span) -> Text { span_with(prices, it => nearest(it)) }
+
+pub fn span_of_moves(prices: Span, spot: Spot) -> Text {
+  span_with(prices, price => {
+    tenths = move_to(spot, price)
+    "{sign(tenths)}{count(tenths / 10)}.{tenths.abs() % 10}%"
+  })
+}
+
+fn span_with(prices: Span, spell: fn(ExactPrice) -> Text) -> Text {
+  if prices.is_point() { return spell(prices.from) }
   match (prices.from.top == 0, prices.to) {
     (true, none) => "any price"
-    (true, some(to)) => "{nearest(to)} or below"
-    (false, none) => "{nearest(prices.from)} or above"
-    (false, some(to)) => "{nearest(prices.from)} to {nearest(to)}"
+    (true, some(to)) => "{spell(to)} or below"
+    (false, none) => "{spell(prices.from)} or above"
+    (false, some(to)) => "{spell(prices.from)} to {spell(to)}"
   }
 }
 

@@ -4,6 +4,7 @@ import ../payoff/curve { Curve, Stretch }
 import ../payoff/extremes
 import ../payoff/levels { Span }
 import ../payoff/price { ExactPrice, Money, ticks_per_dollar }
+import ../payoff/spot { Spot }
 import ../payoff/zones
 
 pub type Tone = neutral | gain | loss
@@ -12,10 +13,16 @@ pub fn tone_of(amount: Money) -> Tone {
   if amount > 0 { :gain } else if amount < 0 { :loss } else { :neutral }
 }
 
-pub data Figure { key label: Text, value: Text, note: Text, tone: Tone = :neutral }
+pub data Figure {
+  key label: Text,
+  value: Text,
+  note: Text,
+  tone: Tone = :neutral,
+  moves: Text? = none,
+}
 
-pub fn key_figures(curve: Curve) -> List<Figure> {
-  [premium(curve), max_profit(curve), max_loss(curve), break_even(curve)]
+pub fn key_figures(curve: Curve, spot: Spot? = none) -> List<Figure> {
+  [premium(curve), max_profit(curve), max_loss(curve), break_even(curve, spot)]
 }
 
 fn premium(curve: Curve) -> Figure {
@@ -64,14 +71,15 @@ fn extreme(label: Str, curve: Curve, amount: Money) -> Figure {
   }
 }
 
-fn break_even(curve: Curve) -> Figure {
+fn break_even(curve: Curve, spot: Spot?) -> Figure {
   spans = levels.break_evens(curve)
   if spans.is_empty() {
     return Figure { label: "Break-even", value: "None", note: "at any price" }
   }
 
   value = figures.listed(spans.map(it => figures.span(it)))
-  Figure { label: "Break-even", value, note: exact_spelling(spans) }
+  moves = if spot is some(price) { moves_to(spans, price) } else { none }
+  Figure { label: "Break-even", value, note: exact_spelling(spans), moves }
 }
 
 // Gives the fractions, if any break-even is shown rounded.
@@ -80,6 +88,13 @@ fn exact_spelling(spans: [Span]) -> Text {
 
   points = spans.filter(it => it.is_point())
   "exactly {figures.listed(points.map(it => figures.exact(it.from)))}"
+}
+
+// The break-evens again, in the same order. It's none if the figure names no price.
+fn moves_to(all: [Span], spot: Spot) -> Text? {
+  spans = all.filter(it => it.from.top > 0 or it.to is not none)
+  if spans.is_empty() { return none }
+  "{figures.listed(spans.map(it => figures.span_of_moves(it, spot)))} from spot"
 }
 
 // It's none just when the loss has a limit.
