@@ -2,6 +2,7 @@
 import icons { Icon }
 import ./drawing { Sketch }
 import ./graph { Graph }
+import ./move_table { MoveTable }
 import ./slope_note { SlopeNote }
 import ./slope_table { SlopeTable }
 import ../desk
@@ -79,6 +80,9 @@ view ExpiryCard(curve: Curve) {
       />
       <SlopeNote curve={curve}/>
       <SlopeTable curve={curve}/>
+      if desk.read.spot is some(spot) {
+        <MoveTable curve={curve} rival={desk.rival_of(curve)} spot={spot}/>
+      }
     </article>
   } else {
     // The outline stays, so that the page doesn't flash while a line is half typed.

@@ -114,6 +114,20 @@ pub fn unlimited_losses(date: Comparison) -> Text? {
   }
 }
 
+// The last row of a table of moves. `shown` is the trade that has the curve, if there are two.
+pub fn beyond_the_moves(curve: Curve, rival: Curve?, shown: Trade?) -> Text? {
+  claim (result is not none)
+    == (extremes.net_upside(curve) < 0 or (rival is some(other) and extremes.net_upside(other) < 0))
+
+  is_own = extremes.worst(curve) is :unlimited
+  is_rivals = rival is some(other) and extremes.worst(other) is :unlimited
+  if not is_own and not is_rivals { return none }
+  if is_own and is_rivals { return "A's and B's losses are both unlimited as the price rises." }
+
+  loser = if is_own { shown } else { shown?.other() }
+  "{if loser is some(which) { "{which.letter}'s" } else { "The" }} loss is unlimited as the price rises."
+}
+
 fn alone(letter: Str, curve: Curve) -> Text {
   advice = if curve.expiry is none { " Give them a date to compare them." } else { "" }
   "Only {letter} has legs here.{advice}"
