@@ -13,7 +13,7 @@ fn headers(tab: BrowserTab) -> List<Text> { tab.texts(css(".move-table th")) }
 test "a strangle that's quoted in percents says what happens if the price falls 10%" {
   tab = open_with("buy 10 AAPL Jun28 95/105% strangle @ 4.5% ref 200")
   expect figures(tab) == ["$9,000", "Unlimited", "$9,000", "181 and 219"]
-  expect tab.texts(css(".moves")) == ["−9.5% and +9.5% from spot"]
+  expect tab.texts(css(".moves")) == ["From spot: −9.5% and +9.5%"]
   expect headers(tab) == ["Move from spot", "Price", "Profit at expiry"]
   expect column(tab, 1).join(" ") == "−20% −10% −5% −2% 0% +2% +5% +10% +20%"
   expect column(tab, 2).join(" ") == "160 180 190 196 200 204 210 220 240"
@@ -32,13 +32,13 @@ test "the figures and the table use rounded prices, wherever the spot is written
     "Receive $2.3429 a share (1.25% of spot), $702.87 in all.",
   ]
   expect figures(tab)[1] == "$702.87" and figures(tab)[3] == "180.4014"
-  expect tab.texts(css(".moves")) == ["−3.7% from spot"]
+  expect tab.texts(css(".moves")) == ["From spot: −3.7%"]
   expect column(tab, 2)[1] == "168.687" and column(tab, 3)[1] == "−$3,514.32"
 }
 
 test "the last row states an unlimited loss, however good +20% looks" {
   tab = open_with("+20 Jun28 100c @ 6\n-21 120c @ 1.50\nref 100")
-  expect tab.texts(css(".moves")) == ["+4.4% and +331.5% from spot"]
+  expect tab.texts(css(".moves")) == ["From spot: +4.4% and +331.5%"]
   expect column(tab, 3)[8] == "+$31,150"
   expect column(tab, 1)[8..] == ["+20%", "The loss is unlimited as the price rises."]
 }

@@ -94,7 +94,7 @@ fn exact_spelling(spans: [Span]) -> Text {
 fn moves_to(all: [Span], spot: Spot) -> Text? {
   spans = all.filter(it => it.from.top > 0 or it.to is not none)
   if spans.is_empty() { return none }
-  "{figures.listed(spans.map(it => figures.span_of_moves(it, spot)))} from spot"
+  "From spot: {figures.listed(spans.map(it => figures.span_of_moves(it, spot)))}"
 }
 
 // It's none just when the loss has a limit.

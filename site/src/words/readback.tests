@@ -68,16 +68,16 @@ fn moves(notes: Str) -> Text? {
 }
 
 test "each break-even, and each end of a range of them, is a move from the spot" {
-  expect moves("95/105 rr @ 0 ref 100") == "−5.0% to +5.0% from spot"
-  expect moves("100c @ 0 ref 100") == "0.0% or below from spot"
-  expect moves("100p @ 0 ref 8") == "+1,150.0% or above from spot"
-  expect moves("1 share @ 0 ref 8") == "−100.0% from spot"
+  expect moves("95/105 rr @ 0 ref 100") == "From spot: −5.0% to +5.0%"
+  expect moves("100c @ 0 ref 100") == "From spot: 0.0% or below"
+  expect moves("100p @ 0 ref 8") == "From spot: +1,150.0% or above"
+  expect moves("1 share @ 0 ref 8") == "From spot: −100.0%"
   expect moves(each("100c @ 1", "95/105 box @ 10 ref 100", "95/105 box @ 9 ref 100")) is none
 }
 
 test "half a tenth of a percent goes away from zero, counting from the exact break-even" {
-  expect moves("100 straddle @ 0.05 ref 100") == "−0.1% and +0.1% from spot"
+  expect moves("100 straddle @ 0.05 ref 100") == "From spot: −0.1% and +0.1%"
 
   // These are 99.950033… and 100.049966…, which are shown as ≈ 99.95 and ≈ 100.05.
-  expect moves("100 straddle @ 0.1499, 2 100 straddle @ 0 ref 100") == "0.0% and 0.0% from spot"
+  expect moves("100 straddle @ 0.1499, 2 100 straddle @ 0 ref 100") == "From spot: 0.0% and 0.0%"
 }
