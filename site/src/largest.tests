@@ -2,12 +2,13 @@
 // typed through the words and the graph.
 import ./payoff/compare
 import ./payoff/leg { Kind, Leg }
+import ./payoff/moves
 import ./payoff/trade
 import ./plot/frame { Frame }
 import ./plot/labels
 import ./plot/range
 import ./shorthand/order { ContractSize }
-import ./shorthand/samples { legs_of }
+import ./shorthand/samples { legs_of, read_notes }
 import ./words/names
 import ./words/readback
 import ./words/verdict
@@ -50,5 +51,18 @@ test "extreme trades can be drawn at any zoom" (lines: Lines, size: ContractSize
       expect ticks.has("$0") and Set.of(ticks).size == ticks.size
       shown = if zooms_in { shown.narrowed(curve.tail()) } else { shown.widened() }
     }
+  }
+}
+
+test "extreme trades can be measured from any spot" (lines: Lines, size: ContractSize, price: u8) {
+  spot = read_notes("ref {pick(prices, price)}").spot else panic("that's a spot")
+  for curve in trade.curves(legs_from(lines, size)) {
+    expect moves.from_spot(spot, curve, curve).all(it => it.rival_profit == some(it.profit))
+    figure = readback.key_figures(curve, spot: spot)[3]
+    expect (figure.moves is none) == (figure.value is "None" | "any price")
+
+    shown = range.fit([curve], spot: spot)
+    frame = Frame(shown, shown.trace(curve), 300.0, 320.0)
+    expect labels.of_spot(frame, spot) is some(label) and 0.0 < label.x < frame.width
   }
 }

@@ -89,3 +89,13 @@ test "the table fits a phone, with both trades in it" {
   expect not tab.overflows_horizontally(css("html"))
   expect not tab.overflows_horizontally(css(".move-table"))
 }
+
+test "the most dates that a trade can have each get a table, with the largest numbers" {
+  set_time_limit(120s)
+  lines = List.filled_by(100, i => "-1,000,000 Mar{2030 + i} atm c @ 0.0001%")
+  tab = open_with("")
+  tab.type("Contract size", "1,000 shares a contract")
+  tab.paste("Shorthand", "{lines.join("\n")}\nSPX ref 1,000,000")
+  expect tab.count(css(".move-table .unlimited")) == 100
+  expect column(tab, 3, card: 100)[8] == "−$199,999,000,000,000"
+}

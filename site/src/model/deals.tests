@@ -114,36 +114,43 @@ fn typed(amount: Int) -> Text {
   "{amount / dollar}.{(amount % dollar).zero_pad(4)}"
 }
 
-fn Deal.shorthand(self) -> Text {
+fn Deal.shorthand(self, unit: Str) -> Text {
   days = if @is_calendar() { @calendar_days() } else { [@day] }
   start = "{@side.written}{@count} {days.map(it => Text(it.written)).join("/")}"
-  if @shape == :stock { return "{start} shares @ {typed(@parts()[0].strike)}" }
+  if @shape == :stock { return "{start} shares @ {typed(@parts()[0].strike)}{unit}" }
 
   strikes = Set.of(@parts().map(it => it.strike)).map(it => typed(it)).join("/")
   ratio = if @written_ratio() is some((bought, sold)) { " {bought}x{sold}" } else { "" }
   premiums = match @written_pricing() {
-    :each_leg => " @ {List.filled_by(@parts().size, i => typed(@premium_of(i))).join("/")}"
-    :net => " @ {typed(@premium_of(0))}"
-    :credit => " @ {typed(@premium_of(0))} cr"
-    :debit => " @ {typed(@premium_of(0))} db"
+    :each_leg => " @ {List.filled_by(@parts().size, i => typed(@premium_of(i))).join("{unit}/")}{unit}"
+    :net => " @ {typed(@premium_of(0))}{unit}"
+    :credit => " @ {typed(@premium_of(0))}{unit} cr"
+    :debit => " @ {typed(@premium_of(0))}{unit} db"
     :missing => ""
   }
 
-  "{start} {strikes}{ratio} {@shape.word}{premiums}"
+  "{start} {strikes}{unit}{ratio} {@shape.word}{premiums}"
 }
 
-pub fn shorthand(deals: [Deal]) -> Text { deals.map(it => it.shorthand()).join("\n") }
+// With a `unit` of %, each price is written as a percent of the spot.
+pub fn shorthand(deals: [Deal], unit: Str = "") -> Text { deals.map(it => it.shorthand(unit)).join("\n") }
 
-fn Deal.positions(self, carried: Day, contract: Int) -> List<Position> {
+pub fn price_of(written: Int, spot: Int?) -> i128 {
+  whole = spot else return written
+  millionths = i128(whole) * written
+  millionths / 1_000_000 + if millionths % 1_000_000 >= 500_000 { 1 } else { 0 }
+}
+
+fn Deal.positions(self, carried: Day, contract: Int, spot: Int?) -> List<Position> {
   size = @count * if @shape == :stock { 1 } else { contract }
   var found = List<Position>()
   for i, part in @parts() {
     shares = @side.sign * size * part.weight
 
     // It makes no difference to the payoff which leg has a net premium.
-    net = if i == 0 { size * @premium_of(0) } else { 0 }
+    net = if i == 0 { size * price_of(@premium_of(0), spot) } else { 0 }
     paid = match @written_pricing() {
-      :each_leg => if part.kind == :stock { 0 } else { shares * @premium_of(i) }
+      :each_leg => if part.kind == :stock { 0 } else { shares * price_of(@premium_of(i), spot) }
       :net => @side.sign * net
       :credit => -net
       :debit => net
@@ -151,7 +158,7 @@ fn Deal.positions(self, carried: Day, contract: Int) -> List<Position> {
     }
 
     day = if @is_calendar() { @calendar_days()[i] } else { carried }
-    found.push(Position { kind: part.kind, shares, strike: part.strike, paid, day })
+    found.push(Position { kind: part.kind, shares, strike: price_of(part.strike, spot), paid, day })
   }
 
   found
@@ -162,13 +169,13 @@ pub fn earliest_option(legs: [Position]) -> Day? {
   Day.all.first_where(day => legs.any(it => it.kind != :stock and it.day == day))
 }
 
-// `contract` is how many shares an option contract is on.
-pub fn positions(deals: [Deal], contract: Int) -> List<Position> {
+// `contract` is how many shares an option contract is on. With a spot, the prices are percents.
+pub fn positions(deals: [Deal], contract: Int, spot: Int? = none) -> List<Position> {
   var found = List<List<Position>>()
   var carried = Day.undated
   for deal in deals {
     if deal.day != :undated and not deal.is_calendar() { carried = deal.day }
-    found.push(deal.positions(carried, contract))
+    found.push(deal.positions(carried, contract, spot))
   }
 
   if earliest_option(found.flat_map(it => it)) is some(earliest) {

@@ -31,11 +31,13 @@ pub fn rounded(price: Fraction) -> Text {
 }
 
 // The prices of a run, with its ends.
-pub fn with_ends(run: Run) -> Text {
+pub fn with_ends(run: Run) -> Text { ends_as(run, it => rounded(it)) }
+
+pub fn ends_as(run: Run, write: fn(Fraction) -> Text) -> Text {
   from = run.from else fraction(0, 1)
-  if run.to == some(from) { return rounded(from) }
-  to = run.to else return if run.from is none { "any price" } else { "{rounded(from)} or above" }
-  if run.from is none { "{rounded(to)} or below" } else { "{rounded(from)} to {rounded(to)}" }
+  if run.to == some(from) { return write(from) }
+  to = run.to else return if run.from is none { "any price" } else { "{write(from)} or above" }
+  if run.from is none { "{write(to)} or below" } else { "{write(from)} to {write(to)}" }
 }
 
 pub fn without_ends(run: Run) -> Text {
