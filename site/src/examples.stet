@@ -15,6 +15,11 @@ pub fn all(today: Date) -> List<Example> {
     single("Iron condor", "Paid for a quiet month", "sell 5 Jun 90/95/105/110 ic @ 2.10"),
     single("Straddle", "A big move, either way", "buy 2 Sep 250 straddle @ 18.40"),
     single(
+      "Quoted in percents",
+      "What if it falls 10%?",
+      "buy 10 AAPL Jun 95/105% strangle @ 4.5% ref 200",
+    ),
+    single(
       "Collared stock",
       "A floor and a ceiling",
       "+500 shares @ 98.50\n+5 Dec 90/110 collar @ 2.40/2.15",

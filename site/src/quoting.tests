@@ -79,3 +79,13 @@ test "the list of legs has each percent beside its price" {
     "Pay $3 a share, $300 in all.",
   ]
 }
+
+test "an example and the guide teach it" {
+  tab = open_with("")
+  tab.click("Examples")
+  tab.click("Quoted in percents")
+  expect tab.texts(css(".ticker, .spot")) == ["AAPL", "Spot 200"]
+    and figures(tab)[3] == "181 and 219"
+  tab.click("How to write it")
+  expect ["Ticker", "Spot", "Percents"].all(it => tab.texts(css(".guide dt")).has(it))
+}

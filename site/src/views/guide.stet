@@ -28,6 +28,18 @@ const rules = [
     "It's for one share. Give a net premium, which a buyer pays and a seller receives unless you add cr or db, or give each leg's in order, as in @ 4.20/1.35.",
   ),
   ("Ratio", "100/110 1x2 cs buys one call for every two that it sells."),
+  (
+    "Ticker",
+    "Up to five capitals, as in AAPL or BRK.B, alone or before an order's strikes. That order has to say buy or sell. Put a $ before one that's also shorthand, as in $MAR or $C. A trade has one ticker, and isn't compared with a trade on another.",
+  ),
+  (
+    "Spot",
+    "ref 200 or spot 200 is the current price, for the whole trade. Write it alone, after a lone ticker or at the end of an order. Each card then marks it on the graph, gives the move to each break-even, and has a table of the profit after moves from −20% to +20%.",
+  ),
+  (
+    "Percents",
+    "With a spot, a strike, a premium or a share price can be a percent of it, as in 95/105% strangle @ 4.5%. Each becomes a price, rounded to four decimals. The strike atm is 100%, and shares with no price trade at the spot.",
+  ),
   ("Lines", "Put orders on separate lines or on one. A note goes after a #."),
 ]
 
