@@ -81,7 +81,13 @@ test "a link's month gets its year, and a ticker that looks like a month doesn't
   expected: List<Text> = [
     "Buy 500 MAR shares at 240 (100% of spot)",
     "Sell 5 MAR calls struck at 252 (105% of spot)",
-    "Covered call", "MAR", "$1,000", "$7,000", "$119,000", "238", "From spot: −0.8%",
+    "Covered call",
+    "MAR",
+    "$1,000",
+    "$7,000",
+    "$119,000",
+    "238",
+    "From spot: −0.8%",
   ]
   expect sender.texts(shown) == expected
 

@@ -122,7 +122,8 @@ fn Deal.shorthand(self, unit: Str) -> Text {
   strikes = Set.of(@parts().map(it => it.strike)).map(it => typed(it)).join("/")
   ratio = if @written_ratio() is some((bought, sold)) { " {bought}x{sold}" } else { "" }
   premiums = match @written_pricing() {
-    :each_leg => " @ {List.filled_by(@parts().size, i => typed(@premium_of(i))).join("{unit}/")}{unit}"
+    :each_leg =>
+      " @ {List.filled_by(@parts().size, i => typed(@premium_of(i))).join("{unit}/")}{unit}"
     :net => " @ {typed(@premium_of(0))}{unit}"
     :credit => " @ {typed(@premium_of(0))}{unit} cr"
     :debit => " @ {typed(@premium_of(0))}{unit} db"
@@ -133,7 +134,9 @@ fn Deal.shorthand(self, unit: Str) -> Text {
 }
 
 // With a `unit` of %, each price is written as a percent of the spot.
-pub fn shorthand(deals: [Deal], unit: Str = "") -> Text { deals.map(it => it.shorthand(unit)).join("\n") }
+pub fn shorthand(deals: [Deal], unit: Str = "") -> Text {
+  deals.map(it => it.shorthand(unit)).join("\n")
+}
 
 pub fn price_of(written: Int, spot: Int?) -> i128 {
   whole = spot else return written

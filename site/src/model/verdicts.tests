@@ -80,8 +80,10 @@ fn held_back(first: [Position], second: [Position], letters: (Str, Str)) -> List
 
 // A on AAPL and B on MSFT have nothing in common, so each only has its own unlimited losses.
 pub fn expected_apart(first: [Position], second: [Position]) -> List<Text> {
-  var lines: List<Text> =
-    ["Different tickers", "A is on AAPL and B is on MSFT, so their payoffs aren't compared."]
+  var lines: List<Text> = [
+    "Different tickers",
+    "A is on AAPL and B is on MSFT, so their payoffs aren't compared.",
+  ]
   for (letter, legs) in [("A", first), ("B", second)] {
     for day in days_of(legs) {
       if far_slope(legs.filter(it => it.day == day)) < 0 {

@@ -185,7 +185,12 @@ pub fn Reading.different_tickers(self, other: Reading) -> (Text, Text)? {
 
 // The other trade's curves, if they may be shown beside this one's.
 pub fn Reading.rival_curves(self, other: Reading) -> List<Curve> {
-  claim if @ticker is some(a) and other.ticker is some(b) and a != b { result.is_empty() }
+  spec are_apart = @ticker is some(a) and other.ticker is some(b) and a != b
+  claim if are_apart or not other.problems.is_empty() {
+    result.is_empty()
+  } else {
+    result == trade.curves(other.legs())
+  }
 
   if other.is_complete() and @different_tickers(other) is none {
     trade.curves(other.legs())

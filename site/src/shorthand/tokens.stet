@@ -111,7 +111,7 @@ table word_piece(word: Str) -> Piece {
   "lot" or "lots" or "contract" or "contracts" => :contracts
   "at"                                => :at
   "ref" or "spot"                     => :spot
-  "atm" => :at_the_money
+  "atm"                               => :at_the_money
   "and"                               => :separator
   else                                => :word(word)
 }

@@ -53,7 +53,9 @@ view Strikes(frame: Frame, curve: Curve) {
     <line class="strike-line" x1={frame.x(price)} x2={frame.x(price)} y2={frame.height}/>
   }
   for i, label in labels.strikes(frame, curve) key i {
-    <text class="strike" x={label.x} y={if label.is_raised { -26 } else { -10 }}>{label.text}</text>
+    <text class="strike" x={label.x} y={if label.is_raised { -26 } else { -10 }}>
+      {label.text}
+    </text>
   }
 }
 

@@ -26,11 +26,16 @@ fn numbers(field: Str, label: Str) -> data_table.Column {
 }
 
 fn columns(shown: Trade?, has_rival: Bool) -> List<data_table.Column> {
-  var all: List<data_table.Column> =
-    [data_table.column("move", "Move from spot", sortable: false), numbers("price", "Price")]
+  var all: List<data_table.Column> = [
+    data_table.column("move", "Move from spot", sortable: false),
+    numbers("price", "Price"),
+  ]
   which = shown else return all + [numbers("profit", "Profit at expiry")]
   all.push(numbers("profit", "{which.letter}'s profit"))
-  if has_rival { all.push(numbers("rival", "{which.other().letter}'s profit")) }
+  if has_rival {
+    all.push(numbers("rival", "{which.other().letter}'s profit"))
+  }
+
   all
 }
 
@@ -39,10 +44,17 @@ pub view MoveTable(curve: Curve, rival: Curve?, spot: Spot) {
   live rows = moves.from_spot(spot, curve, rival).map(row_for)
   live table = data_table.table(@rows, row => row.move, columns(@shown, rival is not none))
 
-  <data_table.Table table={@table} label="Profit at expiry after a move" class="move-table" cards={false}>
+  <data_table.Table
+    table={@table}
+    label="Profit at expiry after a move"
+    class="move-table"
+    cards={false}
+  >
     view body() {
       <data_table.Rows table={@table}>
-        view row(index, row) { <data_table.TableRow table={@table} index={index} row={row}/> }
+        view row(index, row) {
+          <data_table.TableRow table={@table} index={index} row={row}/>
+        }
       </data_table.Rows>
       if verdict.beyond_the_moves(curve, rival, @shown) is some(warning) {
         <tr class="unlimited"><td colspan={@table.visible_columns.size}>{warning}</td></tr>

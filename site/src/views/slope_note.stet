@@ -17,7 +17,9 @@ pub view SlopeNote(curve: Curve) {
           slope = leg.slope_above(stretch.from)
           <li>
             <span class="leg-number">"{i + 1}"</span>
-            <span class="title">{legs.title(leg, desk.written.size, ticker: desk.read.ticker)}</span>
+            <span class="title">
+              {legs.title(leg, desk.written.size, ticker: desk.read.ticker)}
+            </span>
             <b data-tone={readback.tone_of(slope).name}>{slopes.rate(slope)}</b>
           </li>
         }

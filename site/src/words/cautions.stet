@@ -1,7 +1,7 @@
 // Things that can be read, but that may not be what was meant.
 import time { Date }
 import ./figures
-import ../payoff/curve { Curve }
+import ../payoff/curve { Curve, curve_is_exact }
 import ../payoff/extremes
 import ../payoff/leg { Leg, profit }
 import ../payoff/price { ExactPrice }
@@ -37,6 +37,12 @@ pub fn about(curve: Curve, read: Reading, today: Date) -> List<Text> {
 
 fn always_gains(curve: Curve) -> Bool {
   claim result == every price: ExactPrice { profit(curve.legs, price) > 0 }
+
+  // A tail that falls has come down to zero by this price.
+  proof curve_is_exact(curve, ExactPrice {
+    top: max(curve.tail().intercept, curve.tail().from),
+    bottom: 1,
+  })
 
   extremes.worst(curve) is :limited(least) and least > 0
 }

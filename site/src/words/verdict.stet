@@ -31,6 +31,11 @@ pub fn between(first: Reading, second: Reading) -> Finding {
       and every it in result.dates { it.first.legs.is_empty() or it.second.legs.is_empty() }
   }
 
+  claim if not are_apart {
+    result.dates == compare.compare(first.legs(), second.legs())
+      and result.likeness == likeness(result.dates)
+  }
+
   if first.different_tickers(second) is some((a, b)) {
     return Finding {
       likeness: :different_tickers,
@@ -122,7 +127,9 @@ pub fn beyond_the_moves(curve: Curve, rival: Curve?, shown: Trade?) -> Text? {
   is_own = extremes.worst(curve) is :unlimited
   is_rivals = rival is some(other) and extremes.worst(other) is :unlimited
   if not is_own and not is_rivals { return none }
-  if is_own and is_rivals { return "A's and B's losses are both unlimited as the price rises." }
+  if is_own and is_rivals {
+    return "A's and B's losses are both unlimited as the price rises."
+  }
 
   loser = if is_own { shown } else { shown?.other() }
   "{if loser is some(which) { "{which.letter}'s" } else { "The" }} loss is unlimited as the price rises."
