@@ -63,7 +63,8 @@ pub fn read(notes: Str, today: Date, size: ContractSize) -> Reading {
 // A spot holds for the lines above it too, and while its own line is half typed.
 fn first_spot(notes: Str, today: Date) -> Spot? {
   for index, line in notes.lines() {
-    (found, _) = tokens.scan_past_mistakes(line, index + 1, today)
+    if not tokens.may_have_spot(line) { continue }
+    found = tokens.scan_past_mistakes(line, index + 1, today)
     if clause.first_spot(found) is some(spot) { return spot }
   }
 

@@ -48,35 +48,37 @@ type Scanner {
 }
 
 pub fn scan(text: Str, line: Size, today: Date) -> List<Token> {
-  (tokens, problem) = scan_past_mistakes(text, line, today)
-  if problem is some(first) { fail first }
-  tokens
-}
-
-// Every token on a line, even one that comes after a mistake, and the first such mistake.
-pub fn scan_past_mistakes(text: Str, line: Size, today: Date) -> (List<Token>, Problem?) {
   shorthand = without_note(text)
   var scanner = Scanner { typed: text, text: shorthand, line, today }
   var tokens = List<Token>()
-  var first_problem: Problem? = none
   while scanner.at < scanner.text.size {
-    scanner.start = scanner.at
-    next = scanner.next_piece() catch problem {
-      if first_problem is none { first_problem = problem }
-      continue
-    }
-
-    if next is some(piece) {
-      is_in_dollars = piece is :number(_) and scanner.is_beside_dollar_sign()
-      tokens.push(Token { piece, place: scanner.place(), is_in_dollars })
-    }
+    if scanner.next_token() is some(token) { tokens.push(token) }
   }
 
-  (tokens, first_problem)
+  tokens
+}
+
+// Every token on a line, even one that comes after a mistake.
+pub fn scan_past_mistakes(text: Str, line: Size, today: Date) -> List<Token> {
+  shorthand = without_note(text)
+  var scanner = Scanner { typed: text, text: shorthand, line, today }
+  var tokens = List<Token>()
+  while scanner.at < scanner.text.size {
+    next = scanner.next_token() catch _ { continue }
+    if next is some(token) { tokens.push(token) }
+  }
+
+  tokens
+}
+
+// This is far quicker than scanning a pasted page of prose.
+pub fn may_have_spot(text: Str) -> Bool {
+  shorthand = without_note(text)
+  shorthand.contains("ref") or shorthand.contains("spot")
 }
 
 pub fn dates_in(text: Str, line: Size, today: Date) -> List<(Date, Place)> {
-  scan_past_mistakes(text, line, today).0.filter_map(token => {
+  scan_past_mistakes(text, line, today).filter_map(token => {
     if token.piece is :date(date) { (date, token.place) } else { none }
   })
 }
@@ -87,6 +89,13 @@ fn Scanner.place(self) -> Place { Place { line: @line, start: @start, end: @at }
 
 fn Scanner.is_beside_dollar_sign(self) -> Bool {
   @text[..@start].trim_end().ends_with("$") or @text[@at..].starts_with("$")
+}
+
+fn Scanner.next_token(edit self) -> Token? {
+  @start = @at
+  piece = try @next_piece()
+  is_in_dollars = piece is :number(_) and @is_beside_dollar_sign()
+  Token { piece, place: @place(), is_in_dollars }
 }
 
 // Returns none for a space, or anything else that means nothing.
@@ -130,12 +139,12 @@ fn Scanner.ticker(edit self) -> Text? {
   start = if is_marked { @at + 1 } else { @at }
   name_end = @typed.skip(start, capitals)
   if not (1 <= name_end - start <= max_ticker_size) { return none }
-  if not is_marked and is_shorthand(@text[start..name_end]) { return none }
 
   // It has to be a whole word, or 10K would be ten of K.
   end = if @typed.bytes[name_end..] is ['.', 'A'..='Z', ..] { name_end + 2 } else { name_end }
   if start > 0 and digits.has(@text[start - 1]) { return none }
   if @text.bytes[end..] is ['a'..='z' | '0'..='9', ..] { return none }
+  if not is_marked and is_shorthand(@text[start..name_end]) { return none }
 
   @at = end
   Text(@typed[start..end])
