@@ -6,5 +6,6 @@
 @container (width < 36rem) {
   .move-table :global(table) { table-layout: auto !important; width: 100% !important; min-width: 0 !important }
   .move-table :global(col), .move-table :global(th) { width: auto !important }
-  .move-table :global(th), .move-table :global(td) { padding-inline: 0.3rem; font-size: 0.78rem; white-space: normal }
+  .move-table :global(th), .move-table :global(td) { padding-inline: 0.3rem; font-size: 0.78rem }
+  .move-table :global(th) { white-space: normal }
 }
