@@ -8,6 +8,7 @@ Type a trader's shorthand for an option combination. The page spells out every l
 That reads back as a call ratio spread that costs $1,500, makes at most $8,500, breaks even at 101.50 and 118.50, and has no limit to its loss.
 
 - **Click a slope,** on the graph or in the table, to highlight the legs that produce it. Point at the graph, or press the arrow keys on it, to read off the profit.
+- **Add a ticker and a spot,** as in `buy 10 AAPL Jun 95/105% strangle @ 4.5% ref 200`, to write prices as percents and see what a fall of 10% would do.
 - **Check against another trade** says whether two have the same payoff, the same shape at a different cost, or where they part.
 - **How to write it** has the shorthand, and **Examples** has trades to start from.
 - The notes are saved in the browser, and **Copy link** puts them in a link. There's no server.
@@ -53,7 +54,7 @@ These must always hold:
 - **In a trade that has options, shares with no date in their own order go with its earliest option,** wherever they're written, and no date carries on to them. Options with no date count as the earliest. If the trade has several dates, that card says where the shares are counted. So if each option has its own date, reordering the lines changes no figure and no verdict. A line that could mean two things in its new place is still refused, as `-100c Jun +100 shares @ 98` is under a March option.
 - **Shares with a date of their own keep it,** and it carries on to later options. `Jun +100 shares @ 98` has its own, but with a comma or a line break after `Jun` it doesn't.
 - **In a trade of shares alone,** a date carries on to later shares. Those that have none are compared on the other trade's earliest option.
-- **When both trades have options, and just one has options with no date, they're "Not compared yet".** The page says which needs a date, and still names any unlimited loss. Two undated trades are compared.
+- **When both trades have options, and just one has options with no date, they're "Not compared yet",** unless their tickers differ. The page says which needs a date, and still names any unlimited loss. Two undated trades are compared.
 - **A calendar's months each count from today,** so `Dec/Mar` is refused in January.
 - **`19 Mar 100c` is 19 contracts,** `Mar28` is in 2028, `Mar-100c` is a sale, and a fresh line with no side buys.
 
@@ -74,18 +75,24 @@ These are proved for any list of legs, against the textbook definition of a leg'
 | The earliest option is the right one. | It's one of the trade's options, and none has an earlier date. It's undated if any is, and there's none just when the trade is all shares. Moving the shares to its date is only tested. | payoff/trade.stet |
 | A slope's legs are the right ones. | They're just the legs whose own profit changes as that slope begins. Each one's share is that change, and the shares add up to the slope. | payoff/curve.stet, payoff/leg.stet |
 | A comparison is right. | Each date that either trade has is compared once. "Same" means equal at every price, a difference in cost is how far A is ahead at every price, and "different" means that it's neither. | payoff/compare.stet |
-| A missing date gets no verdict. | The heading is "Not compared yet" just when both trades have options and only one has any with no date, and that's the one that's found to need a date. | words/verdict.stet |
+| A missing date gets no verdict. | Unless the tickers differ, the heading is "Not compared yet" just when both trades have options and only one has any with no date, and that's the one that's found to need a date. | words/verdict.stet |
 | Two trades part where they're said to. | Their slopes differ on that stretch and agree below it, at each step of $0.0001 up to $10,000,000. Their profits differ at the price that's shown, unless the stretch starts at $10,000,000, which is ten times what can be typed. | payoff/compare.stet |
+| Different tickers are kept apart. | The heading is "Different tickers" just when both trades have a ticker and those differ. No leg of one is then set against a leg of the other, and neither gets the other's curves to draw. Any other two trades are compared as above. Finding a trade's ticker, and leaving it without figures if it has two, are only tested. | words/verdict.stet, shorthand/reading.stet |
+| Percents are rounded as they should be. | A percent of the spot is the nearest $0.0001, a half upward. A move from the spot is the nearest tenth of a percent to the exact price's, a half away from zero. Which typed numbers are percents is only tested. | payoff/spot.stet |
+| The table of moves is exact. | It has the nine moves, each with its rounded price, and each profit is the true one at that price, for both curves. There's a warning for its last row just when either curve's loss is unlimited. Picking the other trade's curve, and whose loss is named, are only tested. | payoff/moves.stet, words/verdict.stet |
+| The spot is in view. | It's among the prices that a graph starts with. | plot/range.stet |
+| Free money is noticed. | A curve is found to make money at any price just when its profit is above zero at every price. Giving its card the caution is only tested. | words/cautions.stet |
 
 The proofs are about calls that return, so they don't rule out a panic. Money is held in 128 bits, which is checked as the page runs, and tested with the largest trades that can be typed.
 
 ## What's only tested
 
-The proofs start at a list of legs, and stop at numbers. So these are only tested: reading the shorthand and its dates, writing in years, naming combinations, turning figures into words, placing points in pixels, saving and links. No claim says what a view draws, so it's also only tested that each warning reaches the screen, and that there are no figures while a line can't be read.
+The proofs start at a list of legs, and stop at numbers. So these are only tested: reading the shorthand with its dates, ticker and spot, writing in years, naming combinations, turning figures into words, placing points in pixels, saving and links. No claim says what a view draws, so it's also only tested that each warning reaches the screen, and that there are no figures while a line can't be read.
 
 site/src/model/ has a slow model that works in exact fractions, and shares no code with the page.
 
 - **Thousands of generated trades** go from shorthand to words, and have to match it. They have up to six orders, with every structure, ratios, both kinds of premium, several dates and each contract size. That covers the legs, the four figures and their notes, the sentences, the warning, the table of slopes and the comparison. They're also shuffled, and have to keep their figures and verdicts.
+- **Those trades are also quoted in percents** of a generated spot, and their legs, moves and tables have to match it. Priced in dollars, they have to keep their curves and verdicts when a spot is added to any line.
 - **Twelve pairs of trades** are typed into the page in Chromium. Every card has to match the model, and so do the list of legs, each slope's highlight, the verdict, and the lines, dots and buttons on each graph.
 
 Dates are tested against counting the days. Shorthand is written in many ways, each of which has to be read as it was meant or else refused. Generated notes have to keep their legs and all of their text on any other day, and four drawn sessions come back to them by a tab, a link and Earlier notes. Twelve drawn sessions in three tabs check that only typing loses notes. The rest is tested by examples, including every familiar name, 100 legs and 100 dates.
