@@ -107,6 +107,7 @@ test "every example reads back as what it's called" {
     "Call ratio spread",
     "Short iron condor",
     "Long straddle",
+    "Long strangle",
     "Collared stock",
     "Custom combination",
     "Call ratio spread",
