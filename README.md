@@ -10,6 +10,7 @@ That reads back as a call ratio spread that costs $1,500, makes at most $8,500, 
 - **Click a slope,** on the graph or in the table, to highlight the legs that produce it. Point at the graph, or press the arrow keys on it, to read off the profit.
 - **Add a ticker and a spot,** as in `buy 10 AAPL Jun 95/105% strangle @ 4.5% ref 200`, to write prices as percents and see what a fall of 10% would do.
 - **Check against another trade** says whether two have the same payoff, the same shape at a different cost, or where they part.
+- **Copy summary** copies the trade as a few lines of plain text, to paste into a chat with a client.
 - **How to write it** has the shorthand, and **Examples** has trades to start from.
 - The notes are saved in the browser, and **Copy link** puts them in a link. There's no server.
 - **Earlier notes** has any that an example, a link or another tab replaced.
@@ -25,6 +26,7 @@ It's written in Stet, whose pages are experimental. It has been tried only in Ch
 
 - **A ticker is one to five capitals that aren't a word of the shorthand,** perhaps with a class of one capital, as in `BRK.B`. After a leading `$`, as in `$MAR` or `$C`, they're always a ticker, and never get a year.
 - **Capitals that touch a digit aren't a ticker,** so `buy 10K 100c` is refused, and `$JUN28` is still a date. A `$` that ends a number, as in `90$P`, isn't a leading one.
+- **One in lower case is refused.** Where it would make a quantity look like a strike, as in `buy 10 aapl 200c`, the message names it and asks for capitals.
 - **It stands alone, or in an order before the strikes.** Such an order must say its side, so `SEL 10 100c` is refused. Shares have no strike, so `+100 shares AAPL @ 98` is read too.
 - **It holds for the whole trade,** and shows on each leg and card. Two different tickers in a trade are refused, with both named.
 - **Trades on different tickers get the heading "Different tickers",** even if a date is missing. Any unlimited loss is still named. Neither trade appears in the other's graph or table, or lends it a date. If just one has a ticker, they're compared as usual.
@@ -44,6 +46,27 @@ These must always hold:
 - Legs on different tickers never share a curve, and are never said to have the same payoff or shape.
 - Each profit in the table is exactly its curve's at the price shown.
 - Adding or changing a spot changes no curve, break-even or verdict of a trade whose prices are all written in dollars.
+
+## The summary
+
+    Short put on BRK.B, spot 187.43
+    Sell 3 BRK.B puts struck at 182.7443 (97.5% of spot), 16 Jun 2028
+    Net premium: $702.87, you receive
+    Break-even: 180.4014
+    At expiry, from 149.944 to 224.916: best +$702.87, worst −$9,137.22
+    Outside that range it can lose up to $54,120.42
+
+- **It's of the trade that's shown,** and the button is disabled while that trade has no legs, or a line that can't be read. Notes after a `#` are left out.
+- **Legs, dates and figures are written as on the page,** including `Unlimited`, `None` and `≈`. The net premium says how many legs it leaves out, if any have no premium.
+- **With no spot, it ends with the max profit and the max loss.**
+- **With a spot, it has the best and the worst profit from the −20% price to the +20% price** of the table of moves. Every price between them counts.
+- **A last line then gives the max loss, if that's more than any loss in the range.** An unlimited loss always is, and a trade that can't lose has no such line.
+- **Several dates are never added up.** After the legs, each date has its own figures, under a heading such as "Legs dated 17 Mar 2028, taken alone:". The ticket doesn't cover this, so it follows the cards.
+
+These must always hold:
+
+- Some price in the summary's range reaches its best, some price reaches its worst, and none there goes past either.
+- Copying a summary changes neither the notes nor anything that's saved.
 
 ## Dates
 
@@ -107,6 +130,7 @@ Dates are tested against counting the days. Shorthand is written in many ways, e
 - **A missing premium counts as zero,** and the page says so, on the card and under a verdict.
 - **A card that makes money at any price cautions you to check its premiums.** One that at worst breaks even doesn't.
 - **A break-even that four decimals can't write is shown as a decimal after ≈,** with its fraction, such as 102 2/3, under the figure.
+- In the table of slopes, an amount stays on one line with its sign. If that's too wide for a phone, the table scrolls sideways, and the page doesn't.
 - A strike's label that would overlap another goes in a second row. It's left out only if there's no room there either.
 - Prices start at zero, and money is in dollars. A number has up to four decimals and is at most 1,000,000, a leg is on at most a billion shares, and a trade has at most 100 legs.
 - In a window 1,366 pixels wide or more, either pad shows a line of 60 characters on one row. A line that doesn't fit scrolls sideways, since Stet's code field doesn't wrap.
