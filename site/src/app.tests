@@ -76,6 +76,13 @@ test "there are no figures while a line can't be read" {
   expect tab.count(css(".problems li")) == 0 and figures(tab)[2] == "Unlimited"
 }
 
+test "a ticker in lower case has no figures, and the page asks for capitals" {
+  tab = open_with(each("buy 10 aapl Jun28 200c @ 2", "buy 10 aapl 200c"))
+  expect tab.texts(css(".problems li"))
+    == ["Line 1: “aapl” isn't part of the shorthand. A ticker goes in capitals, as in AAPL."]
+  expect figures(tab).is_empty()
+}
+
 test "shorthand that could mean two things has no figures" {
   tab = open_tab("/")
   for notes in [

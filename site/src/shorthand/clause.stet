@@ -118,7 +118,10 @@ fn Reader.read_term(edit self, edit clause: Clause) {
     :number(_) | :at_the_money if clause.strikes.is_empty() => {
       (clause.strikes, clause.strike_percents) = @prices(are_strikes: true)
     }
-    :number(_) | :at_the_money => @refuse_here(stray_number)
+    :number(_) | :at_the_money => {
+      @check_lower_case_ticker(clause)
+      @refuse_here(stray_number)
+    }
     :date(_) if clause.dates.is_empty() => clause.dates = @dates()
     :date(_) => @refuse_here("This order already has a date.")
     :ratio(bought, sold) if clause.ratio is none => {
@@ -139,6 +142,27 @@ fn Reader.read_term(edit self, edit clause: Clause) {
 }
 
 const stray_number = "This is one number too many. The quantity goes first, strikes are joined by /, and a premium follows @."
+
+// In "buy 10 aapl 200c", the 10 has been taken for a strike, but it's the word that's at fault.
+fn Reader.check_lower_case_ticker(self, clause: Clause) {
+  if clause.has_ticker or clause.quantity is not none or clause.strikes.size > 1 { return }
+
+  word = clause.words.first() else return
+  token = @tokens[..@at].last_where(it => it.piece == :word(word)) else panic("it has been read")
+  if tokens.could_be_ticker(word) and not @touches_number(token.place) {
+    refuse(
+      token.place,
+      "“{word}” isn't part of the shorthand. A ticker goes in capitals, as in {word.upper_ascii()}.",
+    )
+  }
+}
+
+// Capitals wouldn't make a ticker of the k in 10k.
+fn Reader.touches_number(self, place: Place) -> Bool {
+  @tokens.any(it => {
+    it.piece is :number(_) and (it.place.end == place.start or it.place.start == place.end)
+  })
+}
 
 fn Reader.prices(edit self, are_strikes: Bool = false) -> (List<Price>, List<Percent>) {
   start = @tokens[@at].place

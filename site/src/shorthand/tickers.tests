@@ -83,3 +83,36 @@ test "two tickers in a trade are refused wherever they are, with both named" {
     == ["A trade has one ticker, but this one has both {first} and {second}."]
   expect problems_of(notes.replace(second, "${first}")) == []
 }
+
+test "a ticker in lower case is named and marked, and capitals mend it" {
+  notes = each(
+    "buy 10 aapl Jun28 200c @ 2",
+    "buy 10 aapl 200c",
+    "buy 10 $aapl 200c",
+    "buy aapl 10 200c",
+    "buy 10 aapl calls 200",
+    "+1 90p -10 aapl atm straddle ref 200",
+  )
+  expect read_notes(notes).problems
+      .map(it => (it.message, Text(notes[it.place.start..it.place.end])))
+    == [("“aapl” isn't part of the shorthand. A ticker goes in capitals, as in AAPL.", "aapl")]
+  expect problems_of(notes.replace("aapl", "AAPL")) == []
+}
+
+test "a number is still one too many where capitals wouldn't help" {
+  notes = each(
+    "buy 100c 4.20",
+    "buy 10 calls 100",
+    "buy 100c for 4.20",
+    "buy 100/110 for 2",
+    "buy 10 100 for 2",
+    "buy AAPL 10 of 200c",
+    "buy 10k 100c",
+    "buy 10K 100c",
+    "buy 10 JUM28 100c",
+    "buy 10 abcdef 100c",
+  )
+  expect problems_of(notes) == [
+    "1: This is one number too many. The quantity goes first, strikes are joined by /, and a premium follows @.",
+  ]
+}

@@ -150,6 +150,11 @@ fn Scanner.ticker(edit self) -> Text? {
   Text(@typed[start..end])
 }
 
+// Whether a word would be a ticker if it were in capitals.
+pub fn could_be_ticker(word: Str) -> Bool {
+  word.size <= max_ticker_size and not is_shorthand(word)
+}
+
 fn is_shorthand(word: Str) -> Bool {
   word_piece(word) is not :word(_)
     or direction_of(word) is not none
