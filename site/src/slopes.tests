@@ -74,3 +74,19 @@ test "the table has the profit at each corner, and picks a slope too" {
   tab.click("Above 110")
   expect highlighted(tab) == ["1", "2"]
 }
+
+test "on a phone, each amount is on one line with its sign" {
+  (notes, loss, fits) = each(
+    ("sell 250 SPX Jun28 5800p @ 117.85", "−$142,053,750", true),
+    ("sell 250 SPX Jun28 5800c @ 117.85", "−$25,000", true),
+    ("sell 1,000,000 999,999 straddle @ 1", "−$99,999,800,000,000", false),
+  )
+  tab = open_with(notes)
+  tab.resize(390, 800)
+  expect tab.texts(css(".slope-table .amount")).has(loss)
+
+  // A line is about 18 pixels high.
+  expect tab.bounding_boxes(css(".slope-table .amount")).all(it => it.height < 24.0)
+  expect tab.overflows_horizontally(css(".slope-table")) != fits
+  expect not tab.overflows_horizontally(css("html"))
+}

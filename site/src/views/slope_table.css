@@ -3,6 +3,7 @@
 .slope-table :global(th) { background: var(--card) }
 .slope-table :global(tr:has([aria-pressed="true"])) { --row-background: var(--highlighter-wash) }
 button.row-link { background: none; color: inherit; text-decoration: none }
+.amount { white-space: nowrap }
 
 /* The table's own column widths would push the last two off a phone's screen. */
 @container (width < 36rem) {

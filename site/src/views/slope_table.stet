@@ -41,8 +41,16 @@ pub view SlopeTable(curve: Curve) {
           {row.prices}
         </button>
       } else {
-        {@table.cell_text(row, field)}
+        <Amount text={@table.cell_text(row, field)}/>
       }
     }
   </data_table.Table>
+}
+
+// A browser may break a line between − and $, and then a loss looks like a profit. Any words after
+// the amount can still wrap.
+view Amount(text: Str) {
+  (amount, words) = text.cut(' ')
+  <span class="amount">{amount}</span>
+  if words is some(rest) { " {rest}" }
 }
