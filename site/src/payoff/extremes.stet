@@ -2,7 +2,7 @@
 // the answers don't depend on what a graph has room for.
 import ./curve { Curve, Stretch, curve_is_exact }
 import ./leg { profit }
-import ./price { ExactPrice, Money, Price }
+import ./price { ExactPrice, Money, Price, is_within }
 
 part proofs/extremes
 
@@ -45,6 +45,31 @@ pub fn best(curve: Curve) -> Extreme {
   proof corner_is_exact(curve, highest)
   proof never_above_corners(curve, highest.starting_profit())
   :limited(highest.starting_profit())
+}
+
+// The lowest and the highest profit from one price to another, with both ends counted.
+pub fn between(curve: Curve, low: Price, high: Price) -> (Money, Money) {
+  require low <= high
+
+  claim every price: ExactPrice {
+    if is_within(price, low, high) {
+      result.0 * price.bottom <= profit(curve.legs, price) <= result.1 * price.bottom
+    }
+  }
+
+  claim is_reached(curve, low, high, result.0) and is_reached(curve, low, high, result.1)
+
+  corners = curve.stretches.map(it => it.from).filter(it => low < it < high)
+  profits = ([low, high] + corners).map(price => curve.profit_at(price))
+  (least, most) = (profits.min() else panic("it has ends"), profits.max() else panic("it has ends"))
+  (least, most)
+}
+
+// Some price from `low` to `high` makes just this amount.
+pub spec fn is_reached(curve: Curve, low: Price, high: Price, amount: Money) -> Bool {
+  any price: Price {
+    low <= price <= high and profit(curve.legs, ExactPrice.whole(price)) == amount
+  }
 }
 
 // How many shares the legs amount to once the price is above every strike.
