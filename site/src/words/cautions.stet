@@ -21,7 +21,7 @@ pub fn about(curve: Curve, read: Reading, today: Date) -> List<Text> {
     )
   }
 
-  count = unpriced(read).count(leg => leg.expiry == curve.expiry)
+  count = unpriced_count(curve, read)
   if count > 0 {
     found.push(
       "These figures leave out the premium of {count.with_noun("leg", "legs")}. Add one after an @."
@@ -67,6 +67,11 @@ pub fn about_years(dates: [Text]) -> Text? {
 fn has_undated_stock(curve: Curve, read: Reading) -> Bool {
   curve.has_option()
     and read.orders.any(order => order.is_undated_stock and order.legs[0].expiry == curve.expiry)
+}
+
+// How many of the curve's legs were given no premium.
+pub fn unpriced_count(curve: Curve, read: Reading) -> Int {
+  unpriced(read).count(leg => leg.expiry == curve.expiry)
 }
 
 fn unpriced(read: Reading) -> List<Leg> {

@@ -25,7 +25,7 @@ pub fn key_figures(curve: Curve, spot: Spot? = none) -> List<Figure> {
   [premium(curve), max_profit(curve), max_loss(curve), break_even(curve, spot)]
 }
 
-fn premium(curve: Curve) -> Figure {
+pub fn premium(curve: Curve) -> Figure {
   note = match tone_of(-curve.cost()) {
     :gain => "you receive"
     :loss => "you pay"
@@ -35,7 +35,7 @@ fn premium(curve: Curve) -> Figure {
   Figure { label: "Net premium", value: figures.dollars(curve.cost()), note }
 }
 
-fn max_profit(curve: Curve) -> Figure {
+pub fn max_profit(curve: Curve) -> Figure {
   label = "Max profit"
   match extremes.best(curve) {
     :unlimited => Figure { label, value: "Unlimited", note: "as the price rises", tone: :gain }
@@ -48,7 +48,7 @@ fn max_profit(curve: Curve) -> Figure {
   }
 }
 
-fn max_loss(curve: Curve) -> Figure {
+pub fn max_loss(curve: Curve) -> Figure {
   label = "Max loss"
   match extremes.worst(curve) {
     :unlimited => Figure { label, value: "Unlimited", note: "as the price rises", tone: :loss }
@@ -71,7 +71,7 @@ fn extreme(label: Str, curve: Curve, amount: Money) -> Figure {
   }
 }
 
-fn break_even(curve: Curve, spot: Spot?) -> Figure {
+pub fn break_even(curve: Curve, spot: Spot?) -> Figure {
   spans = levels.break_evens(curve)
   if spans.is_empty() {
     return Figure { label: "Break-even", value: "None", note: "at any price" }
