@@ -1,12 +1,16 @@
 // The buttons beside the page's name.
 import icons { Icon }
 import widgets/menus
+import widgets/toasts
 import ./earlier { EarlierNotes }
 import ./guide { Guide }
 import ../desk
 import ../examples
 import ../links
 import ../shelf
+import ../shorthand/order { ContractSize }
+import ../shorthand/reading { Reading }
+import ../words/summary
 
 pub view Toolbar() {
   var is_guide_open = false
@@ -23,9 +27,24 @@ pub view Toolbar() {
       </button>
     }
     <button on.click={links.copy_link()}><Icon name={icons.link}/>"Copy link"</button>
+    <button disabled={not summary.is_ready(desk.read)} on.click={copy_summary(desk.read, desk.written.size)}>
+      <Icon name={icons.clipboard_copy}/>"Copy summary"
+    </button>
   </div>
   if @is_guide_open { <Guide on.close={@is_guide_open = false}/> }
   if @is_earlier_open { <EarlierNotes on.close={@is_earlier_open = false}/> }
+}
+
+action copy_summary(read: Reading, size: ContractSize) {
+  skip if running
+  claim never uses Storage
+
+  text = summary.of_trade(read, size) else return
+  if await Clipboard.write(text) {
+    toasts.show("A summary of this trade has been copied.", kind: :success)
+  } else {
+    toasts.show("This browser wouldn't copy the summary.", kind: :error)
+  }
 }
 
 view ExampleMenu() {

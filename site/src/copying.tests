@@ -1,0 +1,90 @@
+// The button that copies a summary.
+import test_tabs { BrowserTab, css, open_tab, wait }
+import ./steps { open_both, open_with }
+
+with test_tabs
+
+const strangle = "buy 10 AAPL Jun28 95/105% strangle @ 4.5% ref 200 # could do 4.3%"
+
+const strangle_summary = """
+  Long strangle on AAPL, spot 200
+  Buy 10 AAPL puts struck at 190 (95% of spot), 16 Jun 2028
+  Buy 10 AAPL calls struck at 210 (105% of spot), 16 Jun 2028
+  Net premium: $9,000, you pay
+  Break-even: 181 and 219
+  At expiry, from 160 to 240: best +$21,000, worst −$9,000
+  """
+
+fn copied_summary(tab: BrowserTab) -> Text {
+  tab.set_clipboard("")
+  tab.click("Copy summary")
+  tab.copied() else panic("the clipboard has been set")
+}
+
+test "the button copies the summary, and says that it did" {
+  tab = open_with(strangle)
+  expect copied_summary(tab) == strangle_summary
+  expect tab.is_visible("A summary of this trade has been copied.")
+
+  tab.type("Contract size", "10 shares a contract")
+  expect copied_summary(tab)
+    == strangle_summary.replace("$9,000", "$900").replace("$21,000", "$2,100")
+}
+
+test "in a comparison, only the trade that's shown is copied, and only it has to be readable" {
+  spread = "buy 10 Jun28 100/110 cs @ 2.50"
+  tab = open_both(strangle, spread)
+  expect copied_summary(tab) == strangle_summary
+  tab.click("Show B")
+  expect copied_summary(tab) == """
+    Bull call spread
+    Buy 10 calls struck at 100, 16 Jun 2028
+    Sell 10 calls struck at 110, 16 Jun 2028
+    Net premium: $2,500, you pay
+    Break-even: 102.50
+    At expiry: max profit $7,500, max loss $2,500
+    """
+
+  tab.type("Shorthand for trade B", "{spread}\nsell 10 calls")
+  expect tab.is_disabled("Copy summary")
+  tab.click("Show A")
+  expect copied_summary(tab) == strangle_summary
+}
+
+test "the button is disabled while there are no legs" {
+  tab = open_tab("/")
+  expect not tab.is_disabled("Copy summary")
+  tab.type("Shorthand", each("", "AAPL ref 200"))
+  expect tab.is_disabled("Copy summary")
+}
+
+fn saved(tab: BrowserTab) -> List<(Text, Text?)> {
+  tab.stored_keys(:local).map(key => (key, tab.stored(:local, key)))
+}
+
+test "copying changes neither the notes nor what's saved, even once another tab has saved its own" {
+  tab = open_both(strangle, "half writ")
+  if each(false, true) { open_with("90p @ 2").close() }
+
+  before = saved(tab)
+  expect not before.is_empty() and copied_summary(tab) == strangle_summary
+  wait(30s)
+  expect saved(tab) == before and tab.address() == "/"
+  expect tab.value("Shorthand") == strangle and tab.value("Shorthand for trade B") == "half writ"
+}
+
+test "a summary that's copied once a date has passed keeps that date, and saves nothing" {
+  tab = open_with("1Mar 100c @ 1")
+  before = saved(tab)
+  wait(16h)
+  expect copied_summary(tab).contains("struck at 100, 1 Mar 2027") and saved(tab) == before
+}
+
+test "the button fits a phone, beside all the others" {
+  tab = open_with(strangle)
+  open_with("90p @ 2").close()
+  tab.resize(each(320, 390), 800)
+  expect tab.is_visible("Earlier notes") and not tab.overflows_horizontally(css("html"))
+  expect tab.bounding_box("Copy summary").height == tab.bounding_box("Copy link").height
+  expect copied_summary(tab) == strangle_summary
+}
