@@ -88,3 +88,17 @@ test "the button fits a phone, beside all the others" {
   expect tab.bounding_box("Copy summary").height == tab.bounding_box("Copy link").height
   expect copied_summary(tab) == strangle_summary
 }
+
+test "the most dates that a trade can have are all copied, with the largest numbers" {
+  set_time_limit(120s)
+  orders = List.filled_by(100, i => "-1,000,000 Mar{2030 + i} atm p @ 0.0001%")
+  tab = open_with("")
+  tab.type("Contract size", "1,000 shares a contract")
+  tab.paste("Shorthand", "{orders.join("\n")}\nSPX ref 1,000,000")
+  lines = copied_summary(tab).lines().map(it => Text(it))
+  expect lines[0] == "Trade with 100 expiries on SPX, spot 1,000,000" and lines.size == 701
+  expect lines[699..] == [
+    "At expiry, from 800,000 to 1,200,000: best +$1,000,000,000, worst −$199,999,000,000,000",
+    "Outside that range it can lose up to $999,999,000,000,000",
+  ]
+}

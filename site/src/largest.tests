@@ -58,6 +58,8 @@ test "extreme trades can be measured from any spot" (lines: Lines, size: Contrac
   spot = read_notes("ref {pick(prices, price)}").spot else panic("that's a spot")
   for curve in trade.curves(legs_from(lines, size)) {
     expect moves.from_spot(spot, curve, curve).all(it => it.rival_profit == some(it.profit))
+    outlook = moves.outlook(spot, curve)
+    expect moves.from_spot(spot, curve, none).all(it => outlook.worst <= it.profit <= outlook.best)
     figure = readback.key_figures(curve, spot: spot)[3]
     expect (figure.moves is none) == (figure.value is "None" | "any price")
 

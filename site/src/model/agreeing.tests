@@ -2,6 +2,7 @@
 import random
 import ./cards { Card, expected_cards }
 import ./deals { Day, Deal, Deals, dollar, positions, shorthand }
+import ./summaries { expected_summary }
 import ./trying { corners }
 import ./verdicts { Rewrite, beside, expected_apart, expected_verdict, rewritten }
 import ./wording { number }
@@ -13,6 +14,7 @@ import ../shorthand/samples { legs_of, read_notes }
 import ../words/figures
 import ../words/readback
 import ../words/slopes
+import ../words/summary
 import ../words/verdict
 
 test "shorthand is read as the legs that it stands for" (deals: Deals, size: ContractSize) {
@@ -61,6 +63,24 @@ test "each slope is explained by what its legs do" (deals: Deals, size: Contract
     expect curve.stretches.map(it => slopes.explanation(curve, it))
       == corners(legs).map(it => cards.explanation(legs, it))
   }
+}
+
+fn expect_right_summary(deals: [Deal], size: ContractSize, spot: Int? = none) {
+  quote = if spot is some(price) { "ref {number(price)}" } else { "" }
+  text = summary.of_trade(read_notes("{shorthand(deals)}\n{quote}", size: size), size)
+  expect text?.cut('\n').1 == expected_summary(deals, size.shares, spot: spot)
+}
+
+test "a summary agrees with trying prices" (deals: Deals, size: ContractSize) {
+  expect_right_summary(deals, size)
+}
+
+// Most of the drawn strikes are from 10 to 60. At 25 and 50, one is at an end of the range.
+type NearStrikes = Int where 5 <= it <= 70
+
+test "so does one with a spot" (deals: Deals, size: ContractSize, whole: NearStrikes, ticks: u8) {
+  expect_right_summary(deals, size, spot: whole * dollar + Int(ticks))
+  expect_right_summary(deals.map(it => Deal { ..it, day: :march }), size, spot: whole * dollar)
 }
 
 fn verdict_words(first: Reading, second: Reading) -> List<Text> {

@@ -1,9 +1,10 @@
 // Types generated trades into the page, and compares all that it shows with the model.
 import random
-import test_tabs { BoundingBox, BrowserTab, css }
+import test_tabs { BoundingBox, BrowserTab, css, wait }
 import ./cards { Card, days_of, expected_cards }
 import ./deals { Day, Deal, Position, Pricing, Shape, Side, dollar, positions, shorthand }
 import ./spelling { expected_meaning, expected_premiums, expected_title }
+import ./summaries { expected_summary }
 import ./trying { corners, far_slope, profit, slope }
 import ./verdicts { Rewrite, beside, expected_cautions, expected_verdict, rewritten }
 import ../steps { coordinate, open_with }
@@ -123,6 +124,12 @@ fn expect_right_trade(tab: BrowserTab, deals: [Deal], contract: Int, rival: [Pos
     expect_graph(tab, card, legs, rival.filter(it => it.day == day))
     expect_highlights(tab, card, all_legs, legs, contract)
   }
+
+  tab.click("Copy summary")
+  expect tab.copied() == "{tab.texts(css(".preview h2"))[0]}\n{expected_summary(deals, contract)}"
+
+  // The toast could cover the next thing to be clicked.
+  wait(10s)
 }
 
 fn read_card(tab: BrowserTab, card: Str, is_alone: Bool = true) -> Card {
