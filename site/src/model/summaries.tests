@@ -17,15 +17,17 @@ pub fn expected_summary(deals: [Deal], contract: Int, spot: Int? = none) -> Text
       lines.push("\nLegs {which}, taken alone:")
     }
 
-    [paid, by_whom, most, _, least, _, break_even, _] = expected_cards(all_legs)[i].figures
-      else panic("a card has four figures")
+    [paid, by_whom, most, _, least, _, break_even, _] =
+      expected_cards(all_legs)[i].figures else panic("a card has four figures")
     lines.push("Net premium: {paid}, {by_whom}{left_out(deals, day)}")
     lines.push("Break-even: {break_even}")
-    lines.push(if spot is some(price) {
-      likely(all_legs.filter(it => it.day == day), price)
-    } else {
-      "At expiry: max profit {most}, max loss {least}"
-    })
+    lines.push(
+      if spot is some(price) {
+        likely(all_legs.filter(it => it.day == day), price)
+      } else {
+        "At expiry: max profit {most}, max loss {least}"
+      }
+    )
   }
 
   lines.join("\n")
@@ -50,8 +52,7 @@ fn likely(legs: [Position], spot: Int) -> Text {
   tried = List.filled_by(41, i => low + (high - low) * i / 40) + legs.map(it => it.strike)
   made = tried.filter(it => low <= it <= high).map(it => profit(legs, it)).sorted()
   (worst, best) = (made[0], made[made.size - 1])
-  line =
-    "At expiry, from {number(low)} to {number(high)}: best {signed_money(best)}, worst {signed_money(worst)}"
+  line = "At expiry, from {number(low)} to {number(high)}: best {signed_money(best)}, worst {signed_money(worst)}"
   if far_slope(legs) < 0 {
     return "{line}\nOutside that range the loss is unlimited as the price rises"
   }

@@ -51,6 +51,7 @@ pub view SlopeTable(curve: Curve) {
 // the amount can still wrap.
 view Amount(text: Str) {
   (amount, words) = text.cut(' ')
+
   <span class="amount">{amount}</span>
   if words is some(rest) { " {rest}" }
 }

@@ -27,7 +27,10 @@ pub view Toolbar() {
       </button>
     }
     <button on.click={links.copy_link()}><Icon name={icons.link}/>"Copy link"</button>
-    <button disabled={not summary.is_ready(desk.read)} on.click={copy_summary(desk.read, desk.written.size)}>
+    <button
+      disabled={not summary.is_ready(desk.read)}
+      on.click={copy_summary(desk.read, desk.written.size)}
+    >
       <Icon name={icons.clipboard_copy}/>"Copy summary"
     </button>
   </div>
@@ -37,6 +40,7 @@ pub view Toolbar() {
 
 action copy_summary(read: Reading, size: ContractSize) {
   skip if running
+
   claim never uses Storage
 
   text = summary.of_trade(read, size) else return

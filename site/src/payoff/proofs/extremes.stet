@@ -76,3 +76,43 @@ proof fn never_above_corners(curve: Curve, level: Money) {
     bounded_at(curve, price, level)
   }
 }
+
+spec fn makes_between(curve: Curve, price: Price, least: Money, most: Money) -> Bool {
+  least <= profit(curve.legs, ExactPrice.whole(price)) <= most
+}
+
+// The part of a stretch that's in the range is straight, and ends at corners or at the range's
+// ends.
+proof fn bounded_within(
+  curve: Curve,
+  low: Price,
+  high: Price,
+  price: ExactPrice,
+  least: Money,
+  most: Money,
+) {
+  require makes_between(curve, low, least, most) and makes_between(curve, high, least, most)
+  require every it in curve.stretches {
+    if low < it.from < high { makes_between(curve, it.from, least, most) }
+  }
+
+  claim if is_within(price, low, high) {
+    least * price.bottom <= profit(curve.legs, price) <= most * price.bottom
+  }
+
+  curve_is_exact(curve, price)
+  if is_within(price, low, high)
+      and curve.stretches.find_where(it => it.covers(price)) is some(at) {
+    stretch = curve.stretches[at]
+    from: Price = max(stretch.from, low)
+    to: Price = min(stretch.to else high, high)
+    prove from <= to
+    prove makes_between(curve, from, least, most)
+    if at < curve.stretches.size - 1 { prove stretch.to == some(curve.stretches[at + 1].from) }
+    prove makes_between(curve, to, least, most)
+    curve_is_exact(curve, ExactPrice.whole(from))
+    curve_is_exact(curve, ExactPrice.whole(to))
+    between_ends(Stretch { ..stretch, from, to }, price, least)
+    between_ends(Stretch { ..stretch, from, to }, price, most)
+  }
+}
