@@ -64,15 +64,6 @@ pub fn between(curve: Curve, low: Price, high: Price) -> (Money, Money) {
   profits = prices.map(price => curve.profit_at(price))
   (least, most) = (profits.min() else panic("it has ends"), profits.max() else panic("it has ends"))
   prove every price in prices { makes_between(curve, price, least, most) }
-  prove prices[0] == low and prices[1] == high
-  prove makes_between(curve, low, least, most) and makes_between(curve, high, least, most)
-  prove every it in curve.stretches {
-    if low < it.from < high { prices.has(it.from) }
-  }
-
-  prove every it in curve.stretches {
-    if low < it.from < high { makes_between(curve, it.from, least, most) }
-  }
 
   prove every price: ExactPrice {
     if is_within(price, low, high) {

@@ -108,7 +108,6 @@ proof fn bounded_within(
     to: Price = min(stretch.to else high, high)
     prove from <= to
     prove makes_between(curve, from, least, most)
-    if at < curve.stretches.size - 1 { prove stretch.to == some(curve.stretches[at + 1].from) }
     prove makes_between(curve, to, least, most)
     curve_is_exact(curve, ExactPrice.whole(from))
     curve_is_exact(curve, ExactPrice.whole(to))
