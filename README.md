@@ -57,7 +57,7 @@ These must always hold:
     Outside that range it can lose up to $54,120.42
 
 - **It's of the trade that's shown,** and the button is disabled while that trade has no legs, or a line that can't be read. Notes after a `#` are left out.
-- **Legs, dates and figures are written as on the page,** including `Unlimited`, `None` and `≈`. The net premium says how many legs it leaves out, if any have no premium.
+- **Legs, dates and figures are written as on the page,** including `Unlimited`, `None` and `≈`. The net premium says how many legs it leaves out, if any have no premium. Undated shares have the date that the list of legs gives them, which in a comparison may be the other trade's.
 - **With no spot, it ends with the max profit and the max loss.**
 - **With a spot, it has the best and the worst profit from the −20% price to the +20% price** of the table of moves. Every price between them counts.
 - **A last line then gives the max loss, if that's more than any loss in the range.** An unlimited loss always is, and a trade that can't lose has no such line.
@@ -66,7 +66,7 @@ These must always hold:
 These must always hold:
 
 - Some price in the summary's range reaches its best, some price reaches its worst, and none there goes past either.
-- Copying a summary changes neither the notes nor anything that's saved.
+- Copying a summary changes neither the notes nor anything that's saved. Like any click, one on this button lets the page notice a new day, and so write in a year that's already due.
 
 ## Dates
 
@@ -103,6 +103,9 @@ These are proved for any list of legs, against the textbook definition of a leg'
 | Different tickers are kept apart. | The heading is "Different tickers" just when both trades have a ticker and those differ. No leg of one is then set against a leg of the other, and neither gets the other's curves to draw. Any other two trades are compared as above. Finding a trade's ticker, and leaving it without figures if it has two, are only tested. | words/verdict.stet, shorthand/reading.stet |
 | Percents are rounded as they should be. | A percent of the spot is the nearest $0.0001, a half upward. A move from the spot is the nearest tenth of a percent to the exact price's, a half away from zero. Which typed numbers are percents is only tested. | payoff/spot.stet |
 | The table of moves is exact. | It has the nine moves, each with its rounded price, and each profit is the true one at that price, for both curves. There's a warning for its last row just when either curve's loss is unlimited. Picking the other trade's curve, and whose loss is named, are only tested. | payoff/moves.stet, words/verdict.stet |
+| A summary's range is exact. | It runs from the spot's rounded −20% price to its +20% price. Some price in it reaches the best, some price reaches the worst, and none there goes past either. | payoff/moves.stet, payoff/extremes.stet |
+| A summary's range hides no loss. | The max loss is kept for the last line just when it's a loss, and more than any in the range. That includes every unlimited loss. Writing these figures into the lines is only tested. | payoff/moves.stet |
+| Only a whole trade has a summary. | There's none just when the trade has no orders, or a line that can't be read. Disabling the button is only tested. | words/summary.stet |
 | The spot is in view. | It's among the prices that a graph starts with. | plot/range.stet |
 | Free money is noticed. | A curve is found to make money at any price just when its profit is above zero at every price. Giving its card the caution is only tested. | words/cautions.stet |
 
@@ -112,11 +115,13 @@ The proofs are about calls that return, so they don't rule out a panic. Money is
 
 The proofs start at a list of legs, and stop at numbers. So these are only tested: reading the shorthand with its dates, ticker and spot, writing in years, naming combinations, turning figures into words, placing points in pixels, saving and links. No claim says what a view draws, so it's also only tested that each warning reaches the screen, and that there are no figures while a line can't be read.
 
+The compiler checks that the action which copies a summary never uses the browser's storage. That a click on its button leaves the notes and what's saved alone is tested.
+
 site/src/model/ has a slow model that works in exact fractions, and shares no code with the page.
 
-- **Thousands of generated trades** go from shorthand to words, and have to match it. They have up to six orders, with every structure, ratios, both kinds of premium, several dates and each contract size. That covers the legs, the four figures and their notes, the sentences, the warning, the table of slopes and the comparison. They're also shuffled, and have to keep their figures and verdicts.
+- **Thousands of generated trades** go from shorthand to words, and have to match it. They have up to six orders, with every structure, ratios, both kinds of premium, several dates and each contract size. That covers the legs, the four figures and their notes, the sentences, the warning, the table of slopes, the comparison, and the summary after its first line, with a spot and without. They're also shuffled, and have to keep their figures and verdicts.
 - **Those trades are also quoted in percents** of a generated spot, and their legs, moves and tables have to match it. Priced in dollars, they have to keep their curves and verdicts when a spot is added to any line.
-- **Twelve pairs of trades** are typed into the page in Chromium. Every card has to match the model, and so do the list of legs, each slope's highlight, the verdict, and the lines, dots and buttons on each graph.
+- **Twelve pairs of trades** are typed into the page in Chromium. Every card has to match the model, and so do the list of legs, each slope's highlight, the verdict, the copied summary, and the lines, dots and buttons on each graph.
 
 Dates are tested against counting the days. Shorthand is written in many ways, each of which has to be read as it was meant or else refused. Generated notes have to keep their legs and all of their text on any other day, and four drawn sessions come back to them by a tab, a link and Earlier notes. Twelve drawn sessions in three tabs check that only typing loses notes. The rest is tested by examples, including every familiar name, 100 legs and 100 dates.
 
