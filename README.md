@@ -83,37 +83,41 @@ These must always hold:
 
 ## The rules, and what's proved
 
-These are proved for any list of legs, against the textbook definition of a leg's profit in [leg.stet](site/src/payoff/leg.stet). "Every price" includes the fractions that fall between two that can be typed.
+These are proved for any list of legs, against the textbook definition of a leg's profit in [leg.stet](site/src/payoff/leg.stet). A curve is the payoff of one date's legs, so each figure is for one date. "Every price" includes the fractions that fall between two that can be typed.
+
+The proofs start at the legs and stop at numbers. Getting the legs from what you type, and putting the numbers on the screen or in a summary, are [only tested](#whats-only-tested).
 
 | Rule | What's proved | In site/src |
 |-|-|-|
 | The curve is exact. | Its straight stretches cover every price from zero up, and each equals the sum of the legs' profits. | payoff/curve.stet |
 | The graph cuts no corner. | The points of its line rise in price from edge to edge, include every strike in view, and each has the true profit. | plot/range.stet |
-| The net premium is right. | It's just what the premiums take off the profit, at every price. | payoff/curve.stet |
+| The net premium is right. | It's exactly what the legs' costs take off the profit, at every price. Working out those costs from the premiums that you type is only tested. | payoff/curve.stet |
 | Break-evens are exact. | A price is among those found just when the profit there is zero. They're in rising order, and no two touch. | payoff/levels.stet |
 | It's right about where a trade makes and loses money. | Every price in a range that's said to gain does, and likewise for a loss. Every price that doesn't break even is in one of those ranges. | payoff/zones.stet |
 | The extremes are exact. | If a best or a worst outcome is given, no price goes past it, and some price reaches it. | payoff/extremes.stet |
-| An unlimited loss is never missed. | A loss is called unlimited just when more calls and shares are sold than bought. It then grows with every rise above the last strike, and any other loss has a limit. The graph's range plays no part. Just such a curve has a warning, and is named in a comparison. | payoff/extremes.stet, words/readback.stet, words/verdict.stet |
-| Different expiries are never merged. | A curve can't hold a leg of another date. Each date has one curve, with all of its legs, and no other date has one. Which date a typed leg gets is only tested. | payoff/curve.stet, payoff/trade.stet |
-| The earliest option is the right one. | It's one of the trade's options, and none has an earlier date. It's undated if any is, and there's none just when the trade is all shares. Moving the shares to its date is only tested. | payoff/trade.stet |
-| A slope's legs are the right ones. | They're just the legs whose own profit changes as that slope begins. Each one's share is that change, and the shares add up to the slope. | payoff/curve.stet, payoff/leg.stet |
-| A comparison is right. | Each date that either trade has is compared once. "Same" means equal at every price, a difference in cost is how far A is ahead at every price, and "different" means that it's neither. | payoff/compare.stet |
-| A missing date gets no verdict. | Unless the tickers differ, the heading is "Not compared yet" just when both trades have options and only one has any with no date, and that's the one that's found to need a date. | words/verdict.stet |
-| Two trades part where they're said to. | Their slopes differ on that stretch and agree below it, at each step of $0.0001 up to $10,000,000. Their profits differ at the price that's shown, unless the stretch starts at $10,000,000, which is ten times what can be typed. | payoff/compare.stet |
-| Different tickers are kept apart. | The heading is "Different tickers" just when both trades have a ticker and those differ. No leg of one is then set against a leg of the other, and neither gets the other's curves to draw. Any other two trades are compared as above. Finding a trade's ticker, and leaving it without figures if it has two, are only tested. | words/verdict.stet, shorthand/reading.stet |
-| Percents are rounded as they should be. | A percent of the spot is the nearest $0.0001, a half upward. A move from the spot is the nearest tenth of a percent to the exact price's, a half away from zero. Which typed numbers are percents is only tested. | payoff/spot.stet |
-| The table of moves is exact. | It has the nine moves, each with its rounded price, and each profit is the true one at that price, for both curves. There's a warning for its last row just when either curve's loss is unlimited. Picking the other trade's curve, and whose loss is named, are only tested. | payoff/moves.stet, words/verdict.stet |
+| An unlimited loss is never missed. | A date's loss is called unlimited just when it has more calls and shares sold than bought, whatever the graph shows. That loss grows with every rise above the last strike, and any other has a limit. It gets a warning, and a comparison says whose it is. For trades on different tickers, that last part is only tested. | payoff/extremes.stet, words/readback.stet, words/verdict.stet |
+| Different expiries are never merged. | A curve can't hold a leg of another date. Each date has one curve, with all of its legs, and no other date has one. | payoff/curve.stet, payoff/trade.stet |
+| The earliest option, which undated shares go with, is the right one. | One is found whenever the trade has an option, and no option has an earlier date. One with no date counts as the earliest. | payoff/trade.stet |
+| A slope's legs are the right ones. | They're just the legs whose own profit changes as that slope begins. Each one's part is that change, and the parts add up to the slope. | payoff/curve.stet, payoff/leg.stet |
+| A comparison is right. | Each date that either trade has is compared once. "Same" means equal at every price. "At a different cost" means that one is ahead by the stated amount at every price. "Different" means that it's neither. | payoff/compare.stet |
+| A missing date gets no verdict. | Unless the tickers differ, the heading is "Not compared yet" just when both trades have options and only one of them has options with no date. That's the one that's found to need a date. | words/verdict.stet |
+| Two trades part where they're said to. | Their slopes differ on that stretch and agree below it, and their profits differ at the price that's shown. This is proved in steps of $0.0001, for prices below $10,000,000, which is ten times what can be typed. | payoff/compare.stet |
+| Different tickers are kept apart. | The heading is "Different tickers" just when both trades have a ticker and those differ. No leg of one is then set against a leg of the other, and neither gets the other's curves to draw. Any other two trades are compared as above. | words/verdict.stet, shorthand/reading.stet |
+| Percents are rounded as they should be. | A percent of the spot is the nearest $0.0001, a half upward. A move from the spot is the nearest tenth of a percent to the exact price's, a half away from zero. | payoff/spot.stet |
+| The table of moves is exact. | It has the nine moves, each with its rounded price, and each profit is the true one at that price, for both curves. It ends in a warning just when either curve's loss is unlimited. Picking the other trade's curve, and saying whose loss it is, are only tested. | payoff/moves.stet, words/verdict.stet |
 | A summary's range is exact. | It runs from the spot's rounded −20% price to its +20% price. Some price in it reaches the best, some price reaches the worst, and none there goes past either. | payoff/moves.stet, payoff/extremes.stet |
-| A summary's range hides no loss. | The max loss is kept for the last line just when it's a loss, and more than any in the range. That includes every unlimited loss. Writing these figures into the lines is only tested. | payoff/moves.stet |
-| Only a whole trade has a summary. | There's none just when the trade has no orders, or a line that can't be read. Disabling the button is only tested. | words/summary.stet |
+| A summary's range hides no loss. | The max loss is picked for the last line just when it's more than any loss in the range. An unlimited loss always is. | payoff/moves.stet |
+| Only a whole trade has a summary. | There's a summary just when the trade has an order, and no line of it was refused. | words/summary.stet |
 | The spot is in view. | It's among the prices that a graph starts with. | plot/range.stet |
-| Free money is noticed. | A curve is found to make money at any price just when its profit is above zero at every price. Giving its card the caution is only tested. | words/cautions.stet |
+| Free money is noticed. | A curve is found to make money at any price just when its profit is above zero at every price. | words/cautions.stet |
 
-The proofs are about calls that return, so they don't rule out a panic. Money is held in 128 bits, which is checked as the page runs, and tested with the largest trades that can be typed.
+The proofs are about calls that return, so they don't rule out a panic. Money is held in 128 bits, which is checked as the page runs, and tested with the largest trades that can be typed. The proofs also trust Stet to build the page correctly, and [one fault in that](#the-code) is known.
 
 ## What's only tested
 
-The proofs start at a list of legs, and stop at numbers. So these are only tested: reading the shorthand with its dates, ticker and spot, writing in years, naming combinations, turning figures into words, placing points in pixels, saving and links. No claim says what a view draws, so it's also only tested that each warning reaches the screen, and that there are no figures while a line can't be read.
+- **From shorthand to legs.** That's each leg's side, size, strike, cost and date, including the date that undated shares get. It's also finding the ticker and the spot, telling percents from dollars, and refusing a line, such as one with a second ticker.
+- **From numbers to what you see.** That's naming combinations, writing figures and sentences on the page and in a summary, and placing points on the graph. It's also that each warning and caution reaches the screen, and that there are no figures and Copy summary is disabled while a line can't be read.
+- **Keeping notes.** That's saving, links, Earlier notes and writing in years.
 
 The compiler checks that the action which copies a summary never uses the browser's storage. That a click on its button leaves the notes and what's saved alone is tested.
 
