@@ -1,8 +1,9 @@
 // Undo and redo in a pad are the browser's own, and never make up a trade.
 import json
-import test_tabs { BrowserTab, css }
+import random
+import test_tabs { BrowserTab, css, wait }
 import ./notes { Notes }
-import ./steps { figures, open_with }
+import ./steps { figures, open_both, open_with }
 
 with test_tabs
 
@@ -60,4 +61,101 @@ test "undo brings back a deleted line, and redo deletes it again" {
   expect tab.value("Shorthand") == ratio_spread and figures(tab)[2] == "Unlimited"
   tab.press("ctrl+shift+z")
   expect tab.value("Shorthand") == "{long_call}\n" and figures(tab)[2] == "$4,000"
+}
+
+const pads = ["Shorthand", "Shorthand for trade B"]
+
+// Every way that the page has of changing a pad's text.
+type Rewrite = link | example | guide | toast | earlier_notes | year
+
+// All the text that each pad has held.
+type Session { tab: BrowserTab, held: List<Set<Text>> = [Set(), Set()] }
+
+fn Session.texts(self) -> List<Text> { pads.map(it => @tab.value(it)) }
+
+fn Session.look(edit self) {
+  for i, text in @texts() { @held[i].add(text) }
+}
+
+fn Session.edit_pad(edit self, pad: Str, keys: [Str]) {
+  @tab.press_in(pad, "ctrl+end")
+  for key in keys {
+    @tab.press(key)
+    @look()
+  }
+}
+
+fn Session.undo_and_redo(self, pad: Str) {
+  @tab.focus(pad)
+  for key in List.filled(6, "ctrl+z") + List.filled(6, "ctrl+shift+z") {
+    @tab.press(key)
+    for i, text in @texts() { expect @held[i].has(text) }
+  }
+}
+
+fn Session.rewrite(edit self, way: Rewrite, pad: Str) {
+  before = @tab.value(pad)
+  match way {
+    :link => follow_link(@tab, Notes { first: "+90p", second: "+80p", is_comparing: true })
+    :example | :toast | :earlier_notes => {
+      @tab.click("Examples")
+      @tab.click("Covered call or short put")
+    }
+    :guide => {
+      @tab.click(if pad == pads[0] { "Show A" } else { "Show B" })
+      @tab.click("How to write it")
+      @tab.click("Add put")
+    }
+    :year => wait(16h)
+  }
+
+  expect @tab.value(pad) != before
+  @look()
+
+  // These two bring back what the example replaced, so the example is edited first.
+  if way is not :toast | :earlier_notes { return }
+  @edit_pad(pad, ["shift+home", "backspace"])
+  if way == :toast {
+    @tab.click("Undo")
+  } else {
+    @tab.click("Earlier notes")
+    @tab.click("Open")
+  }
+
+  expect @tab.value(pad) == before
+}
+
+const edits: List<List<Text>> = [
+  ["7", "c"], ["enter", "9", "p"], ["backspace"], ["home", "tab"], ["shift+home", "backspace"],
+  ["shift+left", "shift+left", "5"], ["up", "home", "delete"], ["8", "ctrl+z"],
+]
+
+// A session takes seconds in Chromium, so this draws one for each way and each pad.
+test "however the page changes a pad, undo and redo give only text that it has held" {
+  set_time_limit(120s)
+  (way, which) = (each(Rewrite.all), each(0, 1))
+  var rng = random.new(2 * Int(way) + which)
+  var session = Session { tab: open_both("", "") }
+  session.look()
+  for pad in pads {
+    session.tab.paste(pad, "+1Mar 100c\n+1 90p @ 2\n-2 110c @ 1")
+  }
+
+  session.look()
+
+  pad = pads[which]
+  for _ in 0..3 {
+    session.edit_pad(pads[rng.below(2)], edits[rng.below(edits.size)])
+  }
+
+  session.edit_pad(pad, ["shift+home", "backspace"])
+  session.rewrite(way, pad)
+  session.undo_and_redo(pad)
+
+  // New steps go on top of any old ones.
+  for _ in 0..2 {
+    session.edit_pad(pads[rng.below(2)], edits[rng.below(edits.size)])
+  }
+
+  session.undo_and_redo(pad)
 }
