@@ -117,7 +117,7 @@ The proofs are about calls that return, so they don't rule out a panic. Money is
 
 - **From shorthand to legs.** That's each leg's side, size, strike, cost and date, including the date that undated shares get. It's also finding the ticker and the spot, telling percents from dollars, and refusing a line, such as one with a second ticker.
 - **From numbers to what you see.** That's naming combinations, writing figures and sentences on the page and in a summary, and placing points on the graph. It's also that each warning and caution reaches the screen, and that there are no figures and Copy summary is disabled while a line can't be read.
-- **Keeping notes.** That's saving, links, Earlier notes and writing in years.
+- **Keeping notes.** That's saving, links, Earlier notes, writing in years, and undo and redo.
 
 The compiler checks that the action which copies a summary never uses the browser's storage. That a click on its button leaves the notes and what's saved alone is tested.
 
@@ -127,7 +127,7 @@ site/src/model/ has a slow model that works in exact fractions, and shares no co
 - **Those trades are also quoted in percents** of a generated spot, and their legs, moves and tables have to match it. Priced in dollars, they have to keep their curves and verdicts when a spot is added to any line.
 - **Twelve pairs of trades** are typed into the page in Chromium. Every card has to match the model, and so do the list of legs, each slope's highlight, the verdict, the copied summary, and the lines, dots and buttons on each graph.
 
-Dates are tested against counting the days. Shorthand is written in many ways, each of which has to be read as it was meant or else refused. Generated notes have to keep their legs and all of their text on any other day, and four drawn sessions come back to them by a tab, a link and Earlier notes. Twelve drawn sessions in three tabs check that only typing loses notes. The rest is tested by examples, including every familiar name, 100 legs and 100 dates.
+Dates are tested against counting the days. Shorthand is written in many ways, each of which has to be read as it was meant or else refused. Generated notes have to keep their legs and all of their text on any other day, and four drawn sessions come back to them by a tab, a link and Earlier notes. Twelve drawn sessions in three tabs check that only typing loses notes. Twelve more check undo and redo, in each pad and after each way that the page changes one. The rest is tested by examples, including every familiar name, 100 legs and 100 dates.
 
 ## What was decided where the brief is silent
 
@@ -143,6 +143,7 @@ Dates are tested against counting the days. Shorthand is written in many ways, e
 - A strike's label that would overlap another goes in a second row. It's left out only if there's no room there either.
 - Prices start at zero, and money is in dollars. A number has up to four decimals and is at most 1,000,000, a leg is on at most a billion shares, and a trade has at most 100 legs.
 - In a window 1,366 pixels wide or more, either pad shows a line of 60 characters on one row. A line that doesn't fit scrolls sideways, since Stet's code field doesn't wrap.
+- **Undo and redo never leave a pad with text that it didn't once hold.** They go back no further than the page's last change to that pad's text: a link, an example, a line from the guide, notes that are brought back, or a year that's written in.
 - Each tab edits its own copy of the notes, and the next to open starts from the latest edit. Notes that are replaced by anything but typing stay under Earlier notes until they're opened or deleted, unless the browser's storage is full.
 
 ## The code

@@ -202,6 +202,36 @@ test "notes that are all selected as years are written in can still be typed ove
   expect tab.value("Shorthand") == "5"
 }
 
+test "an undo that's pressed as years are written in does nothing" {
+  start_after(15h - 20s)
+  tab = open_with("1Mar 100c\n90p")
+  tab.press("shift+home")
+  tab.press("backspace")
+  wait(25s)
+  tab.press("ctrl+z")
+  expect tab.value("Shorthand") == "1Mar27 100c\n"
+}
+
+test "a click in a pad as years are written in puts the caret there" {
+  start_after(15h - 20s)
+  tab = open_with("1Mar 100c @ 1")
+  tab.focus("Copy link")
+  wait(25s)
+  tab.click("Shorthand")
+  expect tab.value("Shorthand") == "1Mar27 100c @ 1"
+  tab.press("5")
+  expect tab.value("Shorthand") == "1Mar27 100c @ 15"
+}
+
+test "a pad stays where it was scrolled to as years are written in" {
+  start_after(15h - 20s)
+  tab = open_with("1Mar 100c{"\n".repeat(30)}?")
+  before = tab.bounding_box(css(".is-marked"))
+  wait(1m)
+  expect tab.value("Shorthand").starts_with("1Mar27")
+    and tab.bounding_box(css(".is-marked")) == before
+}
+
 test "when tabs all write in a year at midnight, none overwrites or doubles another's notes" {
   set_time_limit(120s)
   tabs = [open_with("1Mar 100c"), open_tab("/"), open_with("1Mar 90p"), open_tab("/")]

@@ -11,12 +11,13 @@ const config = site.Config { base: "./" }
 
 view Page() {
   // The day may have changed since the last look at the clock, as when a laptop has just woken.
+  // A pad that gets a year gets a new field, so a click has to place the caret first.
   <div
     class="page"
     on.keydown.escape={desk.clear_pick()}
     on.beforeinput={desk.catch_up()}
     on.paste={desk.catch_up()}
-    on.pointerdown={desk.catch_up()}
+    on.pointerup={desk.catch_up()}
   >
     <header class="masthead">
       <img src="icon.svg" alt="" width="34" height="34"/>

@@ -36,20 +36,56 @@ pub fn catch_up() {
 
   last_day = @today
   @today = local_day()
-  due = years_due(@written)
-  @years_written.extend(due)
-  @written = @typed.on(@today)
-  if not due.is_empty() { keep_caret(last_day) }
+  @years_written.extend(years_due(@written))
+  rewrite(@typed.on(@today), last_day: last_day)
 }
 
-// A caret between two dates that get a year would otherwise jump to the second. A selection
-// of everything stays as it is.
-fn keep_caret(last_day: time.Date) {
-  pad = document.active_element?.as<HTMLTextAreaElement>() else return
-  if pad.selection_end - pad.selection_start == pad.value.utf16_size() { return }
+// How many times the page has changed each pad's text. The browser would apply its old undo steps
+// to the new text, and make up a trade, so each change gets a new field that has none.
+var rewrites = [0, 0]
 
-  before = String.slice(pad.value, 0, pad.selection_start)
-  Window.place_caret(pad.id, years.write_in(before, last_day, @today).text)
+// Every change to a pad's text, other than typing, has to go through here. If it only writes in
+// years, `last_day` is the day that the text counted from.
+fn rewrite(next: Notes, last_day: time.Date? = none) {
+  for which in Trade.all {
+    if next.text(which) == @written.text(which) { continue }
+    @rewrites[Int(which)] += 1
+    keep_place(which, last_day)
+  }
+
+  @written = next
+}
+
+// Gives a pad's new field the old one's focus and scrolling, and its selection if years are all
+// that's new. That's done in time for a key that's being pressed to land there.
+action keep_place(which: Trade, last_day: time.Date?) {
+  overlap if running
+
+  (old_field, old_scroller) = field_of(which) else return
+  has_focus = document.active_element?.id == which.name
+  (left, top) = (old_scroller.scroll_left, old_scroller.scroll_top)
+  await next_draw()
+
+  (field, scroller) = field_of(which) else return
+  if last_day is some(day) {
+    field.set_selection_range(
+      offset_with_years(old_field.value, old_field.selection_start, day),
+      offset_with_years(old_field.value, old_field.selection_end, day),
+    )
+  }
+
+  if has_focus { field.focus(prevent_scroll: true) }
+  scroller.scroll_to(left, top)
+}
+
+// A pad's field, and the element around it that scrolls.
+fn field_of(which: Trade) -> (HTMLTextAreaElement, Element)? {
+  field = try document.get_element_by_id(which.name)?.as<HTMLTextAreaElement>()
+  (field, try field.closest(".code-field"))
+}
+
+fn offset_with_years(text: Str, offset: Int, last_day: time.Date) -> Int {
+  years.write_in(String.slice(text, 0, offset), last_day, @today).text.utf16_size()
 }
 
 live saved = storage.slot("notes", examples.all(@today)[0].notes, on.outside_change: give_way())
@@ -135,9 +171,11 @@ pub fn set_comparing(is_comparing: Bool) {
 pub fn set_size(size: ContractSize) { @written.size = size }
 
 pub fn add_line(line: Str) {
-  edit text = if @shown == :first { @written.first } else { @written.second }
+  var next = copy @written
+  edit text = if @shown == :first { next.first } else { next.second }
   if not text.is_empty() and not text.ends_with("\n") { text.add("\n") }
   text.add(line)
+  rewrite(next)
 }
 
 // Puts other notes on the desk. If that covers up someone's own work, they're offered it back.
@@ -157,7 +195,7 @@ pub fn replace_notes(next: Notes) {
   catch_up()
   put_aside(@typed)
   @typed = opened(next)
-  @written = @typed.on(@today)
+  rewrite(@typed.on(@today))
   @years_written = years_due(next)
   @shown = :first
   clear_pick()
@@ -219,6 +257,7 @@ fn give_way() {
 pub view NotesField(which: Trade, marks: [Mark]) {
   if which == :first {
     <CodeField
+      key={@rewrites[0]}
       id="first"
       language="python"
       aria-label="Shorthand"
@@ -227,6 +266,7 @@ pub view NotesField(which: Trade, marks: [Mark]) {
     />
   } else {
     <CodeField
+      key={@rewrites[1]}
       id="second"
       language="python"
       aria-label="Shorthand for trade B"

@@ -1,7 +1,7 @@
 // Undo and redo in a pad are the browser's own, and never make up a trade.
 import json
 import random
-import test_tabs { BrowserTab, css, wait }
+import test_tabs { BrowserTab, open_tab, wait }
 import ./notes { Notes }
 import ./steps { figures, open_both, open_with }
 
@@ -135,9 +135,11 @@ test "however the page changes a pad, undo and redo give only text that it has h
   set_time_limit(120s)
   (way, which) = (each(Rewrite.all), each(0, 1))
   var rng = random.new(2 * Int(way) + which)
-  var session = Session { tab: open_both("", "") }
+  var session = Session { tab: open_tab("/") }
+  session.tab.click("Check against another trade")
   session.look()
   for pad in pads {
+    session.tab.press_in(pad, "ctrl+a")
     session.tab.paste(pad, "+1Mar 100c\n+1 90p @ 2\n-2 110c @ 1")
   }
 
@@ -158,4 +160,21 @@ test "however the page changes a pad, undo and redo give only text that it has h
   }
 
   session.undo_and_redo(pad)
+}
+
+test "a link leaves the caret in its pad, and typing can be undone there and in the other pad" {
+  tab = open_both("100c", "90p")
+  tab.press("backspace")
+  tab.focus("Shorthand")
+  follow_link(tab, Notes { first: "110c @ 1", second: "90", is_comparing: true })
+  tab.press("5")
+  for (key, first, second) in [
+    ("ctrl+z", "110c @ 1", "90"),
+    ("ctrl+z", "110c @ 1", "90p"),
+    ("ctrl+shift+z", "110c @ 1", "90"),
+    ("ctrl+shift+z", "110c @ 15", "90"),
+  ] {
+    tab.press(key)
+    expect pads.map(it => tab.value(it)) == [first, second]
+  }
 }
