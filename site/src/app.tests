@@ -83,6 +83,15 @@ test "a ticker in lower case has no figures, and the page asks for capitals" {
   expect figures(tab).is_empty()
 }
 
+test "a bear call spread in capitals has no figures, and $BULL is still a ticker" {
+  tab = open_with("buy 10 BEAR call spread 100/110 @ 3")
+  expect figures(tab).is_empty() and tab.has_text(css(".problems li"), "Line 1: “BEAR”")
+  tab.type("Shorthand", "buy 10 $BULL Jun28 100/110 cs @ 3 # bear in mind, Sep28")
+  expect tab.texts(css(".expiry-card h2, .expiry-card header .badge"))
+    == ["Bull call spread", "BULL", "16 Jun 2028"]
+  expect figures(tab)[1..3] == ["$7,000", "$3,000"]
+}
+
 test "shorthand that could mean two things has no figures" {
   tab = open_tab("/")
   for notes in [
