@@ -25,8 +25,9 @@ It's written in Stet, whose pages are experimental. It has been tried only in Ch
 ## Tickers
 
 - **A ticker is one to five capitals that aren't a word of the shorthand,** perhaps with a class of one capital, as in `BRK.B`. After a leading `$`, as in `$MAR` or `$C`, they're always a ticker, and never get a year.
+- **The words bull, bear, ratio and sold are refused,** in capitals or not, anywhere but in a note. The message names the word and says what to write. For one in capitals, it adds that a ticker of that name needs a `$`, as in `$BULL`. **Any other capitals are still taken for a ticker, even a misspelling,** such as `BAER`.
 - **Capitals that touch a digit aren't a ticker,** so `buy 10K 100c` is refused, and `$JUN28` is still a date. A `$` that ends a number, as in `90$P`, isn't a leading one.
-- **One in lower case is refused.** Where it would make a quantity look like a strike, as in `buy 10 aapl 200c`, the message names it and asks for capitals.
+- **A ticker in lower case is refused.** Where it would make a quantity look like a strike, as in `buy 10 aapl 200c`, the message names it and asks for capitals.
 - **It stands alone, or in an order before the strikes.** Such an order must say its side, so `SEL 10 100c` is refused. Shares have no strike, so `+100 shares AAPL @ 98` is read too.
 - **It holds for the whole trade,** and shows on each leg and card. Two different tickers in a trade are refused, with both named.
 - **Trades on different tickers get the heading "Different tickers",** even if a date is missing. Any unlimited loss is still named. Neither trade appears in the other's graph or table, or lends it a date. If just one has a ticker, they're compared as usual.

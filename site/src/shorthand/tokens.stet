@@ -107,6 +107,7 @@ fn Scanner.next_piece(edit self) -> Piece? {
   if digits.has(@text[@at]) or @text[@at] == '.' { return :number(@number()) }
   if letters.has(@text[@at]) {
     @at = @text.skip(@at, letters)
+    @check_word()
     return word_piece(@text[@start..@at])
   }
 
@@ -123,6 +124,24 @@ table word_piece(word: Str) -> Piece {
   "atm"                               => :at_the_money
   "and"                               => :separator
   else                                => :word(word)
+}
+
+// These would pass for tickers in capitals, and the trade wouldn't be the one that they describe.
+// Nor would it if they were just deleted, so each has advice on what to write.
+table advice_against(word: Str) -> Str? {
+  "bull"  => "A bull spread is buy 100/110 cs or sell 90/100 ps."
+  "bear"  => "A bear spread is sell 100/110 cs or buy 90/100 ps."
+  "ratio" => "Give the ratio in numbers, as in 100/110 1x2 cs."
+  "sold"  => "Start the order with sell."
+  else    => none
+}
+
+fn Scanner.check_word(self) {
+  advice = advice_against(@text[@start..@at]) else return
+  word = @typed[@start..@at]
+  is_in_capitals = word == word.upper_ascii()
+  as_ticker = if is_in_capitals { " A ticker of that name needs a $, as in ${word}." } else { "" }
+  refuse(@place(), "“{word}” isn't part of the shorthand. {advice}{as_ticker}")
 }
 
 pub table direction_of(word: Str) -> Direction? {
@@ -144,19 +163,18 @@ fn Scanner.ticker(edit self) -> Text? {
   end = if @typed.bytes[name_end..] is ['.', 'A'..='Z', ..] { name_end + 2 } else { name_end }
   if start > 0 and digits.has(@text[start - 1]) { return none }
   if @text.bytes[end..] is ['a'..='z' | '0'..='9', ..] { return none }
-  if not is_marked and is_shorthand(@text[start..name_end]) { return none }
+  if not is_marked and is_reserved(@text[start..name_end]) { return none }
 
   @at = end
   Text(@typed[start..end])
 }
 
 // Whether a word would be a ticker if it were in capitals.
-pub fn could_be_ticker(word: Str) -> Bool {
-  word.size <= max_ticker_size and not is_shorthand(word)
-}
+pub fn could_be_ticker(word: Str) -> Bool { word.size <= max_ticker_size and not is_reserved(word) }
 
-fn is_shorthand(word: Str) -> Bool {
+fn is_reserved(word: Str) -> Bool {
   word_piece(word) is not :word(_)
+    or advice_against(word) is not none
     or direction_of(word) is not none
     or dates.month_number(word) is not none
     or structures.is_in_a_name(word)

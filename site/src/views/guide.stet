@@ -30,7 +30,7 @@ const rules = [
   ("Ratio", "100/110 1x2 cs buys one call for every two that it sells."),
   (
     "Ticker",
-    "Up to five capitals, as in AAPL or BRK.B, alone or before an order's strikes. That order has to say buy or sell. Put a $ before one that's also shorthand, as in $MAR or $C. A trade has one ticker, and isn't compared with a trade on another.",
+    "Up to five capitals, as in AAPL or BRK.B, alone or before an order's strikes. That order has to say buy or sell. Put a $ before one that's also shorthand, as in $MAR or $C, and before BULL, BEAR, RATIO or SOLD. A trade has one ticker, and isn't compared with a trade on another.",
   ),
   (
     "Spot",
