@@ -92,6 +92,21 @@ test "a bear call spread in capitals has no figures, and $BULL is still a ticker
   expect figures(tab)[1..3] == ["$7,000", "$3,000"]
 }
 
+test "a sale's date after a comma has no figures, and in its place shows the unlimited loss" {
+  tab = open_with("buy 10 Jun28 100c @ 4\nsell 10 110c @ 1, Sep28")
+  expect figures(tab).is_empty() and tab.has_text(css(".problems li"), "Line 2: This date")
+  for sale in [
+    ", Sep28, sell 10 110c @ 1",
+    "\nSep28\nsell 10 110c @ 1",
+    "\nsell 10 110c Sep28 @ 1",
+  ] {
+    tab.type("Shorthand", "buy 10 Jun28 100c @ 4{sale}")
+    expect tab.texts(css(".preview h2"))[0] == "Short call diagonal"
+    expect tab.texts(css(".expiry-card header .badge")) == ["16 Jun 2028", "15 Sep 2028"]
+    expect figures(tab)[6] == "Unlimited"
+  }
+}
+
 test "shorthand that could mean two things has no figures" {
   tab = open_tab("/")
   for notes in [

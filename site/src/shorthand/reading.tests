@@ -1,4 +1,4 @@
-import ./samples { legs_of, read_notes }
+import ./samples { legs_of, problems_of, read_notes }
 import ../payoff/samples as payoff { june, march }
 
 fn expiries(notes: Str) -> List<Expiry> { legs_of(notes).map(leg => leg.expiry) }
@@ -12,6 +12,23 @@ test "a date between two orders is refused if it could be either's" {
   expect read_notes("Mar sell 10 100c Jun buy 10 100c").problems.map(it => it.message)
     == ["This order ends in a date that could be the next one's. Put a comma before or after it."]
   expect not read_notes("+Mar 90p\n-100c Jun +1 share @ 98").is_complete()
+}
+
+test "a date that stands apart after its line's last order is refused" {
+  (notes, line) = each(
+    ("buy 10 Jun28 100c @ 4\nsell 10 110c @ 1, Sep28", 2),
+    ("buy 10 100c @ 4, Jun28", 1),
+    ("buy 10 100c @ 4, Jun28\nsell 10 110c @ 1", 1),
+    ("buy 10 100c @ 4; Jun28,", 1),
+    ("buy 10 100c @ 4 and AAPL Jun28", 1),
+  )
+  expect problems_of(notes) == [
+    "{line}: This date is apart from the order before it. Put it before the strikes, or on a line of its own.",
+  ]
+}
+
+test "a date on a line with no order is for the orders below it, even if there are none" {
+  expect expiries("90p\nMar, AAPL,\n100c\n, Jun") == [none, march]
 }
 
 test "a calendar's dates don't carry on" {
