@@ -52,6 +52,53 @@ test "each order keeps its own date, wherever dates are written" (
   }
 }
 
+table Joint | written: Str {
+  comma     | ", "
+  semicolon | ";"
+  word      | " and "
+  line      | "\n"
+}
+
+table Item    | written: Str {
+  option      | "sell 100c @ 1"
+  spread      | "buy 90/100 ps"
+  dated       | "+? 110c"
+  date_last   | "-110c ?"
+  shares      | "+5 ? shares @ 98"
+  date        | "?"
+  date_ticker | "AAPL ? ref 100"
+  ticker      | "AAPL"
+  nothing     | ""
+}
+
+type Items = List<(Item, Joint)> where it.size <= 8
+
+// Every date is in a different year, so it's plain whether a leg has taken it.
+test "a line of orders gives its last date to a leg, or else is refused" (items: Items) {
+  var notes = ""
+  for i, (item, joint) in items {
+    notes.add("{item.written.replace("?", "Mar{30 + i}")}{joint.written}")
+  }
+
+  reading = read_notes(notes)
+  for index, line in notes.lines() {
+    is_refused = reading.problems.any(it => it.place.line == index + 1)
+    legs = reading.orders.filter(it => it.place.line == index + 1).flat_map(it => it.legs)
+    last_order = ["buy", "sell", "+", "-"].filter_map(it => line.bytes.find_last_bytes(it)).max()
+    date = line.bytes.find_last('M')
+    (some(order_at), some(date_at)) = (last_order, date) else {
+      expect not is_refused
+      continue
+    }
+
+    year = 2000 + (line[date_at + 3..date_at + 5].to_int() else panic("a date has a year"))
+    expect is_refused or legs.any(it => it.expiry?.year == year)
+    if date_at < order_at or not Joint.all.any(it => line[order_at..date_at].contains(it.written)) {
+      expect not is_refused
+    }
+  }
+}
+
 type Whole = Int where 1 <= it <= 99_999
 
 test "a strike that's joined to its date stays whole" (whole: Whole, has_commas: Bool) {
