@@ -79,6 +79,8 @@ These must always hold:
 - **Shares with a date of their own keep it,** and it carries on to later options. `Jun +100 shares @ 98` has its own, but with a comma or a line break after `Jun` it doesn't.
 - **In a trade of shares alone,** a date carries on to later shares. Those that have none are compared on the other trade's earliest option.
 - **When both trades have options, and just one has options with no date, they're "Not compared yet",** unless their tickers differ. The page says which needs a date, and still names any unlimited loss. Two undated trades are compared.
+- **A date that stands apart from the order before it is refused, if no order follows on that line,** as in `sell 10 110c @ 1, Sep`. That goes for a comma, a semicolon and `and`, whatever the next line holds.
+- **A date on a line with no order is for the orders below it, even if there are none.** So `Sep` alone on the last line dates nothing, and the page doesn't say so.
 - **A calendar's months each count from today,** so `Dec/Mar` is refused in January.
 - **`19 Mar 100c` is 19 contracts,** `Mar28` is in 2028, `Mar-100c` is a sale, and a fresh line with no side buys.
 

@@ -116,6 +116,7 @@ fn read_line(
     }
   }
 
+  check_no_date_left_over(clauses)
   orders
 }
 
@@ -154,6 +155,17 @@ fn check_own_date(clauses: [Clause]) {
     refuse(
       clauses[0].place,
       "This order ends in a date that could be the next one's. Put a comma before or after it.",
+    )
+  }
+}
+
+// In "sell 110c @ 1, Sep", September is likely meant for the sale, which wouldn't get it.
+fn check_no_date_left_over(clauses: [Clause]) {
+  last_order = clauses.find_last_where(it => not it.is_heading()) else return
+  if clauses[last_order + 1..].first_where(it => not it.dates.is_empty()) is some(heading) {
+    refuse(
+      heading.place,
+      "This date is apart from the order before it. Put it before the strikes, or on a line of its own.",
     )
   }
 }
