@@ -1,7 +1,7 @@
 import ../shorthand/samples { read_notes }
 
-fn lines_of(notes: Str) -> List<Text> {
-  text = of_trade(read_notes(notes, size: :hundred), :hundred) else panic("{notes} has no summary")
+fn lines_of(notes: Str, size: ContractSize = :hundred) -> List<Text> {
+  text = of_trade(read_notes(notes, size: size), size) else panic("{notes} has no summary")
   text.split('\n').map(it => Text(it))
 }
 
@@ -85,6 +85,32 @@ test "each date has its own figures, with no total" {
     "Net premium: $5,400, you pay",
     "Break-even: 105.40",
     "At expiry, from 80 to 120: best +$14,600, worst −$5,400",
+  ]
+}
+
+test "a contract size other than 100 follows the last leg, just once" {
+  expect lines_of("sell 10 100c @ 2", size: :one) == [
+    "Short call",
+    "Sell 10 calls struck at 100",
+    "Contract size: 1 share",
+    "Net premium: $20, you receive",
+    "Break-even: 102",
+    "At expiry: max profit $20, max loss Unlimited",
+  ]
+
+  calendar = lines_of("buy 10 Mar28/Jun28 100 cal @ 3/5", size: :thousand)
+  expect calendar[3] == "Contract size: 1,000 shares"
+  expect calendar.count(it => it.contains("Contract size")) == 1
+}
+
+test "there's no line for the size at 100 shares a contract, or for shares alone" {
+  expect not lines_of("sell 10 100c @ 2").any(it => it.contains("Contract size"))
+  expect lines_of("buy 100 shares @ 98", size: each(ContractSize.all)) == [
+    "Long stock",
+    "Buy 100 shares at 98",
+    "Net premium: $0, nothing either way",
+    "Break-even: 98",
+    "At expiry: max profit Unlimited, max loss $9,800",
   ]
 }
 
