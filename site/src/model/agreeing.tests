@@ -75,6 +75,19 @@ test "a summary agrees with trying prices" (deals: Deals, size: ContractSize) {
   expect_right_summary(deals, size)
 }
 
+// This reads a summary as a client would, who takes a contract to be 100 shares unless it says not.
+test "a summary alone tells how many shares each leg is on" (deals: Deals, size: ContractSize) {
+  text = summary.of_trade(read_notes(shorthand(deals), size: size), size) else panic("it has legs")
+  lines = text.replace(",", "").lines().map(line => line.split(' ').map(it => Text(it)))
+  contract = lines.first_where(it => it[0] == "Contract").map(it => it[2].to_int()) else some(100)
+  told = lines.filter(it => it[0] is "Buy" | "Sell").filter_map(words => {
+    each_is = if words[2].starts_with("share") { 1 } else { try contract }
+    i128(try words[1].to_int()) * each_is * if words[0] == "Buy" { 1 } else { -1 }
+  })
+
+  expect told == positions(deals, size.shares).map(it => it.shares)
+}
+
 // Most of the drawn strikes are from 10 to 60. At 25 and 50, one is at an end of the range.
 type NearStrikes = Int where 5 <= it <= 70
 

@@ -11,6 +11,10 @@ pub fn expected_summary(deals: [Deal], contract: Int, spot: Int? = none) -> Text
     "{expected_title(leg, contract)}{if leg.day == :undated { "" } else { ", {leg.day.shown}" }}"
   })
 
+  if contract != 100 and all_legs.any(it => it.kind != :stock) {
+    lines.push("Contract size: {number(contract * dollar)} share{if contract == 1 { "" } else { "s" }}")
+  }
+
   for i, day in days_of(all_legs) {
     if days_of(all_legs).size > 1 {
       which = if day == :undated { "with no date" } else { "dated {day.shown}" }
