@@ -59,6 +59,7 @@ These must always hold:
 
 - **It's of the trade that's shown,** and the button is disabled while that trade has no legs, or a line that can't be read. Notes after a `#` are left out.
 - **Legs, dates and figures are written as on the page,** including `Unlimited`, `None` and `≈`. The net premium says how many legs it leaves out, if any have no premium. Undated shares have the date that the list of legs gives them, which in a comparison may be the other trade's.
+- **If the trade has an option and a contract isn't 100 shares, one line after the last leg says so,** such as `Contract size: 1 share` or `Contract size: 1,000 shares`.
 - **With no spot, it ends with the max profit and the max loss.**
 - **With a spot, it has the best and the worst profit from the −20% price to the +20% price** of the table of moves. Every price between them counts.
 - **A last line then gives the max loss, if that's more than any loss in the range.** An unlimited loss always is, and a trade that can't lose has no such line.

@@ -28,7 +28,10 @@ test "the button copies the summary, and says that it did" {
 
   tab.type("Contract size", "10 shares a contract")
   expect copied_summary(tab)
-    == strangle_summary.replace("$9,000", "$900").replace("$21,000", "$2,100")
+    == strangle_summary
+      .replace("$9,000", "$900")
+      .replace("$21,000", "$2,100")
+      .replace("Net premium", "Contract size: 10 shares\nNet premium")
 }
 
 test "in a comparison, only the trade that's shown is copied, and only it has to be readable" {
@@ -96,8 +99,9 @@ test "the most dates that a trade can have are all copied, with the largest numb
   tab.type("Contract size", "1,000 shares a contract")
   tab.paste("Shorthand", "{orders.join("\n")}\nSPX ref 1,000,000")
   lines = copied_summary(tab).lines().map(it => Text(it))
-  expect lines[0] == "Trade with 100 expiries on SPX, spot 1,000,000" and lines.size == 701
-  expect lines[699..] == [
+  expect lines[0] == "Trade with 100 expiries on SPX, spot 1,000,000" and lines.size == 702
+  expect lines[101] == "Contract size: 1,000 shares"
+  expect lines[700..] == [
     "At expiry, from 800,000 to 1,200,000: best +$1,000,000,000, worst −$199,999,000,000,000",
     "Outside that range it can lose up to $999,999,000,000,000",
   ]

@@ -19,6 +19,12 @@ pub fn of_trade(read: Reading, size: ContractSize) -> Text? {
 
   curves = trade.curves(read.legs())
   var lines = [heading(curves, read)] + read.orders.flat_map(it => leg_lines(it, size, read.ticker))
+
+  // A client takes a contract to be 100 shares unless they're told otherwise.
+  if size != :hundred and read.legs().any(leg => leg.is_option()) {
+    lines.push("Contract size: {size.shares.with_noun("share", "shares")}")
+  }
+
   for curve in curves {
     // Dates are never added up, so each has its own figures, as it has its own card.
     if curves.size > 1 { lines.extend(["", date_heading(curve)]) }
