@@ -64,3 +64,24 @@ test "all four strikes of an index iron condor are labeled over their corners, w
     }
   }
 }
+
+const figure_line_height = 32.0
+
+test "a large amount is on one line of its card" {
+  set_time_limit(120s)
+  (notes, contract, amounts) = each(
+    ("sell 250 SPX Jun28 5800p @ 117.85", "100", "$2,946,250 $142,053,750"),
+    ("sell 2500 NDX Jun28 19500/21500 strangle @ 1117.8525 ref 20512.37", "100", "$279,463,125"),
+    ("sell 1,000,000 1,000,000p @ 0.0001", "1,000", "$999,999,999,900,000"),
+  )
+  tab = open_with(notes)
+  tab.type("Contract size", "{contract} shares a contract")
+  for width in [320, 360, 390, 1100, 1366] {
+    tab.resize(width, 800)
+    expect not tab.overflows_horizontally(css("html"))
+    for amount in amounts.split(' ') {
+      boxes = tab.bounding_boxes(css(".figures .value", text: amount))
+      expect boxes.all(it => it.height < 1.5 * figure_line_height)
+    }
+  }
+}
