@@ -1,5 +1,6 @@
-// In a window 1,366 pixels wide, an index trade can be read, in either pad and on its card.
-import test_tabs { css }
+// An index trade can be read in either pad, and a card's numbers in a window of any width.
+import random
+import test_tabs { BoundingBox, BrowserTab, css }
 import ./steps { figures, open_both, open_with }
 
 with test_tabs
@@ -84,4 +85,57 @@ test "a large amount is on one line of its card" {
       expect boxes.all(it => it.height < 1.5 * figure_line_height)
     }
   }
+}
+
+fn expect_apart_and_within(boxes: [BoundingBox], outer: BoundingBox) {
+  slack = 0.5
+  for i, box in boxes {
+    expect outer.x <= box.x + slack and box.x + box.width <= outer.x + outer.width + slack
+    for other in boxes[..i] {
+      expect other.x + other.width <= box.x + slack or other.y + other.height <= box.y + slack
+    }
+  }
+}
+
+fn expect_whole_figures(tab: BrowserTab, width: Int) {
+  tab.resize(width, 800)
+  expect not tab.overflows_horizontally(css("html, .figures, .figures dd"))
+  expect_apart_and_within(
+    tab.bounding_boxes(css(".figures > div")),
+    tab.bounding_box(css(".figures")),
+  )
+
+  // Each of the first three figures is one word.
+  expect tab.bounding_boxes(css(".figures .value"))[..3]
+    .all(it => it.height < 1.5 * figure_line_height)
+}
+
+fn open_large(notes: Str) -> BrowserTab {
+  tab = open_with("")
+  tab.type("Contract size", "1,000 shares a contract")
+  tab.paste("Shorthand", notes)
+  tab
+}
+
+test "figures of every length are whole and apart, in a window of any width" {
+  set_time_limit(120s)
+  digits = each(0..=6)
+  var rng = random.new(digits)
+  drawn = List.filled_by(3, _ => 1 + rng.below(10.pow(digits)))
+  tab = open_large("sell {drawn[0]} {drawn[1]}p @ {drawn[2] - 1}.0001\n+3 shares @ 0.0007 ref 0.01")
+  for width in [320, 960, 1100] + List.filled_by(5, _ => 320 + rng.below(1601)) {
+    expect_whole_figures(tab, width)
+  }
+}
+
+// These give the longest amounts, break-even, move from the spot and fraction.
+test "so are the longest figures that the limits allow" {
+  set_time_limit(120s)
+  (order, last) = each(
+    ("+1,000,000 1,000,000p @ 1,000,000", "+3 shares @ 0.0001 ref 0.0001"),
+    ("-1,000,000 999,999.9999p @ 333,333.3333", "+1 share @ 0.0001"),
+    ("+1,000,000 1,000,000c @ 999,999.9999", "+1 share @ 0.0001 ref 0.0001"),
+  )
+  tab = open_large("{"{order}\n".repeat(99)}{last}")
+  for width in [320, 390, 640, 960, 1100, 1366, 1920] { expect_whole_figures(tab, width) }
 }
