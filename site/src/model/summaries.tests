@@ -12,7 +12,9 @@ pub fn expected_summary(deals: [Deal], contract: Int, spot: Int? = none) -> Text
   })
 
   if contract != 100 and all_legs.any(it => it.kind != :stock) {
-    lines.push("Contract size: {number(contract * dollar)} share{if contract == 1 { "" } else { "s" }}")
+    lines.push(
+      "Contract size: {number(contract * dollar)} share{if contract == 1 { "" } else { "s" }}"
+    )
   }
 
   for i, day in days_of(all_legs) {
