@@ -131,7 +131,7 @@ site/src/model/ has a slow model that works in exact fractions, and shares no co
 - **Those trades are also quoted in percents** of a generated spot, and their legs, moves and tables have to match it. Priced in dollars, they have to keep their curves and verdicts when a spot is added to any line.
 - **Twelve pairs of trades** are typed into the page in Chromium. Every card has to match the model, and so do the list of legs, each slope's highlight, the verdict, the copied summary, and the lines, dots and buttons on each graph.
 
-Dates are tested against counting the days. Shorthand is written in many ways, each of which has to be read as it was meant or else refused. Generated notes have to keep their legs and all of their text on any other day, and four drawn sessions come back to them by a tab, a link and Earlier notes. Twelve drawn sessions in three tabs check that only typing loses notes. Twelve more check undo and redo, in each pad and after each way that the page changes one. The rest is tested by examples, including every familiar name, 100 legs and 100 dates.
+Dates are tested against counting the days. Shorthand is written in many ways, each of which has to be read as it was meant or else refused. Generated notes have to keep their legs and all of their text on any other day, and four drawn sessions come back to them by a tab, a link and Earlier notes. Twelve drawn sessions in three tabs check that only typing loses notes. Twelve more check undo and redo, in each pad and after each way that the page changes one. A card's figures are measured at drawn lengths and window widths, and at the longest that the limits allow. The rest is tested by examples, including every familiar name, 100 legs and 100 dates.
 
 ## What was decided where the brief is silent
 
@@ -143,6 +143,7 @@ Dates are tested against counting the days. Shorthand is written in many ways, e
 - **A missing premium counts as zero,** and the page says so, on the card and under a verdict.
 - **A card that makes money at any price cautions you to check its premiums.** One that at worst breaks even doesn't.
 - **A break-even that four decimals can't write is shown as a decimal after ≈,** with its fraction, such as 102 2/3, under the figure.
+- **Each number in a card's four figures stays whole on one line,** in any window from 320 to 1,920 pixels wide, and the page doesn't scroll sideways. Figures that don't fit side by side take more rows, and a number that might be wider than the whole card gets smaller type.
 - In the table of slopes, an amount stays on one line with its sign. If that's too wide for a phone, the table scrolls sideways, and the page doesn't.
 - A strike's label that would overlap another goes in a second row. It's left out only if there's no room there either.
 - Prices start at zero, and money is in dollars. A number has up to four decimals and is at most 1,000,000, a leg is on at most a billion shares, and a trade has at most 100 legs.

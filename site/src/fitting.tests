@@ -105,6 +105,11 @@ fn expect_whole_figures(tab: BrowserTab, width: Int) {
     tab.bounding_box(css(".figures")),
   )
 
+  // A word that was split would be as tall as two lines.
+  words = tab.bounding_boxes(css(".figures .word"))
+  expect_apart_and_within(words, tab.bounding_box(css(".figures")))
+  expect words.all(it => it.height <= figure_line_height)
+
   // Each of the first three figures is one word.
   expect tab.bounding_boxes(css(".figures .value"))[..3]
     .all(it => it.height < 1.5 * figure_line_height)

@@ -17,11 +17,18 @@ h2 { font-family: var(--font-heading); font-size: 1.85rem; line-height: 1.15 }
 .ticker { font-weight: 700 }
 .outcome { margin-top: -0.5rem; color: var(--muted-foreground) }
 
-.figures { display: grid; grid-template-columns: repeat(4, auto); gap: 0.75rem 1.5rem; padding-top: 0.9rem; border-top: 1px solid var(--border) }
-.value { color: var(--tone); font-size: 1.4rem; font-weight: 650; line-height: 2rem; overflow-wrap: anywhere }
+/* The figures share a row for as long as their longest words fit in it. */
+.figures { display: flex; flex-wrap: wrap; gap: 0.75rem 1.5rem; padding-top: 0.9rem; border-top: 1px solid var(--border) }
+.figures > div { flex: 1 1 min-content; max-width: max-content; margin-right: auto }
+.value { color: var(--tone); font-size: 1.4rem; font-weight: 650; line-height: 2rem }
 .value.long { font-size: 1.1rem }
 .note { color: var(--muted-foreground); font-size: 0.8rem }
 .moves { font-size: 0.85rem; font-weight: 600 }
+
+/* A word gets smaller if it might be wider than the whole card. The widths are a wide font's digit, in ems. */
+.word { white-space: nowrap; font-size: min(1em, 100cqi / (var(--length) * var(--digit-width))) }
+.value, .moves { --digit-width: 0.7 }
+.note { --digit-width: 0.64 }
 
 .loss-warning { display: flex; gap: 0.6rem; padding: 0.6rem 0.9rem; border-radius: 8px; background: var(--destructive-soft); font-size: 0.9rem }
 .loss-warning b, .loss-warning :global(svg) { color: var(--loss) }
@@ -30,7 +37,7 @@ h2 { font-family: var(--font-heading); font-size: 1.85rem; line-height: 1.15 }
 .caution { color: var(--warning); font-size: 0.85rem }
 
 @container (width < 34rem) {
-  .figures { grid-template-columns: 1fr 1fr }
+  .figures > div { flex-basis: calc(50% - 0.75rem); max-width: none }
 }
 
 @media (width < 40rem) {

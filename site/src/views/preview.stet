@@ -95,12 +95,20 @@ view KeyFigures(curve: Curve) {
     for figure in readback.key_figures(curve, spot: desk.read.spot) {
       <div data-tone={figure.tone.name}>
         <dt class="caption">{figure.label}</dt>
-        <dd class="value" class.long={figure.value.size > 12}>{figure.value}</dd>
-        <dd class="note">{figure.note}</dd>
-        if figure.moves is some(moves) { <dd class="moves">{moves}</dd> }
+        <dd class="value" class.long={figure.value.size > 12}><Words text={figure.value}/></dd>
+        <dd class="note"><Words text={figure.note}/></dd>
+        if figure.moves is some(moves) { <dd class="moves"><Words text={moves}/></dd> }
       </div>
     }
   </dl>
+}
+
+// A number that's split between two lines reads as a far smaller one, so each word stays whole.
+view Words(text: Str) {
+  for i, word in text.split(' ').list() key i {
+    if i > 0 { " " }
+    <span class="word" style.--length={word.char_count()}>{word}</span>
+  }
 }
 
 view LossWarning(curve: Curve) {
