@@ -120,7 +120,7 @@ The proofs are about calls that return, so they don't rule out a panic. Money is
 ## What's only tested
 
 - **From shorthand to legs.** That's each leg's side, size, strike, cost and date, including the date that undated shares get. It's also finding the ticker and the spot, telling percents from dollars, and refusing a line, such as one with a second ticker.
-- **From numbers to what you see.** That's naming combinations, writing figures and sentences on the page and in a summary, and placing points on the graph. It's also that each warning and caution reaches the screen, and that there are no figures and Copy summary is disabled while a line can't be read.
+- **From numbers to what you see.** That's naming combinations, writing figures and sentences on the page and in a summary, fitting them on a card, and placing points on the graph. It's also that each warning and caution reaches the screen, and that there are no figures and Copy summary is disabled while a line can't be read.
 - **Keeping notes.** That's saving, links, Earlier notes, writing in years, and undo and redo.
 
 The compiler checks that the action which copies a summary never uses the browser's storage. That a click on its button leaves the notes and what's saved alone is tested.
@@ -153,7 +153,7 @@ Dates are tested against counting the days. Shorthand is written in many ways, e
 
 ## The code
 
-In site/src, shorthand/ reads the notes into legs, payoff/ has the proved rules, words/ makes the sentences, and plot/ lays out a graph. None of those has any state. desk.stet and shelf.stet have the page's state, and views/ draws it.
+In site/src, shorthand/ reads the notes into legs, payoff/ has the proved rules, words/ makes the sentences, and plot/ lays out a graph. None of those has any state. desk.stet and shelf.stet have the page's state, and views/ draws it. Any change to a pad's text, other than typing, has to go through `rewrite` in desk.stet, which gives the pad a new field with no undo steps.
 
 Plain tests don't run the page's own build. In that build, Stet 56 gets `x == some(:case)` wrong if another case of the variant holds a value, so write `x is some(:case)`.
 
