@@ -2,7 +2,7 @@
 import random
 import test_tabs { BrowserTab, css, open_blank_tab, open_tab, wait }
 import time { Date }
-import ./steps { copied_address, figures, kept_notes, open_both, open_with }
+import ./steps { copied_address, figures, kept_notes, open_both, open_with, pick_example }
 
 with test_tabs
 
@@ -10,11 +10,6 @@ const day = 24h
 const two_marches = "-1 Mar 100c @ 3\n+1 Mar28 100c @ 5"
 
 fn leg_dates(tab: BrowserTab) -> List<Text> { tab.texts(css(".leg .expiry")) }
-
-fn pick_example(tab: BrowserTab, title: Str) {
-  tab.click("Examples")
-  tab.click(title)
-}
 
 // Stet 56 counts a wait twice on the page's clock if no tab has been opened yet.
 fn start_after(time_passed: Duration) {

@@ -60,6 +60,12 @@ test "an unlimited loss on a later date is stated on its card, on its graph and 
   expect warnings[2] == ["{alone} Above 110, each $1 rise costs another $200, with no limit."]
 }
 
+test "an iron condor can have a broken wing" {
+  tab = open_with("sell Jun28 80/95/105/110 ic @ 2")
+  expect tab.texts(css(".expiry-card h2")) == ["Short iron condor, broken wing"]
+  expect figures(tab)[1..] == ["$200", "$1,300", "93 and 107"]
+}
+
 test "every break-even is listed, however many there are" {
   tab = open_with("90/100/110 fly @ 2\n120/130/140 fly @ 1\n150c @ 0")
   expect figures(tab)[3] == "93, 107, 123, 137 and 153"
@@ -74,6 +80,43 @@ test "there are no figures while a line can't be read" {
   expect figures(tab).is_empty() and tab.count(css(".graph")) == 0
   tab.type("Shorthand", "buy 100c @ 4\nsell 2 110c @ 1")
   expect tab.count(css(".problems li")) == 0 and figures(tab)[2] == "Unlimited"
+}
+
+test "a line that's refused for its kind of trade still passes on its ticker and its date" {
+  tab = open_with("buy AAPL Jun28 100 wibble\nsell 110c @ 1")
+  expect figures(tab).is_empty()
+  expect tab.texts(css(".leg .title, .leg .expiry"))
+    == ["Sell 1 AAPL call struck at 110", "16 Jun 2028"]
+
+  tab.type("Shorthand", "buy AAPL Jun28 100 wibble\nsell MSFT 110c @ 1")
+  expect tab.texts(css(".problems li")) == [
+    "Line 1: “wibble” isn't a known kind of trade.",
+    "Line 2: A trade has one ticker, but this one has both AAPL and MSFT.",
+  ]
+}
+
+test "only the first three problems are listed" {
+  tab = open_with("100c @ -1\nbuy 10 100c AAPL\nMar28 100c Jun28\n100c @ 4 110c\nref 0")
+  expect tab.texts(css(".problems li")) == [
+    "Line 1: A premium has no sign. Write a credit as @ 0.50 cr.",
+    "Line 2: This is read as a ticker, which goes before the strikes, as in buy 10 AAPL 100c.",
+    "Line 3: This order already has a date.",
+  ]
+}
+
+test "what follows a premium or a spot, and a refused word, each get their own message" {
+  (notes, message) = each(
+    ("100c @ 4 110c", "The premium ends an order. Start the next with buy, sell or a new line."),
+    (
+      "buy 10 100c @ 4 ref 100 Jun28",
+      "A spot is one price in dollars. It stands alone, or at the end of an order.",
+    ),
+    (
+      "buy 10 BEAR call spread 100/110 @ 3",
+      "“BEAR” isn't part of the shorthand. A bear spread is sell 100/110 cs or buy 90/100 ps. A ticker of that name needs a $, as in $BEAR.",
+    ),
+  )
+  expect open_with(notes).texts(css(".problems li")) == ["Line 1: {message}"]
 }
 
 test "a ticker in lower case has no figures, and the page asks for capitals" {

@@ -54,6 +54,23 @@ test "in a comparison, only the trade that's shown is copied, and only it has to
   expect copied_summary(tab) == strangle_summary
 }
 
+test "percents stay with their legs in a ratio that's written downward" {
+  tab = open_with("buy 3 Jun28 110/100% 1x2 cs @ 1/4.5% ref 50")
+  expect copied_summary(tab) == """
+    Call ratio spread, spot 50
+    Sell 6 calls struck at 55 (110% of spot), 16 Jun 2028
+    Buy 3 calls struck at 50 (100% of spot), 16 Jun 2028
+    Net premium: $375, you pay
+    Break-even: 51.25 and 58.75
+    At expiry, from 40 to 60: best +$1,125, worst −$375
+    Outside that range the loss is unlimited as the price rises
+    """
+  expect tab.texts(css(".legs .premium")) == [
+    "Receive $0.50 a share (1% of spot), $300 in all.",
+    "Pay $2.25 a share (4.5% of spot), $675 in all.",
+  ]
+}
+
 test "the button is disabled while there are no legs" {
   tab = open_tab("/")
   expect not tab.is_disabled("Copy summary")

@@ -127,6 +127,20 @@ test "a break-even that's zoomed past on the left is pointed to" {
   expect tab.texts(css(".break-even")) == ["299"]
 }
 
+test "a break-even off the left follows the caption, and one off the right is beside the buttons" {
+  tab = open_with("buy 100 straddle @ 10")
+  tab.resize(1366, 800)
+  tab.click("Zoom in")
+  expect tab.texts(css(".beyond")) == ["← Breaks even at 90", "Breaks even at 110 →"]
+
+  caption = tab.bounding_box(css("figcaption span", text: "Price at expiry"))
+  (notes, buttons) = (tab.bounding_boxes(css(".beyond")), tab.bounding_box(css(".zoom")))
+  gap = 20.0
+  expect (caption.x + caption.width + gap - notes[0].x).abs() < 1.0
+  expect (notes[1].x + notes[1].width + gap - buttons.x).abs() < 1.0
+  expect notes[0].x + notes[0].width + 2.0 * gap < notes[1].x
+}
+
 test "the pointer reads off a later date's own profit" {
   tab = open_with("+Mar27 100c @ 1 -2 Jun27 100c @ 4")
   card = "article:nth-of-type(2)"

@@ -1,5 +1,5 @@
 import test_tabs { BrowserTab, css }
-import ./steps { open_with, read_line }
+import ./steps { open_with, pick_example, read_line }
 
 with test_tabs
 
@@ -60,6 +60,31 @@ test "the highlight follows an edit, and goes with its corner" {
   tab.type("Shorthand", "+90p +3 100c\n?")
   expect highlighted(tab).is_empty() and tab.texts(css(".is-marked")) == ["?"]
   tab.type("Shorthand", "+90p +3 101c")
+  expect highlighted(tab).is_empty()
+}
+
+test "a picked slope outlasts a change of contract size, but not an example" {
+  notes = "buy 10 100c @ 4\nsell 20 110c @ 1"
+  tab = open_with(notes)
+  tab.click("Above 110: −$1,000 per $1")
+  tab.type("Contract size", "10 shares a contract")
+  expect highlighted(tab) == ["1", "2"]
+  expect tab.texts(css(".explanation")) == ["Above 110, each $1 rise costs $100."]
+
+  // This example has a corner at 110 too.
+  pick_example(tab, "Ratio spread")
+  expect highlighted(tab).is_empty() and tab.value("Contract size") == "hundred"
+  expect tab.is_visible("The example replaced your notes.")
+  tab.click("Undo")
+  expect tab.value("Shorthand") == notes and tab.value("Contract size") == "ten"
+}
+
+// The example above is on another date, which is enough to lose the slope.
+test "nor does it outlast an example that has the same slope on the same date" {
+  tab = open_with("buy Mar 110c")
+  tab.click("Above 110: +$100 per $1")
+  expect highlighted(tab) == ["1"]
+  pick_example(tab, "Ratio spread")
   expect highlighted(tab).is_empty()
 }
 

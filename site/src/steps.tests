@@ -14,6 +14,11 @@ pub fn open_both(first: Str, second: Str) -> BrowserTab {
   tab
 }
 
+pub fn pick_example(tab: BrowserTab, title: Str) {
+  tab.click("Examples")
+  tab.click(title)
+}
+
 pub fn copied_address(tab: BrowserTab) -> Text {
   tab.click("Copy link")
   link = tab.copied() else panic("the link should be copied")

@@ -63,6 +63,17 @@ test "undo brings back a deleted line, and redo deletes it again" {
   expect tab.value("Shorthand") == "{long_call}\n" and figures(tab)[2] == "$4,000"
 }
 
+test "undo outlasts a change to the notes that leaves the pad's text alone" {
+  tab = open_with_sale_deleted()
+  tab.type("Contract size", "10 shares a contract")
+  tab.click("Check against another trade")
+  tab.click("Stop comparing")
+  tab.click("Shorthand")
+  tab.press("ctrl+z")
+  expect tab.value("Shorthand") == ratio_spread
+  expect figures(tab) == ["$200", "$800", "Unlimited", "102 and 118"]
+}
+
 const pads = ["Shorthand", "Shorthand for trade B"]
 
 // Every way that the page has of changing a pad's text.
