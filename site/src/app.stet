@@ -1,6 +1,7 @@
 import site
 import widgets/toasts
 import ./desk
+import ./desk/pick
 import ./views/comparing { Previews, SecondTrade }
 import ./views/leg_list { LegList }
 import ./views/pad { Pad }
@@ -14,7 +15,7 @@ view Page() {
   // A pad that gets a year gets a new field, so a click has to place the caret first.
   <div
     class="page"
-    on.keydown.escape={desk.clear_pick()}
+    on.keydown.escape={pick.clear()}
     on.beforeinput={desk.catch_up()}
     on.paste={desk.catch_up()}
     on.pointerup={desk.catch_up()}

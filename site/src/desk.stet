@@ -5,16 +5,12 @@ import storage
 import time
 import extra/code_view { CodeField, Mark }
 import widgets/toasts
+import ./desk/pick
+import ./desk/trades
 import ./examples
 import ./notes { Notes, Trade }
-import ./payoff/curve { Curve, Stretch }
-import ./payoff/leg { Expiry, Leg }
-import ./payoff/price { Price }
-import ./payoff/trade
-import ./plot/range
 import ./shelf
 import ./shorthand/order { ContractSize }
-import ./shorthand/reading { Reading }
 import ./shorthand/years
 
 pub var today = local_day()
@@ -112,67 +108,16 @@ fn years_due(notes: Notes) -> List<(Trade, Text)> {
 // It's false while the notes that are saved are another tab's.
 var is_saved = true
 
-// The trade that the preview spells out.
-pub var shown = Trade.first
-
-// A slope is known by where it starts, so it stays picked while a premium or a quantity is edited.
-var pick: (Expiry, Price)? = none
-
-live first = reading.read(@written.first, @today, @written.size)
-live second = reading.read(@written.second, @today, @written.size)
-
-pub fn reading_of(which: Trade) -> Reading {
-  if which == :second { return @second.compared_with(@first) }
-  if @written.is_comparing { @first.compared_with(@second) } else { @first }
-}
-
-pub live read = reading_of(@shown)
-pub live curves = trade.curves(@read.legs())
-
-// The curves of the trade that isn't shown, to draw behind those of the one that is.
-live other_curves: List<Curve> = {
-  if @written.is_comparing { @read.rival_curves(reading_of(@shown.other())) } else { [] }
-}
-
-pub fn rival_of(curve: Curve) -> Curve? {
-  @other_curves.first_where(it => it.expiry == curve.expiry)
-}
-
-// Every graph shows the same prices, so that they line up.
-pub live fit = range.fit(@curves + @other_curves, spot: @read.spot)
-
-// The legs that produce the picked slope.
-pub live drivers: List<Leg> = @curves.flat_map(curve => {
-  if picked_on(curve) is some(stretch) { curve.drivers(stretch) } else { [] }
-})
-
-pub fn picked_on(curve: Curve) -> Stretch? {
-  if not @read.is_complete() { return none }
-  curve.stretches.first_where(it => @pick == some((curve.expiry, it.from)))
-}
-
-// Picking the same slope again lets go of it.
-pub fn toggle_pick(curve: Curve, stretch: Stretch) {
-  @pick = if picked_on(curve) == some(stretch) { none } else { (curve.expiry, stretch.from) }
-}
-
-pub fn clear_pick() { @pick = none }
-
-pub fn show(which: Trade) {
-  if which != @shown { clear_pick() }
-  @shown = which
-}
-
 pub fn set_comparing(is_comparing: Bool) {
   @written.is_comparing = is_comparing
-  show(:first)
+  trades.show(:first)
 }
 
 pub fn set_size(size: ContractSize) { @written.size = size }
 
 pub fn add_line(line: Str) {
   var next = copy @written
-  edit text = if @shown == :first { next.first } else { next.second }
+  edit text = if trades.shown == :first { next.first } else { next.second }
   if not text.is_empty() and not text.ends_with("\n") { text.add("\n") }
   text.add(line)
   rewrite(next)
@@ -197,8 +142,8 @@ pub fn replace_notes(next: Notes) {
   @typed = opened(next)
   rewrite(@typed.on(@today))
   @years_written = years_due(next)
-  @shown = :first
-  clear_pick()
+  trades.show(:first)
+  pick.clear()
   save()
   if not @saved.has_failed {
     shelf.remove(next)

@@ -4,6 +4,7 @@ import widgets/tabs
 import ./pad { Pad }
 import ./preview { Preview }
 import ../desk
+import ../desk/trades
 import ../notes { Trade }
 import ../words/cautions
 import ../words/figures
@@ -26,8 +27,8 @@ pub view SecondTrade() {
 }
 
 view Result() {
-  live first = desk.reading_of(:first)
-  live second = desk.reading_of(:second)
+  live first = trades.reading_of(:first)
+  live second = trades.reading_of(:second)
 
   if not (@first.is_complete() and @second.is_complete()) {
     <p class="waiting">"The trades will be compared once every line can be read."</p>
@@ -36,7 +37,7 @@ view Result() {
   } else {
     <Verdict finding={verdict.between(@first, @second)}/>
     for which in Trade.all {
-      if cautions.about_verdict(desk.reading_of(which), which.letter) is some(caution) {
+      if cautions.about_verdict(trades.reading_of(which), which.letter) is some(caution) {
         <p class="caution">{caution}</p>
       }
     }
@@ -75,8 +76,8 @@ pub view Previews() {
         id="trades"
         aria-label="Trade to show"
         items={Trade.all}
-        selected={desk.shown}
-        on.select={desk.show(value)}
+        selected={trades.shown}
+        on.select={trades.show(value)}
       >
         view label(which) { "Show {which.letter}" }
       </tabs.Tabs>

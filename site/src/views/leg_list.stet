@@ -1,16 +1,18 @@
 // Every leg, spelled out in the order that it was typed.
 import ../desk
+import ../desk/pick
+import ../desk/trades
 import ../shorthand/order { Order }
 import ../words/figures
 import ../words/legs
 
 pub view LegList() {
-  live orders = desk.read.orders
+  live orders = trades.read.orders
 
   if not @orders.is_empty() {
     <section class="legs" aria-label="Legs">
       <h2 class="caption">
-        if desk.written.is_comparing { "Legs of trade {desk.shown.letter}" } else { "Legs" }
+        if desk.written.is_comparing { "Legs of trade {trades.shown.letter}" } else { "Legs" }
       </h2>
       for i, order in @orders key i {
         <OrderLegs order={order} first_number={1 + @orders[..i].sum(it => it.legs.size)}/>
@@ -23,12 +25,12 @@ view OrderLegs(order: Order, first_number: Int) {
   <div class="order panel">
     <ul>
       for i, leg in order.legs key i {
-        <li class="leg" class.driver={desk.drivers.has(leg)}>
+        <li class="leg" class.driver={pick.drivers.has(leg)}>
           <span class="leg-number">"{first_number + i}"</span>
           <div>
             <p class="heading">
               <b class="title">
-                {legs.title(leg, desk.written.size, ticker: desk.read.ticker)}
+                {legs.title(leg, desk.written.size, ticker: trades.read.ticker)}
                 {legs.percent_note(order.percents[i].strike)}
               </b>
               if leg.expiry is not none { <span class="expiry">{figures.expiry(leg.expiry)}</span> }

@@ -2,6 +2,8 @@
 import icons { Icon }
 import extra/code_view { Mark }
 import ../desk
+import ../desk/pick
+import ../desk/trades
 import ../notes { Trade }
 import ../shorthand/order { ContractSize }
 import ../shorthand/problem { Place }
@@ -11,9 +13,9 @@ import ../words/cautions
 const max_problems_listed = 3
 
 pub view Pad(which: Trade) {
-  live problems = desk.reading_of(which).problems
-  live picked = desk.read.orders.filter(order => {
-    which == desk.shown and order.legs.any(leg => desk.drivers.has(leg))
+  live problems = trades.reading_of(which).problems
+  live picked = trades.read.orders.filter(order => {
+    which == trades.shown and order.legs.any(leg => pick.drivers.has(leg))
   })
 
   live given_years = desk.years_written.filter(it => it.0 == which).map(it => it.1)

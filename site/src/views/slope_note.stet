@@ -1,24 +1,26 @@
 // Explains the picked slope, with each leg's share of it.
 import icons { Icon }
 import ../desk
+import ../desk/pick
+import ../desk/trades
 import ../payoff/curve { Curve }
 import ../words/legs
 import ../words/readback
 import ../words/slopes
 
 pub view SlopeNote(curve: Curve) {
-  live picked = desk.picked_on(curve)
+  live picked = pick.stretch_of(curve)
 
   <div class="slope-note" class.picked={@picked is not none} aria-live="polite">
     if @picked is some(stretch) {
       <p class="explanation">{slopes.explanation(curve, stretch)}</p>
       <ul>
-        for i, leg in desk.read.legs() if desk.drivers.has(leg) key i {
+        for i, leg in trades.read.legs() if pick.drivers.has(leg) key i {
           slope = leg.slope_above(stretch.from)
           <li>
             <span class="leg-number">"{i + 1}"</span>
             <span class="title">
-              {legs.title(leg, desk.written.size, ticker: desk.read.ticker)}
+              {legs.title(leg, desk.written.size, ticker: trades.read.ticker)}
             </span>
             <b data-tone={readback.tone_of(slope).name}>{slopes.rate(slope)}</b>
           </li>

@@ -1,7 +1,7 @@
 // The curve as numbers: a row for each stretch, with the profit at both of its corners.
 import fields
 import extra/data_table
-import ../desk
+import ../desk/pick
 import ../payoff/curve { Curve, Stretch }
 import ../words/figures
 import ../words/slopes
@@ -35,8 +35,8 @@ pub view SlopeTable(curve: Curve) {
       if field == "prices" and curve.stretches.get(row.index) is some(stretch) {
         <button
           class="link row-link"
-          aria-pressed={desk.picked_on(curve) == some(stretch)}
-          on.click={desk.toggle_pick(curve, stretch)}
+          aria-pressed={pick.stretch_of(curve) == some(stretch)}
+          on.click={pick.toggle(curve, stretch)}
         >
           {row.prices}
         </button>

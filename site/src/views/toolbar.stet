@@ -5,6 +5,7 @@ import widgets/toasts
 import ./earlier { EarlierNotes }
 import ./guide { Guide }
 import ../desk
+import ../desk/trades
 import ../examples
 import ../links
 import ../shelf
@@ -28,8 +29,8 @@ pub view Toolbar() {
     }
     <button on.click={links.copy_link()}><Icon name={icons.link}/>"Copy link"</button>
     <button
-      disabled={not summary.is_ready(desk.read)}
-      on.click={copy_summary(desk.read, desk.written.size)}
+      disabled={not summary.is_ready(trades.read)}
+      on.click={copy_summary(trades.read, desk.written.size)}
     >
       <Icon name={icons.clipboard_copy}/>"Copy summary"
     </button>
