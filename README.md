@@ -153,7 +153,7 @@ Dates are tested against counting the days. Shorthand is written in many ways, e
 
 ## The code
 
-In site/src, shorthand/ reads the notes into legs, payoff/ has the proved rules, words/ makes the sentences, and plot/ lays out a graph. None of those has any state. desk.stet and shelf.stet have the page's state, and views/ draws it. Any change to a pad's text, other than typing, has to go through `rewrite` in desk.stet, which gives the pad a new field with no undo steps.
+In site/src, shorthand/ reads the notes into legs, payoff/ has the proved rules, words/ makes the sentences, and plot/ lays out a graph. None of those has any state. desk.stet and desk/ have the page's state, and views/ draws it. Any change to a pad's text, other than typing, has to go through `rewrite` in desk/pads.stet, which gives the pad a new field with no undo steps.
 
 Plain tests don't run the page's own build. In that build, Stet 56 gets `x == some(:case)` wrong if another case of the variant holds a value, so write `x is some(:case)`.
 

@@ -4,12 +4,13 @@ import json
 import router
 import widgets/toasts
 import ./desk
+import ./desk/pads
 import ./notes { Notes }
 
 pub action copy_link() {
   skip if running
 
-  fragment: Href = "#{json.encode(desk.written.on_show())}"
+  fragment: Href = "#{json.encode(pads.notes.on_show())}"
   link = "{window.location.origin}{window.location.pathname}{fragment}"
   if await Clipboard.write(link) {
     toasts.show("A link to this trade has been copied.", kind: :success)

@@ -1,5 +1,6 @@
 // The two trades as they're read, and the curves of the one that's shown.
-import ../desk
+import ./clock
+import ./pads
 import ../notes { Trade }
 import ../payoff/curve { Curve }
 import ../payoff/trade
@@ -11,12 +12,12 @@ pub var shown = Trade.first
 
 pub fn show(which: Trade) { @shown = which }
 
-live first = reading.read(desk.written.first, desk.today, desk.written.size)
-live second = reading.read(desk.written.second, desk.today, desk.written.size)
+live first = reading.read(pads.notes.first, clock.today, pads.notes.size)
+live second = reading.read(pads.notes.second, clock.today, pads.notes.size)
 
 pub fn reading_of(which: Trade) -> Reading {
   if which == :second { return @second.compared_with(@first) }
-  if desk.written.is_comparing { @first.compared_with(@second) } else { @first }
+  if pads.notes.is_comparing { @first.compared_with(@second) } else { @first }
 }
 
 pub live read = reading_of(@shown)
@@ -24,7 +25,7 @@ pub live curves = trade.curves(@read.legs())
 
 // The curves of the trade that isn't shown, to draw behind those of the one that is.
 live other_curves: List<Curve> = {
-  if desk.written.is_comparing { @read.rival_curves(reading_of(@shown.other())) } else { [] }
+  if pads.notes.is_comparing { @read.rival_curves(reading_of(@shown.other())) } else { [] }
 }
 
 pub fn rival_of(curve: Curve) -> Curve? {

@@ -4,6 +4,7 @@ import widgets/tabs
 import ./pad { Pad }
 import ./preview { Preview }
 import ../desk
+import ../desk/pads
 import ../desk/trades
 import ../notes { Trade }
 import ../words/cautions
@@ -16,7 +17,7 @@ pub view SecondTrade() {
     Window.focus("second")
   }
 
-  if desk.written.is_comparing {
+  if pads.notes.is_comparing {
     <Pad which={:second}/>
     <div aria-live="polite"><Result/></div>
   } else {
@@ -70,7 +71,7 @@ view Verdict(finding: Finding) {
 
 // While two trades are compared, tabs choose which one is spelled out.
 pub view Previews() {
-  if desk.written.is_comparing {
+  if pads.notes.is_comparing {
     <div class="previews">
       <tabs.Tabs
         id="trades"

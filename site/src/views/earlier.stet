@@ -3,8 +3,9 @@ import icons { Icon }
 import widgets/dialog
 import widgets/toasts
 import ../desk
+import ../desk/clock
+import ../desk/shelf
 import ../notes { Notes }
-import ../shelf
 
 action delete(notes: Notes) {
   overlap if running
@@ -33,7 +34,7 @@ pub view EarlierNotes(on.close) {
     <ul tabindex="-1">
       for notes in shelf.all key notes {
         <li class="panel">
-          current = notes.on(desk.today)
+          current = notes.on(clock.today)
           for i, text in [current.first, current.second] if not text.is_blank() key i {
             <pre>{text}</pre>
           }

@@ -1,7 +1,9 @@
 // How to write the shorthand.
 import icons { Icon }
 import widgets/dialog
-import ../desk
+import ../desk/clock
+import ../desk/pads
+import ../desk/trades
 import ../shorthand/structures { Structure }
 
 const anatomy = [
@@ -45,7 +47,7 @@ const rules = [
 
 pub view Guide(on.close) {
   fn add(structure: Structure) {
-    desk.add_line("buy {structure.sample_on(desk.today)}")
+    pads.add_line(trades.shown, "buy {structure.sample_on(clock.today)}")
     on.close()
   }
 
@@ -73,7 +75,7 @@ pub view Guide(on.close) {
         <li>
           <button class="plain" aria-label="Add {structure.label}" on.click={add(structure)}>
             <span>{structure.label}</span>
-            <code>{structure.sample_on(desk.today)}</code>
+            <code>{structure.sample_on(clock.today)}</code>
           </button>
         </li>
       }

@@ -1,5 +1,5 @@
 // Every leg, spelled out in the order that it was typed.
-import ../desk
+import ../desk/pads
 import ../desk/pick
 import ../desk/trades
 import ../shorthand/order { Order }
@@ -12,7 +12,7 @@ pub view LegList() {
   if not @orders.is_empty() {
     <section class="legs" aria-label="Legs">
       <h2 class="caption">
-        if desk.written.is_comparing { "Legs of trade {trades.shown.letter}" } else { "Legs" }
+        if pads.notes.is_comparing { "Legs of trade {trades.shown.letter}" } else { "Legs" }
       </h2>
       for i, order in @orders key i {
         <OrderLegs order={order} first_number={1 + @orders[..i].sum(it => it.legs.size)}/>
@@ -30,7 +30,7 @@ view OrderLegs(order: Order, first_number: Int) {
           <div>
             <p class="heading">
               <b class="title">
-                {legs.title(leg, desk.written.size, ticker: trades.read.ticker)}
+                {legs.title(leg, pads.notes.size, ticker: trades.read.ticker)}
                 {legs.percent_note(order.percents[i].strike)}
               </b>
               if leg.expiry is not none { <span class="expiry">{figures.expiry(leg.expiry)}</span> }

@@ -1,7 +1,7 @@
 // What if the price moves? A row for each move from the spot, and then any unlimited loss.
 import fields
 import extra/data_table
-import ../desk
+import ../desk/pads
 import ../desk/trades
 import ../notes { Trade }
 import ../payoff/curve { Curve }
@@ -41,7 +41,7 @@ fn columns(shown: Trade?, has_rival: Bool) -> List<data_table.Column> {
 }
 
 pub view MoveTable(curve: Curve, rival: Curve?, spot: Spot) {
-  live shown: Trade? = if desk.written.is_comparing { trades.shown } else { none }
+  live shown: Trade? = if pads.notes.is_comparing { trades.shown } else { none }
   live rows = moves.from_spot(spot, curve, rival).map(row_for)
   live table = data_table.table(@rows, row => row.move, columns(@shown, rival is not none))
 

@@ -2,6 +2,7 @@
 import icons { Icon }
 import extra/code_view { Mark }
 import ../desk
+import ../desk/pads
 import ../desk/pick
 import ../desk/trades
 import ../notes { Trade }
@@ -18,21 +19,21 @@ pub view Pad(which: Trade) {
     which == trades.shown and order.legs.any(leg => pick.drivers.has(leg))
   })
 
-  live given_years = desk.years_written.filter(it => it.0 == which).map(it => it.1)
+  live given_years = pads.years_written.filter(it => it.0 == which).map(it => it.1)
   live marked = @problems.map(it => it.place) + @picked.map(it => it.place)
 
   <section
     class="pad panel"
     class.has-problems={not @problems.is_empty()}
-    class.short={desk.written.is_comparing}
+    class.short={pads.notes.is_comparing}
   >
     <header>
       <h2 class="caption">
-        if desk.written.is_comparing { "Trade {which.letter}" } else { "Shorthand" }
+        if pads.notes.is_comparing { "Trade {which.letter}" } else { "Shorthand" }
       </h2>
       if which == :first { <SizePicker/> } else { <CloseButton/> }
     </header>
-    <desk.NotesField which={which} marks={@marked.map(mark)}/>
+    <pads.NotesField which={which} marks={@marked.map(mark)}/>
     <div aria-live="polite">
       if cautions.about_years(@given_years) is some(notice) {
         <p class="years-written">{notice}</p>
@@ -47,7 +48,7 @@ pub view Pad(which: Trade) {
 }
 
 view SizePicker() {
-  <select aria-label="Contract size" value={desk.written.size} on.change={desk.set_size(value)}>
+  <select aria-label="Contract size" value={pads.notes.size} on.change={pads.set_size(value)}>
     for size in ContractSize.all {
       <option value={size.name}>"{size.shares.with_noun("share", "shares")} a contract"</option>
     }

@@ -5,7 +5,7 @@ import ./graph { Graph }
 import ./move_table { MoveTable }
 import ./slope_note { SlopeNote }
 import ./slope_table { SlopeTable }
-import ../desk
+import ../desk/clock
 import ../desk/pick
 import ../desk/trades
 import ../payoff/curve { Curve }
@@ -68,7 +68,7 @@ view ExpiryCard(curve: Curve) {
       <p class="outcome">"{@name.idea} {readback.outcome(curve)}"</p>
       <KeyFigures curve={curve}/>
       <LossWarning curve={curve}/>
-      for caution in cautions.about(curve, trades.read, desk.today) {
+      for caution in cautions.about(curve, trades.read, clock.today) {
         <p class="caution">{caution}</p>
       }
       <Graph

@@ -1,6 +1,6 @@
 // Explains the picked slope, with each leg's share of it.
 import icons { Icon }
-import ../desk
+import ../desk/pads
 import ../desk/pick
 import ../desk/trades
 import ../payoff/curve { Curve }
@@ -20,7 +20,7 @@ pub view SlopeNote(curve: Curve) {
           <li>
             <span class="leg-number">"{i + 1}"</span>
             <span class="title">
-              {legs.title(leg, desk.written.size, ticker: trades.read.ticker)}
+              {legs.title(leg, pads.notes.size, ticker: trades.read.ticker)}
             </span>
             <b data-tone={readback.tone_of(slope).name}>{slopes.rate(slope)}</b>
           </li>

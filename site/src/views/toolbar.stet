@@ -5,10 +5,12 @@ import widgets/toasts
 import ./earlier { EarlierNotes }
 import ./guide { Guide }
 import ../desk
+import ../desk/clock
+import ../desk/pads
+import ../desk/shelf
 import ../desk/trades
 import ../examples
 import ../links
-import ../shelf
 import ../shorthand/order { ContractSize }
 import ../shorthand/reading { Reading }
 import ../words/summary
@@ -30,7 +32,7 @@ pub view Toolbar() {
     <button on.click={links.copy_link()}><Icon name={icons.link}/>"Copy link"</button>
     <button
       disabled={not summary.is_ready(trades.read)}
-      on.click={copy_summary(trades.read, desk.written.size)}
+      on.click={copy_summary(trades.read, pads.notes.size)}
     >
       <Icon name={icons.clipboard_copy}/>"Copy summary"
     </button>
@@ -55,7 +57,7 @@ action copy_summary(read: Reading, size: ContractSize) {
 view ExampleMenu() {
   <menus.Menu>
     view label() { <Icon name={icons.sparkles}/>"Examples" }
-    for example in examples.all(desk.today) {
+    for example in examples.all(clock.today) {
       <menus.MenuItem
         aria-label={example.title}
         on.click={desk.open(example.notes, "The example replaced your notes.")}

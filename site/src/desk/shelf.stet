@@ -1,7 +1,7 @@
 // Notes that an example, a link or another tab has replaced. They stay until they're opened again
 // or deleted, and every tab has the same ones.
 import storage
-import ./notes { Notes }
+import ../notes { Notes }
 
 live saved = storage.slot("earlier", List<Notes>())
 
