@@ -13,6 +13,8 @@ import ../payoff/spot { Percent, Spot, whole_spot }
 
 pub data Clause {
   place: Place,
+  // Which of the line's tokens is its last.
+  last_token: Size = 0,
   side: Side? = none,
   quantity: Price? = none,
   dates: List<Date> = [],
@@ -31,16 +33,18 @@ pub data Clause {
   late_ticker: Place? = none,
   // A number before the @ is in dollars or in contracts, so it can't be a number of shares.
   has_unit: Bool = false,
-  // Its date has only a space between it and the next order, as Jun has in "-100c Jun +110c".
-  is_date_between: Bool = false,
-  // Only a space comes between it and the clause before, as in "Jun +110c".
-  is_joined: Bool = false,
 }
 
 // A heading orders nothing. It only gives a date, a ticker, a spot or several of those.
 pub fn Clause.is_heading(self) -> Bool {
   @dates.size <= 1
-    and self == Clause { place: @place, dates: @dates, has_ticker: @has_ticker, spot: @spot }
+    and self == Clause {
+      place: @place,
+      last_token: @last_token,
+      dates: @dates,
+      has_ticker: @has_ticker,
+      spot: @spot,
+    }
 }
 
 type Reader { tokens: [Token], trade_spot: Spot? = none, at: Size = 0 }
@@ -74,7 +78,6 @@ fn Reader.refuse_here(self, message: Str) -> never {
 
 fn Reader.clause(edit self) -> Clause {
   var clause = Clause { place: @tokens[@at].place }
-  clause.is_joined = @at > 0 and @tokens[@at - 1].piece is not :separator
   if @peek() is some(:side(side)) {
     clause.side = side
     @at += 1
@@ -88,10 +91,8 @@ fn Reader.clause(edit self) -> Clause {
   if @skip(:at) { @read_premiums(edit clause) }
   if @skip(:spot) { clause.spot = @spot() }
 
-  last = @tokens[@at - 1]
-  clause.place = clause.place.through(last.place)
-  clause.is_date_between =
-    not clause.words.is_empty() and last.piece is :date(_) and @peek() is some(:side(_))
+  clause.last_token = @at - 1
+  clause.place = clause.place.through(@tokens[clause.last_token].place)
   clause
 }
 

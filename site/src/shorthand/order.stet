@@ -1,5 +1,6 @@
 // Turns a clause into the legs that it stands for.
 import ./clause { Clause }
+import ./dating { OrderDate }
 import ./problem { Place, refuse }
 import ./structures { Part, Structure }
 import ../payoff/leg { Expiry, Leg, Units }
@@ -30,11 +31,10 @@ pub data Order {
   is_undated_stock: Bool = false,
 }
 
-// `carried` is the expiry for a clause that gives none.
-pub fn Order.new(clause: Clause, carried: Expiry, spot: Spot?, size: ContractSize) -> Order {
+pub fn Order.new(clause: Clause, date: OrderDate, spot: Spot?, size: ContractSize) -> Order {
   check_ticker(clause)
   structure = structure_of(clause)
-  if structure == :stock { return stock_order(clause, carried, spot) }
+  if structure == :stock { return stock_order(clause, date, spot) }
 
   check_dates(clause, structure)
   units = signed_quantity(clause, clause.quantity) * size.shares
@@ -43,7 +43,7 @@ pub fn Order.new(clause: Clause, carried: Expiry, spot: Spot?, size: ContractSiz
     kind: part.kind,
     units: checked_units(clause, units * part.weight),
     strike: strikes[part.strike],
-    expiry: if clause.dates.is_empty() { carried } else { clause.dates[part.date] },
+    expiry: if structure.is_calendar() { clause.dates[part.date] } else { date.expiry },
   })
 
   priced(clause, legs, units)
@@ -76,7 +76,7 @@ fn structure_of(clause: Clause) -> Structure {
     else refuse(clause.place, "“{clause.words.join(" ")}” isn't a known kind of trade.")
 }
 
-fn stock_order(clause: Clause, carried: Expiry, spot: Spot?) -> Order {
+fn stock_order(clause: Clause, date: OrderDate, spot: Spot?) -> Order {
   if clause.has_unit or not clause.strike_percents.is_empty() {
     refuse(clause.place, "Stock is counted in shares, as in {Structure.stock.sample}.")
   }
@@ -102,7 +102,7 @@ fn stock_order(clause: Clause, carried: Expiry, spot: Spot?) -> Order {
     kind: :stock,
     units: checked_units(clause, signed_quantity(clause, numbers[0])),
     strike: price,
-    expiry: if clause.dates.is_empty() { carried } else { clause.dates[0] },
+    expiry: date.expiry,
   }
 
   Order {
@@ -110,6 +110,7 @@ fn stock_order(clause: Clause, carried: Expiry, spot: Spot?) -> Order {
     legs: [leg],
     pricing: :per_leg,
     percents: [Percents { strike: percent }],
+    is_undated_stock: not date.is_own,
   }
 }
 

@@ -1,9 +1,11 @@
 // Reads a whole pad of notes.
 import time { Date }
 import ./clause { Clause }
+import ./dating
+import ./joining { Joining }
 import ./order { ContractSize, Order }
-import ./problem { Problem, refuse }
-import ./tokens
+import ./problem { Place, Problem, refuse }
+import ./tokens { Token }
 import ../payoff/curve { Curve }
 import ../payoff/leg { Expiry, Leg }
 import ../payoff/spot { Spot }
@@ -27,14 +29,8 @@ pub fn Reading.legs(self) -> List<Leg> { @orders.flat_map(order => order.legs) }
 // has figures worth showing.
 pub fn Reading.is_complete(self) -> Bool { @problems.is_empty() }
 
-// What a line takes from those before it. `is_open` is true after one that ends in a comma or
-// "and".
-type Carried {
-  date: Expiry = none,
-  ticker: Text? = none,
-  is_after_sale: Bool = false,
-  is_open: Bool = false,
-}
+// What a line takes from those before it. One that's refused still passes on what was read of it.
+type Carried { date: Expiry = none, ticker: Text? = none, joining: Joining = Joining() }
 
 pub fn read(notes: Str, today: Date, size: ContractSize) -> Reading {
   var reading = Reading { spot: first_spot(notes, today) }
@@ -71,57 +67,37 @@ fn first_spot(notes: Str, today: Date) -> Spot? {
   none
 }
 
-// A date carries on to the orders after it, until another is written.
+// Gives a line's orders, or refuses it at its first mistake. The line has to fit the rest of the
+// trade, which has one ticker, one spot, and `room` for only so many more legs.
 fn read_line(
-  line: [tokens.Token],
+  line: [Token],
   edit carried: Carried,
   spot: Spot?,
   size: ContractSize,
   room: Int,
 ) -> List<Order> {
-  // Like a blank line, a ticker or a spot doesn't part an order from the sale that it's joined to.
-  if line.any(it => it.piece is not :ticker(_) | :spot | :number(_)) {
-    if not carried.is_open and line[0].piece != :separator { carried.is_after_sale = false }
-    carried.is_open = line[line.size - 1].piece == :separator
-  }
-
+  carried.joining.start_line(line)
   settle_ticker(line, edit carried.ticker)
 
-  var orders = List<Order>()
   clauses = clause.clauses(line, trade_spot: spot)
+  dates = dating.Line { tokens: line, clauses }
+  var orders = List<Order>()
   for i, clause in clauses {
     check_spot(clause, spot)
-    if clause.dates is [date] {
-      if carried.date is some(earlier) and earlier != date { check_own_date(clauses[i..]) }
-      carried.date = date
-    }
-
+    date = dates.date_of(i, edit carried.date)
     if clause.is_heading() { continue }
 
-    // An order with no side is bought, but "sell 100c and 110c" doesn't mean that.
-    if carried.is_after_sale and clause.side is none {
-      refuse(clause.place, "Say buy or sell for this order too.")
-    }
-
-    carried.is_after_sale = clause.side == some(:sell)
-
-    var order = Order(clause, carried.date, spot, size)
-    is_after_date =
-      clause.is_joined and clauses[i - 1].is_heading() and not clauses[i - 1].dates.is_empty()
-    is_dated = not clause.dates.is_empty() or is_after_date
-    order.is_undated_stock = not is_dated and not order.legs[0].is_option()
-    orders.push(order)
-    if orders.sum(it => it.legs.size) > room {
-      refuse(clause.place, "A trade can have at most {max_legs} legs.")
-    }
+    carried.joining.add_order(clause)
+    orders.push(Order(clause, date, spot, size))
+    check_room(orders, room, clause.place)
   }
 
-  check_no_date_left_over(clauses)
+  dates.check_no_date_left_over()
   orders
 }
 
 // The first ticker that's written is the whole trade's, and any other is refused.
-fn settle_ticker(line: [tokens.Token], edit ticker: Text?) {
+fn settle_ticker(line: [Token], edit ticker: Text?) {
   claim if old ticker is some(first) { ticker == some(first) }
   claim if succeeds {
     every token in line {
@@ -148,46 +124,29 @@ fn check_spot(clause: Clause, spot: Spot?) {
   }
 }
 
-// In "Mar -100c Jun +100c", June could be the date of either order. In "-100c Jun +100c Sep" it
-// can't, since the next has its own. This checks the first of these clauses.
-fn check_own_date(clauses: [Clause]) {
-  if clauses.first_where(it => not it.is_date_between) is some(last) and last.dates.is_empty() {
-    refuse(
-      clauses[0].place,
-      "This order ends in a date that could be the next one's. Put a comma before or after it.",
-    )
+fn check_room(orders: [Order], room: Int, place: Place) {
+  if orders.sum(it => it.legs.size) > room {
+    refuse(place, "A trade can have at most {max_legs} legs.")
   }
 }
 
-// In "sell 110c @ 1, Sep", September is likely meant for the sale, which wouldn't get it.
-fn check_no_date_left_over(clauses: [Clause]) {
-  last_order = clauses.find_last_where(it => not it.is_heading()) else return
-  if clauses[last_order + 1..].first_where(it => not it.dates.is_empty()) is some(heading) {
-    refuse(
-      heading.place,
-      "This date is apart from the order before it. Put it before the strikes, or on a line of its own.",
-    )
-  }
-}
-
-// Stock doesn't expire, so unless it has a date of its own, it's valued with the earliest option.
+// Shares don't expire, so they belong with the options that they cover. Only a date of their own
+// keeps them apart, since one that has just carried on to them was meant for an option.
 fn Reading.with_stock_dated(self) -> Reading {
-  earliest = trade.earliest_option(@legs()) else return self
-  Reading {
-    ..self,
-    orders: @orders.map(it => if it.is_undated_stock { it.on(earliest.expiry) } else { it }),
-  }
+  @moved_to_earliest_option(@legs(), it => it.is_undated_stock)
 }
 
-// Shares that have no date, and no option beside them, go with the other trade's earliest option.
+// A trade of shares alone is compared on the other trade's earliest option. Here a date that has
+// carried on can only have been meant for shares, so just those with no date at all are moved.
 pub fn Reading.compared_with(self, other: Reading) -> Reading {
   if @legs().any(leg => leg.is_option()) or @different_tickers(other) is not none { return self }
 
-  earliest = trade.earliest_option(other.legs()) else return self
-  Reading {
-    ..self,
-    orders: @orders.map(it => if it.legs[0].expiry is none { it.on(earliest.expiry) } else { it }),
-  }
+  @moved_to_earliest_option(other.legs(), it => it.legs[0].expiry is none)
+}
+
+fn Reading.moved_to_earliest_option(self, among: [Leg], moves: fn(Order) -> Bool) -> Reading {
+  earliest = trade.earliest_option(among) else return self
+  Reading { ..self, orders: @orders.map(it => if moves(it) { it.on(earliest.expiry) } else { it }) }
 }
 
 // A trade with no ticker could be on the other's.
