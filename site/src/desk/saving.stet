@@ -6,8 +6,7 @@ import ./shelf
 import ../examples
 import ../notes { Notes }
 
-live slot =
-  storage.slot("notes", examples.all(clock.today)[0].notes, on.outside_change: give_way())
+live slot = storage.slot("notes", examples.all(clock.today)[0].notes, on.outside_change: give_way())
 
 // The notes that the browser has, which may be another tab's.
 pub live stored = @slot.value

@@ -21,7 +21,7 @@ test "percents are read as the legs that they stand for" (deals: Deals, spot: Ti
   read = quoted(deals, spot)
   expect read.legs().map(it => (it.kind.name, i128(it.units), i128(it.strike), i128(it.cost)))
     == positions(deals, 1, spot: spot).map(it => (it.kind.name, it.shares, it.strike, it.paid))
-  expect read.orders.flat_map(it => it.percents).filter_map(it => it.strike).map(it => i128(it))
+  expect read.orders.flat_map(it => it.legs).filter_map(it => it.strike_percent).map(it => i128(it))
     == positions(deals, 1).map(it => it.strike)
 }
 

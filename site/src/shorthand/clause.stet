@@ -5,11 +5,11 @@
 // The dates, strikes, ratio and structure may come in any order, and the ticker anywhere between
 // the side and the strikes.
 import time { Date }
-import ./prices { Number }
+import ./prices { Number, Quote }
 import ./problem { Place, refuse }
 import ./tokens { Direction, Piece, Side, Token }
 import ../payoff/price { Price }
-import ../payoff/spot { Percent, Spot, whole_spot }
+import ../payoff/spot { Spot, whole_spot }
 
 pub data Clause {
   place: Place,
@@ -18,14 +18,11 @@ pub data Clause {
   side: Side? = none,
   quantity: Price? = none,
   dates: List<Date> = [],
-  strikes: List<Price> = [],
+  strikes: List<Quote> = [],
   ratio: (Int, Int)? = none,
   words: List<Text> = [],
-  premiums: List<Price> = [],
+  premiums: List<Quote> = [],
   direction: Direction? = none,
-  // These are empty unless the prices were written as percents of the spot.
-  strike_percents: List<Percent> = [],
-  premium_percents: List<Percent> = [],
   spot: (Spot, Place)? = none,
   // It names a ticker, which is the whole trade's.
   has_ticker: Bool = false,
@@ -117,7 +114,7 @@ fn Reader.quantity(edit self) -> Price? {
 fn Reader.read_term(edit self, edit clause: Clause) {
   match @tokens[@at].piece {
     :number(_) | :at_the_money if clause.strikes.is_empty() => {
-      (clause.strikes, clause.strike_percents) = @prices(are_strikes: true)
+      clause.strikes = @quotes(are_strikes: true)
     }
     :number(_) | :at_the_money => {
       @check_lower_case_ticker(clause)
@@ -165,7 +162,7 @@ fn Reader.touches_number(self, place: Place) -> Bool {
   })
 }
 
-fn Reader.prices(edit self, are_strikes: Bool = false) -> (List<Price>, List<Percent>) {
+fn Reader.quotes(edit self, are_strikes: Bool = false) -> List<Quote> {
   start = @tokens[@at].place
   var numbers: List<Number> = [@number(are_strikes)]
   while @skip(:slash) { numbers.push(@number(are_strikes)) }
@@ -206,7 +203,7 @@ fn Reader.read_premiums(edit self, edit clause: Clause) {
 
   if @peek() is not some(:number(_)) { @refuse_here("A premium has to follow the @.") }
 
-  (clause.premiums, clause.premium_percents) = @prices()
+  clause.premiums = @quotes()
   if @peek() is some(:word(word)) and tokens.direction_of(word) is some(direction) {
     clause.direction = direction
     @at += 1

@@ -12,12 +12,12 @@ test "the quantity is told from the strike" {
     "5 Mar calls 100",
     "5 1x2 100 cs",
   )
-  expect read(text).map(it => (it.quantity, it.strikes)) == [(50_000, [1_000_000])]
+  expect read(text).map(it => (it.quantity, it.strikes)) == [(50_000, [Quote { price: 1_000_000 }])]
 }
 
 test "a number by itself is a strike" {
   text = each("100c", "sell 100c Mar", "Mar 100 call @ 4")
-  expect read(text).map(it => (it.quantity, it.strikes)) == [(none, [1_000_000])]
+  expect read(text).map(it => (it.quantity, it.strikes)) == [(none, [Quote { price: 1_000_000 }])]
 }
 
 test "a side or a separator starts another clause" {

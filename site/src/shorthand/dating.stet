@@ -1,5 +1,6 @@
 // Which order a date belongs to. It's the order's own if it's inside that order, or just before its
-// side, as in "Jun +110c". Either way it carries on to the orders after it, until another is written.
+// side, as in "Jun +110c". Either way it carries on to the orders after it, until another is
+// written.
 import ./clause { Clause }
 import ./problem { refuse }
 import ./tokens { Token }
@@ -12,9 +13,8 @@ pub data Line { tokens: [Token], clauses: [Clause] }
 
 // Gives a clause its date, and leaves the one for the next clause in `carried`.
 pub fn Line.date_of(self, index: Int, edit carried: Expiry) -> OrderDate {
-  [date] = @clauses[index].dates else {
-    return OrderDate { expiry: carried, is_own: @follows_its_date(index) }
-  }
+  [date] = @clauses[index].dates
+    else return OrderDate { expiry: carried, is_own: @follows_its_date(index) }
 
   if carried is some(earlier) and earlier != date { @check_whose_date(index) }
   carried = date

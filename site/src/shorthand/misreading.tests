@@ -92,7 +92,7 @@ test "a line of orders gives its last date to a leg, or else is refused" (items:
     }
 
     year = 2000 + (line[date_at + 3..date_at + 5].to_int() else panic("a date has a year"))
-    expect is_refused or legs.any(it => it.expiry?.year == year)
+    expect is_refused or legs.any(it => it.leg.expiry?.year == year)
     if date_at < order_at or not Joint.all.any(it => line[order_at..date_at].contains(it.written)) {
       expect not is_refused
     }

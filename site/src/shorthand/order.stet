@@ -1,6 +1,7 @@
 // Turns a clause into the legs that it stands for.
 import ./clause { Clause }
 import ./dating { OrderDate }
+import ./prices { Quote }
 import ./problem { Place, refuse }
 import ./structures { Part, Structure }
 import ../payoff/leg { Expiry, Leg, Units }
@@ -15,18 +16,16 @@ pub table ContractSize | shares: Int {
   thousand             | 1000
 }
 
-// With a `net` premium, the order's first leg carries the whole cost. It's negative for a credit.
-pub type Pricing = per_leg | net(Money) | missing
+// With a `net` premium, which is for one share, the order's first leg carries the whole cost.
+pub type Pricing = per_leg | net(Quote) | missing
 
-// The percents of the spot that a leg's prices were written as, if they were.
-pub data Percents { strike: Percent?, premium: Percent? = none }
+// A leg, with how its prices were written. It has a `premium` only if it was given one of its own.
+pub data QuotedLeg { leg: Leg, strike_percent: Percent?, premium: Quote? = none }
 
 pub data Order {
   place: Place,
-  legs: List<Leg>,
+  legs: List<QuotedLeg>,
   pricing: Pricing,
-  // There's one for each leg.
-  percents: List<Percents>,
   // It's for shares, and has no date of its own.
   is_undated_stock: Bool = false,
 }
@@ -39,18 +38,23 @@ pub fn Order.new(clause: Clause, date: OrderDate, spot: Spot?, size: ContractSiz
   check_dates(clause, structure)
   units = signed_quantity(clause, clause.quantity) * size.shares
   strikes = checked_strikes(clause, structure)
-  legs = parts_of(clause, structure).map(part => Leg {
-    kind: part.kind,
-    units: checked_units(clause, units * part.weight),
-    strike: strikes[part.strike],
-    expiry: if structure.is_calendar() { clause.dates[part.date] } else { date.expiry },
+  legs = parts_of(clause, structure).map(part => {
+    strike = strikes[part.strike]
+    leg = Leg {
+      kind: part.kind,
+      units: checked_units(clause, units * part.weight),
+      strike: strike.price,
+      expiry: if structure.is_calendar() { clause.dates[part.date] } else { date.expiry },
+    }
+
+    QuotedLeg { leg, strike_percent: strike.percent }
   })
 
   priced(clause, legs, units)
 }
 
 pub fn Order.on(self, expiry: Expiry) -> Order {
-  Order { ..self, legs: @legs.map(leg => Leg { ..leg, expiry }) }
+  Order { ..self, legs: @legs.map(it => QuotedLeg { ..it, leg: Leg { ..it.leg, expiry } }) }
 }
 
 // Any slip in capitals looks like a ticker, as in "SEL 10 100c" or "BUY 100 CLAL".
@@ -77,12 +81,12 @@ fn structure_of(clause: Clause) -> Structure {
 }
 
 fn stock_order(clause: Clause, date: OrderDate, spot: Spot?) -> Order {
-  if clause.has_unit or not clause.strike_percents.is_empty() {
+  if clause.has_unit or clause.strikes.any(it => it.percent is not none) {
     refuse(clause.place, "Stock is counted in shares, as in {Structure.stock.sample}.")
   }
 
   // Stock has no strike, so a number by itself is its quantity.
-  numbers = [clause.quantity].filter_map(it => it) + clause.strikes
+  numbers = [clause.quantity].filter_map(it => it) + prices_of(clause.strikes)
   is_plain = clause.dates.size <= 1 and clause.ratio is none and clause.direction is none
   if numbers.size != 1 or clause.premiums.size > 1 or not is_plain {
     refuse(
@@ -91,25 +95,23 @@ fn stock_order(clause: Clause, date: OrderDate, spot: Spot?) -> Order {
     )
   }
 
-  price = clause.premiums.first()
-    else spot
+  dealt_at = clause.premiums.first()
+    else spot.map(price => Quote { price, percent: whole_spot })
     else refuse(
       clause.place,
       "Stock needs a price, as in @ 98, or a spot to trade at, as in ref 98.",
     )
-  percent = if clause.premiums.is_empty() { whole_spot } else { clause.premium_percents.first() }
   leg = Leg {
     kind: :stock,
     units: checked_units(clause, signed_quantity(clause, numbers[0])),
-    strike: price,
+    strike: dealt_at.price,
     expiry: date.expiry,
   }
 
   Order {
     place: clause.place,
-    legs: [leg],
+    legs: [QuotedLeg { leg, strike_percent: dealt_at.percent }],
     pricing: :per_leg,
-    percents: [Percents { strike: percent }],
     is_undated_stock: not date.is_own,
   }
 }
@@ -142,7 +144,7 @@ fn check_dates(clause: Clause, structure: Structure) {
 }
 
 // Returns the strikes in rising order.
-fn checked_strikes(clause: Clause, structure: Structure) -> List<Price> {
+fn checked_strikes(clause: Clause, structure: Structure) -> List<Quote> {
   count = structure.strike_count()
   if clause.strikes.size != count {
     refuse(clause.place, "Give {count.with_noun("strike", "strikes")}, as in {structure.sample}.")
@@ -153,7 +155,9 @@ fn checked_strikes(clause: Clause, structure: Structure) -> List<Price> {
     refuse(clause.place, "Give both a quantity and a strike, as in 10 x {structure.sample}.")
   }
 
-  if clause.strikes.has(0) { refuse(clause.place, "A strike has to be above zero.") }
+  if clause.strikes.any(it => it.price == 0) {
+    refuse(clause.place, "A strike has to be above zero.")
+  }
 
   strikes = if is_written_downward(clause, structure) {
     clause.strikes.reversed()
@@ -161,7 +165,8 @@ fn checked_strikes(clause: Clause, structure: Structure) -> List<Price> {
     clause.strikes
   }
 
-  if strikes != strikes.sorted() or Set.of(strikes).size != count {
+  rising = prices_of(strikes)
+  if rising != rising.sorted() or Set.of(rising).size != count {
     refuse(clause.place, "Give different strikes from low to high, as in {structure.sample}.")
   }
 
@@ -170,8 +175,11 @@ fn checked_strikes(clause: Clause, structure: Structure) -> List<Price> {
 
 // Strikes may go from high to low if each is one leg's, since the premiums can then follow them.
 fn is_written_downward(clause: Clause, structure: Structure) -> Bool {
-  clause.strikes.size == structure.parts().size and clause.strikes != clause.strikes.sorted()
+  strikes = prices_of(clause.strikes)
+  strikes.size == structure.parts().size and strikes != strikes.sorted()
 }
+
+fn prices_of(quotes: [Quote]) -> List<Price> { quotes.map(it => it.price) }
 
 fn parts_of(clause: Clause, structure: Structure) -> List<Part> {
   var parts = structure.parts()
@@ -190,34 +198,29 @@ fn parts_of(clause: Clause, structure: Structure) -> List<Part> {
 }
 
 // `units` is the order's own size in shares, which is negative if it's sold.
-fn priced(clause: Clause, take legs: List<Leg>, units: Int) -> Order {
+fn priced(clause: Clause, take legs: List<QuotedLeg>, units: Int) -> Order {
   place = clause.place
-  percents = List.filled_by(legs.size, i => Percents {
-    strike: strike_percent(clause, legs[i].strike),
-    premium: clause.premium_percents.get(i),
-  })
-
   match clause.premiums {
-    [] => Order { place, legs, pricing: :missing, percents }
+    [] => Order { place, legs, pricing: :missing }
     [premium] if legs.size > 1 => {
-      if legs.any(leg => leg.expiry != legs[0].expiry) {
+      if legs.any(it => it.leg.expiry != legs[0].leg.expiry) {
         refuse(place, "Each date has its own curve, so give each leg's premium, as in @ 3.10/5.40.")
       }
 
-      net = if is_paying(clause) { Money(premium) } else { -Money(premium) }
-      legs[0].cost = net * units.abs()
-      Order { place, legs, pricing: :net(net), percents }
+      total = Money(premium.price) * units.abs()
+      legs[0].leg.cost = if is_paying(clause) { total } else { -total }
+      Order { place, legs, pricing: :net(premium) }
     }
     else => {
       check_leg_premiums(clause, legs.size)
-      for i, edit leg in legs { leg.cost = Money(leg.units) * clause.premiums[i] }
-      Order { place, legs, pricing: :per_leg, percents }
+      for i, premium in clause.premiums {
+        legs[i].premium = premium
+        legs[i].leg.cost = Money(legs[i].leg.units) * premium.price
+      }
+
+      Order { place, legs, pricing: :per_leg }
     }
   }
-}
-
-fn strike_percent(clause: Clause, strike: Price) -> Percent? {
-  clause.strike_percents.get(try clause.strikes.find(strike))
 }
 
 // Unless it says cr or db, a buyer pays and a seller receives.

@@ -8,10 +8,13 @@ pub type Unit = unsaid | dollars | percent | at_the_money
 
 pub data Number { value: Price, unit: Unit }
 
-// Also returns the percent that each was written as, unless they were written in dollars.
-pub fn resolve(numbers: [Number], spot: Spot?, place: Place) -> (List<Price>, List<Percent>) {
-  values = numbers.map(it => it.value)
-  if numbers.all(it => it.unit is :unsaid | :dollars) { return (values, []) }
+// A price, with the percent of the spot that it was written as, if it was.
+pub data Quote { price: Price, percent: Percent? = none }
+
+pub fn resolve(numbers: [Number], spot: Spot?, place: Place) -> List<Quote> {
+  if numbers.all(it => it.unit is :unsaid | :dollars) {
+    return numbers.map(it => Quote { price: it.value })
+  }
 
   // A last % covers the numbers before it, but the 190 of 190/atm could well be in dollars.
   ends_in_percent = numbers.last()?.unit is some(:percent)
@@ -20,7 +23,7 @@ pub fn resolve(numbers: [Number], spot: Spot?, place: Place) -> (List<Price>, Li
   }
 
   known = spot else refuse(place, "A percent or atm needs a spot. Add one, as in ref 200.")
-  (values.map(it => checked(percent_of(known, it), place)), values)
+  numbers.map(it => Quote { price: checked(percent_of(known, it.value), place), percent: it.value })
 }
 
 fn checked(price: i128, place: Place) -> Price {

@@ -23,7 +23,14 @@ pub data Reading {
   spot: Spot? = none,
 }
 
-pub fn Reading.legs(self) -> List<Leg> { @orders.flat_map(order => order.legs) }
+pub fn Reading.legs(self) -> List<Leg> {
+  var found = List<Leg>()
+  for order in @orders {
+    for quoted in order.legs { found.push(quoted.leg) }
+  }
+
+  found
+}
 
 // A line that's left out could be the one that makes the loss unlimited, so only a complete reading
 // has figures worth showing.
@@ -141,7 +148,7 @@ fn Reading.with_stock_dated(self) -> Reading {
 pub fn Reading.compared_with(self, other: Reading) -> Reading {
   if @legs().any(leg => leg.is_option()) or @different_tickers(other) is not none { return self }
 
-  @moved_to_earliest_option(other.legs(), it => it.legs[0].expiry is none)
+  @moved_to_earliest_option(other.legs(), it => it.legs[0].leg.expiry is none)
 }
 
 fn Reading.moved_to_earliest_option(self, among: [Leg], moves: fn(Order) -> Bool) -> Reading {

@@ -24,19 +24,17 @@ pub view LegList() {
 view OrderLegs(order: Order, first_number: Int) {
   <div class="order panel">
     <ul>
-      for i, leg in order.legs key i {
+      for i, quoted in order.legs key i {
+        leg = quoted.leg
         <li class="leg" class.driver={pick.drivers.has(leg)}>
           <span class="leg-number">"{first_number + i}"</span>
           <div>
             <p class="heading">
-              <b class="title">
-                {legs.title(leg, pads.notes.size, ticker: trades.read.ticker)}
-                {legs.percent_note(order.percents[i].strike)}
-              </b>
+              <b class="title">{legs.quoted_title(quoted, pads.notes.size, trades.read.ticker)}</b>
               if leg.expiry is not none { <span class="expiry">{figures.expiry(leg.expiry)}</span> }
             </p>
             <p class="meaning">{legs.meaning(leg)}</p>
-            if legs.premium(order, i) is some(premium) {
+            if legs.premium(quoted, order) is some(premium) {
               <p class="premium" class.missing={order.pricing is :missing}>{premium}</p>
             }
           </div>

@@ -16,7 +16,7 @@ const max_problems_listed = 3
 pub view Pad(which: Trade) {
   live problems = trades.reading_of(which).problems
   live picked = trades.read.orders.filter(order => {
-    which == trades.shown and order.legs.any(leg => pick.drivers.has(leg))
+    which == trades.shown and order.legs.any(it => pick.drivers.has(it.leg))
   })
 
   live given_years = pads.years_written.filter(it => it.0 == which).map(it => it.1)

@@ -66,7 +66,9 @@ pub fn about_years(dates: [Text]) -> Text? {
 // Whether the curve has shares that were put there to be with its options.
 fn has_undated_stock(curve: Curve, read: Reading) -> Bool {
   curve.has_option()
-    and read.orders.any(order => order.is_undated_stock and order.legs[0].expiry == curve.expiry)
+    and read.orders.any(
+      order => order.is_undated_stock and order.legs[0].leg.expiry == curve.expiry
+    )
 }
 
 // How many of the curve's legs were given no premium.
@@ -75,5 +77,8 @@ pub fn unpriced_count(curve: Curve, read: Reading) -> Int {
 }
 
 fn unpriced(read: Reading) -> List<Leg> {
-  read.orders.filter(order => order.pricing is :missing).flat_map(order => order.legs)
+  read.orders
+    .filter(order => order.pricing is :missing)
+    .flat_map(order => order.legs)
+    .map(it => it.leg)
 }

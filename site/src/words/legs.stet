@@ -3,7 +3,8 @@ import ./figures
 import ../payoff/leg { Kind, Leg }
 import ../payoff/price { Money }
 import ../payoff/spot { Percent }
-import ../shorthand/order { ContractSize, Order }
+import ../shorthand/order { ContractSize, Order, QuotedLeg }
+import ../shorthand/prices { Quote }
 
 pub fn title(leg: Leg, size: ContractSize, ticker: Text? = none) -> Text {
   side = if leg.units > 0 { "Buy" } else { "Sell" }
@@ -17,8 +18,13 @@ pub fn title(leg: Leg, size: ContractSize, ticker: Text? = none) -> Text {
   "{side} {count.with_noun(noun, "{noun}s")} {at} {figures.decimal(leg.strike)}"
 }
 
+// The title, with any percent that the strike was written as.
+pub fn quoted_title(quoted: QuotedLeg, size: ContractSize, ticker: Text?) -> Text {
+  "{title(quoted.leg, size, ticker: ticker)}{percent_note(quoted.strike_percent)}"
+}
+
 // What follows a price that was written as a percent.
-pub fn percent_note(percent: Percent?) -> Text {
+fn percent_note(percent: Percent?) -> Text {
   if percent is some(amount) { " ({figures.percent(amount)} of spot)" } else { "" }
 }
 
@@ -35,26 +41,22 @@ pub fn meaning(leg: Leg) -> Text {
 }
 
 // It's none for stock, and for a leg whose order has just a net premium.
-pub fn premium(order: Order, index: Int) -> Text? {
-  leg = order.legs[index]
-  if not leg.is_option() { return none }
-  match order.pricing {
-    :per_leg => payment(leg.cost / leg.units.abs(), leg.cost, order.percents[index].premium)
-    :net(_) => none
-    :missing => "No premium given, so it counts as $0."
-  }
+pub fn premium(quoted: QuotedLeg, order: Order) -> Text? {
+  if order.pricing is :missing { return "No premium given, so it counts as $0." }
+  payment(try quoted.premium, quoted.leg.cost)
 }
 
 pub fn net_premium(order: Order) -> Text? {
   :net(each_share) = order.pricing else return none
-  paid = payment(each_share, order.legs[0].cost, order.percents[0].premium)
+  paid = payment(each_share, order.legs[0].leg.cost)
   "These {order.legs.size} legs together: {paid.lower_ascii()}"
 }
 
-fn payment(each_share: Money, total: Money, percent: Percent?) -> Text {
-  if total == 0 { return "No premium changes hands{percent_note(percent)}." }
+fn payment(each_share: Quote, total: Money) -> Text {
+  note = percent_note(each_share.percent)
+  if total == 0 { return "No premium changes hands{note}." }
   verb = if total > 0 { "Pay" } else { "Receive" }
-  "{verb} {figures.dollars(each_share)} a share{percent_note(percent)}, {figures.dollars(total)} in all."
+  "{verb} {figures.dollars(each_share.price)} a share{note}, {figures.dollars(total)} in all."
 }
 
 fn shares(leg: Leg) -> Text { leg.units.abs().with_noun("share", "shares") }

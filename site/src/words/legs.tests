@@ -2,8 +2,8 @@ import ../shorthand/samples { read_notes }
 
 fn spelled(notes: Str) -> List<Text> {
   order = read_notes(notes, size: :hundred).orders[0]
-  lines = List.filled_by(order.legs.size, i => {
-    "{title(order.legs[i], :hundred)}. {meaning(order.legs[i])} {premium(order, i) else "-"}"
+  lines = order.legs.map(it => {
+    "{title(it.leg, :hundred)}. {meaning(it.leg)} {premium(it, order) else "-"}"
   })
 
   lines + [net_premium(order) else "-"]

@@ -7,7 +7,7 @@ import ./readback
 import ../payoff/curve { Curve }
 import ../payoff/moves { Outlook }
 import ../payoff/trade
-import ../shorthand/order { ContractSize, Order }
+import ../shorthand/order { ContractSize, QuotedLeg }
 import ../shorthand/reading { Reading }
 
 pub fn is_ready(read: Reading) -> Bool { read.is_complete() and not read.orders.is_empty() }
@@ -18,7 +18,8 @@ pub fn of_trade(read: Reading, size: ContractSize) -> Text? {
   if not is_ready(read) { return none }
 
   curves = trade.curves(read.legs())
-  var lines = [heading(curves, read)] + read.orders.flat_map(it => leg_lines(it, size, read.ticker))
+  var lines = [heading(curves, read)]
+    + read.orders.flat_map(order => order.legs.map(it => leg_line(it, size, read.ticker)))
 
   // A client takes a contract to be 100 shares unless they're told otherwise.
   if size != :hundred and read.legs().any(leg => leg.is_option()) {
@@ -46,12 +47,9 @@ fn heading(curves: [Curve], read: Reading) -> Text {
   line
 }
 
-fn leg_lines(order: Order, size: ContractSize, ticker: Text?) -> List<Text> {
-  List.filled_by(order.legs.size, i => {
-    leg = order.legs[i]
-    date = if leg.expiry is none { "" } else { ", {figures.expiry(leg.expiry)}" }
-    "{legs.title(leg, size, ticker: ticker)}{legs.percent_note(order.percents[i].strike)}{date}"
-  })
+fn leg_line(quoted: QuotedLeg, size: ContractSize, ticker: Text?) -> Text {
+  date = if quoted.leg.expiry is none { "" } else { ", {figures.expiry(quoted.leg.expiry)}" }
+  "{legs.quoted_title(quoted, size, ticker)}{date}"
 }
 
 fn date_heading(curve: Curve) -> Text {
