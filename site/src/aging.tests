@@ -2,10 +2,12 @@
 import random
 import test_tabs { BrowserTab, css, open_blank_tab, open_tab, wait }
 import time { Date }
+import ./shorthand/samples { days_on }
 import ./steps { copied_address, figures, kept_notes, open_both, open_with, pick_example }
 
 with test_tabs
 
+const first_day = Date { year: 2027, month: 3, day: 1 }
 const day = 24h
 const two_marches = "-1 Mar 100c @ 3\n+1 Mar28 100c @ 5"
 
@@ -255,9 +257,7 @@ test "saved notes that can't be read stay where they are until something is type
   expect tab.stored(:local, "notes") == "damaged"
 }
 
-fn days_on(count: Int) -> Date {
-  Date { year: 2027, month: 3, day: 1 }.plus_days(count) else panic("that's a date")
-}
+fn is_third_friday(date: Date) -> Bool { date.weekday() == 5 and date.day is 15..=21 }
 
 // Each line is written without its year, for a day that's drawn first. Half of those are soon, so
 // that they pass in a tab that's left open. A session takes seconds in Chromium, so this draws a
@@ -271,11 +271,9 @@ test "every leg keeps the day that it was typed for, however and whenever it's g
   for _ in 0..8 {
     var ahead = today + rng.below(if rng.below(2) == 0 { 2 } else { 330 })
     is_month = rng.below(3) == 0
-    while is_month and not (days_on(ahead).weekday() == 5 and days_on(ahead).day is 15..=21) {
-      ahead += 1
-    }
+    while is_month and not is_third_friday(days_on(ahead, from: first_day)) { ahead += 1 }
 
-    date = days_on(ahead)
+    date = days_on(ahead, from: first_day)
     month = time.month_names[date.month - 1][..3]
     which = rng.below(2)
     pad = ["Shorthand", "Shorthand for trade B"][which]
@@ -298,7 +296,7 @@ test "every leg keeps the day that it was typed for, however and whenever it's g
 
 test "the most dates that a trade can have all keep their days" {
   set_time_limit(120s)
-  dates = List.filled_by(100, i => days_on(i))
+  dates = List.filled_by(100, i => days_on(i, from: first_day))
   typed = dates.map(it => "{it.day}{time.month_names[it.month - 1][..3]}")
   tab = open_with("")
   tab.paste("Shorthand", typed.map(it => "-{it} 100c @ 1").join("\n"))

@@ -1,5 +1,5 @@
 import test_tabs { css, open_tab }
-import ./steps { figures, open_with }
+import ./steps { figures, open_large, open_with }
 
 with test_tabs
 
@@ -225,9 +225,7 @@ test "the largest trade is shown" {
   set_time_limit(120s)
   lines =
     List.filled_by(100, i => "{if i % 2 == 0 { "+" } else { "-" }}1,000,000 {999_901 + i}c @ 0")
-  tab = open_with("")
-  tab.paste("Shorthand", lines.join("\n"))
-  tab.type("Contract size", "1,000 shares a contract")
+  tab = open_large(lines.join("\n"))
   expect figures(tab) == ["$0", "$50,000,000,000", "$0", "999,901 or below"]
   expect tab.count(css(".leg")) == 100
 

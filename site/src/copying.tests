@@ -1,6 +1,6 @@
 // The button that copies a summary.
 import test_tabs { BrowserTab, css, open_tab, wait }
-import ./steps { open_both, open_with }
+import ./steps { open_both, open_large, open_with }
 
 with test_tabs
 
@@ -112,9 +112,7 @@ test "the button fits a phone, beside all the others" {
 test "the most dates that a trade can have are all copied, with the largest numbers" {
   set_time_limit(120s)
   orders = List.filled_by(100, i => "-1,000,000 Mar{2030 + i} atm p @ 0.0001%")
-  tab = open_with("")
-  tab.type("Contract size", "1,000 shares a contract")
-  tab.paste("Shorthand", "{orders.join("\n")}\nSPX ref 1,000,000")
+  tab = open_large("{orders.join("\n")}\nSPX ref 1,000,000")
   lines = copied_summary(tab).lines().map(it => Text(it))
   expect lines[0] == "Trade with 100 expiries on SPX, spot 1,000,000" and lines.size == 702
   expect lines[101] == "Contract size: 1,000 shares"

@@ -1,14 +1,11 @@
-import time { Date }
 import ./shorthand/reading
-import ./shorthand/samples
+import ./shorthand/samples { days_on }
 import ./shorthand/structures { Structure }
 
 type DaysOn = Int where 0 <= it <= 4000
 
-fn day(count: Int) -> Date { samples.today.plus_days(count) else panic("that's a date") }
-
 test "every trade that the page offers can be read on any day, and hasn't expired" (count: DaysOn) {
-  today = day(count)
+  today = days_on(count)
   offered = all(today).flat_map(it => [it.notes.first, it.notes.second])
     + Structure.all.map(it => it.sample_on(today))
   for notes in offered {
@@ -19,5 +16,5 @@ test "every trade that the page offers can be read on any day, and hasn't expire
 }
 
 test "a trade that's given as advice can be read on any day" (count: DaysOn) {
-  expect reading.read(each(Structure.all).sample, day(count), :hundred).is_complete()
+  expect reading.read(each(Structure.all).sample, days_on(count), :hundred).is_complete()
 }

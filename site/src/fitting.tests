@@ -1,7 +1,7 @@
 // An index trade can be read in either pad, and a card's numbers in a window of any width.
 import random
 import test_tabs { BoundingBox, BrowserTab, css }
-import ./steps { figures, open_both, open_with }
+import ./steps { figures, open_both, open_large, open_with }
 
 with test_tabs
 
@@ -113,13 +113,6 @@ fn expect_whole_figures(tab: BrowserTab, width: Int) {
   // Each of the first three figures is one word.
   expect tab.bounding_boxes(css(".figures .value"))[..3]
     .all(it => it.height < 1.5 * figure_line_height)
-}
-
-fn open_large(notes: Str) -> BrowserTab {
-  tab = open_with("")
-  tab.type("Contract size", "1,000 shares a contract")
-  tab.paste("Shorthand", notes)
-  tab
 }
 
 test "figures of every length are whole and apart, in a window of any width" {

@@ -1,7 +1,7 @@
 import test_tabs { BrowserTab, css, open_blank_tab, open_tab, wait }
 import ./examples
 import ./shorthand/samples
-import ./steps { copied_address, figures, kept_notes, open_with }
+import ./steps { copied_address, figures, kept_notes, open_with, pick_example }
 
 with test_tabs
 
@@ -98,8 +98,7 @@ test "every example reads back as what it's called" {
   tab = open_tab("/")
   var titles = List<Text>()
   for example in examples.all(samples.today) {
-    tab.click("Examples")
-    tab.click(example.title)
+    pick_example(tab, example.title)
     titles.push(tab.texts(css(".verdict h2, .preview h2"))[0])
   }
 
@@ -121,8 +120,7 @@ test "every example reads back as what it's called" {
 test "the calendar example and the guide's calendar can be read in April" {
   wait(24h * 40)
   tab = open_tab("/")
-  tab.click("Examples")
-  tab.click("Calendar")
+  pick_example(tab, "Calendar")
   expect tab.texts(css(".preview h2")).first() == "Long call calendar"
 
   tab.type("Shorthand", "")
@@ -133,10 +131,7 @@ test "the calendar example and the guide's calendar can be read in April" {
 
 test "Undo brings back one's own notes, even after a second example" {
   tab = open_with("my own 100c")
-  for title in ["Straddle", "Covered call or short put"] {
-    tab.click("Examples")
-    tab.click(title)
-  }
+  for title in ["Straddle", "Covered call or short put"] { pick_example(tab, title) }
 
   tab.click("Undo")
   expect tab.value("Shorthand") == "my own 100c" and tab.is_visible("Check against another trade")
@@ -146,8 +141,7 @@ test "an example that's opened over trade B is the one that's shown" {
   tab = open_with("100c")
   tab.click("Check against another trade")
   tab.click("Show B")
-  tab.click("Examples")
-  tab.click("Straddle")
+  pick_example(tab, "Straddle")
   expect tab.texts(css(".expiry-card h2")) == ["Long straddle"]
 }
 
@@ -197,8 +191,7 @@ test "a damaged link leaves the notes as they were" {
 test "one's own notes outlast the Undo of an example or a link" {
   tab = open_with("-90p @ 2")
   if each(true, false) {
-    tab.click("Examples")
-    tab.click("Straddle")
+    pick_example(tab, "Straddle")
   } else {
     tab.visit("/#%7B%22first%22:%22100c%22%7D")
   }
@@ -209,8 +202,7 @@ test "one's own notes outlast the Undo of an example or a link" {
 
 test "Undo doesn't lose what was typed over the example" {
   tab = open_with("-90p @ 2")
-  tab.click("Examples")
-  tab.click("Straddle")
+  pick_example(tab, "Straddle")
   tab.type("Shorthand", "+95c @ 3")
   tab.click("Undo")
   expect kept_notes() == ["-90p @ 2", "+95c @ 3"]
@@ -228,8 +220,7 @@ test "earlier notes come back with both trades and their contract size" {
   tab.type("Contract size", "10 shares a contract")
   tab.click("Check against another trade")
   tab.type("Shorthand for trade B", "-90p @ 3")
-  tab.click("Examples")
-  tab.click("Straddle")
+  pick_example(tab, "Straddle")
   tab.reload()
   tab.click("Earlier notes")
   expect tab.texts(css(".earlier pre")) == ["-90p @ 2", "-90p @ 3"]

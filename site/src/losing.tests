@@ -3,7 +3,7 @@ import json
 import random
 import test_tabs { BrowserTab, css, open_blank_tab, open_tab, wait }
 import ./notes { Notes }
-import ./steps { kept_notes }
+import ./steps { follow_link, kept_notes }
 
 with test_tabs
 
@@ -26,10 +26,7 @@ fn take_step(step: Step, edit tab: BrowserTab, text: Str) {
       passing.type("Shorthand", text)
       passing.close()
     }
-    :follow_link => {
-      fragment: Href = "#{json.encode(Notes { first: text })}"
-      tab.visit("/{fragment}")
-    }
+    :follow_link => follow_link(tab, Notes { first: text })
     :undo => if tab.count(css(".toast")) == 1 { tab.click("Undo") }
     :let_undo_go => wait(21s)
     :reload => tab.reload()

@@ -1,6 +1,6 @@
 // The table of moves from the spot.
 import test_tabs { BrowserTab, css }
-import ./steps { figures, open_both, open_with }
+import ./steps { figures, open_both, open_large, open_with }
 
 with test_tabs
 
@@ -93,9 +93,7 @@ test "the table fits a phone, with both trades in it" {
 test "the most dates that a trade can have each get a table, with the largest numbers" {
   set_time_limit(120s)
   lines = List.filled_by(100, i => "-1,000,000 Mar{2030 + i} atm c @ 0.0001%")
-  tab = open_with("")
-  tab.type("Contract size", "1,000 shares a contract")
-  tab.paste("Shorthand", "{lines.join("\n")}\nSPX ref 1,000,000")
+  tab = open_large("{lines.join("\n")}\nSPX ref 1,000,000")
   expect tab.count(css(".move-table .unlimited")) == 100
   expect column(tab, 3, card: 100)[8] == "−$199,999,000,000,000"
 }

@@ -1,6 +1,6 @@
 // A trade that's quoted against its ticker and its spot.
 import test_tabs { css }
-import ./steps { coordinate, figures, open_both, open_with }
+import ./steps { coordinate, figures, open_both, open_with, pick_example }
 
 with test_tabs
 
@@ -82,8 +82,7 @@ test "the list of legs has each percent beside its price" {
 
 test "an example and the guide teach it" {
   tab = open_with("")
-  tab.click("Examples")
-  tab.click("Quoted in percents")
+  pick_example(tab, "Quoted in percents")
   expect tab.texts(css(".ticker, .spot")) == ["AAPL", "Spot 200"]
     and figures(tab)[3] == "181 and 219"
   tab.click("How to write it")

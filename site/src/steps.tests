@@ -1,5 +1,7 @@
 // Steps and questions that the page tests share.
+import json
 import test_tabs { BrowserTab, css, open_tab }
+import ./notes { Notes }
 
 pub fn open_with(notes: Str) -> BrowserTab {
   tab = open_tab("/")
@@ -12,6 +14,19 @@ pub fn open_both(first: Str, second: Str) -> BrowserTab {
   tab.click("Check against another trade")
   tab.type("Shorthand for trade B", second)
   tab
+}
+
+// The largest contract makes the largest figures, and pasting is quicker than typing.
+pub fn open_large(notes: Str) -> BrowserTab {
+  tab = open_with("")
+  tab.type("Contract size", "1,000 shares a contract")
+  tab.paste("Shorthand", notes)
+  tab
+}
+
+pub fn follow_link(tab: BrowserTab, notes: Notes) {
+  fragment: Href = "#{json.encode(notes)}"
+  tab.visit("/{fragment}")
 }
 
 pub fn pick_example(tab: BrowserTab, title: Str) {

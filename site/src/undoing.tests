@@ -1,9 +1,8 @@
 // Undo and redo in a pad are the browser's own, and never make up a trade.
-import json
 import random
 import test_tabs { BrowserTab, open_tab, wait }
 import ./notes { Notes }
-import ./steps { figures, open_both, open_with }
+import ./steps { figures, follow_link, open_both, open_with, pick_example }
 
 with test_tabs
 
@@ -16,11 +15,6 @@ fn open_with_sale_deleted() -> BrowserTab {
   tab.press("backspace")
   expect tab.value("Shorthand") == "{long_call}\n"
   tab
-}
-
-fn follow_link(tab: BrowserTab, notes: Notes) {
-  fragment: Href = "#{json.encode(notes)}"
-  tab.visit("/{fragment}")
 }
 
 fn expect_undo_to_do_nothing(tab: BrowserTab, text: Str, max_loss: Str) {
@@ -39,8 +33,7 @@ test "undo doesn't add a deleted line to a link's trade" {
 
 test "undo doesn't add a deleted line to an example" {
   tab = open_with_sale_deleted()
-  tab.click("Examples")
-  tab.click("Straddle")
+  pick_example(tab, "Straddle")
   expect_undo_to_do_nothing(
     tab,
     "# A big move, either way\nbuy 2 Sep 250 straddle @ 18.40",
@@ -108,10 +101,7 @@ fn Session.rewrite(edit self, way: Rewrite, pad: Str) {
   before = @tab.value(pad)
   match way {
     :link => follow_link(@tab, Notes { first: "+90p", second: "+80p", is_comparing: true })
-    :example | :toast | :earlier_notes => {
-      @tab.click("Examples")
-      @tab.click("Covered call or short put")
-    }
+    :example | :toast | :earlier_notes => { pick_example(@tab, "Covered call or short put") }
     :guide => {
       @tab.click(if pad == pads[0] { "Show A" } else { "Show B" })
       @tab.click("How to write it")

@@ -1,8 +1,7 @@
 import ./problem { Problem }
+import ./samples { today }
 
-fn read(text: Str) -> List<Clause> {
-  clauses(tokens.scan(text, 1, Date.of(2027, 1, 8) else panic("that's a date")))
-}
+fn read(text: Str) -> List<Clause> { clauses(tokens.scan(text, 1, today)) }
 
 test "the quantity is told from the strike" {
   text = each(

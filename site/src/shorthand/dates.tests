@@ -1,13 +1,12 @@
+import ./samples { days_on }
+
 type Month = Int where 1 <= it <= 12
 type DayOfMonth = Int where 1 <= it <= 28
 
 // This covers 2100, which has no 29 February.
 type DaysOn = Int where 0 <= it <= 30_000
 
-const a_friday = Date { year: 2027, month: 1, day: 8 }
-
-fn days_on(count: Int) -> Date { a_friday.plus_days(count) else panic("that's a date") }
-
+// The count starts on a Friday, so every seventh day is one.
 test "a month is its next third Friday, counting today" (today: DaysOn, month: Month) {
   var count: Int = today
   while not (count % 7 == 0 and days_on(count).month == month and days_on(count).day is 15..=21) {

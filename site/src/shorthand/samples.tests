@@ -1,4 +1,4 @@
-// Shorthand for the tests, read on a fixed day.
+// Days and shorthand for the tests, which read it on a fixed day.
 import time { Date }
 import ./order { ContractSize }
 import ./reading { Reading }
@@ -6,7 +6,14 @@ import ../payoff/curve { Curve }
 import ../payoff/leg { Leg }
 import ../payoff/trade
 
+// It's a Friday.
 pub const today = Date { year: 2027, month: 1, day: 8 }
+
+pub fn day(text: Str) -> Date { Date.parse(text) else panic("that's a date") }
+
+pub fn days_on(count: Int, from: Date = today) -> Date {
+  from.plus_days(count) else panic("that's a date")
+}
 
 pub fn read_notes(notes: Str, size: ContractSize = :one) -> Reading {
   reading.read(notes, today, size)

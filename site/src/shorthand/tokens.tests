@@ -1,6 +1,5 @@
 import ./problem { Problem }
-
-fn day(text: Str) -> Date { Date.parse(text) else panic("that's a date") }
+import ./samples { day }
 
 fn pieces(text: Str) -> List<Piece> { scan(text, 1, day("2027-01-08")).map(it => it.piece) }
 

@@ -1,6 +1,5 @@
 import ./reading
-
-fn day(text: Str) -> Date { Date.parse(text) else panic("that's a date") }
+import ./samples { day, days_on }
 
 fn in_april(notes: Str) -> Text { write_in(notes, day("2027-03-01"), day("2027-04-01")).text }
 
@@ -42,10 +41,6 @@ const scraps: List<Text> = [
 
 // This goes past 2100.
 type DaysOn = Int where 0 <= it <= 30_000
-
-fn days_on(count: DaysOn) -> Date {
-  day("2027-01-08").plus_days(count) else panic("that's a date")
-}
 
 fn expect_same_meaning(notes: Str, typed_on: Date, today: Date) {
   text = write_in(notes, typed_on, today).text
