@@ -1,5 +1,6 @@
+// What the page reads back for one trade. page_tests/ has a file for each other subject.
 import test_tabs { css, open_tab }
-import ./steps { figures, open_large, open_with }
+import ./page_tests/steps { figures, open_large, open_with }
 
 with test_tabs
 

@@ -7,7 +7,7 @@ import ./spelling { expected_meaning, expected_premiums, expected_title }
 import ./summaries { expected_summary }
 import ./trying { corners, far_slope, profit, slope }
 import ./verdicts { Rewrite, beside, expected_cautions, expected_verdict, rewritten }
-import ../steps { coordinate, open_with }
+import ../page_tests/steps { coordinate, open_with }
 
 with test_tabs
 

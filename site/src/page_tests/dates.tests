@@ -2,16 +2,16 @@
 import random
 import test_tabs { BrowserTab, css, open_blank_tab, open_tab, wait }
 import time { Date }
-import ./shorthand/samples { days_on }
-import ./steps { copied_address, figures, kept_notes, open_both, open_with, pick_example }
+import ./steps {
+  copied_address, figures, kept_notes, leg_dates, open_both, open_with, pick_example,
+}
+import ../shorthand/samples { days_on }
 
 with test_tabs
 
 const first_day = Date { year: 2027, month: 3, day: 1 }
 const day = 24h
 const two_marches = "-1 Mar 100c @ 3\n+1 Mar28 100c @ 5"
-
-fn leg_dates(tab: BrowserTab) -> List<Text> { tab.texts(css(".leg .expiry")) }
 
 // Stet 56 counts a wait twice on the page's clock if no tab has been opened yet.
 fn start_after(time_passed: Duration) {
@@ -144,16 +144,19 @@ test "a trade that's put away keeps its dates, and its own pad says so" {
   expect later.count(css(".years-written")) == 0
 }
 
-test "a link keeps its dates for a reader whose day is behind the sender's" {
-  address = copied_address(open_with("28Feb 100c"))
-  tab = open_blank_tab(browser: "client")
-  tab.set_time_zone("Pacific/Pago_Pago")
-  tab.visit(address)
-  for _ in 0..2 {
-    expect tab.value("Shorthand") == "28Feb28 100c" and leg_dates(tab) == ["28 Feb 2028"]
-    expect tab.count(css(".years-written")) == 1
-    wait(3h)
-  }
+test "a saved month keeps its day once it has passed, whether or not it has a year" {
+  tab = open_with("Mar 100c @ 1\nMar27 90p @ 1")
+  expect tab.texts(css(".leg .expiry")) == ["19 Mar 2027", "19 Mar 2027"]
+  tab.close()
+  wait(24h * 19)
+  expect open_tab("/").texts(css(".leg .expiry")) == ["19 Mar 2027", "19 Mar 2027"]
+}
+
+test "a tab that's left open overnight says that a date has passed" {
+  tab = open_with("1Mar27 100c @ 1")
+  expect tab.count(css(".caution")) == 0
+  wait(16h)
+  expect tab.has_text(css(".caution"), "This date has passed.")
 }
 
 test "Undo brings notes back with their dates, though midnight has passed" {

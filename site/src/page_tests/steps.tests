@@ -1,7 +1,7 @@
 // Steps and questions that the page tests share.
 import json
 import test_tabs { BrowserTab, css, open_tab }
-import ./notes { Notes }
+import ../notes { Notes }
 
 pub fn open_with(notes: Str) -> BrowserTab {
   tab = open_tab("/")
@@ -52,6 +52,8 @@ pub fn kept_notes() -> List<Text> {
 
 // The net premium, max profit, max loss and break-even of each expiry.
 pub fn figures(tab: BrowserTab) -> List<Text> { tab.texts(css(".figures .value")) }
+
+pub fn leg_dates(tab: BrowserTab) -> List<Text> { tab.texts(css(".leg .expiry")) }
 
 // Reads a line off the graph as a person would, by its axes. Each of those is given as two of its
 // labels and what they stand for.

@@ -1,8 +1,8 @@
 // Undo and redo in a pad are the browser's own, and never make up a trade.
 import random
 import test_tabs { BrowserTab, open_tab, wait }
-import ./notes { Notes }
 import ./steps { figures, follow_link, open_both, open_with, pick_example }
+import ../notes { Notes }
 
 with test_tabs
 

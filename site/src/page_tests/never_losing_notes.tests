@@ -2,8 +2,8 @@
 import json
 import random
 import test_tabs { BrowserTab, css, open_blank_tab, open_tab, wait }
-import ./notes { Notes }
 import ./steps { follow_link, kept_notes }
+import ../notes { Notes }
 
 with test_tabs
 

@@ -1,3 +1,4 @@
+// Picking a slope, and the table of slopes.
 import test_tabs { BrowserTab, css }
 import ./steps { open_with, pick_example, read_line }
 

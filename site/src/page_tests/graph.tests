@@ -1,3 +1,4 @@
+// What a graph shows, and pointing at it and zooming it.
 import test_tabs { css }
 import ./steps { coordinate, open_with, read_line }
 

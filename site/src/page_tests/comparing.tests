@@ -1,3 +1,4 @@
+// Checking one trade against another.
 import test_tabs { BrowserTab, css }
 import ./steps { figures, open_both, open_with, read_line }
 
