@@ -125,7 +125,7 @@ The proofs are about calls that return, so they don't rule out a panic. Money is
 
 The compiler checks that the action which copies a summary never uses the browser's storage. That a click on its button leaves the notes and what's saved alone is tested.
 
-site/src/model/ has a slow model that works in exact fractions, and shares no code with the page.
+site/src/model/ has a slow model that works in exact fractions, and shares no code with the page. The tests in site/src/against_model/ compare the two.
 
 - **Thousands of generated trades** go from shorthand to words, and have to match it. They have up to six orders, with every structure, ratios, both kinds of premium, several dates and each contract size. That covers the legs, the four figures and their notes, the sentences, the warning, the table of slopes, the comparison, and the summary after its first line, with a spot and without. They're also shuffled, and have to keep their figures and verdicts.
 - **Those trades are also quoted in percents** of a generated spot, and their legs, moves and tables have to match it. Priced in dollars, they have to keep their curves and verdicts when a spot is added to any line.

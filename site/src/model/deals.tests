@@ -1,5 +1,6 @@
 // Generated orders, with their shorthand and the legs that README.md says they stand for. The files
-// in model/ share no code with the page, so that one slip can't change both.
+// in model/ import nothing from the page, so that one slip can't change both. The tests that
+// compare the two are in against_model/.
 
 pub const dollar = 10_000
 

@@ -1,11 +1,11 @@
-// Checks the whole way from shorthand to words against the slow model in this folder.
+// Checks the whole way from shorthand to words against the slow model in model/.
 import random
-import ./cards { Card, expected_cards }
-import ./deals { Day, Deal, Deals, dollar, positions, shorthand }
-import ./summaries { expected_summary }
-import ./trying { corners }
-import ./verdicts { Rewrite, beside, expected_apart, expected_verdict, rewritten }
-import ./wording { number }
+import ../model/cards { Card, expected_cards }
+import ../model/deals { Day, Deal, Deals, dollar, positions, shorthand }
+import ../model/summaries { expected_summary }
+import ../model/trying { corners }
+import ../model/verdicts { Rewrite, beside, expected_apart, expected_verdict, rewritten }
+import ../model/wording { number }
 import ../payoff/curve { Curve }
 import ../payoff/trade
 import ../shorthand/order { ContractSize }

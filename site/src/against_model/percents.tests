@@ -1,8 +1,9 @@
 // Checks trades that are quoted in percents of a spot against the slow model.
-import ./cards { days_of }
-import ./deals { Deals, Position, dollar, positions, price_of, shorthand }
-import ./trying { Fraction, far_slope, profit, runs }
-import ./wording { number, series }
+import ../model/break_even_moves { expected_moves }
+import ../model/cards { days_of }
+import ../model/deals { Deals, dollar, positions, price_of, shorthand }
+import ../model/trying { far_slope, profit }
+import ../model/wording { number }
 import ../payoff/moves
 import ../payoff/trade
 import ../shorthand/reading { Reading }
@@ -25,23 +26,6 @@ test "percents are read as the legs that they stand for" (deals: Deals, spot: Ti
     == positions(deals, 1).map(it => it.strike)
 }
 
-fn move(price: Fraction, spot: Int) -> Text {
-  hundredths = (price.top - spot * price.bottom) * 10_000 / (spot * price.bottom)
-  tenths = Int(hundredths.abs() + 5) / 10
-  sign = if tenths == 0 { "" } else if hundredths < 0 { "−" } else { "+" }
-  "{sign}{(tenths / 10).with_commas()}.{tenths % 10}%"
-}
-
-fn break_even_moves(legs: [Position], spot: Int) -> Text? {
-  found =
-    runs(legs, 0).filter(it => it.sign == 0).map(run => wording.ends_as(run, it => move(it, spot)))
-  if found.is_empty() or found == ["any price"] {
-    none
-  } else {
-    "From spot: {series(found, "and")}"
-  }
-}
-
 test "each date's moves and table agree with trying prices" (
   deals: Deals,
   others: Deals,
@@ -54,7 +38,7 @@ test "each date's moves and table agree with trying prices" (
     (a, b) = (first.filter(it => it.day == day), second.filter(it => it.day == day))
     curve = trade.curves(read.legs())[i]
     rival = rivals.first_where(it => it.expiry == curve.expiry)
-    expect readback.key_figures(curve, spot: read.spot)[3].moves == break_even_moves(a, spot)
+    expect readback.key_figures(curve, spot: read.spot)[3].moves == expected_moves(a, spot)
 
     rows = moves.from_spot(spot, curve, rival)
     prices = [80, 90, 95, 98, 100, 102, 105, 110, 120].map(it => price_of(it * dollar, spot))

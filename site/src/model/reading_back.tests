@@ -1,13 +1,13 @@
-// Checks the whole way from shorthand to words against a slow model that shares none of that code.
-import ../words/readback
-import ../shorthand/samples { curve_of }
+// A second, smaller model, which goes the other way. The rest of model/ writes the sentences that
+// the page should, so it would pass a wrong one if both were worded from the same mistake. This
+// reads the page's own sentence as a person would, and works out in floats whether it's true.
 
-type Kind = call | put | stock
-type Small = Int where 1 <= it <= 4
+pub type Kind = call | put | stock
+pub type Small = Int where 1 <= it <= 4
 
-data Deal { is_sold: Bool, count: Small, kind: Kind, strike: Small, premium: Small }
+pub data Deal { is_sold: Bool, count: Small, kind: Kind, strike: Small, premium: Small }
 
-fn Deal.shorthand(self) -> Text {
+pub fn Deal.shorthand(self) -> Text {
   side = if @is_sold { "sell" } else { "buy" }
   if @kind == :stock { return "{side} {@count} shares @ {10 * @strike}" }
   "{side} {@count} {10 * @strike} {@kind.name} @ {@premium}"
@@ -24,14 +24,14 @@ fn Deal.profit(self, price: F64) -> F64 {
   each_share * F64(@count) * if @is_sold { -1.0 } else { 1.0 }
 }
 
-fn total(deals: [Deal], price: F64) -> F64 {
+pub fn total(deals: [Deal], price: F64) -> F64 {
   var sum = 0.0
   for deal in deals { sum += deal.profit(price) }
   sum
 }
 
 // The answer to "how much can I make?", or with a `sign` of -1, "how much can I lose?".
-fn most(deals: [Deal], sign: F64) -> Text {
+pub fn most(deals: [Deal], sign: F64) -> Text {
   if sign * total(deals, 2000.0) > sign * total(deals, 1000.0) { return "Unlimited" }
 
   var highest = sign * total(deals, 0.0)
@@ -52,7 +52,7 @@ fn number(text: Str) -> F64 {
 }
 
 // Whether the sentence with this verb takes in the price.
-fn says(outcome: Str, verb: Str, price: F64) -> Bool {
+pub fn says(outcome: Str, verb: Str, price: F64) -> Bool {
   (_, some(rest)) = outcome.cut_text("It {verb} money ") else return false
   places = "{rest} ".cut_text(". ").0.replace(", ", " or ")
   places.split_text(" or ").any(place => match place.split(' ').list() {
@@ -61,19 +61,4 @@ fn says(outcome: Str, verb: Str, price: F64) -> Bool {
     ["between", low, "and", high] => number(low) < price < number(high)
     else => place == "at any price"
   })
-}
-
-test "the figures and sentences agree with trying each price" (first: Deal, rest: List<Deal>) {
-  deals = [first] + rest[..min(rest.size, 8)]
-  curve = curve_of(deals.map(it => it.shorthand()).join("\n"))
-  shown = readback.key_figures(curve).map(it => it.value)
-  expect shown[1] == most(deals, 1.0) and shown[2] == most(deals, -1.0)
-  expect (readback.unlimited_loss(curve) is not none) == (shown[2] == "Unlimited")
-
-  outcome = readback.outcome(curve)
-  for half_dollars in 0..=120 {
-    price = F64(half_dollars) / 2.0
-    expect says(outcome, "makes", price) == (total(deals, price) > 0.0)
-    expect says(outcome, "loses", price) == (total(deals, price) < 0.0)
-  }
 }

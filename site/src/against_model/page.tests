@@ -1,12 +1,12 @@
 // Types generated trades into the page, and compares all that it shows with the model.
 import random
 import test_tabs { BoundingBox, BrowserTab, css, wait }
-import ./cards { Card, days_of, expected_cards }
-import ./deals { Day, Deal, Position, Pricing, Shape, Side, dollar, positions, shorthand }
-import ./spelling { expected_meaning, expected_premiums, expected_title }
-import ./summaries { expected_summary }
-import ./trying { corners, far_slope, profit, slope }
-import ./verdicts { Rewrite, beside, expected_cautions, expected_verdict, rewritten }
+import ../model/cards { Card, days_of, expected_cards }
+import ../model/deals { Day, Deal, Position, Pricing, Shape, Side, dollar, positions, shorthand }
+import ../model/spelling { expected_meaning, expected_premiums, expected_title }
+import ../model/summaries { expected_summary }
+import ../model/trying { corners, far_slope, profit, slope }
+import ../model/verdicts { Rewrite, beside, expected_cautions, expected_verdict, rewritten }
 import ../page_tests/steps { coordinate, open_with }
 
 with test_tabs
@@ -18,7 +18,7 @@ table Contract | shares: Int | label: Str {
   thousand     | 1000        | "1,000 shares a contract"
 }
 
-// A trade takes seconds in Chromium, so this draws a few, and agreeing.tests draws thousands.
+// A trade takes seconds in Chromium, so this draws a few. shorthand_to_words.tests draws thousands.
 test "the page shows what the model does" {
   set_time_limit(120s)
   seed = each(0..10)
