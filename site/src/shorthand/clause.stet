@@ -6,7 +6,7 @@
 // the side and the strikes.
 import time { Date }
 import ./prices { Number, Quote }
-import ./problem { Place, refuse }
+import ./problem { Place, refuse, refuse_unknown }
 import ./tokens { Direction, Piece, Side, Token }
 import ../payoff/price { Price }
 import ../payoff/spot { Spot, whole_spot }
@@ -116,10 +116,7 @@ fn Reader.read_term(edit self, edit clause: Clause) {
     :number(_) | :at_the_money if clause.strikes.is_empty() => {
       clause.strikes = @quotes(are_strikes: true)
     }
-    :number(_) | :at_the_money => {
-      @check_lower_case_ticker(clause)
-      @refuse_here(stray_number)
-    }
+    :number(_) | :at_the_money => @refuse_extra_number(clause)
     :date(_) if clause.dates.is_empty() => clause.dates = @dates()
     :date(_) => @refuse_here("This order already has a date.")
     :ratio(bought, sold) if clause.ratio is none => {
@@ -139,20 +136,23 @@ fn Reader.read_term(edit self, edit clause: Clause) {
   }
 }
 
-const stray_number = "This is one number too many. The quantity goes first, strikes are joined by /, and a premium follows @."
+// A number has come after the strikes, and either it or a word before it is at fault.
+fn Reader.refuse_extra_number(self, clause: Clause) -> never {
+  (word, place) = @lower_case_ticker(clause) else @refuse_here(
+    "This is one number too many. The quantity goes first, strikes are joined by /, and a premium follows @."
+  )
 
-// In "buy 10 aapl 200c", the 10 has been taken for a strike, but it's the word that's at fault.
-fn Reader.check_lower_case_ticker(self, clause: Clause) {
-  if clause.has_ticker or clause.quantity is not none or clause.strikes.size > 1 { return }
+  refuse_unknown(place, word, "A ticker goes in capitals, as in {word.upper_ascii()}.")
+}
 
-  word = clause.words.first() else return
+// The word that has made a quantity look like a strike, as aapl has in "buy 10 aapl 200c".
+fn Reader.lower_case_ticker(self, clause: Clause) -> (Text, Place)? {
+  if clause.has_ticker or clause.quantity is not none or clause.strikes.size > 1 { return none }
+
+  word = try clause.words.first()
   token = @tokens[..@at].last_where(it => it.piece == :word(word)) else panic("it has been read")
-  if tokens.could_be_ticker(word) and not @touches_number(token.place) {
-    refuse(
-      token.place,
-      "“{word}” isn't part of the shorthand. A ticker goes in capitals, as in {word.upper_ascii()}.",
-    )
-  }
+  if not tokens.could_be_ticker(word) or @touches_number(token.place) { return none }
+  (word, token.place)
 }
 
 // Capitals wouldn't make a ticker of the k in 10k.

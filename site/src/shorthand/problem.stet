@@ -7,3 +7,8 @@ pub fn Place.through(self, last: Place) -> Place { Place { ..self, end: last.end
 pub data Problem { place: Place, message: Text }
 
 pub fn refuse(place: Place, message: Str) -> never { fail Problem { place, message } }
+
+// For a word or a sign that the shorthand doesn't have. The `advice` says what to write.
+pub fn refuse_unknown(place: Place, written: Str, advice: Str) -> never {
+  refuse(place, "“{written}” isn't part of the shorthand. {advice}")
+}

@@ -1,7 +1,7 @@
 // Cuts a line of shorthand into numbers, dates, tickers, words and signs.
 import time { Date }
 import ./dates
-import ./problem { Place, Problem, refuse }
+import ./problem { Place, Problem, refuse, refuse_unknown }
 import ./structures
 import ../payoff/price { Price, ticks_per_dollar }
 
@@ -35,6 +35,7 @@ const capitals = ascii_set_where(c => c is 'A'..='Z')
 const max_ticker_size = 5
 const iso_date_size = 10
 const minus_signs = ["-", "−", "–"]
+const spot_words = ["ref", "spot"]
 
 // `text` is what was `typed`, in lower case and without its note.
 type Scanner {
@@ -47,24 +48,27 @@ type Scanner {
   last_number_end: Size? = none,
 }
 
+// Refuses the line at its first mistake.
 pub fn scan(text: Str, line: Size, today: Date) -> List<Token> {
-  shorthand = without_note(text)
-  var scanner = Scanner { typed: text, text: shorthand, line, today }
-  var tokens = List<Token>()
-  while scanner.at < scanner.text.size {
-    if scanner.next_token() is some(token) { tokens.push(token) }
-  }
-
-  tokens
+  scan_with(text, line, today, mistake => fail mistake)
 }
 
 // Every token on a line, even one that comes after a mistake.
 pub fn scan_past_mistakes(text: Str, line: Size, today: Date) -> List<Token> {
+  scan_with(text, line, today, _ => {})
+}
+
+fn scan_with<E>(text: Str, line: Size, today: Date, on_mistake: fn(Problem) fails E) -> List<Token>
+    fails E {
   shorthand = without_note(text)
   var scanner = Scanner { typed: text, text: shorthand, line, today }
   var tokens = List<Token>()
   while scanner.at < scanner.text.size {
-    next = scanner.next_token() catch _ { continue }
+    next = scanner.next_token() catch mistake {
+      on_mistake(mistake)
+      continue
+    }
+
     if next is some(token) { tokens.push(token) }
   }
 
@@ -74,7 +78,7 @@ pub fn scan_past_mistakes(text: Str, line: Size, today: Date) -> List<Token> {
 // This is far quicker than scanning a pasted page of prose.
 pub fn may_have_spot(text: Str) -> Bool {
   shorthand = without_note(text)
-  shorthand.contains("ref") or shorthand.contains("spot")
+  spot_words.any(word => shorthand.contains(word))
 }
 
 pub fn dates_in(text: Str, line: Size, today: Date) -> List<(Date, Place)> {
@@ -120,10 +124,9 @@ table word_piece(word: Str) -> Piece {
   "x"                                 => :times
   "lot" or "lots" or "contract" or "contracts" => :contracts
   "at"                                => :at
-  "ref" or "spot"                     => :spot
   "atm"                               => :at_the_money
   "and"                               => :separator
-  else                                => :word(word)
+  else                                => if spot_words.has(word) { :spot } else { :word(word) }
 }
 
 // These would pass for tickers in capitals, and the trade wouldn't be the one that they describe.
@@ -141,7 +144,7 @@ fn Scanner.check_word(self) {
   word = @typed[@start..@at]
   is_in_capitals = word == word.upper_ascii()
   as_ticker = if is_in_capitals { " A ticker of that name needs a $, as in ${word}." } else { "" }
-  refuse(@place(), "“{word}” isn't part of the shorthand. {advice}{as_ticker}")
+  refuse_unknown(@place(), word, "{advice}{as_ticker}")
 }
 
 pub table direction_of(word: Str) -> Direction? {
@@ -192,7 +195,7 @@ fn Scanner.symbol(edit self) -> Piece? {
     '@' => :at
     '%' => :percent
     ',' | ';' => :separator
-    else => refuse(@place(), "“{symbol}” isn't part of the shorthand. A note goes after a #.")
+    else => refuse_unknown(@place(), "{symbol}", "A note goes after a #.")
   }
 }
 
