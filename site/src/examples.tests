@@ -16,5 +16,5 @@ test "every trade that the page offers can be read on any day, and hasn't expire
 }
 
 test "a trade that's given as advice can be read on any day" (count: DaysOn) {
-  expect reading.read(each(Structure.all).sample, days_on(count), :hundred).is_complete()
+  expect reading.read(each(Structure.all).sample(), days_on(count), :hundred).is_complete()
 }

@@ -17,13 +17,15 @@ test "a graph has room round its strikes and break-evens" {
 test "a break-even that's far away is pointed to, and not drawn" {
   curve = curve_of("+10 100c -11 200c @ 0")
   expect frame_of(curve).range.high == dollars(240)
-  expect labels.beyond(frame_of(curve), curve) == ["Breaks even at 1,200 →"]
+  expect labels.beyond(frame_of(curve), curve)
+    == [labels.Pointer { text: "Breaks even at 1,200 →", is_rightward: true }]
 }
 
 test "the nearest break-even on each side is the one that's pointed to" {
   curve = curve_of("90/100/110 fly @ 2, 120/130/140 fly @ 1")
   frame = Frame { ..frame_of(curve), range: Range { low: dollars(110), high: dollars(120) } }
-  expect labels.beyond(frame, curve) == ["← Breaks even at 107", "Breaks even at 123 →"]
+  expect labels.beyond(frame, curve).map(it => (it.text, it.is_rightward))
+    == [("← Breaks even at 107", false), ("Breaks even at 123 →", true)]
 }
 
 test "the axes have round numbers" {

@@ -89,24 +89,28 @@ pub fn axis_profit(profit: Money) -> Text {
     (1_000_000_000_000, "tn"), (1_000_000_000, "bn"), (1_000_000, "m"), (1000, "k"),
   ] {
     if profit.abs() >= Money(size) * ticks_per_dollar {
-      amount = figures.signed_dollars(profit / size)
-      return "{if amount.has('.') { amount.strip_suffix("0") else amount } else { amount }}{suffix}"
+      return "{figures.sign(profit)}${figures.short_decimal(profit / size)}{suffix}"
     }
   }
 
   figures.signed_dollars(profit)
 }
 
+// A note under the graph, which points off one side of it.
+pub data Pointer { text: Text, is_rightward: Bool }
+
 // Points to the nearest break-even that lies off each side of the graph.
-pub fn beyond(frame: Frame, curve: Curve) -> List<Text> {
+pub fn beyond(frame: Frame, curve: Curve) -> List<Pointer> {
   hidden = levels.break_evens(curve).filter(it => it.is_point() and not frame.range.has(it.from))
-  var notes = List<Text>()
+  var notes = List<Pointer>()
   if hidden.last_where(it => frame.exact_x(it.from) < 0.0) is some(left) {
-    notes.push("← Breaks even at {figures.nearest(left.from)}")
+    text = "← Breaks even at {figures.nearest(left.from)}"
+    notes.push(Pointer { text, is_rightward: false })
   }
 
   if hidden.first_where(it => frame.exact_x(it.from) > 0.0) is some(right) {
-    notes.push("Breaks even at {figures.nearest(right.from)} →")
+    text = "Breaks even at {figures.nearest(right.from)} →"
+    notes.push(Pointer { text, is_rightward: true })
   }
 
   notes

@@ -126,7 +126,7 @@ test "an order that's joined to a sale isn't bought unless it says so, wherever 
 
 test "a quantity is read just when it's in the units that its trade is counted in" {
   structure = each(Structure.all)
-  trade = if structure == :stock { "stock @ 98" } else { structure.sample }
+  trade = if structure == :stock { "stock @ 98" } else { structure.sample() }
   (quantity, unit) = each(
     ("5", ""),
     ("5 x", ""),

@@ -82,7 +82,7 @@ fn structure_of(clause: Clause) -> Structure {
 
 fn stock_order(clause: Clause, date: OrderDate, spot: Spot?) -> Order {
   if clause.has_unit or clause.strikes.any(it => it.percent is not none) {
-    refuse(clause.place, "Stock is counted in shares, as in {Structure.stock.sample}.")
+    refuse(clause.place, "Stock is counted in shares, as in {Structure.stock.sample()}.")
   }
 
   // Stock has no strike, so a number by itself is its quantity.
@@ -91,7 +91,7 @@ fn stock_order(clause: Clause, date: OrderDate, spot: Spot?) -> Order {
   if numbers.size != 1 or clause.premiums.size > 1 or not is_plain {
     refuse(
       clause.place,
-      "Stock needs a number of shares and a price, as in {Structure.stock.sample}.",
+      "Stock needs a number of shares and a price, as in {Structure.stock.sample()}.",
     )
   }
 
@@ -138,7 +138,7 @@ fn check_dates(clause: Clause, structure: Structure) {
   } else if clause.dates.size != 2 or clause.dates[0] >= clause.dates[1] {
     refuse(
       clause.place,
-      "A calendar needs two dates, the earlier first, as in {structure.sample}. A month with no year is the next one to come.",
+      "A calendar needs two dates, the earlier first, as in {structure.sample()}. A month with no year is the next one to come.",
     )
   }
 }
@@ -147,12 +147,12 @@ fn check_dates(clause: Clause, structure: Structure) {
 fn checked_strikes(clause: Clause, structure: Structure) -> List<Quote> {
   count = structure.strike_count()
   if clause.strikes.size != count {
-    refuse(clause.place, "Give {count.with_noun("strike", "strikes")}, as in {structure.sample}.")
+    refuse(clause.place, "Give {count.with_noun("strike", "strikes")}, as in {structure.sample()}.")
   }
 
   // In "sell 10 calls", the number is more likely to be a quantity than a strike.
   if count == 1 and clause.quantity is none and clause.words.any(it => it.ends_with("s")) {
-    refuse(clause.place, "Give both a quantity and a strike, as in 10 x {structure.sample}.")
+    refuse(clause.place, "Give both a quantity and a strike, as in 10 x {structure.sample()}.")
   }
 
   if clause.strikes.any(it => it.price == 0) {
@@ -167,7 +167,7 @@ fn checked_strikes(clause: Clause, structure: Structure) -> List<Quote> {
 
   rising = prices_of(strikes)
   if rising != rising.sorted() or Set.of(rising).size != count {
-    refuse(clause.place, "Give different strikes from low to high, as in {structure.sample}.")
+    refuse(clause.place, "Give different strikes from low to high, as in {structure.sample()}.")
   }
 
   strikes

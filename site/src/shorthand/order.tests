@@ -91,7 +91,7 @@ test "a sale can follow a date where it can't be that date's year" {
   expect legs_of(short) == legs_of(long)
 }
 
-test "each structure's sample can be read" { expect legs_of(each(Structure.all).sample).size > 0 }
+test "each structure's sample can be read" { expect legs_of(each(Structure.all).sample()).size > 0 }
 
 test "a net premium is paid by a buyer and received by a seller, unless it says otherwise" {
   expect curve_of("buy 5 90/100/110 fly @ 2", size: :ten).cost() == dollars(100)

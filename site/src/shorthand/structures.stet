@@ -7,7 +7,7 @@ import ../payoff/leg { Kind }
 // `weight` is sold.
 pub data Part { weight: Int, kind: Kind, strike: Size, date: Size = 0 }
 
-pub table Structure | label: Str       | spellings: Str                | sample: Str {
+pub table Structure | label: Str       | spellings: Str                | undated_sample: Str {
   call              | "call"           | ""                            | "100c"
   put               | "put"            | ""                            | "100p"
   stock             | "stock"          | "share,sh"                    | "100 shares @ 98"
@@ -25,8 +25,8 @@ pub table Structure | label: Str       | spellings: Str                | sample:
   put_condor        | "put condor"     | "pcondor"                     | "90/95/105/110 put condor"
   iron_condor       | "iron condor"    | "ic"                          | "90/95/105/110 ic"
   box_spread        | "box"            | "box spread"                  | "95/105 box"
-  call_calendar     | "call calendar"  | "cal,calendar,call cal"       | "Mar27/Jun27 100 call cal"
-  put_calendar      | "put calendar"   | "put cal"                     | "Mar27/Jun27 100 put cal"
+  call_calendar     | "call calendar"  | "cal,calendar,call cal"       | "100 call cal"
+  put_calendar      | "put calendar"   | "put cal"                     | "100 put cal"
 }
 
 // Takes any of a structure's names, in the singular or the plural.
@@ -52,9 +52,14 @@ pub fn Structure.names(self) -> List<Text> {
   [Text(@label)] + @spellings.split(',').filter(it => not it.is_empty()).map(it => Text(it))
 }
 
-// The sample, with any dates moved to ones that are still to come.
-pub fn Structure.sample_on(self, today: Date) -> Text {
-  @sample.replace("Mar27/Jun27", dates.next_quarters(today))
+// An order to give as advice. A calendar's dates have years, so it can be read on any day.
+pub fn Structure.sample(self) -> Text { @sample_with("Mar27/Jun27") }
+
+// An order to trade today, with a calendar's dates still to come.
+pub fn Structure.sample_on(self, today: Date) -> Text { @sample_with(dates.next_quarters(today)) }
+
+fn Structure.sample_with(self, calendar_dates: Str) -> Text {
+  if @is_calendar() { "{calendar_dates} {@undated_sample}" } else { @undated_sample }
 }
 
 // The parts are in the order that their premiums are written in.

@@ -74,8 +74,8 @@ pub view Graph(
       <span>"Price at expiry"</span>
       <span class="keys">"← and → read off the profit"</span>
       if rival is not none { <span class="legend">{rival_name}</span> }
-      for note in labels.beyond(@frame, curve) {
-        <span class="beyond" class.rightward={note.ends_with("→")}>{note}</span>
+      for note in labels.beyond(@frame, curve) key note.text {
+        <span class="beyond" class.rightward={note.is_rightward}>{note.text}</span>
       }
       <div class="zoom">
         <buttons.Buttons

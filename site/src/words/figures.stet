@@ -20,6 +20,14 @@ pub fn decimal(ticks: i128) -> Text {
   if rest % 10 == 0 { "{whole}.{(rest / 10).zero_pad(3)}" } else { "{whole}.{rest.zero_pad(4)}" }
 }
 
+// Gives 4.5 where `decimal` gives 4.50, for a number that isn't in dollars and cents.
+pub fn short_decimal(ticks: i128) -> Text {
+  tenth = ticks_per_dollar / 10
+  rest = ticks.abs() % ticks_per_dollar
+  if rest == 0 or rest % tenth != 0 { return decimal(ticks) }
+  "{count(ticks / ticks_per_dollar)}.{rest / tenth}"
+}
+
 // The size of an amount, for a sentence that says which way it goes.
 pub fn dollars(amount: Money) -> Text { "${decimal(amount)}" }
 
@@ -30,10 +38,7 @@ pub fn sign(number: i128) -> Str {
 }
 
 // Gives 95%, 4.5% or 1.25%.
-pub fn percent(amount: Percent) -> Text {
-  digits = decimal(amount)
-  "{if digits.has('.') { digits.strip_suffix("0") else digits } else { digits }}%"
-}
+pub fn percent(amount: Percent) -> Text { "{short_decimal(amount)}%" }
 
 pub fn is_whole_ticks(price: ExactPrice) -> Bool { price.top % price.bottom == 0 }
 

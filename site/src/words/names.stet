@@ -12,11 +12,12 @@ type Holding { kind: Kind, strike: Price, units: Int }
 
 pub fn of_curve(curve: Curve) -> Name {
   held = holdings(curve)
-  (title, idea) = familiar(pattern(held)) else ratio_spread(held) else ("Custom combination", "")
-  if (title.contains("butterfly") or title.contains("condor")) and has_uneven_wings(held) {
-    return Name { title: "{title}, broken wing", idea }
+  shape = pattern(held)
+  if winged(shape) is some((title, idea)) {
+    return Name { title: if has_uneven_wings(held) { "{title}, broken wing" } else { title }, idea }
   }
 
+  (title, idea) = familiar(shape) else ratio_spread(held) else ("Custom combination", "")
   Name { title, idea }
 }
 
@@ -124,6 +125,19 @@ table familiar(pattern: Str) -> (Str, Str)? {
   "+1pA -1cB"           => ("Collar, without stock", fall)
   "-1pA +1cA"           => ("Synthetic long stock", rise)
   "+1pA -1cA"           => ("Synthetic short stock", fall)
+  "+1cA -1cB -1cC"      => ("Call ladder", "Wants a rise to between the upper strikes.")
+  "-1pA -1pB +1pC"      => ("Put ladder", "Wants a fall to between the lower strikes.")
+  "-1pA +1cB -1cC"      => ("Bullish seagull", "Wants a rise to the upper strike.")
+  "-1pA +1pB -1cC"      => ("Bearish seagull", "Wants a fall to the lower strike.")
+  "-1pA +1cA +1pB -1cB" => ("Long box", fixed)
+  "+1pA -1cA -1pB +1cB" => ("Short box", fixed)
+  "+1s +1pA -1cA"       => ("Conversion", fixed)
+  "-1s -1pA +1cA"       => ("Reversal", fixed)
+  else                  => none
+}
+
+// The familiar combinations that have two wings, which may be uneven.
+table winged(pattern: Str) -> (Str, Str)? {
   "+1cA -2cB +1cC"      => ("Long call butterfly", pin)
   "-1cA +2cB -1cC"      => ("Short call butterfly", "Wants a move away from the middle strike.")
   "+1pA -2pB +1pC"      => ("Long put butterfly", pin)
@@ -136,13 +150,5 @@ table familiar(pattern: Str) -> (Str, Str)? {
   "-1pA +1pB +1pC -1pD" => ("Short put condor", move)
   "+1pA -1pB -1cC +1cD" => ("Short iron condor", range)
   "-1pA +1pB +1cC -1cD" => ("Long iron condor", move)
-  "+1cA -1cB -1cC"      => ("Call ladder", "Wants a rise to between the upper strikes.")
-  "-1pA -1pB +1pC"      => ("Put ladder", "Wants a fall to between the lower strikes.")
-  "-1pA +1cB -1cC"      => ("Bullish seagull", "Wants a rise to the upper strike.")
-  "-1pA +1pB -1cC"      => ("Bearish seagull", "Wants a fall to the lower strike.")
-  "-1pA +1cA +1pB -1cB" => ("Long box", fixed)
-  "+1pA -1cA -1pB +1cB" => ("Short box", fixed)
-  "+1s +1pA -1cA"       => ("Conversion", fixed)
-  "-1s -1pA +1cA"       => ("Reversal", fixed)
   else                  => none
 }
