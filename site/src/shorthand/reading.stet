@@ -137,14 +137,14 @@ fn check_room(orders: [Order], room: Int, place: Place) {
   }
 }
 
-// Shares don't expire, so they belong with the options that they cover. Only a date of their own
-// keeps them apart, since one that has just carried on to them was meant for an option.
+// Shares don't expire, so unless they have a date of their own, they go with the earliest option.
+// A date that has only carried on to them doesn't count, or the order of the lines would matter.
 fn Reading.with_stock_dated(self) -> Reading {
   @moved_to_earliest_option(@legs(), it => it.is_undated_stock)
 }
 
-// A trade of shares alone is compared on the other trade's earliest option. Here a date that has
-// carried on can only have been meant for shares, so just those with no date at all are moved.
+// A trade of shares alone is compared on the other trade's earliest option. It has no option to
+// override a date that has carried on, so that date stands, and only shares with none are moved.
 pub fn Reading.compared_with(self, other: Reading) -> Reading {
   if @legs().any(leg => leg.is_option()) or @different_tickers(other) is not none { return self }
 
